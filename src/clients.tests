@@ -1,0 +1,14 @@
+// Helpers for the tests that run the real server on a simulated network, disk and clock.
+import server/scenarios { TestClient, anonymous, as_user }
+
+pub fn sign_up(name: Str) -> TestClient { signed_in("/join", name) }
+pub fn log_in(name: Str) -> TestClient { signed_in("/login", name) }
+
+fn signed_in(path: Str, name: Str) -> TestClient {
+  as_user(name).with_login(anonymous().post(path, "name={name}&password={name}+password", :form))
+}
+
+// Returns the new site's path.
+pub fn add_site(owner: TestClient) -> Text {
+  "/sites/{owner.post("/sites", `{"name":"NAME's kitchen"}`.replace("NAME", owner.name)).text_at("id")}"
+}

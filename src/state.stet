@@ -1,0 +1,50 @@
+// The stored data, and the rules that every change to it has to pass.
+import server/saved_state { Tx }
+import server/store
+
+const max_sites_per_owner = 10
+
+pub type Title = Text where 1 <= it.size <= 200
+
+// `owner` is the member id of the blogger.
+pub data Site { name: Title, owner: Text }
+
+pub data SiteIndexes { pub owner: store.Index<Text> }
+
+SiteIndexes is store.Indexes<Text, Site> {
+  fn add_keys(edit self, _id: Text, site: Site) { @owner.add(site.owner) }
+}
+
+pub type State { pub sites: store.Table<Text, Site, store.InMemory, SiteIndexes> = store.Table() }
+pub State is store.Tables
+
+pub const database = saved_state.Database<State>.new()
+
+fn State.remove_site(edit self, id: Str) {
+  State { sites: _ } = self  // A new table won't compile until it's listed here.
+  @sites.remove(id)
+}
+
+// Deletes a removed member's sites. The library calls it as that member.
+pub fn State.remove_member(edit self, edit tx: Tx, _member_id: Str) {
+  for id in @sites.all_with_key(it => it.owner, tx.user_id).keys() { @remove_site(id) }
+}
+
+pub State is saved_state.Stored {
+  keeps_members = true
+
+  fn rules(before: State, after: State, edit tx: Tx) {
+    State { sites } = after  // A new table won't compile until it's listed here.
+
+    only_own_sites = sites.all_old_rows(before.sites, site => site.owner == tx.user_id)
+      and sites.all_new_values(before.sites, site => site.owner, owner => owner == tx.user_id)
+    tx.guard_rule("only its owner changes a site", only_own_sites)
+
+    few_sites = sites.all_new_values(
+      before.sites,
+      site => site.owner,
+      owner => sites.count_by(it => it.owner, owner) <= max_sites_per_owner,
+    )
+    tx.guard_rule("a member owns few sites", few_sites, message: "You have too many sites.")
+  }
+}

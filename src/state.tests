@@ -1,0 +1,41 @@
+// These tests break each rule in `State.rules` on purpose. The routes never do, so nothing else
+// would notice if a rule were weakened or removed.
+
+// Ann owns the site "soup".
+fn sample_state() -> State {
+  var state = State {}
+  state.sites.put("soup", Site { name: "Soup", owner: "ann" })
+  state
+}
+
+// Returns whether the rules let `user_id` make this edit to the sample state.
+fn is_allowed(user_id: Str, make_edit: fn(edit State)) -> Bool {
+  before = sample_state()
+  var after = copy before, tx = saved_state.fake_tx(user_id, Moment.epoch())
+  make_edit(edit after)
+  saved_state.run_rules(before, after, edit tx)
+  tx.broken_rule is none
+}
+
+fn add_site(edit state: State, id: Str, owner: Str) {
+  state.sites.put(id, Site { name: "Stew", owner })
+}
+
+test "only its owner changes a site" {
+  expect is_allowed("ann", state => state.sites.remove("soup"))
+  expect not is_allowed("bo", state => state.sites.remove("soup"))
+  expect not is_allowed("bo", state => add_site(edit state, "soup", "bo"))
+  expect not is_allowed("bo", state => add_site(edit state, "stew", "ann"))
+}
+
+test "a member owns at most 10 sites" {
+  expect is_allowed("bo", state => for i in 0..10 { add_site(edit state, "{i}", "bo") })
+  expect not is_allowed("bo", state => for i in 0..11 { add_site(edit state, "{i}", "bo") })
+}
+
+test "a removed member's sites are deleted, and nobody else's are" {
+  var state = sample_state(), tx = saved_state.fake_tx("ann", Moment.epoch())
+  add_site(edit state, "stew", "bo")
+  state.remove_member(edit tx, "ann")
+  expect state.sites.all().keys() == ["stew"]
+}
