@@ -1,0 +1,132 @@
+// What people have recorded about one site's features: the maintainer's modes and dependencies, and
+// the blogger's ranking.
+import error
+import json { Json }
+import server/store
+
+pub const max_features = 100
+pub const max_cheaper_modes = 8
+
+const name_bytes = ascii_set_where(c => c is 'a'..='z' | 'A'..='Z' | '0'..='9' | '-' | '_' | '.')
+
+// The name of a feature, a mode or a server. It can go in a path as it is.
+pub type Name = Text
+  where 1 <= it.size <= 100 and it.bytes.all(c => name_bytes.has(c)) and not it.starts_with("."),
+    "must be 1 to 100 letters, digits, dashes, underscores or dots, and not begin with a dot"
+
+pub type Percent = Int where 0 <= it <= 100
+
+// A cost is the maintainer's guess at a share of the work that a server does with everything on. A
+// mode's worth is how much of its feature's value is left.
+pub data CheaperMode is Json { name: Name, cost_percent: Percent, worth_percent: Percent }
+
+pub type CheaperModes = List<CheaperMode> where it.size <= max_cheaper_modes
+pub type Names = List<Text> where it.size <= max_features
+
+// `modes` goes from the best to the cheapest, and leaves out "full" and "off".
+pub data Feature is Json { cost_percent: Percent, modes: CheaperModes = [], needs: Names = [] }
+
+// `order` begins with the most valued. `essential` has no default, so that leaving it out of a
+// request can't take a mark away.
+pub data Ranking is Json { order: Names, essential: Names }
+
+pub type Catalog {
+  pub readonly features: Map<Text, Feature> = Map(),
+  pub readonly ranking: Ranking = Ranking { order: [], essential: [] },
+}
+
+pub Catalog is store.Row
+
+pub fn Catalog.empty() -> Catalog { Catalog {} }
+
+// Adds a feature, or replaces the one that has this name.
+pub fn Catalog.put(edit self, name: Name, take feature: Feature) {
+  claim @ranking == old @ranking
+
+  feature.check_modes()
+  if feature.needs.has(name) or @dependents(name).any(other => feature.needs.has(other)) {
+    // Features that need each other could never come back one at a time.
+    fail error.conflict("A feature can't need itself, even through others.", code: "circular_need")
+  }
+
+  @check_known(feature.needs)
+  if not @features.has(name) and @features.size >= max_features {
+    fail error.conflict("A site has at most {max_features} features.", code: "too_many_features")
+  }
+
+  @features[name] = feature
+}
+
+fn Feature.check_modes(self) {
+  names = ["full", "off"] + @modes.map(mode => Text(mode.name))
+  if Set.of(names).size < names.size {
+    fail error.bad_request("Each mode needs its own name, and not full or off.", code: "bad_modes")
+  }
+
+  var cost = @cost_percent, worth = 100
+  for mode in @modes {
+    if mode.cost_percent >= cost or mode.worth_percent > worth {
+      fail error.bad_request(
+        "Each mode has to cost less than the one before it, and be worth no more.",
+        code: "bad_modes",
+      )
+    }
+
+    cost = mode.cost_percent
+    worth = mode.worth_percent
+  }
+}
+
+fn Catalog.check_known(self, names: [Text]) {
+  if not names.all(name => @features.has(name)) {
+    fail error.conflict("That names a feature which hasn't been recorded.", code: "unknown_feature")
+  }
+}
+
+// The feature keeps its place in the ranking, in case it's recorded again.
+pub fn Catalog.remove(edit self, name: Str) {
+  claim @ranking == old @ranking
+
+  if not @features.has(name) { fail error.not_found() }
+  if @is_essential(name) {
+    fail error.conflict("That feature is essential.", code: "essential")
+  }
+
+  if not @dependents(name).is_empty() {
+    fail error.conflict("Another feature needs that one.", code: "needed")
+  }
+
+  @features.swap_remove(name)
+}
+
+pub fn Catalog.rank(edit self, take ranking: Ranking) {
+  if Set.of(ranking.order).size < ranking.order.size {
+    fail error.bad_request("A feature is ranked twice.", code: "ranked_twice")
+  }
+
+  @check_known(ranking.order)
+  @check_known(ranking.essential)
+  @ranking = ranking
+}
+
+pub fn Catalog.is_essential(self, name: Str) -> Bool { @ranking.essential.has(name) }
+
+// Every feature's name, most valued first. Those that haven't been ranked come last.
+pub fn Catalog.by_rank(self) -> List<Text> {
+  @features.keys().sorted_by(name => { (@ranking.order.find(name) else max_features, name[..]) })
+}
+
+// The features that need this one, directly or through others.
+pub fn Catalog.dependents(self, name: Str) -> Set<Text> {
+  var found = Set<Text>(), pending: List<Text> = [name]
+  while pending.pop() is some(needed) {
+    for other, feature in @features {
+      if not found.has(other) and feature.needs.has(needed) {
+        found.add(other)
+        pending.push(other)
+      }
+    }
+  }
+
+  found
+}
