@@ -14,13 +14,19 @@ pub type Name = Text
   where 1 <= it.size <= 100 and it.bytes.all(c => name_bytes.has(c)) and not it.starts_with("."),
     "must be 1 to 100 letters, digits, dashes, underscores or dots, and not begin with a dot"
 
+pub type ModeName = Name where it != "full" and it != "off", "can't be full or off"
+
 pub type Percent = Int where 0 <= it <= 100
 
 // A cost is the maintainer's guess at a share of the work that a server does with everything on. A
 // mode's worth is how much of its feature's value is left.
-pub data CheaperMode is Json { name: Name, cost_percent: Percent, worth_percent: Percent }
+pub data CheaperMode is Json { name: ModeName, cost_percent: Percent, worth_percent: Percent }
 
-pub type CheaperModes = List<CheaperMode> where it.size <= max_cheaper_modes
+pub type CheaperModes = List<CheaperMode>
+  where it.size <= max_cheaper_modes and every i in 0..it.size {
+    every j in 0..i { it[i].name != it[j].name }
+  }, "must be at most 8 modes, each with its own name"
+
 pub type Names = List<Text> where it.size <= max_features
 
 // `modes` goes from the best to the cheapest, and leaves out "full" and "off".
@@ -58,11 +64,6 @@ pub fn Catalog.put(edit self, name: Name, take feature: Feature) {
 }
 
 fn Feature.check_modes(self) {
-  names = ["full", "off"] + @modes.map(mode => Text(mode.name))
-  if Set.of(names).size < names.size {
-    fail error.bad_request("Each mode needs its own name, and not full or off.", code: "bad_modes")
-  }
-
   var cost = @cost_percent, worth = 100
   for mode in @modes {
     if mode.cost_percent >= cost or mode.worth_percent > worth {

@@ -13,7 +13,7 @@ fn refusal(make_edit: fn(edit Catalog) fails error.Error) -> Text? {
 
 fn needing(name: Name) -> Feature { Feature { cost_percent: 1, needs: [name] } }
 
-fn with_modes(modes: [(Name, Percent, Percent)]) -> Feature {
+fn with_modes(modes: [(ModeName, Percent, Percent)]) -> Feature {
   Feature {
     cost_percent: 20,
     modes: modes.map(((name, cost_percent, worth_percent)) => {
@@ -34,13 +34,10 @@ test "a feature can only need others that exist, and never in a circle" {
   expect longer.put("comments", needing("stars")) fails _
 }
 
-test "modes have their own names, and get cheaper and no better" {
+test "modes get cheaper and no better" {
   expect refusal(it => it.put("video", with_modes([("low", 19, 100), ("still", 0, 100)]))) is none
-  modes: List<(Name, Percent, Percent)> = each(
-    [("off", 10, 50)],
-    [("full", 10, 50)],
+  modes: List<(ModeName, Percent, Percent)> = each(
     [("low", 20, 50)],
-    [("low", 10, 50), ("low", 5, 40)],
     [("low", 10, 50), ("still", 10, 40)],
     [("low", 10, 50), ("still", 5, 51)],
   )
@@ -80,3 +77,9 @@ test "a full catalog takes no new feature, but its own can still be replaced" {
 
 expect Name.of("web-1.example_A") is not none
 expect Name.of(each("", "..", "a b", "a/b", "é", "a".repeat(101))) is none
+expect ModeName.of(each("full", "off")) is none
+
+test "two modes can't share a name" {
+  low = CheaperMode { name: "low", cost_percent: 10, worth_percent: 50 }
+  expect CheaperModes.of([low, CheaperMode { ..low, cost_percent: 5 }]) is none
+}

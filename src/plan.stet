@@ -1,0 +1,213 @@
+// A plan says which mode each of a server's features runs in. The rules about what may be off are
+// all here.
+import ./catalog { Catalog, Feature }
+
+pub type Mode = full | cheaper(catalog.ModeName) | off
+
+pub fn Mode.name(self) -> Text {
+  claim (result == "off") == (self is :off)
+
+  match self {
+    :full => "full"
+    :cheaper(name) => name
+    :off => "off"
+  }
+}
+
+// How far down a mode is: 0 for full, then each cheaper mode in turn, and then off. A mode that the
+// maintainer has since removed counts as the cheapest one that's left.
+pub fn level_of(feature: Feature, mode: Mode) -> Size {
+  claim result <= feature.modes.size + 1
+  claim (result == feature.modes.size + 1) == (mode is :off)
+
+  match mode {
+    :full => 0
+    :cheaper(name) => {
+      at = feature.modes.find_last_where(it => it.name == name) else return feature.modes.size
+      at + 1
+    }
+    :off => feature.modes.size + 1
+  }
+}
+
+pub fn mode_at(feature: Feature, level: Size) -> Mode {
+  require level <= feature.modes.size + 1
+  claim (result is :off) == (level == feature.modes.size + 1)
+  claim level_of(feature, result) == level
+
+  if level == 0 {
+    :full
+  } else if level <= feature.modes.size {
+    :cheaper(feature.modes[level - 1].name)
+  } else {
+    :off
+  }
+}
+
+// A feature that isn't listed runs in full.
+pub data Plan { dimmed: Map<Text, Mode> = Map() }
+
+pub fn Plan.mode(self, name: Str) -> Mode { @dimmed.get(name) else :full }
+
+pub fn Plan.is_off(self, name: Str) -> Bool { @mode(name) is :off }
+
+pub fn Plan.set(edit self, name: Str, take mode: Mode) {
+  claim @mode(name) == old mode
+  claim every other: Text { other == name or @mode(other) == (old self).mode(other) }
+
+  if mode is :full { @dimmed.swap_remove(name) } else { @dimmed[name] = mode }
+}
+
+// Nothing essential is off, and nothing is on while something that it needs is off.
+pub spec fn is_safe(catalog: Catalog, plan: Plan) -> Bool {
+  (every name in catalog.ranking.essential { not plan.is_off(name) })
+    and every name, feature in catalog.features {
+      plan.is_off(name) or every need in feature.needs { not plan.is_off(need) }
+    }
+}
+
+// No feature is in a better mode than it is in `other`.
+pub spec fn is_as_dim(catalog: Catalog, plan: Plan, other: Plan) -> Bool {
+  every name, feature in catalog.features {
+    level_of(feature, plan.mode(name)) >= level_of(feature, other.mode(name))
+  }
+}
+
+// The essential features, and all that they need, directly or through others.
+pub fn must_stay_on(catalog: Catalog) -> Set<Text> {
+  claim every name in catalog.ranking.essential { result.has(name) }
+  claim every name, feature in catalog.features {
+    if result.has(name) {
+      every need in feature.needs { result.has(need) }
+    }
+  }
+
+  claim every plan: Plan {
+    if is_safe(catalog, plan) {
+      every name in result { not plan.is_off(name) }
+    }
+  }
+
+  var kept = Set.of(catalog.ranking.essential)
+  while missing_need(catalog, kept) is some(need) {
+    invariant every name in catalog.ranking.essential { kept.has(name) }
+    invariant every plan: Plan {
+      if is_safe(catalog, plan) {
+        every name in kept { not plan.is_off(name) }
+      }
+    }
+
+    kept.add(need)
+  }
+
+  kept
+}
+
+// Finds something that one of these features needs, and that isn't among them.
+fn missing_need(catalog: Catalog, names: Set<Text>) -> Text? {
+  for name, feature in catalog.features {
+    if not names.has(name) { continue }
+    for need in feature.needs {
+      if not names.has(need) { return need }
+    }
+  }
+
+  none
+}
+
+// Finds a feature that's on while something that it needs is off.
+fn Plan.stranded(self, catalog: Catalog) -> Text? {
+  claim if is_safe(catalog, self) { result is none }
+
+  for name, feature in catalog.features {
+    if not @is_off(name) and feature.needs.any(need => @is_off(need)) { return name }
+  }
+
+  none
+}
+
+// Returns the nearest plan that's safe under this catalog, which may have changed since this plan
+// was made. What has to be on comes back in its cheapest mode, and what has lost a need goes off.
+pub fn Plan.made_safe(self, catalog: Catalog) -> Plan {
+  claim is_safe(catalog, result)
+  claim if is_safe(catalog, self) {
+    is_as_dim(catalog, result, self) and is_as_dim(catalog, self, result)
+  }
+
+  claim every other: Plan {
+    if is_safe(catalog, other) and is_as_dim(catalog, self, other) {
+      is_as_dim(catalog, result, other)
+    }
+  }
+
+  kept = must_stay_on(catalog)
+  var safe = @with_all_on(catalog, kept)
+  spec start = safe
+  prove if is_safe(catalog, self) {
+    is_as_dim(catalog, self, safe) and is_as_dim(catalog, safe, self)
+  }
+
+  prove if is_safe(catalog, self) {
+    every name, _ in catalog.features { safe.is_off(name) == @is_off(name) }
+  }
+
+  prove if is_safe(catalog, self) { is_safe(catalog, safe) }
+  while safe.stranded(catalog) is some(name) {
+    invariant every other in kept { not safe.is_off(other) }
+    invariant is_as_dim(catalog, safe, start)
+    invariant if is_safe(catalog, self) { identical(safe, start) }
+
+    safe.set(name, :off)
+  }
+
+  safe
+}
+
+fn Plan.with_all_on(self, catalog: Catalog, kept: Set<Text>) -> Plan {
+  claim every name: Text { catalog.features.has(name) or result.mode(name) is :full }
+  claim every name, feature in catalog.features {
+    level_of(feature, result.mode(name))
+      == if kept.has(name) {
+        min(level_of(feature, @mode(name)), feature.modes.size)
+      } else {
+        level_of(feature, @mode(name))
+      }
+  }
+
+  var plan = Plan {}
+  for name, feature in catalog.features {
+    level = level_of(feature, @mode(name))
+    plan.set(
+      name,
+      mode_at(feature, if kept.has(name) { min(level, feature.modes.size) } else { level }),
+    )
+  }
+
+  plan
+}
+
+// Returns a safe plan in which each feature is at least as dim as in both of these.
+pub fn Plan.dimmed_to(self, catalog: Catalog, wanted: Plan) -> Plan {
+  claim is_safe(catalog, result)
+  claim if is_safe(catalog, self) { is_as_dim(catalog, result, self) }
+  claim if is_safe(catalog, wanted) { is_as_dim(catalog, result, wanted) }
+
+  var both = Plan {}
+  for name, feature in catalog.features {
+    level = max(level_of(feature, @mode(name)), level_of(feature, wanted.mode(name)))
+    both.set(name, mode_at(feature, level))
+  }
+
+  both.made_safe(catalog)
+}
+
+// Every feature's mode, as a server is told it.
+pub fn Plan.mode_names(self, catalog: Catalog) -> Map<Text, Text> {
+  claim every name: Text { result.has(name) == catalog.features.has(name) }
+  claim every name, mode in result { mode == @mode(name).name() }
+
+  var names = Map<Text, Text>()
+  for name, _ in catalog.features { names[name] = @mode(name).name() }
+
+  names
+}
