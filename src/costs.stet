@@ -1,0 +1,113 @@
+// What a site's features cost, starting from the maintainer's guesses and corrected by measurement.
+//
+// A cost is a share of the work that a server does with everything on, so it holds at any level of
+// traffic. It's kept for each step down from one mode to the next, so a cheaper mode can never come
+// to look dearer than a better one.
+import ./catalog { Catalog, Feature }
+import ./plan { Mode, Plan, level_of, mode_at }
+import ./policy { Gauge, Reading }
+
+pub const whole = 10_000
+
+// Estimates may add up to more than the whole, but a server always has some work left.
+const least_work = whole / 20
+
+// Below this, a reading's rounding would drown out a change's effect.
+const least_useful_reading = 10
+
+// It's never 0, so an overloaded server always has a reason to take the next step down.
+pub type Share = Int where 1 <= it <= whole
+
+pub data Estimate { saving: Share, measurements: Size = 0 }
+
+// The step down into `mode` from the one above it.
+pub data Step { feature: Text, mode: Mode, gauge: Gauge }
+
+pub data Costs { learned: Map<Step, Estimate> = Map() }
+
+// What's saved by the step down to `level` from the one above it.
+pub fn Costs.estimate(self, name: Str, feature: Feature, level: Size, gauge: Gauge) -> Estimate {
+  require 1 <= level <= feature.modes.size + 1
+
+  @learned.get(Step { feature: name, mode: mode_at(feature, level), gauge }) else {
+    percent = guessed_percent(feature, level - 1) - guessed_percent(feature, level)
+    return Estimate { saving: max(percent * whole / 100, 1) }
+  }
+}
+
+fn guessed_percent(feature: Feature, level: Size) -> Int {
+  if level == 0 {
+    feature.cost_percent
+  } else if level <= feature.modes.size {
+    feature.modes[level - 1].cost_percent
+  } else {
+    0
+  }
+}
+
+// What's saved by running a feature at `level` in place of full.
+pub fn Costs.saving(self, name: Str, feature: Feature, level: Size, gauge: Gauge) -> Int {
+  var total = 0
+  for step in 1..=level { total += @estimate(name, feature, step, gauge).saving }
+
+  total
+}
+
+// The share of the whole that a server still does under this plan.
+pub fn Costs.work(self, catalog: Catalog, plan: Plan, gauge: Gauge) -> Int {
+  var left = whole
+  for name, feature in catalog.features {
+    left -= @saving(name, feature, level_of(feature, plan.mode(name)), gauge)
+  }
+
+  max(left, least_work)
+}
+
+// A reading, and the plan that the server was running when it was taken.
+pub data Sample { plan: Plan, reading: Reading }
+
+// Moves the estimates of the steps between two plans halfway to what was measured, since traffic
+// never holds quite still. Several steps share the measurement in proportion to their estimates.
+pub fn Costs.learn(edit self, catalog: Catalog, bright: Sample, dim: Sample, gauge: Gauge) {
+  relief = relief_between(bright.reading, dim.reading, gauge) else return
+  measured = @work(catalog, bright.plan, gauge) * relief / whole
+
+  var steps = List<(Step, Estimate)>()
+  for name, feature in catalog.features {
+    above = level_of(feature, bright.plan.mode(name))
+    for level in above + 1..=level_of(feature, dim.plan.mode(name)) {
+      step = Step { feature: name, mode: mode_at(feature, level), gauge }
+      steps.push((step, @estimate(name, feature, level, gauge)))
+    }
+  }
+
+  expected = steps.sum(((_, estimate)) => Int(estimate.saving))
+  for (step, estimate) in take steps {
+    share = measured * estimate.saving / expected
+    @learned[step] = Estimate {
+      saving: (estimate.saving + share).ceil_div(2),
+      measurements: estimate.measurements + 1,
+    }
+  }
+}
+
+// By what share the dim reading is lower than the bright one, or none if the two can't tell.
+fn relief_between(bright: Reading, dim: Reading, gauge: Gauge) -> Int? {
+  if bright.on(gauge) < least_useful_reading { return none }
+
+  // Comparing the load for each request keeps a rise in traffic from hiding the effect.
+  var before: Int = bright.on(gauge), after: Int = dim.on(gauge)
+  if gauge is :load
+      and bright.requests_per_minute is some(bright_requests)
+      and dim.requests_per_minute is some(dim_requests) {
+    if bright_requests == 0 or dim_requests == 0 { return none }
+    before *= dim_requests
+    after *= bright_requests
+  }
+
+  // A little worse is noise around no effect. Much worse means that something else has changed.
+  if after * 10 > before * 11 { return none }
+  max(before - after, 0) * whole / before
+}
+
+pub fn Costs.forget(edit self, name: Str) { @learned.retain((step, _) => step.feature != name) }
