@@ -117,6 +117,14 @@ pub fn Catalog.by_rank(self) -> List<Text> {
   @features.keys().sorted_by(name => { (@ranking.order.find(name) else max_features, name[..]) })
 }
 
+// What each feature is worth: 1 for the last in the ranking, 2 for the one above it, and so on.
+pub fn Catalog.weights(self) -> Map<Text, Int> {
+  var weights = Map<Text, Int>()
+  for at, name in @by_rank() { weights[name] = @features.size - at }
+
+  weights
+}
+
 // The features that need this one, directly or through others.
 pub fn Catalog.dependents(self, name: Str) -> Set<Text> {
   var found = Set<Text>(), pending: List<Text> = [name]

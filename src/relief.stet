@@ -1,0 +1,165 @@
+// Chooses what to give up for an overloaded server. This is a knapsack problem, so it makes a
+// greedy choice, and then searches for a better one for a limited time. It only proposes a plan,
+// and `Plan.dimmed_to` makes sure that it's safe.
+import ./catalog { Catalog, Feature }
+import ./costs { Costs }
+import ./plan { Plan, level_of, mode_at, must_stay_on }
+import ./policy { Gauge, Policy, Reading }
+
+// Enough to try every plan for ten features that have a cheaper mode each. Other check-ins wait for
+// the search, so it can't run for long.
+const max_search_steps = 100_000
+
+// How much of the whole has to be saved to bring a server that does `work` down to its target.
+pub fn needed(policy: Policy, reading: Reading, gauge: Gauge, work: Int) -> Int {
+  require reading.on(gauge) > policy.target(gauge)
+
+  excess = reading.on(gauge) - policy.target(gauge)
+  in_proportion = (work * excess).ceil_div(reading.on(gauge))
+  match gauge {
+    :load => in_proportion
+    // A queue makes responses far slower than the work explains, so go a part of the way and look.
+    :response => min(in_proportion, work.ceil_div(3))
+  }
+}
+
+// The value that's lost by running a feature at `level`.
+pub fn loss_at(feature: Feature, weight: Int, level: Size) -> Int {
+  if level == 0 {
+    0
+  } else if level <= feature.modes.size {
+    weight * (100 - feature.modes[level - 1].worth_percent)
+  } else {
+    weight * 100
+  }
+}
+
+// Returns a plan that saves at least `goal` more than `current` does, for little loss of value. If
+// none does, it returns the dimmest.
+pub fn propose(catalog: Catalog, costs: Costs, current: Plan, gauge: Gauge, goal: Int) -> Plan {
+  dials = dials_of(catalog, costs, current, gauge)
+  var start = Choice { levels: dials.map(dial => dial.start) }
+  var search = Search { goal, best: greedy(dials, start, goal), steps_left: max_search_steps }
+  search.explore(dials, edit start, 0, dials.sum(dial => dial.headroom()))
+
+  var proposed = Plan {}
+  for at, dial in dials {
+    proposed.set(dial.name, mode_at(catalog.features[dial.name], search.best.levels[at]))
+  }
+
+  proposed
+}
+
+data Effect { saving: Int = 0, loss: Int = 0 }
+
+fn Effect.plus(self, other: Effect) -> Effect {
+  Effect { saving: @saving + other.saving, loss: @loss + other.loss }
+}
+
+// One feature, as numbers. `effects` has one for each level, and `dependents` are the positions of
+// other dials. `lowest` is short of off for a feature that must stay on.
+data Dial { name: Text, start: Size, lowest: Size, effects: List<Effect>, dependents: List<Size> }
+
+fn Dial.off(self) -> Size { @effects.size - 1 }
+
+fn Dial.turning(self, from: Size, to: Size) -> Effect {
+  Effect {
+    saving: @effects[to].saving - @effects[from].saving,
+    loss: @effects[to].loss - @effects[from].loss,
+  }
+}
+
+fn Dial.headroom(self) -> Int { @turning(@start, @lowest).saving }
+
+// Each dial comes after those of its dependents, since they have fewer dependents of their own.
+fn dials_of(catalog: Catalog, costs: Costs, current: Plan, gauge: Gauge) -> List<Dial> {
+  kept = must_stay_on(catalog)
+  weights = catalog.weights()
+  ranked = catalog.by_rank()
+  dependents = Map.of(ranked, name => (copy name, catalog.dependents(name)))
+  names = ranked.sorted_by(name => dependents[name].size)
+  names.map(name => {
+    feature = catalog.features[name]
+    Dial {
+      name,
+      start: level_of(feature, current.mode(name)),
+      lowest: feature.modes.size + if kept.has(name) { 0 } else { 1 },
+      effects: List.filled_by(feature.modes.size + 2, level => Effect {
+        saving: costs.saving(name, feature, level, gauge),
+        loss: loss_at(feature, weights[name], level),
+      }),
+      dependents: dependents[name].map(other => names.find(other) else panic("all are ranked")),
+    }
+  })
+}
+
+// A level for each dial, and their effect compared with the start.
+data Choice { levels: List<Size>, effect: Effect = Effect {} }
+
+fn Choice.turn(edit self, dials: [Dial], at: Size, level: Size) {
+  @effect = @effect.plus(dials[at].turning(@levels[at], level))
+  @levels[at] = level
+}
+
+// The effect of turning a dial down. Switching a feature off takes its dependents with it.
+fn Choice.effect_of(self, dials: [Dial], at: Size, level: Size) -> Effect {
+  var effect = dials[at].turning(@levels[at], level)
+  if level == dials[at].off() {
+    for other in dials[at].dependents {
+      effect = effect.plus(dials[other].turning(@levels[other], dials[other].off()))
+    }
+  }
+
+  effect
+}
+
+// Keeps making the turn that loses the least for each bit of the saving that's still needed.
+fn greedy(dials: [Dial], start: Choice, goal: Int) -> Choice {
+  var choice = copy start
+  while choice.effect.saving < goal {
+    var best: (Size, Size, Effect)? = none
+    for at, dial in dials {
+      for level in choice.levels[at] + 1..=dial.lowest {
+        effect = choice.effect_of(dials, at, level)
+        useful = Effect { ..effect, saving: min(effect.saving, goal - choice.effect.saving) }
+        if best is some((_, _, rival))
+            and rival.loss * useful.saving <= useful.loss * rival.saving {
+          continue
+        }
+
+        best = (at, level, useful)
+      }
+    }
+
+    (at, level, _) = best else break
+    choice.turn(dials, at, level)
+    if level == dials[at].off() {
+      for other in dials[at].dependents { choice.turn(dials, other, dials[other].off()) }
+    }
+  }
+
+  choice
+}
+
+type Search { goal: Int, best: Choice, steps_left: Int }
+
+// Tries each level of the dials from `at` on, which between them can save `headroom` at most.
+fn Search.explore(edit self, dials: [Dial], edit choice: Choice, at: Size, headroom: Int) {
+  if @steps_left == 0 { return }
+  @steps_left -= 1
+  if choice.effect.loss >= @best.effect.loss or choice.effect.saving + headroom < @goal { return }
+  if choice.effect.saving >= @goal {
+    @best = choice
+    return
+  }
+
+  dial = dials[at]
+  can_go_off = dial.dependents.all(other => choice.levels[other] == dials[other].off())
+  for level in dial.start..=dial.lowest {
+    if level == dial.off() and not can_go_off { continue }
+    choice.turn(dials, at, level)
+    @explore(dials, edit choice, at + 1, headroom - dial.headroom())
+  }
+
+  choice.turn(dials, at, dial.start)
+}
