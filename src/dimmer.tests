@@ -1,0 +1,100 @@
+import ./catalog { Ranking }
+import ./policy { Amount }
+import ./samples { blog, plan_of }
+
+// One server of the blog, under the default policy.
+type Bench {
+  catalog: Catalog = blog(),
+  policy: Policy = Policy {},
+  costs: Costs = Costs {},
+  dimmer: Dimmer = Dimmer {},
+  now: Moment = Moment.from_seconds(1_800_000_000),
+}
+
+fn Bench.after(
+  edit self,
+  pause: Duration,
+  load_percent: Amount,
+  response_ms: Amount = 100,
+  running: Size? = none,
+) -> ignorable ChangeKind? {
+  @now = @now + pause
+  report = Report { reading: Reading { load_percent, response_ms }, running, at: @now }
+  @dimmer.check_in(@catalog, @policy, edit @costs, report).change
+}
+
+// What the step from full photos to small ones is thought to save.
+fn Bench.photo_saving(self, gauge: Gauge = :load) -> Int {
+  @costs.saving("photos", @catalog.features["photos"], 1, gauge)
+}
+
+const small_photos = plan_of([("photos", :cheaper("small"))])
+
+// A bench whose server has just been told to use small photos.
+fn dimmed() -> Bench {
+  var bench = Bench {}
+  expect bench.after(0s, 90) == :dimmed and bench.dimmer.plan == small_photos
+  bench
+}
+
+// ## Dimming
+
+test "a server within its limits keeps everything" {
+  var bench = Bench {}
+  expect bench.after(0s, 85, 1000) is none and bench.dimmer.revision == 0
+}
+
+test "more goes only once the last change has had time to work" {
+  var bench = dimmed()
+  expect bench.after(29s, 90) is none
+  expect bench.after(1s, 90) == :dimmed and bench.dimmer.revision == 2
+}
+
+test "there's no change when nothing is left to give" {
+  var bench = Bench {}
+  expect bench.after(0s, 5000) == :dimmed
+  expect bench.after(1m, 5000) is none and bench.dimmer.revision == 1
+}
+
+test "a change is measured once, by the first reading after it has settled" {
+  var bench = dimmed()
+  bench.after(10s, 20)
+  expect bench.photo_saving() == 2000
+  bench.after(20s, 54)
+  bench.after(10s, 20)
+  expect bench.photo_saving() == 3000 and bench.photo_saving(:response) == 2000
+}
+
+test "a reading that comes long after a change doesn't measure it" {
+  var bench = dimmed()
+  bench.after(330s, 20)
+  expect bench.costs == Costs {}
+}
+
+test "slow responses are relieved too, and teach what slows them" {
+  var bench = Bench {}
+  expect bench.after(0s, 40, 1100) == :dimmed and bench.dimmer.plan == small_photos
+  bench.after(30s, 40, 220)
+  expect bench.photo_saving(:response) == 5000 and bench.photo_saving(:load) == 1000
+}
+
+test "a server that missed its reply is told again, and isn't judged on modes that it never ran" {
+  var bench = dimmed()
+  expect bench.after(30s, 90, running: 0) is none and bench.costs == Costs {}
+  expect bench.after(29s, 90, running: 1) is none
+  expect bench.after(1s, 90, running: 1) == :dimmed
+}
+
+test "a clock that's set back doesn't hold up relief" {
+  var bench = dimmed()
+  bench.after(-24h, 90)
+  expect bench.after(30s, 90) == :dimmed
+}
+
+test "a feature that's marked essential comes back at once, even in an overload" {
+  var bench = Bench {}
+  bench.after(0s, 5000)
+  bench.catalog.rank(Ranking { order: [], essential: ["recipes", "ratings"] })
+  expect bench.after(1s, 5000) == :adjusted
+  expect bench.dimmer.plan == plan_of([("photos", :off), ("search", :off)])
+}
