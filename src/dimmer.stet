@@ -6,22 +6,28 @@ import ./costs { Costs, Sample }
 import ./plan { Plan, is_as_dim, is_safe }
 import ./policy { Gauge, Policy, Reading, Seconds, is_overloaded }
 import ./relief
+import ./restoration { Candidate }
 
 // A reading that comes this long after a change has settled says more about the traffic than about
 // the change.
 const latest_measurement = 5m
 
 // `adjusted` follows an edit of the features or the ranking.
-pub type ChangeKind = dimmed | adjusted
+pub type ChangeKind = dimmed | restored | adjusted
 
 // The latest change, until it has been measured.
 data Unmeasured { kind: ChangeKind, at: Moment, before: Sample }
+
+// A restoration that's still being watched, and the plan from just before it.
+pub data Trial { feature: Text, previous: Plan }
 
 // `revision` counts the plan's changes, and `changed_at` is when the server began to run it.
 pub type Dimmer {
   pub readonly plan: Plan = Plan {},
   pub readonly revision: Size = 0,
+  pub readonly trial: Trial? = none,
   changed_at: Moment = Moment.epoch(),
+  calm_since: Moment? = none,
   unmeasured: Unmeasured? = none,
 }
 
@@ -49,7 +55,7 @@ pub fn Dimmer.check_in(
     is_as_dim(catalog, @plan, old @plan)
   }
 
-  @update_timers(report)
+  @update_timers(policy, report)
   was_measurement = @is_settled(policy, report.at) and @measure(catalog, policy, edit costs, report)
 
   before = Sample { plan: @plan, reading: report.reading }
@@ -62,9 +68,11 @@ pub fn Dimmer.check_in(
   Outcome { was_measurement, change: kind }
 }
 
-fn Dimmer.update_timers(edit self, report: Report) {
+fn Dimmer.update_timers(edit self, policy: Policy, report: Report) {
   // If the clock was set back, start again, and don't wait for it to catch up.
   @changed_at = min(@changed_at, report.at)
+  calm_since = min(@calm_since else report.at, report.at)
+  @calm_since = if policy.overload(report.reading) is none { calm_since } else { none }
 
   // A server that missed a reply, or has restarted, only gets the plan now.
   if report.running is some(running) and running != @revision { @changed_at = report.at }
@@ -92,6 +100,7 @@ fn Dimmer.measure(
   after = Sample { plan: @plan, reading: report.reading }
   (bright, dim) = match kind {
     :dimmed => (before, after)
+    :restored => (after, before)
     :adjusted => return true  // It may have gone both ways at once.
   }
 
@@ -114,15 +123,23 @@ fn Dimmer.decide(
   report: Report,
 ) -> ChangeKind? {
   claim is_safe(catalog, @plan)
-  claim if is_safe(catalog, old @plan) { is_as_dim(catalog, @plan, old @plan) }
 
   previous = replace(edit @plan, @plan.made_safe(catalog))
   if @plan != previous { return :adjusted }
   if not @is_settled(policy, report.at) { return none }
 
-  gauge = try policy.overload(report.reading)
-  @dim(catalog, policy, costs, report.reading, gauge)
-  :dimmed
+  if policy.overload(report.reading) is some(gauge) {
+    @trial = none
+    @dim(catalog, policy, costs, report.reading, gauge)
+    return :dimmed
+  }
+
+  if @trial is not none {
+    if not has_passed(policy.trial_seconds, @changed_at, report.at) { return none }
+    @trial = none
+  }
+
+  if @restore(catalog, policy, costs, report) { :restored } else { none }
 }
 
 fn Dimmer.dim(
@@ -135,4 +152,30 @@ fn Dimmer.dim(
 ) {
   goal = relief.needed(policy, reading, gauge, costs.work(catalog, @plan, gauge))
   @plan = @plan.dimmed_to(catalog, relief.propose(catalog, costs, @plan, gauge, goal))
+}
+
+// Puts the best feature that's due on trial, a level higher. Returns false if there's none.
+fn Dimmer.restore(
+  edit self,
+  catalog: Catalog,
+  policy: Policy,
+  costs: Costs,
+  report: Report,
+) -> Bool {
+  for candidate in restoration.candidates(catalog, policy, costs, @plan, report.reading) {
+    if not @is_due(policy, candidate, report.at) { continue }
+    brighter = @plan.with_restored(catalog, candidate.feature) else continue
+    @trial = Trial { feature: candidate.feature, previous: replace(edit @plan, brighter) }
+    return true
+  }
+
+  false
+}
+
+fn Dimmer.is_due(self, policy: Policy, candidate: Candidate, now: Moment) -> Bool {
+  calm_since = @calm_since else return false
+  if not has_passed(policy.calm_seconds, calm_since, now) { return false }
+
+  // An estimate may be wrong, so in the end even what isn't expected to fit gets a try.
+  candidate.fits or has_passed(policy.longest_wait_seconds, calm_since, now)
 }

@@ -98,3 +98,64 @@ test "a feature that's marked essential comes back at once, even in an overload"
   expect bench.after(1s, 5000) == :adjusted
   expect bench.dimmer.plan == plan_of([("photos", :off), ("search", :off)])
 }
+
+// ## Restoring
+
+// A bench whose server has had everything optional switched off, and has just become quiet.
+fn blacked_out() -> Bench {
+  var bench = Bench {}
+  bench.after(0s, 5000)
+  expect bench.after(10m, 10) is none
+  bench
+}
+
+test "nothing comes back until the server has been calm for a while" {
+  var bench = blacked_out()
+  expect bench.after(119s, 10) is none
+  expect bench.after(1s, 86) is none
+  expect bench.after(1s, 10) is none and bench.after(119s, 10) is none
+  expect bench.after(1s, 10) == :restored
+}
+
+test "features come back a level at a time, by value for cost, each after what it needs" {
+  var bench = blacked_out(), order = List<Text>()
+  for _ in 0..5 {
+    expect bench.after(119s, 5) is none and bench.after(1s, 5) == :restored
+    name = bench.dimmer.trial?.feature else ""
+    order.push("{name} {bench.dimmer.plan.mode(name).name()}")
+  }
+
+  expect order == ["photos small", "search full", "comments full", "ratings full", "photos full"]
+  expect bench.after(2m, 5) is none and bench.dimmer.trial is none
+}
+
+test "a restoration is measured too" {
+  var bench = dimmed()
+  bench.after(10m, 30)
+  expect bench.after(2m, 30) == :restored
+  bench.after(30s, 50)
+  expect bench.photo_saving() == 3000
+}
+
+test "what isn't expected to fit is only tried after the longest wait" {
+  var bench = dimmed()
+  bench.after(10m, 70)
+  expect bench.after(59m, 70) is none
+  expect bench.after(1m, 70) == :restored
+}
+
+test "a lesser feature that fits goes before a better one that doesn't" {
+  var bench = Bench {}
+  bench.catalog.rank(Ranking { order: ["search"], essential: ["recipes", "comments", "photos"] })
+  bench.after(0s, 5000)
+  bench.after(10m, 68)
+  expect bench.after(2h, 68) == :restored and bench.dimmer.trial?.feature == "ratings"
+}
+
+test "a feature that's known to slow responses waits for room there too" {
+  var bench = Bench {}
+  bench.after(0s, 40, 1100)
+  bench.after(30s, 40, 500)
+  expect bench.after(2m, 40, 800) is none
+  expect bench.after(10s, 40, 400) == :restored
+}

@@ -201,6 +201,22 @@ pub fn Plan.dimmed_to(self, catalog: Catalog, wanted: Plan) -> Plan {
   both.made_safe(catalog)
 }
 
+// Returns this plan with one feature a level higher, unless something that it needs is off.
+pub fn Plan.with_restored(self, catalog: Catalog, name: Str) -> Plan? {
+  claim if result is some(brighter) {
+    (if is_safe(catalog, self) { is_safe(catalog, brighter) })
+      and every other: Text { other == name or brighter.mode(other) == @mode(other) }
+  }
+
+  feature = try catalog.features.get(name)
+  level = level_of(feature, @mode(name))
+  if level == 0 or feature.needs.any(need => @is_off(need)) { return none }
+
+  var brighter = copy self
+  brighter.set(name, mode_at(feature, level - 1))
+  brighter
+}
+
 // Every feature's mode, as a server is told it.
 pub fn Plan.mode_names(self, catalog: Catalog) -> Map<Text, Text> {
   claim every name: Text { result.has(name) == catalog.features.has(name) }
