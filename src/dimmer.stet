@@ -3,7 +3,7 @@
 import server/store
 import ./catalog { Catalog }
 import ./costs { Costs, Sample }
-import ./plan { Plan, is_as_dim, is_safe }
+import ./plan { Plan, is_as_dim, is_safe, level_of }
 import ./policy { Gauge, Policy, Reading, Seconds, is_overloaded }
 import ./relief
 import ./restoration { Candidate }
@@ -13,7 +13,7 @@ import ./restoration { Candidate }
 const latest_measurement = 5m
 
 // `adjusted` follows an edit of the features or the ranking.
-pub type ChangeKind = dimmed | restored | adjusted
+pub type ChangeKind = dimmed | restored | reversed | adjusted
 
 // The latest change, until it has been measured.
 data Unmeasured { kind: ChangeKind, at: Moment, before: Sample }
@@ -21,11 +21,19 @@ data Unmeasured { kind: ChangeKind, at: Moment, before: Sample }
 // A restoration that's still being watched, and the plan from just before it.
 pub data Trial { feature: Text, previous: Plan }
 
+// The wait after a feature's restoration was reversed. It's kept until the feature passes a trial,
+// so that the next wait can be longer.
+pub data Hold { since: Moment, wait: Seconds }
+
+// The limit may have been lowered since the wait began.
+pub fn Hold.length(self, policy: Policy) -> Seconds { min(@wait, policy.longest_wait_seconds) }
+
 // `revision` counts the plan's changes, and `changed_at` is when the server began to run it.
 pub type Dimmer {
   pub readonly plan: Plan = Plan {},
   pub readonly revision: Size = 0,
   pub readonly trial: Trial? = none,
+  pub readonly holds: Map<Text, Hold> = Map(),
   changed_at: Moment = Moment.epoch(),
   calm_since: Moment? = none,
   unmeasured: Unmeasured? = none,
@@ -55,8 +63,51 @@ pub fn Dimmer.check_in(
     is_as_dim(catalog, @plan, old @plan)
   }
 
+  // A restoration that brings the overload back is reversed, and has to wait longer than last time.
+  claim if is_overloaded(policy, report.reading) and old @trial is some(trial) {
+    @trial is none
+      and (if is_safe(catalog, trial.previous) { is_as_dim(catalog, @plan, trial.previous) })
+      and @holds.get(trial.feature) is some(hold)
+      and hold.since == report.at
+      and policy.first_wait_seconds <= hold.wait <= policy.longest_wait_seconds
+      and if (old @holds).get(trial.feature) is some(last) and catalog.features.has(trial.feature) {
+        hold.wait > last.wait or hold.wait == policy.longest_wait_seconds
+      }
+  }
+
+  // Whatever comes back is put on trial, so it's the only one. Its own wait is over, and so is the
+  // trial of the one before it.
+  claim every name, feature in catalog.features {
+    if is_safe(catalog, old @plan)
+        and level_of(feature, @plan.mode(name)) < level_of(feature, (old @plan).mode(name)) {
+      @trial is some(trial)
+        and trial.feature == name
+        and @changed_at == report.at
+        and is_safe(catalog, trial.previous)
+        and is_as_dim(catalog, trial.previous, old @plan)
+        and (not is_waiting(old self, policy, name, report.at) or (old @trial)?.feature == name)
+        and not is_watching(old self, policy, report.at)
+    }
+  }
+
+  // A trial isn't cut short, and a wait isn't forgotten until its feature has had another trial.
+  claim if is_watching(old self, policy, report.at) and not is_overloaded(policy, report.reading) {
+    identical(@trial, old @trial) and @changed_at >= min(old @changed_at, report.at)
+  }
+
+  claim every name, hold in old @holds {
+    if catalog.features.has(name) and (old @trial)?.feature != name and hold.since <= report.at {
+      @holds.get(name) == hold
+    }
+  }
+
+  @holds.retain((name, _) => catalog.features.has(name))
   @update_timers(policy, report)
-  was_measurement = @is_settled(policy, report.at) and @measure(catalog, policy, edit costs, report)
+
+  // An overload shows that a restoration has taken effect, however soon it comes.
+  fails_trial = @trial is not none and policy.overload(report.reading) is not none
+  shows_effect = @is_settled(policy, report.at) or (fails_trial and @is_running(report))
+  was_measurement = shows_effect and @measure(catalog, policy, edit costs, report)
 
   before = Sample { plan: @plan, reading: report.reading }
   kind = @decide(catalog, policy, costs, report)
@@ -68,14 +119,27 @@ pub fn Dimmer.check_in(
   Outcome { was_measurement, change: kind }
 }
 
+spec fn is_watching(dimmer: Dimmer, policy: Policy, now: Moment) -> Bool {
+  dimmer.trial is not none and (now - dimmer.changed_at).ms() < policy.trial_seconds * 1000
+}
+
+spec fn is_waiting(dimmer: Dimmer, policy: Policy, name: Str, now: Moment) -> Bool {
+  dimmer.holds.get(name) is some(hold)
+    and (now - hold.since).ms() < min(hold.wait, policy.longest_wait_seconds) * 1000
+}
+
+fn Dimmer.is_running(self, report: Report) -> Bool { (report.running else @revision) == @revision }
+
 fn Dimmer.update_timers(edit self, policy: Policy, report: Report) {
   // If the clock was set back, start again, and don't wait for it to catch up.
   @changed_at = min(@changed_at, report.at)
+  for _, edit hold in @holds { hold.since = min(hold.since, report.at) }
+
   calm_since = min(@calm_since else report.at, report.at)
   @calm_since = if policy.overload(report.reading) is none { calm_since } else { none }
 
   // A server that missed a reply, or has restarted, only gets the plan now.
-  if report.running is some(running) and running != @revision { @changed_at = report.at }
+  if not @is_running(report) { @changed_at = report.at }
 }
 
 fn has_passed(wait: Seconds, since: Moment, now: Moment) -> Bool {
@@ -99,7 +163,7 @@ fn Dimmer.measure(
 
   after = Sample { plan: @plan, reading: report.reading }
   (bright, dim) = match kind {
-    :dimmed => (before, after)
+    :dimmed | :reversed => (before, after)
     :restored => (after, before)
     :adjusted => return true  // It may have gone both ways at once.
   }
@@ -124,22 +188,34 @@ fn Dimmer.decide(
 ) -> ChangeKind? {
   claim is_safe(catalog, @plan)
 
+  overload = policy.overload(report.reading)
+  if overload is not none and @trial.take() is some(trial) {
+    @reverse(catalog, policy, trial, report.at)
+    return :reversed
+  }
+
   previous = replace(edit @plan, @plan.made_safe(catalog))
   if @plan != previous { return :adjusted }
   if not @is_settled(policy, report.at) { return none }
 
-  if policy.overload(report.reading) is some(gauge) {
-    @trial = none
+  if overload is some(gauge) {
     @dim(catalog, policy, costs, report.reading, gauge)
     return :dimmed
   }
 
-  if @trial is not none {
+  if @trial is some(trial) {
     if not has_passed(policy.trial_seconds, @changed_at, report.at) { return none }
+    @holds.swap_remove(trial.feature)
     @trial = none
   }
 
   if @restore(catalog, policy, costs, report) { :restored } else { none }
+}
+
+fn Dimmer.reverse(edit self, catalog: Catalog, policy: Policy, trial: Trial, now: Moment) {
+  @plan = @plan.dimmed_to(catalog, trial.previous)
+  wait = policy.next_wait(@holds.get(trial.feature)?.wait)
+  @holds[trial.feature] = Hold { since: now, wait }
 }
 
 fn Dimmer.dim(
@@ -175,6 +251,10 @@ fn Dimmer.restore(
 fn Dimmer.is_due(self, policy: Policy, candidate: Candidate, now: Moment) -> Bool {
   calm_since = @calm_since else return false
   if not has_passed(policy.calm_seconds, calm_since, now) { return false }
+
+  if @holds.get(candidate.feature) is some(hold) {
+    return has_passed(hold.length(policy), hold.since, now)
+  }
 
   // An estimate may be wrong, so in the end even what isn't expected to fit gets a try.
   candidate.fits or has_passed(policy.longest_wait_seconds, calm_since, now)

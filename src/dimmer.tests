@@ -159,3 +159,90 @@ test "a feature that's known to slow responses waits for room there too" {
   expect bench.after(2m, 40, 800) is none
   expect bench.after(10s, 40, 400) == :restored
 }
+
+// ## Reversing
+
+// A bench whose server has just been told to try full photos again.
+fn on_trial() -> Bench {
+  var bench = dimmed()
+  bench.after(10m, 30)
+  expect bench.after(2m, 30) == :restored and bench.dimmer.plan == Plan {}
+  bench
+}
+
+// Checks in calmly every ten seconds, and returns how long it was until a restoration.
+fn Bench.time_to_restore(edit self) -> Duration {
+  start = @now
+  while @after(10s, 30) != :restored { expect @now - start < 24h }
+
+  @now - start
+}
+
+test "a restoration that brings back either overload is reversed at once" {
+  var bench = on_trial()
+  (load, response) = each((86, 100), (30, 1001))
+  expect bench.after(each(1s, 119s), load, response) == :reversed
+  expect bench.dimmer.plan == small_photos and bench.dimmer.trial is none
+}
+
+test "a server that went silent on trial, and comes back overloaded, still has it reversed" {
+  var bench = on_trial()
+  expect bench.after(1h, 200) == :reversed
+}
+
+test "if a reversal isn't enough, more goes once it has settled" {
+  var bench = on_trial()
+  expect bench.after(5s, 200) == :reversed and bench.after(29s, 200) is none
+  expect bench.after(1s, 200) == :dimmed
+}
+
+test "a failed trial teaches the cost, unless the server never ran it" {
+  var bench = on_trial(), missed = on_trial()
+  expect bench.after(5s, 100, running: 2) == :reversed and bench.photo_saving() == 4500
+  expect missed.after(5s, 100, running: 1) == :reversed and missed.photo_saving() == 2000
+}
+
+test "the wait doubles with each reversal, up to the limit" {
+  var bench = on_trial()
+  for wait in [5m, 10m, 20m, 40m, 1h, 1h] {
+    expect bench.after(10s, 100) == :reversed
+    expect bench.time_to_restore() == wait
+  }
+}
+
+test "passing a trial forgets the wait, and a later overload isn't blamed on it" {
+  var bench = on_trial()
+  bench.after(10s, 100)
+  _ = bench.time_to_restore()
+  bench.after(2m, 50)
+  expect bench.dimmer.holds.is_empty()
+  expect bench.after(1s, 100) == :dimmed and bench.dimmer.holds.is_empty()
+}
+
+test "others come back while one feature waits" {
+  var bench = blacked_out()
+  _ = bench.time_to_restore()
+  waiting = copy bench.dimmer.trial?.feature
+  bench.after(10s, 100)
+  expect bench.time_to_restore() == 130s and bench.dimmer.trial?.feature != waiting
+}
+
+test "neither a lowered limit nor a clock that's set back leaves a wait over the limit" {
+  var lowered = on_trial(), set_back = on_trial()
+  lowered.after(10s, 100)
+  lowered.policy = Policy { first_wait_seconds: 200, longest_wait_seconds: 200 }
+  expect lowered.time_to_restore() == 200s
+
+  set_back.after(10s, 100)
+  set_back.after(-24h, 30)
+  expect set_back.time_to_restore() == 5m
+}
+
+test "a reversal doesn't switch off what was marked essential during its trial" {
+  var bench = blacked_out()
+  _ = bench.time_to_restore()
+  bench.catalog.rank(Ranking { order: [], essential: ["recipes", "photos"] })
+  expect bench.dimmer.trial?.feature == "photos"
+  bench.after(10s, 100)
+  expect not bench.dimmer.plan.is_off("photos")
+}
