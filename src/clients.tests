@@ -12,3 +12,22 @@ fn signed_in(path: Str, name: Str) -> TestClient {
 pub fn add_site(owner: TestClient) -> Text {
   "/sites/{owner.post("/sites", `{"name":"NAME's kitchen"}`.replace("NAME", owner.name)).text_at("id")}"
 }
+
+// Makes a site with three features, of which the recipes are essential, and returns its path.
+pub fn add_blog(owner: TestClient) -> Text {
+  site = add_site(owner)
+  for (name, body) in [
+    ("recipes", `{"cost_percent":20}`),
+    (
+      "photos",
+      `{"cost_percent":30,"modes":[{"name":"small","cost_percent":10,"worth_percent":80}]}`,
+    ),
+    ("comments", `{"cost_percent":15,"needs":["recipes"]}`),
+  ] {
+    expect owner.put("{site}/features/{name}", body).status() == 200
+  }
+
+  ranking = `{"order":["recipes","photos","comments"],"essential":["recipes"]}`
+  expect owner.put("{site}/ranking", ranking).status() == 200
+  site
+}

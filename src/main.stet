@@ -2,6 +2,7 @@
 // and restores them cautiously.
 //
 // What must never happen, and what stops it:
+// - Someone reads another's site. Its rows only open for a Viewer, by the claim below.
 // - Someone changes another's site. `State.rules` refuses that, whichever route tries.
 
 import cores
@@ -11,14 +12,20 @@ import server/auth
 import server/config
 import server/http
 import server/members
+import server/private_rows
 import server/saved_state
+import ./access
 import ./accounts
+import ./features
 import ./sites
 import ./state { database }
+
+claim never uses private_rows.read_as except [access.viewer_for]
 
 fn add_routes(edit router: http.Router<Text>) {
   accounts.add_routes(edit router)
   sites.add_routes(edit router)
+  features.add_routes(edit router)
   router.health("/healthz", () => true)
 }
 

@@ -1,8 +1,9 @@
 // These tests run the real server on a simulated network, disk and clock.
+import tasks
 import server/access_test { Customer }
 import server/request_search
-import server/scenarios { day, kill, start, stored_rows, wait }
-import ./clients { add_site, log_in, sign_up }
+import server/scenarios { day, kill, start, wait }
+import ./clients { add_blog, add_site, log_in, sign_up }
 
 with scenarios
 
@@ -16,7 +17,7 @@ test "a site is saved once for each idempotency key, and survives a crash" {
     expect add_site(ann) == add_site(ann)
     kill()
     start([])
-    expect stored_rows("sites").size == 1
+    expect ann.get("/sites").int_at("sites.size") == 1
   })
 }
 
@@ -29,13 +30,71 @@ test "an old session needs the password to delete the account" {
   })
 }
 
+test "a deleted site is gone" {
+  with_server(() => {
+    ann = sign_up("ann")
+    site = add_blog(ann)
+    expect ann.delete(site).status() == 204
+    expect ann.get("{site}/features").status() == 404
+    expect ann.get("/sites").int_at("sites.size") == 0
+  })
+}
+
+// ## Features
+
+test "features are listed by rank, with the unranked last" {
+  with_server(() => {
+    ann = sign_up("ann")
+    site = add_blog(ann)
+    expect ann.put("{site}/features/ads", `{"cost_percent":5}`).status() == 200
+    expect ann.delete("{site}/features/photos").status() == 204
+    expect ann.get("{site}/ranking").body
+      == `{"order":["recipes","comments","ads"],"essential":["recipes"]}`
+    expect ann.get("{site}/features").json_at("features.1")
+      == `{"name":"comments","essential":false,"cost_percent":15,"modes":[],"needs":["recipes"]}`
+  })
+}
+
+test "a bad feature or ranking is refused" {
+  with_server(() => {
+    ann = sign_up("ann")
+    site = add_blog(ann)
+    off = `{"cost_percent":9,"modes":[{"name":"off","cost_percent":1,"worth_percent":1}]}`
+    expect ann.put("{site}/features/ads", off).status() == 400
+    expect ann.put("{site}/features/ads", `{"cost_percent":101}`).status() == 400
+    expect ann.put("{site}/ranking", `{"order":["photos"]}`).status() == 400
+    expect ann.delete("{site}/features/recipes").text_at("error") == "essential"
+  })
+}
+
+test "two edits at once can't make features need each other" {
+  with_server(() => {
+    ann = sign_up("ann")
+    site = add_blog(ann)
+    edits = [
+      ("photos", `{"cost_percent":1,"needs":["comments"]}`),
+      ("comments", `{"cost_percent":1,"needs":["photos"]}`),
+    ]
+    statuses = simulate(only: [], () => tasks.map_index(2, i => {
+      ann.put("{site}/features/{edits[i].0}", edits[i].1).status()
+    }))
+
+    expect statuses.sorted() == [200, 409]
+  })
+}
+
 // ## Every route
 
 // The next two tests find each route by themselves. If they can't make a request work, send that
 // route one here.
 fn set_up_customer(name: Str) -> Customer {
   (owner, spare) = (sign_up(name), log_in(name))
-  _ = add_site(owner)
+  site = add_blog(owner)
+  for feature in ["{name}-ads", "{name}-polls"] {
+    _ = owner.put("{site}/features/{feature}", `{"cost_percent":5}`)
+  }
+
+  _ = owner.delete("{site}/features/{name}-polls")
   Customer { people: [owner], leavers: [(spare, spare.new_request("POST", "/logout", ""))] }
 }
 

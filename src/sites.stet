@@ -2,9 +2,14 @@
 import json { Json }
 import server/http { Created, Reply, Request, Response, SignedIn }
 import server/verbs { Verbs }
+import ./access
 import ./state { database, Site, Title }
 
-pub fn add_routes(edit router: http.Router<Text>) { router.write("POST /sites", create) }
+pub fn add_routes(edit router: http.Router<Text>) {
+  router.write("POST /sites", create)
+  router.read("GET /sites", list)
+  router.write("DELETE /sites/:site", remove)
+}
 
 data NewSite is Json { name: Title }
 data SiteView is Json { id: Text, name: Text }
@@ -14,5 +19,21 @@ fn create(caller: SignedIn<Text>, request: Request, new: NewSite) -> Response {
     id = tx.new_id()
     state.sites.insert(id, Site { name: new.name, owner: tx.user_id })
     Created(SiteView { id, name: new.name }).respond()
+  })
+}
+
+data SiteList is Json { sites: List<SiteView> }
+
+fn list(caller: SignedIn<Text>, request: Request) -> SiteList {
+  database.read(request, state => {
+    own = state.sites.all_with_key(it => it.owner, caller.id).to_list()
+    SiteList { sites: own.map(((id, site)) => SiteView { id, name: site.name }) }
+  })
+}
+
+fn remove(caller: SignedIn<Text>, request: Request, site: Str) -> Response {
+  database.write(request, caller, (state, _) => {
+    state.remove_site(access.viewer_for(state, caller, site).site_id())
+    http.empty(204)
   })
 }

@@ -1,6 +1,8 @@
 // The stored data, and the rules that every change to it has to pass.
+import server/private_rows { Private }
 import server/saved_state { Tx }
 import server/store
+import ./catalog { Catalog }
 
 const max_sites_per_owner = 10
 
@@ -15,14 +17,25 @@ SiteIndexes is store.Indexes<Text, Site> {
   fn add_keys(edit self, _id: Text, site: Site) { @owner.add(site.owner) }
 }
 
-pub type State { pub sites: store.Table<Text, Site, store.InMemory, SiteIndexes> = store.Table() }
+// Each key is a site's id, or begins with one. A `Private` row belongs to that site, and only
+// access.stet can look inside it.
+pub type State {
+  pub sites: store.Table<Text, Site, store.InMemory, SiteIndexes> = store.Table(),
+  pub catalogs: store.Table<Text, Private<Catalog>> = store.Table(),
+}
+
 pub State is store.Tables
 
 pub const database = saved_state.Database<State>.new()
 
-fn State.remove_site(edit self, id: Str) {
-  State { sites: _ } = self  // A new table won't compile until it's listed here.
+pub fn State.works_on(self, member_id: Str, site_id: Str) -> Bool {
+  @sites.get(site_id) is some(site) and site.owner == member_id
+}
+
+pub fn State.remove_site(edit self, id: Str) {
+  State { sites: _, catalogs: _ } = self  // A new table won't compile until it's listed here.
   @sites.remove(id)
+  @catalogs.remove(id)
 }
 
 // Deletes a removed member's sites. The library calls it as that member.
@@ -34,11 +47,16 @@ pub State is saved_state.Stored {
   keeps_members = true
 
   fn rules(before: State, after: State, edit tx: Tx) {
-    State { sites } = after  // A new table won't compile until it's listed here.
+    // A new table won't compile until it's listed here.
+    State { sites, catalogs } = after
 
     only_own_sites = sites.all_old_rows(before.sites, site => site.owner == tx.user_id)
       and sites.all_new_values(before.sites, site => site.owner, owner => owner == tx.user_id)
     tx.guard_rule("only its owner changes a site", only_own_sites)
+
+    by_its_people =
+      catalogs.all_changes(before.catalogs, (id, _, _) => before.works_on(tx.user_id, id))
+    tx.guard_rule("only a site's people change its setup", by_its_people)
 
     few_sites = sites.all_new_values(
       before.sites,

@@ -28,6 +28,13 @@ test "only its owner changes a site" {
   expect not is_allowed("bo", state => add_site(edit state, "stew", "ann"))
 }
 
+fn add_catalog(edit state: State) { state.catalogs.put("soup", Private("soup", Catalog.empty())) }
+
+test "only a site's people change its setup" {
+  expect is_allowed("ann", state => add_catalog(edit state))
+  expect not is_allowed("bo", state => add_catalog(edit state))
+}
+
 test "a member owns at most 10 sites" {
   expect is_allowed("bo", state => for i in 0..10 { add_site(edit state, "{i}", "bo") })
   expect not is_allowed("bo", state => for i in 0..11 { add_site(edit state, "{i}", "bo") })
@@ -36,6 +43,7 @@ test "a member owns at most 10 sites" {
 test "a removed member's sites are deleted, and nobody else's are" {
   var state = sample_state(), tx = saved_state.fake_tx("ann", Moment.epoch())
   add_site(edit state, "stew", "bo")
+  add_catalog(edit state)
   state.remove_member(edit tx, "ann")
-  expect state.sites.all().keys() == ["stew"]
+  expect state.sites.all().keys() == ["stew"] and state.catalogs.size() == 0
 }

@@ -1,0 +1,35 @@
+// Who may do what. Handlers look inside a site's rows only through these functions, and don't test
+// the caller themselves.
+import error
+import server/http { SignedIn }
+import server/private_rows { Private, Reader }
+import ./catalog { Catalog }
+import ./state { Site, State }
+
+// Someone who has been let in to one site.
+pub check Viewer { reader: Reader }
+
+// Someone else's site gets 404, as if it didn't exist.
+pub fn viewer_for(state: State, caller: SignedIn<Text>, site_id: Str) -> Viewer {
+  claim if succeeds {
+    result.reader.owner == site_id and state.works_on(caller.id, site_id)
+  }
+
+  if not state.works_on(caller.id, site_id) { fail error.not_found() }
+  Viewer { reader: private_rows.read_as(site_id) }
+}
+
+pub fn Viewer.site_id(self) -> Str { @reader.owner }
+
+pub fn Viewer.site(self, state: State) -> Site {
+  state.sites.get(@site_id()) else panic("a viewer's site exists")
+}
+
+// Opens a row that's keyed by the viewer's site.
+pub fn Viewer.open<T: Copy + Owned>(self, stored: Private<T>) -> T {
+  stored.read(@reader) else panic("a row belongs to the site in its key")
+}
+
+pub fn Viewer.catalog(self, state: State) -> Catalog {
+  @open(state.catalogs.get(@site_id()) else return Catalog.empty())
+}
