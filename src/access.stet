@@ -4,6 +4,7 @@ import error
 import server/http { SignedIn }
 import server/private_rows { Private, Reader }
 import ./catalog { Catalog }
+import ./policy { Policy }
 import ./state { Site, State }
 
 // Someone who has been let in to one site.
@@ -32,4 +33,8 @@ pub fn Viewer.open<T: Copy + Owned>(self, stored: Private<T>) -> T {
 
 pub fn Viewer.catalog(self, state: State) -> Catalog {
   @open(state.catalogs.get(@site_id()) else return Catalog.empty())
+}
+
+pub fn Viewer.policy(self, state: State) -> Policy {
+  @open(state.policies.get(@site_id()) else return Policy {})
 }

@@ -1,4 +1,5 @@
 // Helpers for the tests that run the real server on a simulated network, disk and clock.
+import json
 import server/scenarios { TestClient, anonymous, as_user }
 
 pub fn sign_up(name: Str) -> TestClient { signed_in("/join", name) }
@@ -10,7 +11,8 @@ fn signed_in(path: Str, name: Str) -> TestClient {
 
 // Returns the new site's path.
 pub fn add_site(owner: TestClient) -> Text {
-  "/sites/{owner.post("/sites", `{"name":"NAME's kitchen"}`.replace("NAME", owner.name)).text_at("id")}"
+  reply = owner.post("/sites", json.object().put("name", "{owner.name}'s kitchen").finish())
+  "/sites/{reply.text_at("id")}"
 }
 
 // Makes a site with three features, of which the recipes are essential, and returns its path.
@@ -30,4 +32,10 @@ pub fn add_blog(owner: TestClient) -> Text {
   ranking = `{"order":["recipes","photos","comments"],"essential":["recipes"]}`
   expect owner.put("{site}/ranking", ranking).status() == 200
   site
+}
+
+// Returns a client that has a new key for this site, as its servers would.
+pub fn add_key(member: TestClient, site: Str) -> TestClient {
+  reply = member.post("{site}/keys", json.object().put("label", member.name).finish())
+  as_user("{member.name}-server").with_header("authorization", "Bearer {reply.text_at("key")}")
 }

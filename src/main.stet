@@ -17,6 +17,7 @@ import server/saved_state
 import ./access
 import ./accounts
 import ./features
+import ./server_keys
 import ./sites
 import ./state { database }
 
@@ -26,6 +27,7 @@ fn add_routes(edit router: http.Router<Text>) {
   accounts.add_routes(edit router)
   sites.add_routes(edit router)
   features.add_routes(edit router)
+  server_keys.add_routes(edit router)
   router.health("/healthz", () => true)
 }
 

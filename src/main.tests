@@ -3,7 +3,7 @@ import tasks
 import server/access_test { Customer }
 import server/request_search
 import server/scenarios { day, kill, start, wait }
-import ./clients { add_blog, add_site, log_in, sign_up }
+import ./clients { add_blog, add_key, add_site, log_in, sign_up }
 
 with scenarios
 
@@ -37,6 +37,36 @@ test "a deleted site is gone" {
     expect ann.delete(site).status() == 204
     expect ann.get("{site}/features").status() == 404
     expect ann.get("/sites").int_at("sites.size") == 0
+  })
+}
+
+test "a policy changes a part at a time, and has to make sense" {
+  with_server(() => {
+    ann = sign_up("ann")
+    path = "{add_site(ann)}/policy"
+    expect ann.patch(path, `{"max_load_percent":70}`).status() == 200
+    expect ann.patch(path, `{"longest_wait_seconds":600}`).status() == 200
+    for bad in [`{"first_wait_seconds":601}`, `{"trial_seconds":29}`, `{"calm_seconds":0}`] {
+      expect ann.patch(path, bad).status() == 400
+    }
+
+    saved = ann.get(path)
+    expect saved.int_at("max_load_percent") == 70 and saved.int_at("first_wait_seconds") == 300
+  })
+}
+
+test "a site's keys are made, listed and revoked by its people, and can't edit the site" {
+  with_server(() => {
+    ann = sign_up("ann")
+    site = add_blog(ann)
+    expect add_key(ann, site).delete("{site}/features/photos").status() == 401
+    expect sign_up("bo").post("{site}/keys", `{"label":"mine"}`).status() == 404
+    expect ann.delete("{site}/keys/{ann.get("{site}/keys").text_at("keys.0.id")}").status() == 204
+    expect ann.get("{site}/keys").int_at("keys.size") == 0
+
+    wait(11m)
+    expect ann.post("{site}/keys", `{"label":"web"}`).status() == 403
+    expect ann.post("{site}/keys", `{"label":"web","password":"ann password"}`).status() == 201
   })
 }
 
@@ -95,6 +125,8 @@ fn set_up_customer(name: Str) -> Customer {
   }
 
   _ = owner.delete("{site}/features/{name}-polls")
+  _ = add_key(owner, site)
+  _ = owner.patch("{site}/policy", `{"calm_seconds":1}`)
   Customer { people: [owner], leavers: [(spare, spare.new_request("POST", "/logout", ""))] }
 }
 

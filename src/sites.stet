@@ -1,14 +1,18 @@
-// The routes for sites.
+// The routes for sites and their policies.
 import json { Json }
 import server/http { Created, Reply, Request, Response, SignedIn }
+import server/private_rows { Private }
 import server/verbs { Verbs }
 import ./access
+import ./policy { Policy }
 import ./state { database, Site, Title }
 
 pub fn add_routes(edit router: http.Router<Text>) {
   router.write("POST /sites", create)
   router.read("GET /sites", list)
   router.write("DELETE /sites/:site", remove)
+  router.read("GET /sites/:site/policy", show_policy)
+  router.write("PATCH /sites/:site/policy", change_policy)
 }
 
 data NewSite is Json { name: Title }
@@ -32,8 +36,26 @@ fn list(caller: SignedIn<Text>, request: Request) -> SiteList {
 }
 
 fn remove(caller: SignedIn<Text>, request: Request, site: Str) -> Response {
-  database.write(request, caller, (state, _) => {
-    state.remove_site(access.viewer_for(state, caller, site).site_id())
+  database.write(request, caller, (state, tx) => {
+    state.remove_site(edit tx, access.viewer_for(state, caller, site).site_id())
     http.empty(204)
+  })
+}
+
+fn show_policy(caller: SignedIn<Text>, request: Request, site: Str) -> Policy {
+  database.read(request, state => access.viewer_for(state, caller, site).policy(state))
+}
+
+fn change_policy(
+  caller: SignedIn<Text>,
+  request: Request,
+  site: Str,
+  patch: http.Patch<Policy>,
+) -> Response {
+  database.write(request, caller, (state, _) => {
+    // allow(mass-assignment): a site's people may set every part of its policy.
+    changed = patch.applied_to(access.viewer_for(state, caller, site).policy(state))
+    state.policies.put(site, Private(site, changed))
+    http.json_of(200, changed)
   })
 }

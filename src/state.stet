@@ -1,8 +1,10 @@
 // The stored data, and the rules that every change to it has to pass.
+import server/api_keys
 import server/private_rows { Private }
 import server/saved_state { Tx }
 import server/store
 import ./catalog { Catalog }
+import ./policy { Policy }
 
 const max_sites_per_owner = 10
 
@@ -22,6 +24,7 @@ SiteIndexes is store.Indexes<Text, Site> {
 pub type State {
   pub sites: store.Table<Text, Site, store.InMemory, SiteIndexes> = store.Table(),
   pub catalogs: store.Table<Text, Private<Catalog>> = store.Table(),
+  pub policies: store.Table<Text, Private<Policy>> = store.Table(),
 }
 
 pub State is store.Tables
@@ -32,15 +35,18 @@ pub fn State.works_on(self, member_id: Str, site_id: Str) -> Bool {
   @sites.get(site_id) is some(site) and site.owner == member_id
 }
 
-pub fn State.remove_site(edit self, id: Str) {
-  State { sites: _, catalogs: _ } = self  // A new table won't compile until it's listed here.
+pub fn State.remove_site(edit self, edit tx: Tx, id: Str) {
+  // A new table won't compile until it's listed here.
+  State { sites: _, catalogs: _, policies: _ } = self
   @sites.remove(id)
   @catalogs.remove(id)
+  @policies.remove(id)
+  api_keys.revoke_team_keys(edit tx, id)
 }
 
 // Deletes a removed member's sites. The library calls it as that member.
 pub fn State.remove_member(edit self, edit tx: Tx, _member_id: Str) {
-  for id in @sites.all_with_key(it => it.owner, tx.user_id).keys() { @remove_site(id) }
+  for id in @sites.all_with_key(it => it.owner, tx.user_id).keys() { @remove_site(edit tx, id) }
 }
 
 pub State is saved_state.Stored {
@@ -48,14 +54,16 @@ pub State is saved_state.Stored {
 
   fn rules(before: State, after: State, edit tx: Tx) {
     // A new table won't compile until it's listed here.
-    State { sites, catalogs } = after
+    State { sites, catalogs, policies } = after
 
     only_own_sites = sites.all_old_rows(before.sites, site => site.owner == tx.user_id)
       and sites.all_new_values(before.sites, site => site.owner, owner => owner == tx.user_id)
     tx.guard_rule("only its owner changes a site", only_own_sites)
 
-    by_its_people =
-      catalogs.all_changes(before.catalogs, (id, _, _) => before.works_on(tx.user_id, id))
+    by_its_people = catalogs.all_changes(
+      before.catalogs,
+      (id, _, _) => before.works_on(tx.user_id, id),
+    ) and policies.all_changes(before.policies, (id, _, _) => before.works_on(tx.user_id, id))
     tx.guard_rule("only a site's people change its setup", by_its_people)
 
     few_sites = sites.all_new_values(

@@ -33,6 +33,7 @@ fn add_catalog(edit state: State) { state.catalogs.put("soup", Private("soup", C
 test "only a site's people change its setup" {
   expect is_allowed("ann", state => add_catalog(edit state))
   expect not is_allowed("bo", state => add_catalog(edit state))
+  expect not is_allowed("bo", state => state.policies.put("soup", Private("soup", Policy {})))
 }
 
 test "a member owns at most 10 sites" {
