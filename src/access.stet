@@ -1,11 +1,14 @@
 // Who may do what. Handlers look inside a site's rows only through these functions, and don't test
 // the caller themselves.
 import error
+import server/api_keys
 import server/http { SignedIn }
+import server/members { Members }
 import server/private_rows { Private, Reader }
 import ./catalog { Catalog }
+import ./costs { Costs }
 import ./policy { Policy }
-import ./state { Site, State }
+import ./state { Server, Site, State }
 
 // Someone who has been let in to one site.
 pub check Viewer { reader: Reader }
@@ -17,6 +20,14 @@ pub fn viewer_for(state: State, caller: SignedIn<Text>, site_id: Str) -> Viewer 
   }
 
   if not state.works_on(caller.id, site_id) { fail error.not_found() }
+  Viewer { reader: private_rows.read_as(site_id) }
+}
+
+// A server is let in to the site whose key it has.
+pub fn viewer_for_key(all: Members, caller: SignedIn<Text>) -> Viewer {
+  claim if succeeds { api_keys.team_of(all, caller) == result.reader.owner }
+
+  site_id = api_keys.team_of(all, caller) else fail error.new(401, code: "key_revoked")
   Viewer { reader: private_rows.read_as(site_id) }
 }
 
@@ -37,4 +48,12 @@ pub fn Viewer.catalog(self, state: State) -> Catalog {
 
 pub fn Viewer.policy(self, state: State) -> Policy {
   @open(state.policies.get(@site_id()) else return Policy {})
+}
+
+pub fn Viewer.costs(self, state: State) -> Costs {
+  @open(state.costs.get(@site_id()) else return Costs {})
+}
+
+pub fn Viewer.server(self, state: State, name: Str) -> Server? {
+  @open(try state.servers.get((@site_id(), name)))
 }

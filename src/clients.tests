@@ -1,6 +1,6 @@
 // Helpers for the tests that run the real server on a simulated network, disk and clock.
 import json
-import server/scenarios { TestClient, anonymous, as_user }
+import server/scenarios { Reply, TestClient, anonymous, as_user }
 
 pub fn sign_up(name: Str) -> TestClient { signed_in("/join", name) }
 pub fn log_in(name: Str) -> TestClient { signed_in("/login", name) }
@@ -38,4 +38,10 @@ pub fn add_blog(owner: TestClient) -> Text {
 pub fn add_key(member: TestClient, site: Str) -> TestClient {
   reply = member.post("{site}/keys", json.object().put("label", member.name).finish())
   as_user("{member.name}-server").with_header("authorization", "Bearer {reply.text_at("key")}")
+}
+
+// Checks a server in with this load, and quick responses.
+pub fn report(key: TestClient, server: Str, load_percent: Int) -> Reply {
+  body = json.object().put("server", server).put("load_percent", load_percent)
+  key.post("/check-ins", body.put("response_ms", 100).finish())
 }

@@ -2,6 +2,10 @@
 // and restores them cautiously.
 //
 // What must never happen, and what stops it:
+// - A server is told to switch off an essential feature, or one that a running feature needs. The
+//   claims in plan.stet and check_ins.stet rule that out.
+// - A restoration that brings the overload back is kept, or is tried again too soon. The claims on
+//   `Dimmer.check_in` rule that out.
 // - Someone reads another's site. Its rows only open for a Viewer, by the claim below.
 // - Someone changes another's site. `State.rules` refuses that, whichever route tries.
 
@@ -16,18 +20,20 @@ import server/private_rows
 import server/saved_state
 import ./access
 import ./accounts
+import ./check_ins
 import ./features
 import ./server_keys
 import ./sites
 import ./state { database }
 
-claim never uses private_rows.read_as except [access.viewer_for]
+claim never uses private_rows.read_as except [access.viewer_for, access.viewer_for_key]
 
 fn add_routes(edit router: http.Router<Text>) {
   accounts.add_routes(edit router)
   sites.add_routes(edit router)
   features.add_routes(edit router)
   server_keys.add_routes(edit router)
+  check_ins.add_routes(edit router)
   router.health("/healthz", () => true)
 }
 

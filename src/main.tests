@@ -3,7 +3,7 @@ import tasks
 import server/access_test { Customer }
 import server/request_search
 import server/scenarios { day, kill, start, wait }
-import ./clients { add_blog, add_key, add_site, log_in, sign_up }
+import ./clients { add_blog, add_key, add_site, log_in, report, sign_up }
 
 with scenarios
 
@@ -125,9 +125,10 @@ fn set_up_customer(name: Str) -> Customer {
   }
 
   _ = owner.delete("{site}/features/{name}-polls")
-  _ = add_key(owner, site)
+  key = add_key(owner, site)
+  _ = report(key, "{name}-web", 200)
   _ = owner.patch("{site}/policy", `{"calm_seconds":1}`)
-  Customer { people: [owner], leavers: [(spare, spare.new_request("POST", "/logout", ""))] }
+  Customer { people: [owner, key], leavers: [(spare, spare.new_request("POST", "/logout", ""))] }
 }
 
 test "each route keeps customers apart" {

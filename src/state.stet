@@ -4,7 +4,9 @@ import server/private_rows { Private }
 import server/saved_state { Tx }
 import server/store
 import ./catalog { Catalog }
-import ./policy { Policy }
+import ./costs { Costs }
+import ./dimmer { Dimmer }
+import ./policy { Policy, Reading }
 
 const max_sites_per_owner = 10
 
@@ -19,12 +21,17 @@ SiteIndexes is store.Indexes<Text, Site> {
   fn add_keys(edit self, _id: Text, site: Site) { @owner.add(site.owner) }
 }
 
+// A web server, as of its latest check-in.
+pub data Server { dimmer: Dimmer, reading: Reading, seen_at: Moment }
+
 // Each key is a site's id, or begins with one. A `Private` row belongs to that site, and only
 // access.stet can look inside it.
 pub type State {
   pub sites: store.Table<Text, Site, store.InMemory, SiteIndexes> = store.Table(),
   pub catalogs: store.Table<Text, Private<Catalog>> = store.Table(),
   pub policies: store.Table<Text, Private<Policy>> = store.Table(),
+  pub costs: store.Table<Text, Private<Costs>> = store.Table(),
+  pub servers: store.Table<(Text, Text), Private<Server>> = store.Table(),  // by site and name
 }
 
 pub State is store.Tables
@@ -35,12 +42,19 @@ pub fn State.works_on(self, member_id: Str, site_id: Str) -> Bool {
   @sites.get(site_id) is some(site) and site.owner == member_id
 }
 
+fn State.may_record(self, tx: Tx, site_id: Str) -> Bool {
+  @works_on(tx.user_id, site_id)
+    or api_keys.list(tx.members, :team(site_id)).any(key => tx.user_id == "key:{key.id}")
+}
+
 pub fn State.remove_site(edit self, edit tx: Tx, id: Str) {
   // A new table won't compile until it's listed here.
-  State { sites: _, catalogs: _, policies: _ } = self
+  State { sites: _, catalogs: _, policies: _, costs: _, servers: _ } = self
   @sites.remove(id)
   @catalogs.remove(id)
   @policies.remove(id)
+  @costs.remove(id)
+  _ = @servers.remove_range(:under(id))
   api_keys.revoke_team_keys(edit tx, id)
 }
 
@@ -54,7 +68,7 @@ pub State is saved_state.Stored {
 
   fn rules(before: State, after: State, edit tx: Tx) {
     // A new table won't compile until it's listed here.
-    State { sites, catalogs, policies } = after
+    State { sites, catalogs, policies, costs, servers } = after
 
     only_own_sites = sites.all_old_rows(before.sites, site => site.owner == tx.user_id)
       and sites.all_new_values(before.sites, site => site.owner, owner => owner == tx.user_id)
@@ -65,6 +79,10 @@ pub State is saved_state.Stored {
       (id, _, _) => before.works_on(tx.user_id, id),
     ) and policies.all_changes(before.policies, (id, _, _) => before.works_on(tx.user_id, id))
     tx.guard_rule("only a site's people change its setup", by_its_people)
+
+    by_its_servers = costs.all_changes(before.costs, (id, _, _) => before.may_record(tx, id))
+      and servers.all_changes(before.servers, ((id, _), _, _) => before.may_record(tx, id))
+    tx.guard_rule("only a site's people and keys change its measurements", by_its_servers)
 
     few_sites = sites.all_new_values(
       before.sites,

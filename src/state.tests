@@ -36,6 +36,19 @@ test "only a site's people change its setup" {
   expect not is_allowed("bo", state => state.policies.put("soup", Private("soup", Policy {})))
 }
 
+fn add_server(edit state: State) {
+  reading = Reading { load_percent: 1, response_ms: 1 }
+  server = Server { dimmer: Dimmer(), reading, seen_at: Moment.epoch() }
+  state.servers.put(("soup", "web"), Private("soup", server))
+}
+
+test "only a site's people and keys change its measurements" {
+  expect is_allowed("ann", state => add_server(edit state))
+  stranger = each("bo", "key:other", "")
+  expect not is_allowed(stranger, state => add_server(edit state))
+  expect not is_allowed(stranger, state => state.costs.put("soup", Private("soup", Costs {})))
+}
+
 test "a member owns at most 10 sites" {
   expect is_allowed("bo", state => for i in 0..10 { add_site(edit state, "{i}", "bo") })
   expect not is_allowed("bo", state => for i in 0..11 { add_site(edit state, "{i}", "bo") })
@@ -45,6 +58,8 @@ test "a removed member's sites are deleted, and nobody else's are" {
   var state = sample_state(), tx = saved_state.fake_tx("ann", Moment.epoch())
   add_site(edit state, "stew", "bo")
   add_catalog(edit state)
+  add_server(edit state)
   state.remove_member(edit tx, "ann")
-  expect state.sites.all().keys() == ["stew"] and state.catalogs.size() == 0
+  expect state.sites.all().keys() == ["stew"]
+  expect state.catalogs.size() == 0 and state.servers.size() == 0
 }

@@ -1,0 +1,84 @@
+// The route that servers call, with one of their site's keys.
+import error
+import json { Json }
+import server/http { Request, Response, SignedIn }
+import server/private_rows { Private }
+import server/rules
+import server/verbs { Verbs }
+import ./access { Viewer }
+import ./catalog { Catalog, Name }
+import ./dimmer { Dimmer, Report }
+import ./plan { is_safe }
+import ./policy { Amount, Reading }
+import ./state { database, Server, State }
+
+const max_servers = 1000
+const forgettable_after = 24h
+
+pub fn add_routes(edit router: http.Router<Text>) {
+  router.with(http.Options { caller_kinds: ["team_key"] }, group => {
+    group.write("POST /check-ins", check_in)
+  })
+}
+
+// `revision` is that of the modes that the server is running.
+data CheckIn is Json {
+  server: Name,
+  load_percent: Amount,
+  response_ms: Amount,
+  requests_per_minute: Amount? = none,
+  revision: Size? = none,
+}
+
+data Instructions is Json { revision: Int, modes: Map<Text, Text> }
+
+// A stored reply could switch off what has since been marked essential, so a repeat runs again.
+// That does no harm, since the change that it first caused is still settling.
+fn check_in(caller: SignedIn<Text>, request: Request, sent: CheckIn) -> Response {
+  database.write(request, rules.caller(caller).ignore_idempotency_key(), (state, tx) => {
+    viewer = access.viewer_for_key(tx.members, caller)
+    site = viewer.site_id()
+    key: (Text, Text) = (site, sent.server)
+    var dimmer = viewer.server(state, sent.server)?.dimmer else Dimmer()
+    if not state.servers.has(key) { make_room(edit state, viewer, tx.now) }
+
+    recorded = viewer.catalog(state)
+    var costs = viewer.costs(state)
+    CheckIn { load_percent, response_ms, requests_per_minute, revision: running, .. } = sent
+    reading = Reading { load_percent, response_ms, requests_per_minute }
+    report = Report { reading, running, at: tx.now }
+    outcome = dimmer.check_in(recorded, viewer.policy(state), edit costs, report)
+    reply = instructions(recorded, dimmer)
+
+    if outcome.was_measurement { state.costs.put(site, Private(site, costs)) }
+    state.servers.put(key, Private(site, Server { dimmer, reading, seen_at: tx.now }))
+    http.json_of(200, reply)
+  })
+}
+
+fn instructions(catalog: Catalog, dimmer: Dimmer) -> Instructions {
+  proved require is_safe(catalog, dimmer.plan)
+
+  // A server is never told to switch off an essential feature, or what a running feature needs.
+  claim every name in catalog.ranking.essential { result.modes.get(name) != "off" }
+  claim every name, feature in catalog.features {
+    result.modes.get(name) is some(mode)
+      and (mode == "off" or every need in feature.needs { result.modes.get(need) != "off" })
+  }
+
+  Instructions { revision: dimmer.revision, modes: dimmer.plan.mode_names(catalog) }
+}
+
+// Servers that scale up and down leave names behind, which mustn't keep a new one out in a spike.
+fn make_room(edit state: State, viewer: Viewer, now: Moment) {
+  if state.servers.count_under(viewer.site_id()) < max_servers { return }
+
+  rows = state.servers.all().under(viewer.site_id()).to_list()
+  for (key, stored) in rows {
+    if now - viewer.open(stored).seen_at >= forgettable_after { state.servers.remove(key) }
+  }
+
+  if state.servers.count_under(viewer.site_id()) >= max_servers {
+    fail error.conflict("A site has at most {max_servers} servers.", code: "too_many_servers")
+  }
+}
