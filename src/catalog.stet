@@ -63,6 +63,14 @@ pub fn Catalog.put(edit self, name: Name, take feature: Feature) {
   @features[name] = feature
 }
 
+// Whether the two have the same modes and guesses, so that a measurement of one holds for the
+// other.
+pub fn Feature.costs_the_same(self, other: Feature) -> Bool {
+  @cost_percent == other.cost_percent
+    and @modes.map(it => (copy it.name, it.cost_percent))
+      == other.modes.map(it => (copy it.name, it.cost_percent))
+}
+
 fn Feature.check_modes(self) {
   var cost = @cost_percent, worth = 100
   for mode in @modes {

@@ -102,3 +102,62 @@ test "a full site takes a new server once others have been silent for a day" {
     expect report(key, "web-1", 80).int_at("revision") == 0
   })
 }
+
+// ## What a site's people see
+
+test "a server's modes, trial and waits are shown, until it's forgotten" {
+  with_blog((ann, site, key) => {
+    _ = report(key, "web", 90)
+    _ = report(key, "web", 20)
+    wait(2m)
+    _ = report(key, "web", 20)
+    expect ann.get("{site}/servers").text_at("servers.0.on_trial") == "photos"
+
+    _ = report(key, "web", 95)
+    shown = ann.get("{site}/servers")
+    expect shown.json_at("servers.0.overloaded") == "true"
+    expect shown.text_at("servers.0.modes.photos") == "small"
+    expect shown.int_at("servers.0.waits.photos.wait_seconds") == 300
+    expect shown.is_time_near("servers.0.waits.photos.until", 5m)
+
+    expect ann.delete("{site}/servers/web").status() == 204
+    expect ann.delete("{site}/servers/web").status() == 404
+    expect photos(report(key, "web", 20)) == "full"
+  })
+}
+
+// Has a server find that small photos save 40% of the load, where the guess was 20%.
+fn measure_photos(key: TestClient) {
+  _ = report(key, "web-1", 90)
+  wait(30s)
+  _ = report(key, "web-1", 54)
+}
+
+test "what one server measures is shown, and spares the next one" {
+  with_blog((ann, site, key) => {
+    expect report(key, "web-2", 105).text_at("modes.comments") == "off"
+    measure_photos(key)
+    expect ann.get("{site}/costs").json_at("costs.photos.0.load")
+      == `{"saves_percent":30.00,"measurements":1}`
+    expect report(key, "web-3", 105).text_at("modes.comments") == "full"
+  })
+}
+
+test "measurements are kept until a feature's guesses change, or it's removed" {
+  with_blog((ann, site, key) => {
+    measure_photos(key)
+    path = "{site}/features/photos"
+    revalued = `{"cost_percent":30,"modes":[{"name":"small","cost_percent":10,"worth_percent":5}]}`
+    _ = ann.put(path, revalued)
+    expect ann.get("{site}/costs").int_at("costs.photos.0.load.measurements") == 1
+
+    if each(true, false) {
+      _ = ann.delete(path)
+    } else {
+      _ = ann.put(path, revalued.replace("10", "9"))
+    }
+
+    _ = ann.put(path, revalued)
+    expect ann.get("{site}/costs").int_at("costs.photos.0.load.measurements") == 0
+  })
+}

@@ -3,9 +3,9 @@ import json { Json }
 import server/http { Request, Response, SignedIn }
 import server/private_rows { Private }
 import server/verbs { Verbs }
-import ./access
+import ./access { Viewer }
 import ./catalog { Catalog, CheaperMode, Feature, Name, Ranking }
-import ./state { database }
+import ./state { database, State }
 
 pub fn add_routes(edit router: http.Router<Text>) {
   router.read("GET /sites/:site/features", list)
@@ -45,7 +45,12 @@ fn record(
   feature: Feature,
 ) -> Response {
   database.write(request, caller, (state, _) => {
-    var recorded = access.viewer_for(state, caller, site).catalog(state)
+    viewer = access.viewer_for(state, caller, site)
+    var recorded = viewer.catalog(state)
+    if recorded.features.get(name) is some(earlier) and not earlier.costs_the_same(feature) {
+      forget_costs(edit state, viewer, name)
+    }
+
     recorded.put(name, feature)
     state.catalogs.put(site, Private(site, recorded))
     http.json_of(200, view(recorded, name))
@@ -54,11 +59,19 @@ fn record(
 
 fn remove(caller: SignedIn<Text>, request: Request, site: Str, name: Name) -> Response {
   database.write(request, caller, (state, _) => {
-    var recorded = access.viewer_for(state, caller, site).catalog(state)
+    viewer = access.viewer_for(state, caller, site)
+    var recorded = viewer.catalog(state)
     recorded.remove(name)
+    forget_costs(edit state, viewer, name)
     state.catalogs.put(site, Private(site, recorded))
     http.empty(204)
   })
+}
+
+fn forget_costs(edit state: State, viewer: Viewer, name: Str) {
+  var costs = viewer.costs(state)
+  costs.forget(name)
+  state.costs.put(viewer.site_id(), Private(viewer.site_id(), costs))
 }
 
 // The ranking as it's used, which has every feature in it.

@@ -22,6 +22,7 @@ import ./access
 import ./accounts
 import ./check_ins
 import ./features
+import ./reports
 import ./server_keys
 import ./sites
 import ./state { database }
@@ -34,6 +35,7 @@ fn add_routes(edit router: http.Router<Text>) {
   features.add_routes(edit router)
   server_keys.add_routes(edit router)
   check_ins.add_routes(edit router)
+  reports.add_routes(edit router)
   router.health("/healthz", () => true)
 }
 

@@ -145,6 +145,8 @@ type Search { goal: Int, best: Choice, steps_left: Int }
 
 // Tries each level of the dials from `at` on, which between them can save `headroom` at most.
 fn Search.explore(edit self, dials: [Dial], edit choice: Choice, at: Size, headroom: Int) {
+  decreases dials.size - at
+
   if @steps_left == 0 { return }
   @steps_left -= 1
   if choice.effect.loss >= @best.effect.loss or choice.effect.saving + headroom < @goal { return }

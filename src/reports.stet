@@ -1,0 +1,121 @@
+// The routes that show a site's people how its servers are doing, and what has been learned.
+import error
+import json { Json }
+import server/http { Request, Response, SignedIn }
+import server/verbs { Verbs }
+import ./access
+import ./catalog { Catalog, Feature, Name }
+import ./costs { Costs }
+import ./plan { mode_at }
+import ./policy { Gauge, Policy, Reading }
+import ./state { database, Server }
+
+pub fn add_routes(edit router: http.Router<Text>) {
+  router.read("GET /sites/:site/servers", list_servers)
+  router.write("DELETE /sites/:site/servers/:name", forget_server)
+  router.read("GET /sites/:site/costs", list_costs)
+}
+
+type PageSize = Int where 1 <= it <= 200
+data Wanted is http.Query { from: Text = "", limit: PageSize = 50 }
+
+// ## Servers
+
+data WaitView is Json { wait_seconds: Int, until: Moment }
+
+data ServerView {
+  name: Text,
+  seen_at: Moment,
+  reading: Reading,
+  overloaded: Bool,
+  revision: Int,
+  modes: Map<Text, Text>,
+  on_trial: Text?,
+  waits: Map<Text, WaitView>,
+}
+
+ServerView is Json { writes_null = true }
+
+data ServerList { servers: List<ServerView>, next: Text? }
+ServerList is Json { writes_null = true }
+
+fn server_view(catalog: Catalog, policy: Policy, name: Str, server: Server) -> ServerView {
+  Server { dimmer, reading, seen_at, .. } = server
+  var waits = Map<Text, WaitView>()
+  for feature, hold in dimmer.holds {
+    wait_seconds = hold.length(policy)
+    waits[feature] = WaitView {
+      wait_seconds,
+      until: hold.since + Duration.from_seconds(wait_seconds),
+    }
+  }
+
+  ServerView {
+    name,
+    seen_at,
+    reading,
+    overloaded: policy.overload(reading) is not none,
+    revision: dimmer.revision,
+    modes: dimmer.plan.mode_names(catalog),
+    on_trial: dimmer.trial?.feature,
+    waits,
+  }
+}
+
+fn list_servers(caller: SignedIn<Text>, request: Request, site: Str, wanted: Wanted) -> ServerList {
+  database.read(request, state => {
+    viewer = access.viewer_for(state, caller, site)
+    (recorded, limits) = (viewer.catalog(state), viewer.policy(state))
+    page = state.servers.all().under(site).page(wanted.from, wanted.limit, ((_, name), stored) => {
+      some(server_view(recorded, limits, name, viewer.open(stored)))
+    })
+
+    ServerList { servers: page.items, next: page.next }
+  })
+}
+
+// If it checks in again, it starts over with everything on.
+fn forget_server(caller: SignedIn<Text>, request: Request, site: Str, name: Name) -> Response {
+  database.write(request, caller, (state, _) => {
+    _ = error.found(access.viewer_for(state, caller, site).server(state, name))
+    state.servers.remove((site, name))
+    http.empty(204)
+  })
+}
+
+// ## Costs
+
+// Its units are the ten-thousandths that costs are kept in.
+type Percentage = Decimal(2)
+
+// What a mode saves, compared with full. `measurements` are of the step into that mode.
+data SavingView is Json { saves_percent: Percentage, measurements: Int }
+data ModeCosts is Json { mode: Text, load: SavingView, response: SavingView }
+data CostList is Json { costs: Map<Text, List<ModeCosts>> }
+
+fn saving_view(costs: Costs, name: Str, feature: Feature, level: Size, gauge: Gauge) -> SavingView {
+  SavingView {
+    saves_percent: Percentage.units(costs.saving(name, feature, level, gauge)),
+    measurements: costs.estimate(name, feature, level, gauge).measurements,
+  }
+}
+
+fn mode_costs(costs: Costs, name: Str, feature: Feature) -> List<ModeCosts> {
+  List.filled_by(feature.modes.size + 1, above => ModeCosts {
+    mode: mode_at(feature, above + 1).name(),
+    load: saving_view(costs, name, feature, above + 1, :load),
+    response: saving_view(costs, name, feature, above + 1, :response),
+  })
+}
+
+fn list_costs(caller: SignedIn<Text>, request: Request, site: Str) -> CostList {
+  database.read(request, state => {
+    viewer = access.viewer_for(state, caller, site)
+    (recorded, learned) = (viewer.catalog(state), viewer.costs(state))
+    CostList {
+      costs: Map.of(recorded.by_rank(), name => {
+        (copy name, mode_costs(learned, name, recorded.features[name]))
+      }),
+    }
+  })
+}
