@@ -4,13 +4,15 @@ import json { Json }
 import server/http { Request, Response, SignedIn }
 import server/private_rows { Private }
 import server/rules
+import server/saved_state { Tx }
 import server/verbs { Verbs }
 import ./access { Viewer }
 import ./catalog { Catalog, Name }
 import ./dimmer { Dimmer, Report }
+import ./history
 import ./plan { is_safe }
 import ./policy { Amount, Reading }
-import ./state { database, Server, State }
+import ./state { Change, database, Server, State }
 
 const max_servers = 1000
 const forgettable_after = 24h
@@ -37,23 +39,52 @@ data Instructions is Json { revision: Int, modes: Map<Text, Text> }
 fn check_in(caller: SignedIn<Text>, request: Request, sent: CheckIn) -> Response {
   database.write(request, rules.caller(caller).ignore_idempotency_key(), (state, tx) => {
     viewer = access.viewer_for_key(tx.members, caller)
-    site = viewer.site_id()
-    key: (Text, Text) = (site, sent.server)
-    var dimmer = viewer.server(state, sent.server)?.dimmer else Dimmer()
-    if not state.servers.has(key) { make_room(edit state, viewer, tx.now) }
-
-    recorded = viewer.catalog(state)
-    var costs = viewer.costs(state)
-    CheckIn { load_percent, response_ms, requests_per_minute, revision: running, .. } = sent
-    reading = Reading { load_percent, response_ms, requests_per_minute }
-    report = Report { reading, running, at: tx.now }
-    outcome = dimmer.check_in(recorded, viewer.policy(state), edit costs, report)
-    reply = instructions(recorded, dimmer)
-
-    if outcome.was_measurement { state.costs.put(site, Private(site, costs)) }
-    state.servers.put(key, Private(site, Server { dimmer, reading, seen_at: tx.now }))
-    http.json_of(200, reply)
+    http.json_of(200, apply(edit state, edit tx, viewer, sent))
   })
+}
+
+fn apply(edit state: State, edit tx: Tx, viewer: Viewer, sent: CheckIn) -> Instructions {
+  CheckIn { server: name, load_percent, response_ms, requests_per_minute, revision } = sent
+  reading = Reading { load_percent, response_ms, requests_per_minute }
+  known = viewer.server(state, name)
+  if known is none { make_room(edit state, viewer, tx.now) }
+
+  recorded = viewer.catalog(state)
+  var costs = viewer.costs(state), dimmer = known?.dimmer else Dimmer()
+  before = copy dimmer.plan
+  report = Report { reading, running: revision, at: tx.now }
+  outcome = dimmer.check_in(recorded, viewer.policy(state), edit costs, report)
+  reply = instructions(recorded, dimmer)
+
+  site = viewer.site_id()
+  var last_change: Text? = known?.last_change
+  if outcome.was_measurement {
+    state.costs.put(site, Private(site, costs))
+    history.add_measurement(edit state, viewer, last_change else panic("it was saved"), reading)
+  }
+
+  if outcome.change is some(kind) {
+    id = tx.new_id()
+    switches = history.switches(recorded, before, dimmer.plan)
+    history.add(edit state, viewer, id, Change {
+      server: name,
+      at: tx.now,
+      kind,
+      switches,
+      before: reading,
+    })
+
+    last_change = id
+  }
+
+  state.servers.put((site, name), Private(site, Server {
+    dimmer,
+    reading,
+    seen_at: tx.now,
+    last_change,
+  }))
+
+  reply
 }
 
 fn instructions(catalog: Catalog, dimmer: Dimmer) -> Instructions {

@@ -161,3 +161,43 @@ test "measurements are kept until a feature's guesses change, or it's removed" {
     expect ann.get("{site}/costs").int_at("costs.photos.0.load.measurements") == 0
   })
 }
+
+test "each change is listed, newest first, with the readings on either side of it" {
+  with_blog((ann, site, key) => {
+    measure_photos(key)
+    wait(2m)
+    _ = report(key, "web-1", 20)
+    _ = report(key, "web-1", 99)
+
+    shown = ann.get("{site}/changes")
+    expect List.filled_by(3, i => shown.text_at("changes.{i}.kind"))
+      == ["reversed", "restored", "dimmed"]
+    expect shown.json_at("changes.0.after") == "null"
+    expect shown.int_at("changes.1.after.load_percent") == 99
+    expect shown.json_at("changes.2.switches")
+      == `[{"feature":"photos","from":"full","to":"small"}]`
+    expect shown.int_at("changes.2.before.load_percent") == 90
+    expect shown.int_at("changes.2.after.load_percent") == 54
+  })
+}
+
+test "only the latest thousand changes are kept, and a dropped one still teaches its cost" {
+  set_time_limit(120s)
+  with_blog((ann, site, key) => {
+    for i in 0..=1000 {
+      _ = report(key, "web-{i}", 90)
+      if i > 0 { _ = ann.delete("{site}/servers/web-{i}") }
+    }
+
+    wait(30s)
+    _ = report(key, "web-0", 54)
+    expect ann.get("{site}/costs").int_at("costs.photos.0.load.measurements") == 1
+
+    var page = ann.get("{site}/changes?limit=200")
+    for _ in 0..4 {
+      page = ann.get("{site}/changes?limit=200&from={page.text_at("next")}")
+    }
+
+    expect page.text_at("changes.199.server") == "web-1" and page.json_at("next") == "null"
+  })
+}

@@ -22,6 +22,7 @@ import ./access
 import ./accounts
 import ./check_ins
 import ./features
+import ./history
 import ./reports
 import ./server_keys
 import ./sites
@@ -36,6 +37,7 @@ fn add_routes(edit router: http.Router<Text>) {
   server_keys.add_routes(edit router)
   check_ins.add_routes(edit router)
   reports.add_routes(edit router)
+  history.add_routes(edit router)
   router.health("/healthz", () => true)
 }
 

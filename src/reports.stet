@@ -16,8 +16,8 @@ pub fn add_routes(edit router: http.Router<Text>) {
   router.read("GET /sites/:site/costs", list_costs)
 }
 
-type PageSize = Int where 1 <= it <= 200
-data Wanted is http.Query { from: Text = "", limit: PageSize = 50 }
+pub type PageSize = Int where 1 <= it <= 200
+pub data Wanted is http.Query { from: Text = "", limit: PageSize = 50 }
 
 // ## Servers
 

@@ -5,7 +5,7 @@ import server/saved_state { Tx }
 import server/store
 import ./catalog { Catalog }
 import ./costs { Costs }
-import ./dimmer { Dimmer }
+import ./dimmer { ChangeKind, Dimmer }
 import ./policy { Policy, Reading }
 
 const max_sites_per_owner = 10
@@ -21,8 +21,20 @@ SiteIndexes is store.Indexes<Text, Site> {
   fn add_keys(edit self, _id: Text, site: Site) { @owner.add(site.owner) }
 }
 
-// A web server, as of its latest check-in.
-pub data Server { dimmer: Dimmer, reading: Reading, seen_at: Moment }
+// A web server, as of its latest check-in. `last_change` is an id in `State.changes`.
+pub data Server { dimmer: Dimmer, reading: Reading, seen_at: Moment, last_change: Text? = none }
+
+pub data Switch { feature: Text, from: Text, to: Text }
+
+// One change of a server's modes. `after` is none until it has been measured.
+pub data Change {
+  server: Text,
+  at: Moment,
+  kind: ChangeKind,
+  switches: List<Switch>,
+  before: Reading,
+  after: Reading? = none,
+}
 
 // Each key is a site's id, or begins with one. A `Private` row belongs to that site, and only
 // access.stet can look inside it.
@@ -32,6 +44,7 @@ pub type State {
   pub policies: store.Table<Text, Private<Policy>> = store.Table(),
   pub costs: store.Table<Text, Private<Costs>> = store.Table(),
   pub servers: store.Table<(Text, Text), Private<Server>> = store.Table(),  // by site and name
+  pub changes: store.Table<(Text, Text), Private<Change>> = store.Table(),  // by site and id
 }
 
 pub State is store.Tables
@@ -49,12 +62,13 @@ fn State.may_record(self, tx: Tx, site_id: Str) -> Bool {
 
 pub fn State.remove_site(edit self, edit tx: Tx, id: Str) {
   // A new table won't compile until it's listed here.
-  State { sites: _, catalogs: _, policies: _, costs: _, servers: _ } = self
+  State { sites: _, catalogs: _, policies: _, costs: _, servers: _, changes: _ } = self
   @sites.remove(id)
   @catalogs.remove(id)
   @policies.remove(id)
   @costs.remove(id)
   _ = @servers.remove_range(:under(id))
+  _ = @changes.remove_range(:under(id))
   api_keys.revoke_team_keys(edit tx, id)
 }
 
@@ -68,7 +82,7 @@ pub State is saved_state.Stored {
 
   fn rules(before: State, after: State, edit tx: Tx) {
     // A new table won't compile until it's listed here.
-    State { sites, catalogs, policies, costs, servers } = after
+    State { sites, catalogs, policies, costs, servers, changes } = after
 
     only_own_sites = sites.all_old_rows(before.sites, site => site.owner == tx.user_id)
       and sites.all_new_values(before.sites, site => site.owner, owner => owner == tx.user_id)
@@ -82,6 +96,7 @@ pub State is saved_state.Stored {
 
     by_its_servers = costs.all_changes(before.costs, (id, _, _) => before.may_record(tx, id))
       and servers.all_changes(before.servers, ((id, _), _, _) => before.may_record(tx, id))
+      and changes.all_changes(before.changes, ((id, _), _, _) => before.may_record(tx, id))
     tx.guard_rule("only a site's people and keys change its measurements", by_its_servers)
 
     few_sites = sites.all_new_values(

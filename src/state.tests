@@ -42,10 +42,17 @@ fn add_server(edit state: State) {
   state.servers.put(("soup", "web"), Private("soup", server))
 }
 
+fn add_change(edit state: State) {
+  before = Reading { load_percent: 1, response_ms: 1 }
+  change = Change { server: "web", at: Moment.epoch(), kind: :dimmed, switches: [], before }
+  state.changes.put(("soup", "1"), Private("soup", change))
+}
+
 test "only a site's people and keys change its measurements" {
   expect is_allowed("ann", state => add_server(edit state))
   stranger = each("bo", "key:other", "")
   expect not is_allowed(stranger, state => add_server(edit state))
+  expect not is_allowed(stranger, state => add_change(edit state))
   expect not is_allowed(stranger, state => state.costs.put("soup", Private("soup", Costs {})))
 }
 
@@ -59,7 +66,8 @@ test "a removed member's sites are deleted, and nobody else's are" {
   add_site(edit state, "stew", "bo")
   add_catalog(edit state)
   add_server(edit state)
+  add_change(edit state)
   state.remove_member(edit tx, "ann")
   expect state.sites.all().keys() == ["stew"]
-  expect state.catalogs.size() == 0 and state.servers.size() == 0
+  expect state.catalogs.size() == 0 and state.servers.size() == 0 and state.changes.size() == 0
 }
