@@ -10,8 +10,8 @@ import ./costs { Costs }
 import ./policy { Policy }
 import ./state { Server, Site, State }
 
-// Someone who has been let in to one site.
-pub check Viewer { reader: Reader }
+// Someone who has been let in to one site. `member_id` is none for a server.
+pub check Viewer { reader: Reader, member_id: Text?, is_owner: Bool }
 
 // Someone else's site gets 404, as if it didn't exist.
 pub fn viewer_for(state: State, caller: SignedIn<Text>, site_id: Str) -> Viewer {
@@ -20,7 +20,8 @@ pub fn viewer_for(state: State, caller: SignedIn<Text>, site_id: Str) -> Viewer 
   }
 
   if not state.works_on(caller.id, site_id) { fail error.not_found() }
-  Viewer { reader: private_rows.read_as(site_id) }
+  is_owner = state.owns(caller.id, site_id)
+  Viewer { reader: private_rows.read_as(site_id), member_id: caller.id, is_owner }
 }
 
 // A server is let in to the site whose key it has.
@@ -28,7 +29,17 @@ pub fn viewer_for_key(all: Members, caller: SignedIn<Text>) -> Viewer {
   claim if succeeds { api_keys.team_of(all, caller) == result.reader.owner }
 
   site_id = api_keys.team_of(all, caller) else fail error.new(401, code: "key_revoked")
-  Viewer { reader: private_rows.read_as(site_id) }
+  Viewer { reader: private_rows.read_as(site_id), member_id: none, is_owner: false }
+}
+
+pub fn Viewer.require_owner(self) {
+  if not @is_owner {
+    fail error.forbidden("Only the site's owner may do that.", code: "not_owner")
+  }
+}
+
+pub fn Viewer.require_owner_or(self, member_id: Str) {
+  if @member_id != member_id { @require_owner() }
 }
 
 pub fn Viewer.site_id(self) -> Str { @reader.owner }

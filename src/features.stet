@@ -89,7 +89,9 @@ fn show_ranking(caller: SignedIn<Text>, request: Request, site: Str) -> Ranking 
 
 fn rank(caller: SignedIn<Text>, request: Request, site: Str, ranking: Ranking) -> Response {
   database.write(request, caller, (state, _) => {
-    var recorded = access.viewer_for(state, caller, site).catalog(state)
+    viewer = access.viewer_for(state, caller, site)
+    viewer.require_owner()
+    var recorded = viewer.catalog(state)
     recorded.rank(ranking)
     state.catalogs.put(site, Private(site, recorded))
     http.json_of(200, full_ranking(recorded))

@@ -6,9 +6,9 @@ import server/verbs { Verbs }
 import ./access { Viewer }
 import ./catalog { Catalog }
 import ./dimmer { ChangeKind }
+import ./paging { Wanted }
 import ./plan { Plan }
 import ./policy { Reading }
-import ./reports { Wanted }
 import ./state { Change, database, State, Switch }
 
 const max_changes_per_site = 1000

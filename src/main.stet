@@ -7,7 +7,8 @@
 // - A restoration that brings the overload back is kept, or is tried again too soon. The claims on
 //   `Dimmer.check_in` rule that out.
 // - Someone reads another's site. Its rows only open for a Viewer, by the claim below.
-// - Someone changes another's site. `State.rules` refuses that, whichever route tries.
+// - Someone changes another's site, or a maintainer changes its ranking. `State.rules` refuses
+//   that, whichever route tries.
 
 import cores
 import settings
@@ -23,16 +24,22 @@ import ./accounts
 import ./check_ins
 import ./features
 import ./history
+import ./maintainers
 import ./reports
 import ./server_keys
 import ./sites
 import ./state { database }
 
-claim never uses private_rows.read_as except [access.viewer_for, access.viewer_for_key]
+claim never uses private_rows.read_as except [
+  access.viewer_for,
+  access.viewer_for_key,
+  state.State.rules,
+]
 
 fn add_routes(edit router: http.Router<Text>) {
   accounts.add_routes(edit router)
   sites.add_routes(edit router)
+  maintainers.add_routes(edit router)
   features.add_routes(edit router)
   server_keys.add_routes(edit router)
   check_ins.add_routes(edit router)

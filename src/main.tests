@@ -1,8 +1,9 @@
 // These tests run the real server on a simulated network, disk and clock.
+import json
 import tasks
 import server/access_test { Customer }
 import server/request_search
-import server/scenarios { day, kill, start, wait }
+import server/scenarios { TestClient, becomes_true, day, kill, start, wait }
 import ./clients { add_blog, add_key, add_site, log_in, report, sign_up }
 
 with scenarios
@@ -70,6 +71,56 @@ test "a site's keys are made, listed and revoked by its people, and can't edit t
   })
 }
 
+// ## Maintainers
+
+// Returns the path of their place on the site.
+fn add_maintainer(owner: TestClient, site: Str, name: Str) -> Text {
+  reply = owner.post("{site}/maintainers", json.object().put("name", name).finish())
+  "{site}/maintainers/{reply.text_at("id")}"
+}
+
+test "a maintainer records features, but ranking and people are the owner's" {
+  with_server(() => {
+    (ann, max, _) = (sign_up("ann"), sign_up("max"), sign_up("mo"))
+    site = add_blog(ann)
+    expect add_maintainer(ann, site, "max") == add_maintainer(ann, site, "max")
+    other = add_maintainer(ann, site, "mo")
+    expect ann.post("{site}/maintainers", `{"name":"nobody"}`).text_at("error") == "unknown_member"
+    expect max.get("{site}/maintainers").int_at("maintainers.size") == 2
+    expect max.get("/sites").text_at("sites.0.role") == "maintainer"
+
+    expect max.put("{site}/features/recipes", `{"cost_percent":5}`).json_at("essential") == "true"
+    expect max.put("{site}/ranking", `{"order":[],"essential":[]}`).status() == 403
+    expect max.post("{site}/maintainers", `{"name":"max"}`).status() == 403
+    expect max.delete(other).status() == 403 and max.delete(site).status() == 403
+  })
+}
+
+test "however a maintainer goes, the keys that they made go too, and no others" {
+  with_server(() => {
+    (ann, max) = (sign_up("ann"), sign_up("max"))
+    site = add_blog(ann)
+    place = add_maintainer(ann, site, "max")
+    (hers, his) = (add_key(ann, site), add_key(max, site))
+    expect report(his, "web", 50).status() == 200
+
+    (who, path) = each((ann, place), (max, place), (max, Text("/me")))
+    expect who.delete(path).status() == 204
+    expect becomes_true(1m, () => report(his, "web", 50).status() == 401)
+    expect report(hers, "web", 50).status() == 200
+    expect ann.get("{site}/maintainers").int_at("maintainers.size") == 0
+  })
+}
+
+test "a site's keys end with its owner's account" {
+  with_server(() => {
+    ann = sign_up("ann")
+    key = add_key(ann, add_blog(ann))
+    expect report(key, "web", 200).status() == 200 and ann.delete("/me").status() == 204
+    expect becomes_true(1m, () => report(key, "web", 200).status() == 401)
+  })
+}
+
 // ## Features
 
 test "features are listed by rank, with the unranked last" {
@@ -128,12 +179,26 @@ fn set_up_customer(name: Str) -> Customer {
   key = add_key(owner, site)
   _ = report(key, "{name}-web", 200)
   _ = owner.patch("{site}/policy", `{"calm_seconds":1}`)
-  Customer { people: [owner, key], leavers: [(spare, spare.new_request("POST", "/logout", ""))] }
+  (maintainer, leaver) = (sign_up("{name}-max"), sign_up("{name}-mo"))
+  _ = add_maintainer(owner, site, "{name}-max")
+  place = add_maintainer(owner, site, "{name}-mo")
+  Customer {
+    people: [owner, maintainer, key],
+    refused: [(maintainer, "PUT /sites/:site/ranking")],
+    leavers: [
+      (spare, spare.new_request("POST", "/logout", "")),
+      (leaver, owner.new_request("DELETE", place, "")),
+    ],
+  }
 }
 
 test "each route keeps customers apart" {
   set_time_limit(5m)
-  access_test.run(with_server, set_up_customer)
+
+  // A maintainer may work for several bloggers, so an owner can name any member.
+  access_test.run(with_server, set_up_customer, [
+    :shared_input("POST /sites/:site/maintainers", "name"),
+  ])
 }
 
 test "no sequence of requests breaks a rule" (seed: request_search.Seed) {

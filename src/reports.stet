@@ -6,6 +6,7 @@ import server/verbs { Verbs }
 import ./access
 import ./catalog { Catalog, Feature, Name }
 import ./costs { Costs }
+import ./paging { Wanted }
 import ./plan { mode_at }
 import ./policy { Gauge, Policy, Reading }
 import ./state { database, Server }
@@ -15,9 +16,6 @@ pub fn add_routes(edit router: http.Router<Text>) {
   router.write("DELETE /sites/:site/servers/:name", forget_server)
   router.read("GET /sites/:site/costs", list_costs)
 }
-
-pub type PageSize = Int where 1 <= it <= 200
-pub data Wanted is http.Query { from: Text = "", limit: PageSize = 50 }
 
 // ## Servers
 

@@ -4,6 +4,7 @@ import server/http { Created, Reply, Request, Response, SignedIn }
 import server/private_rows { Private }
 import server/verbs { Verbs }
 import ./access
+import ./paging { Wanted }
 import ./policy { Policy }
 import ./state { database, Site, Title }
 
@@ -16,28 +17,39 @@ pub fn add_routes(edit router: http.Router<Text>) {
 }
 
 data NewSite is Json { name: Title }
-data SiteView is Json { id: Text, name: Text }
+type Role = owner | maintainer
+data SiteView is Json { id: Text, name: Text, role: Role }
 
 fn create(caller: SignedIn<Text>, request: Request, new: NewSite) -> Response {
   database.write(request, caller, (state, tx) => {
     id = tx.new_id()
     state.sites.insert(id, Site { name: new.name, owner: tx.user_id })
-    Created(SiteView { id, name: new.name }).respond()
+    Created(SiteView { id, name: new.name, role: :owner }).respond()
   })
 }
 
-data SiteList is Json { sites: List<SiteView> }
+data SiteList { sites: List<SiteView>, next: Text? }
+SiteList is Json { writes_null = true }
 
-fn list(caller: SignedIn<Text>, request: Request) -> SiteList {
+fn list(caller: SignedIn<Text>, request: Request, wanted: Wanted) -> SiteList {
   database.read(request, state => {
-    own = state.sites.all_with_key(it => it.owner, caller.id).to_list()
-    SiteList { sites: own.map(((id, site)) => SiteView { id, name: site.name }) }
+    sites = state.sites.all_with_key(it => it.person, caller.id)
+    page = sites.page(wanted.from, wanted.limit, (id, site) => {
+      some(SiteView {
+        id,
+        name: site.name,
+        role: if site.owner == caller.id { :owner } else { :maintainer },
+      })
+    })
+
+    SiteList { sites: page.items, next: page.next }
   })
 }
 
 fn remove(caller: SignedIn<Text>, request: Request, site: Str) -> Response {
   database.write(request, caller, (state, tx) => {
-    state.remove_site(edit tx, access.viewer_for(state, caller, site).site_id())
+    access.viewer_for(state, caller, site).require_owner()
+    state.remove_site(edit tx, site)
     http.empty(204)
   })
 }

@@ -12,13 +12,21 @@ const max_sites_per_owner = 10
 
 pub type Title = Text where 1 <= it.size <= 200
 
-// `owner` is the member id of the blogger.
-pub data Site { name: Title, owner: Text }
+// The owner is the blogger. She and the maintainers are listed by their member ids.
+pub data Site { name: Title, owner: Text, maintainers: List<Text> = [] }
 
-pub data SiteIndexes { pub owner: store.Index<Text> }
+fn Site.without(self, maintainer_id: Str) -> Site {
+  Site { ..self, maintainers: @maintainers.filter(id => id != maintainer_id) }
+}
+
+pub data SiteIndexes { pub owner: store.Index<Text>, pub person: store.Index<Text> }
 
 SiteIndexes is store.Indexes<Text, Site> {
-  fn add_keys(edit self, _id: Text, site: Site) { @owner.add(site.owner) }
+  fn add_keys(edit self, _id: Text, site: Site) {
+    @owner.add(site.owner)
+    @person.add(site.owner)
+    for id in site.maintainers { @person.add(id) }
+  }
 }
 
 // A web server, as of its latest check-in. `last_change` is an id in `State.changes`.
@@ -51,8 +59,12 @@ pub State is store.Tables
 
 pub const database = saved_state.Database<State>.new()
 
+pub fn State.owns(self, member_id: Str, site_id: Str) -> Bool {
+  @sites.get(site_id)?.owner == member_id
+}
+
 pub fn State.works_on(self, member_id: Str, site_id: Str) -> Bool {
-  @sites.get(site_id) is some(site) and site.owner == member_id
+  @sites.get(site_id) is some(site) and (site.owner == member_id or site.maintainers.has(member_id))
 }
 
 fn State.may_record(self, tx: Tx, site_id: Str) -> Bool {
@@ -72,9 +84,26 @@ pub fn State.remove_site(edit self, edit tx: Tx, id: Str) {
   api_keys.revoke_team_keys(edit tx, id)
 }
 
-// Deletes a removed member's sites. The library calls it as that member.
+// The keys that they made end too, or they could go on dimming the site with false check-ins.
+pub fn State.remove_maintainer(edit self, edit tx: Tx, site_id: Str, member_id: Str) {
+  _ = @sites.update(site_id, site => { site = site.without(member_id) })
+  for key in api_keys.list(tx.members, :team(site_id)) {
+    if key.creator != member_id { continue }
+    api_keys.revoke(edit tx, :team(site_id), key.id) catch _ { panic("a listed key exists") }
+  }
+
+  tx.withhold_stored_responses(member_id)
+}
+
+// Deletes a removed member's sites, and takes them off others'. The library calls it as that
+// member.
 pub fn State.remove_member(edit self, edit tx: Tx, _member_id: Str) {
   for id in @sites.all_with_key(it => it.owner, tx.user_id).keys() { @remove_site(edit tx, id) }
+
+  member_id = copy tx.user_id
+  for id in @sites.all_with_key(it => it.person, member_id).keys() {
+    @remove_maintainer(edit tx, id, member_id)
+  }
 }
 
 pub State is saved_state.Stored {
@@ -84,9 +113,28 @@ pub State is saved_state.Stored {
     // A new table won't compile until it's listed here.
     State { sites, catalogs, policies, costs, servers, changes } = after
 
-    only_own_sites = sites.all_old_rows(before.sites, site => site.owner == tx.user_id)
-      and sites.all_new_values(before.sites, site => site.owner, owner => owner == tx.user_id)
-    tx.guard_rule("only its owner changes a site", only_own_sites)
+    by_its_owner = sites.all_changes(before.sites, (_, old_site, new_site) => {
+      if old_site is some(was) and was.owner != tx.user_id {
+        return was.maintainers.has(tx.user_id) and new_site == was.without(tx.user_id)
+      }
+
+      new_site is none or new_site?.owner == tx.user_id
+    })
+
+    tx.guard_rule("only its owner changes a site, though a maintainer may leave", by_its_owner)
+
+    ranked_by_owner = catalogs.all_changes(before.catalogs, (id, old_row, new_row) => {
+      reader = private_rows.read_as(id)
+      unranked = Catalog.empty().ranking
+      before.owns(tx.user_id, id)
+        or (old_row?.read(reader)?.ranking else unranked)
+          == (new_row?.read(reader)?.ranking else unranked)
+    })
+
+    tx.guard_rule(
+      "only a site's owner ranks its features, or marks them essential",
+      ranked_by_owner,
+    )
 
     by_its_people = catalogs.all_changes(
       before.catalogs,

@@ -1,10 +1,10 @@
 // These tests break each rule in `State.rules` on purpose. The routes never do, so nothing else
 // would notice if a rule were weakened or removed.
 
-// Ann owns the site "soup".
+// Ann owns the site "soup", and Max and Mo maintain it.
 fn sample_state() -> State {
   var state = State {}
-  state.sites.put("soup", Site { name: "Soup", owner: "ann" })
+  state.sites.put("soup", Site { name: "Soup", owner: "ann", maintainers: ["max", "mo"] })
   state
 }
 
@@ -30,8 +30,31 @@ test "only its owner changes a site" {
 
 fn add_catalog(edit state: State) { state.catalogs.put("soup", Private("soup", Catalog.empty())) }
 
+fn set_maintainers(edit state: State, maintainers: List<Text>) {
+  _ = state.sites.update("soup", site => { site.maintainers = maintainers })
+}
+
+test "a maintainer may leave, but not change the site otherwise" {
+  expect is_allowed("max", state => set_maintainers(edit state, ["mo"]))
+  expect not is_allowed("max", state => set_maintainers(edit state, ["max"]))
+  expect not is_allowed("max", state => set_maintainers(edit state, ["mo", "bo"]))
+  expect not is_allowed("max", state => state.sites.remove("soup"))
+}
+
+fn mark_essential(edit state: State) {
+  var marked = Catalog.empty()
+  marked.put("recipes", catalog.Feature { cost_percent: 1 })
+  marked.rank(catalog.Ranking { order: [], essential: ["recipes"] })
+  state.catalogs.put("soup", Private("soup", marked))
+}
+
+test "only a site's owner ranks its features" {
+  expect is_allowed("ann", state => mark_essential(edit state))
+  expect not is_allowed("max", state => mark_essential(edit state))
+}
+
 test "only a site's people change its setup" {
-  expect is_allowed("ann", state => add_catalog(edit state))
+  expect is_allowed(each("ann", "max"), state => add_catalog(edit state))
   expect not is_allowed("bo", state => add_catalog(edit state))
   expect not is_allowed("bo", state => state.policies.put("soup", Private("soup", Policy {})))
 }
