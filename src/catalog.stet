@@ -50,7 +50,7 @@ pub fn Catalog.put(edit self, name: Name, take feature: Feature) {
   claim @ranking == old @ranking
 
   feature.check_modes()
-  if feature.needs.has(name) or @dependents(name).any(other => feature.needs.has(other)) {
+  if feature.needs.has(name) or @dependents_of(name).any(other => feature.needs.has(other)) {
     // Features that need each other could never come back one at a time.
     fail error.conflict("A feature can't need itself, even through others.", code: "circular_need")
   }
@@ -101,7 +101,7 @@ pub fn Catalog.remove(edit self, name: Str) {
     fail error.conflict("That feature is essential.", code: "essential")
   }
 
-  if not @dependents(name).is_empty() {
+  if not @dependents_of(name).is_empty() {
     fail error.conflict("Another feature needs that one.", code: "needed")
   }
 
@@ -133,17 +133,34 @@ pub fn Catalog.weights(self) -> Map<Text, Int> {
   weights
 }
 
-// The features that need this one, directly or through others.
-pub fn Catalog.dependents(self, name: Str) -> Set<Text> {
-  var found = Set<Text>(), pending: List<Text> = [name]
-  while pending.pop() is some(needed) {
-    for other, feature in @features {
-      if not found.has(other) and feature.needs.has(needed) {
-        found.add(other)
-        pending.push(other)
-      }
+// For each feature, those that need it, directly or through others. All are given by their
+// positions in `features`, since comparing names made this the slowest part of a check-in.
+pub fn Catalog.dependents(self) -> List<List<Size>> {
+  var direct = List.filled(@features.size, List<Size>())
+  for at in 0..@features.size {
+    for need in @features.value_at(at).needs {
+      direct[@features.position(need) else panic("a need is a feature")].push(at)
+    }
+  }
+
+  List.filled_by(direct.size, at => reachable(direct, at))
+}
+
+fn reachable(edges: [List<Size>], start: Size) -> List<Size> {
+  var found = List<Size>(), pending: List<Size> = [start], is_found = List.filled(edges.size, false)
+  while pending.pop() is some(at) {
+    for next in edges[at] {
+      if is_found[next] { continue }
+      is_found[next] = true
+      found.push(next)
+      pending.push(next)
     }
   }
 
   found
+}
+
+fn Catalog.dependents_of(self, name: Str) -> List<Text> {
+  at = @features.position(name) else return []
+  @dependents()[at].map(other => copy @features.key_at(other))
 }

@@ -30,7 +30,7 @@ test "a feature can only need others that exist, and never in a circle" {
 
   var longer = blog()
   longer.put("stars", needing("ratings"))
-  expect longer.dependents("comments") == Set.of(["ratings", "stars"])
+  expect longer.dependents_of("comments").sorted() == ["ratings", "stars"]
   expect longer.put("comments", needing("stars")) fails _
 }
 

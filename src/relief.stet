@@ -75,11 +75,10 @@ fn Dial.headroom(self) -> Int { @turning(@start, @lowest).saving }
 fn dials_of(catalog: Catalog, costs: Costs, current: Plan, gauge: Gauge) -> List<Dial> {
   kept = must_stay_on(catalog)
   weights = catalog.weights()
-  ranked = catalog.by_rank()
-  dependents = Map.of(ranked, name => (copy name, catalog.dependents(name)))
-  names = ranked.sorted_by(name => dependents[name].size)
-  names.map(name => {
-    feature = catalog.features[name]
+  dependents = catalog.dependents()
+  order = List.filled_by(dependents.size, at => at).sorted_by(at => dependents[at].size)
+  order.map(at => {
+    (name, feature) = (catalog.features.key_at(at), catalog.features.value_at(at))
     Dial {
       name,
       start: level_of(feature, current.mode(name)),
@@ -88,7 +87,7 @@ fn dials_of(catalog: Catalog, costs: Costs, current: Plan, gauge: Gauge) -> List
         saving: costs.saving(name, feature, level, gauge),
         loss: loss_at(feature, weights[name], level),
       }),
-      dependents: dependents[name].map(other => names.find(other) else panic("all are ranked")),
+      dependents: dependents[at].map(other => order.find(other) else panic("each has a dial")),
     }
   })
 }
