@@ -1,13 +1,18 @@
-// Checks the built server, for what a simulation can't show: real sockets and files, and speed.
+// Runs the largest site through the built server, on real sockets and files, and kills it partway.
 import exec
 import json { Json }
 import settings
 import unix
 import web
 
-data Login is Json { name: Text, password: Text }
 data Joined is Json { token: Text }
 data Created is Json { id: Text }
+data Key is Json { key: Text }
+data CheaperMode is Json { name: Text, cost_percent: Int, worth_percent: Int }
+data Feature is Json { cost_percent: Int, modes: List<CheaperMode>, needs: List<Text> }
+data Ranking is Json { order: List<Text>, essential: List<Text> }
+data CheckIn is Json { server: Text, load_percent: Int, response_ms: Int }
+data Instructions is Json { revision: Int, modes: Map<Text, Text> }
 
 // Starts the server, and waits until it says that it's ready.
 fn start() -> exec.Child {
@@ -18,17 +23,64 @@ fn start() -> exec.Child {
   server
 }
 
+fn longest_name(number: Int) -> Text { "{number}".pad_start(100, 'x') }
+
+fn put(api: web.Client, path: Url, body: Str) {
+  _ = api.request(path, web.Request { method: "PUT", body: :bytes("application/json", body) })
+}
+
+// A hundred features with eight modes each. Each needs all before it, and the tenth is essential.
+fn record_features(api: web.Client, site: Str) {
+  names = List.filled_by(100, i => longest_name(i))
+  modes = List.filled_by(8, i => CheaperMode {
+    name: longest_name(i),
+    cost_percent: 8 - i,
+    worth_percent: 95 - i * i,
+  })
+
+  for at, name in names {
+    feature = Feature { cost_percent: 9, modes, needs: names[..at] }
+    put(api, "/sites/{site}/features/{name}", json.encode(feature))
+  }
+
+  put(api, "/sites/{site}/ranking", json.encode(Ranking {
+    order: names,
+    essential: [copy names[9]],
+  }))
+}
+
+fn check_in(api: web.Client, number: Int, load_percent: Int) -> Instructions {
+  sent = CheckIn { server: longest_name(number), load_percent, response_ms: 100 }
+  api.post_json<Instructions>("/check-ins", json.encode(sent))
+}
+
 fn main() {
   url = settings.url("URL") else panic("URL isn't set")
-  var api = web.Client { site: web.site(url) }, server = start()
-  login = Login { name: "ann", password: "a long password" }
-  token = api.post_json<Joined>("/join", json.encode(login)).token
-  api.auth = web.bearer_from_secret(copy token, url)
+  var owner = web.Client { site: web.site(url) }, server = start()
+  token = owner.post_json<Joined>("/join", `{"name":"ann","password":"a long password"}`).token
+  owner.auth = web.bearer_from_secret(copy token, url)
+  site = owner.post_json<Created>("/sites", `{"name":"Soup"}`).id
+  record_features(owner, site)
 
-  // The account is really on the disk.
+  key = owner.post_json<Key>("/sites/{site}/keys", `{"label":"web"}`).key
+  servers = web.Client { site: web.site(url), auth: web.bearer_from_secret(copy key, url) }
+  given = List.filled_by(1000, i => check_in(servers, i, 10_000_000))
+  for instructions in given {
+    if instructions.revision != 1 { panic("an overloaded server wasn't dimmed") }
+    if List.filled_by(10, i => longest_name(i)).any(name => instructions.modes[name] == "off") {
+      panic("something essential is off")
+    }
+  }
+
   _ = exec.stop(server, :kill, 0s)
   server = start()
-  _ = api.post_json<Created>("/sites", `{"name":"Soup"}`)
+  if check_in(servers, 999, 80) != given[999] { panic("a server's modes were lost") }
+
+  for list in ["features", "ranking", "costs", "servers", "changes"] {
+    _ = owner.get("/sites/{site}/{list}?limit=200")
+  }
+
+  _ = owner.request("/sites/{site}", web.Request { method: "DELETE" })
 
   // On Windows, :term is a kill.
   stopped = exec.stop(server, :term, 10s)
