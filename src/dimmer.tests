@@ -246,3 +246,13 @@ test "a reversal doesn't switch off what was marked essential during its trial" 
   bench.after(10s, 100)
   expect not bench.dimmer.plan.is_off("photos")
 }
+
+test "a restoration is still reversed if another feature was marked essential during its trial" {
+  var bench = blacked_out()
+  _ = bench.time_to_restore()
+  bench.catalog.rank(Ranking { order: [], essential: ["recipes", "search"] })
+  if each(true, false) { expect bench.after(5s, 10) == :adjusted }
+
+  expect bench.after(5s, 100) == :reversed
+  expect bench.dimmer.plan.is_off("photos") and not bench.dimmer.plan.is_off("search")
+}
