@@ -9,12 +9,43 @@
   2, and so on. So one dear feature may go in place of several lesser ones.
 - **Who does what?** The blogger owns the site, and she alone ranks features and marks them
   essential. She may also do whatever her maintainers may.
+- **Who may sign up?** Anyone who can reach the service, and an owner can add any member as a
+  maintainer without asking. A maintainer can leave.
 
 ## Rules that must always hold
 1. A feature that I marked essential is never switched off.
 2. No feature stays on while something that it needs is off.
 3. A restoration that brings the overload back is reversed.
 4. After that, the wait before it's tried again grows, but never past the limit that I set.
-5. Features come back one at a time, and never while the server is overloaded.
+5. Features come back one at a time, and never while the server is overloaded, unless an edit of
+   the features or the ranking calls for it.
 6. An overloaded server gets the relief that it needs, and I lose little for it.
 7. Nobody else can see or change my site.
+
+## Other rules
+- What an essential feature needs is never off either.
+- An edit reaches a server at its next check-in. What now has to be on comes back at once, in its
+  cheapest mode, and what now lacks a need goes off. A removed mode gives way to the cheapest one
+  that's left, or to full.
+- Features can't need each other in a circle, and one that's essential or needed can't be removed.
+- Unranked features come last, in order of name. A feature that's removed and recorded again gets its
+  rank back, unless the ranking was replaced in between.
+- Each mode has to cost less than the one before it, and be worth no more.
+- If no plan gives enough relief, everything goes as low as it may.
+- If only the response time is over its limit, one change asks for at most a third of the work.
+- Restorations that are expected to stay within 90% of the limits go first, by value for cost. One
+  that isn't is only tried after the server has been calm for `longest_wait_seconds`. A reversed one
+  is tried again when its wait is over and the server is calm, whatever is expected.
+- A trial ends only at a check-in, so one that's overloaded after a long silence still reverses it.
+  Passing a trial resets the feature's wait.
+- A measurement moves an estimate halfway. Nothing is learned from a reading under 10, from one that
+  comes over five minutes after the change settled, or if the dimmer modes read over 10% worse.
+  Response times teach nothing while the load is over its limit.
+- Changing a feature's guessed costs or its modes' names forgets what was learned about it.
+- A server that reports any revision but the latest is sent its modes again, and isn't dimmed further
+  until it has run them.
+- Check-ins ignore the idempotency-key header, so that a repeat gets today's modes.
+- A name has 1 to 100 ASCII letters, digits, dashes, underscores or dots, and doesn't begin with a dot.
+- A member owns at most 10 sites. A site has at most 100 features of 8 cheaper modes each, 20
+  maintainers, 100 keys and 1,000 servers, and keeps its latest 1,000 changes. When it's full of
+  servers, those that have been silent for a day are forgotten to make room.

@@ -2,3 +2,119 @@
 
 An HTTP service that tells overloaded web servers which optional features to switch off. It learns
 what each one costs, and restores them cautiously.
+
+A blogger ranks her site's features and marks the essential ones, and her maintainer records their
+cheaper modes and what they need. Each web server checks in with its load and response time, and is
+told which mode to run each feature in.
+
+## Running it
+
+    stet build
+    tmp/main
+
+It listens on `HOST` (127.0.0.1) and `PORT` (8080), and keeps its data in the folder `DATA` (data).
+To serve it under a public name, list that in `HOSTS`, and put it behind a proxy that ends TLS.
+
+## Trying it
+
+```sh
+API=http://127.0.0.1:8080
+TOKEN=$(curl -s $API/join --json '{"name":"ann","password":"a long password"}' | jq -r .token)
+as_ann() { curl -s -H "Authorization: Bearer $TOKEN" "$@"; }
+SITE=$API/sites/$(as_ann $API/sites --json '{"name":"Soup and bread"}' | jq -r .id)
+
+as_ann -X PUT $SITE/features/recipes --json '{"cost_percent":20}'
+as_ann -X PUT $SITE/features/comments --json '{"cost_percent":15}'
+as_ann -X PUT $SITE/features/ratings --json '{"cost_percent":5,"needs":["comments"]}'
+as_ann -X PUT $SITE/features/photos --json \
+  '{"cost_percent":30,"modes":[{"name":"small","cost_percent":10,"worth_percent":80}]}'
+as_ann -X PUT $SITE/ranking --json \
+  '{"order":["recipes","photos","comments","ratings"],"essential":["recipes"]}'
+
+KEY=$(as_ann $SITE/keys --json '{"label":"web servers"}' | jq -r .key)
+curl -s $API/check-ins -H "Authorization: Bearer $KEY" --json \
+  '{"server":"web-1","load_percent":100,"response_ms":900,"requests_per_minute":6000,"revision":0}'
+```
+
+The last reply is:
+
+    {"revision":1,"modes":{"recipes":"full","comments":"full","ratings":"off","photos":"small"}}
+
+## Checking in
+
+A server should check in every 10 to 15 seconds, and keep its last modes if a call fails. All the
+numbers are whole.
+
+| Field | Meaning |
+|-|-|
+| `server` | Its name, which it chooses |
+| `load_percent` | A share of its capacity. Report over 100 when work is queueing, since that says how much relief it needs |
+| `response_ms` | A recent response time, such as the 95th percentile. Measure both over no more than `settle_seconds` |
+| `requests_per_minute` | Optional. It lets a change's effect be told apart from a change in traffic |
+| `revision` | Optional. That of the modes that it's running, or 0 when it starts. It keeps a lost reply from looking like a change that did nothing |
+
+- **Over a limit,** the server is given modes that should bring it to 90% of that limit, for little
+  loss of value. If it's still over once that has settled, more goes.
+- **Each change is measured** by the readings on either side, which correct the maintainer's guesses
+  for all of the site's servers.
+- **Once it's calm,** one feature goes up by one mode, on trial. If the overload returns during the
+  trial, that's reversed at once, and the feature's wait doubles, up to the limit.
+
+## Routes
+
+Send a token or a key as `Authorization: Bearer …`. An error is `{"error": code, "message": text}`.
+A list marked * has pages: pass `?limit=`, and the last page's `next` as `?from=`.
+
+| Route | Who | What |
+|-|-|-|
+| `POST /join`, `POST /login` | anyone | Takes `name` and `password`, and returns a `token` |
+| `POST /logout`, `DELETE /me` | a member | Ends the session, or deletes the account and its sites |
+| `POST /sites`, `GET /sites`* | a member | Makes a site from a `name`, or lists those that they work on |
+| `POST /check-ins` | a site's key | Takes a reading, and returns the modes |
+| `GET /healthz` | anyone | Says that the service is up |
+
+The rest are under `/sites/ID`. The owner may use them all, and a maintainer those not marked.
+
+| Route | What |
+|-|-|
+| `DELETE` (owner) | Deletes the site |
+| `GET /maintainers`, `POST /maintainers` (owner) | Lists them, or adds a member by `name` |
+| `DELETE /maintainers/ID` (owner, or that maintainer) | Removes one, **and revokes the keys that they made** |
+| `GET /features`, `PUT` or `DELETE /features/NAME` | `cost_percent` guesses at its share of a server's work with everything on. `modes` go from best to cheapest, and `worth_percent` is how much of the value each keeps |
+| `GET /ranking`, `PUT /ranking` (owner) | `order` begins with the most valued, and `essential` lists those that are never off |
+| `GET` or `PATCH /policy` | The settings below |
+| `GET` or `POST /keys`, `DELETE /keys/ID` | A new key takes a `label`, and the `password` if the login is over ten minutes old |
+| `GET /servers`*, `DELETE /servers/NAME` | Each server's reading, modes, trial and waits, or forgets one |
+| `GET /costs` | What each mode is thought to save, and how often that was measured |
+| `GET /changes`* | The latest changes, with the readings before and after |
+
+| Setting | Default | Meaning |
+|-|-|-|
+| `max_load_percent`, `max_response_ms` | 85, 1000 | A server that's past either is overloaded |
+| `settle_seconds` | 30 | How long a change takes to show in the readings |
+| `calm_seconds` | 120 | How long without overload before anything is restored |
+| `trial_seconds` | 120 | How long an overload is blamed on a restoration |
+| `first_wait_seconds`, `longest_wait_seconds` | 300, 3600 | The wait after a first reversal, and the most that it grows to |
+
+## What's proved, and what's only tested
+
+Proved, for any features, readings and times:
+- The modes that are worked out for a check-in never have an essential feature off, or a feature on
+  while something that it needs is off.
+- An overloaded reading during a trial takes every feature at least as low as it was before that
+  restoration. The feature's new wait is longer than its last one or is at the limit, and is never
+  over the limit.
+- A feature isn't restored before its wait is over, or while the server is overloaded. Only one is
+  restored at a time, and the next only after a full trial.
+
+The last two leave out a check-in at which an edit of the features or the ranking has made the
+earlier modes break the first rule. Those cases are tested.
+
+Only tested:
+- That an overloaded server gets relief, that features come back, and that costs are learned. Whole
+  spikes are played against simulated servers.
+- That little value is lost. By the estimates, it's the least possible on generated sites of up to
+  six features, and within a tenth of that on sites of up to 100 that have no dependencies.
+- That a check-in uses the right site's features and the right server's record, and that modes,
+  trials and waits outlast a crash.
+- That nobody sees another's site. Who may change a site's data is also checked on every write.
