@@ -159,6 +159,8 @@ fn Search.explore(edit self, dials: [Dial], edit choice: Choice, at: Size, headr
   for level in dial.start..=dial.lowest {
     if level == dial.off() and not can_go_off { continue }
     choice.turn(dials, at, level)
+
+    // allow(deep-input): it goes one level for each feature, and a site has at most 100.
     @explore(dials, edit choice, at + 1, headroom - dial.headroom())
   }
 

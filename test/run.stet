@@ -39,7 +39,7 @@ fn record_features(api: web.Client, site: Str) {
   })
 
   for at, name in names {
-    feature = Feature { cost_percent: 9, modes, needs: names[..at] }
+    feature = Feature { cost_percent: 9, modes: copy modes, needs: copy names[..at] }
     put(api, "/sites/{site}/features/{name}", json.encode(feature))
   }
 
