@@ -3,7 +3,7 @@
 import server/store
 import ./catalog { Catalog }
 import ./costs { Costs, Sample }
-import ./plan { Plan, is_as_dim, is_safe, level_of }
+import ./plan { Plan, is_as_dim, is_as_dim_as_allowed, is_required, is_safe, level_of }
 import ./policy { Gauge, Policy, Reading, Seconds, is_overloaded }
 import ./relief
 import ./restoration { Candidate }
@@ -58,7 +58,8 @@ pub fn Dimmer.check_in(
 ) -> Outcome {
   claim is_safe(catalog, @plan)
 
-  // An overloaded server is never given more to do, unless an edit calls for it.
+  // An overloaded server is never given more to do, but for what an edit has made required.
+  claim if is_overloaded(policy, report.reading) { is_as_dim_as_allowed(catalog, @plan, old @plan) }
   claim if is_overloaded(policy, report.reading) and is_safe(catalog, old @plan) {
     is_as_dim(catalog, @plan, old @plan)
   }
@@ -66,6 +67,7 @@ pub fn Dimmer.check_in(
   // A restoration that brings the overload back is reversed, and has to wait longer than last time.
   claim if is_overloaded(policy, report.reading) and old @trial is some(trial) {
     @trial is none
+      and is_as_dim_as_allowed(catalog, @plan, trial.previous)
       and (if is_safe(catalog, trial.previous) { is_as_dim(catalog, @plan, trial.previous) })
       and @holds.get(trial.feature) is some(hold)
       and hold.since == report.at
@@ -75,12 +77,15 @@ pub fn Dimmer.check_in(
       }
   }
 
-  // Whatever comes back is put on trial, so it's the only one. Its own wait is over, and so is the
-  // trial of the one before it.
+  // Whatever comes back without being required goes up one level and is put on trial, so it's the
+  // only one. Its own wait is over, and so is the trial of the one before it.
   claim every name, feature in catalog.features {
-    if is_safe(catalog, old @plan)
-        and level_of(feature, @plan.mode(name)) < level_of(feature, (old @plan).mode(name)) {
-      @trial is some(trial)
+    (from, to) = (level_of(feature, (old @plan).mode(name)), level_of(feature, @plan.mode(name)))
+    is_forced =
+      from > feature.modes.size and is_required(catalog, name) and to == feature.modes.size
+    if to < from and (is_safe(catalog, old @plan) or not is_forced) {
+      to == from - 1
+        and @trial is some(trial)
         and trial.feature == name
         and @changed_at == report.at
         and is_safe(catalog, trial.previous)
@@ -196,6 +201,7 @@ fn Dimmer.decide(
 
   previous = replace(edit @plan, @plan.made_safe(catalog))
   if @plan != previous { return :adjusted }
+  prove is_safe(catalog, previous)  // So the steps below never meet an edit.
   if not @is_settled(policy, report.at) { return none }
 
   if overload is some(gauge) {

@@ -256,3 +256,20 @@ test "a restoration is still reversed if another feature was marked essential du
   expect bench.after(5s, 100) == :reversed
   expect bench.dimmer.plan.is_off("photos") and not bench.dimmer.plan.is_off("search")
 }
+
+test "an essential mark in a spike brings back that feature's needs, and ends no wait" {
+  var bench = blacked_out()
+  _ = bench.time_to_restore()
+  expect bench.after(10s, 100) == :reversed
+  holds = copy bench.dimmer.holds
+  bench.catalog.rank(Ranking { order: [], essential: ["recipes", "ratings"] })
+  expect bench.after(each(1s, 2h), each(10, 5000)) == :adjusted
+  expect bench.dimmer.plan == plan_of([("photos", :off), ("search", :off)])
+  expect bench.dimmer.holds == holds and bench.dimmer.trial is none
+}
+
+test "a feature that's marked essential during its trial still goes back to its cheapest mode" {
+  var bench = on_trial()
+  bench.catalog.rank(Ranking { order: [], essential: ["recipes", "photos"] })
+  expect bench.after(5s, 100) == :reversed and bench.dimmer.plan == small_photos
+}

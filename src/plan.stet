@@ -73,8 +73,37 @@ pub spec fn is_as_dim(catalog: Catalog, plan: Plan, other: Plan) -> Bool {
   }
 }
 
+// The feature is essential, or an essential one needs it, directly or through others.
+pub spec fn is_required(catalog: Catalog, name: Str) -> Bool {
+  opaque
+  every names: Set<Text> { not is_self_sufficient(catalog, names) or names.has(name) }
+}
+
+// These features include the essential ones, and need no others.
+spec fn is_self_sufficient(catalog: Catalog, names: Set<Text>) -> Bool {
+  (every name in catalog.ranking.essential { names.has(name) })
+    and every name, feature in catalog.features {
+      not names.has(name) or every need in feature.needs { names.has(need) }
+    }
+}
+
+// How far down a feature may go: off, or to its cheapest mode if it's required.
+pub spec fn lowest_level(catalog: Catalog, name: Str, feature: Feature) -> Int {
+  feature.modes.size + if is_required(catalog, name) { 0 } else { 1 }
+}
+
+// Like `is_as_dim`, but `other` may be from before an edit. If it has a feature off that's now
+// required, that one is in its cheapest mode.
+pub spec fn is_as_dim_as_allowed(catalog: Catalog, plan: Plan, other: Plan) -> Bool {
+  every name, feature in catalog.features {
+    level_of(feature, plan.mode(name))
+      >= min(level_of(feature, other.mode(name)), lowest_level(catalog, name, feature))
+  }
+}
+
 // The essential features, and all that they need, directly or through others.
 pub fn must_stay_on(catalog: Catalog) -> Set<Text> {
+  claim every name: Text { result.has(name) == is_required(catalog, name) }
   claim every name in catalog.ranking.essential { result.has(name) }
   claim every name, feature in catalog.features {
     if result.has(name) {
@@ -91,6 +120,7 @@ pub fn must_stay_on(catalog: Catalog) -> Set<Text> {
   var kept = Set.of(catalog.ranking.essential)
   while missing_need(catalog, kept) is some(need) {
     invariant every name in catalog.ranking.essential { kept.has(name) }
+    invariant every name in kept { is_required(catalog, name) }
     invariant every plan: Plan {
       if is_safe(catalog, plan) {
         every name in kept { not plan.is_off(name) }
@@ -100,6 +130,7 @@ pub fn must_stay_on(catalog: Catalog) -> Set<Text> {
     kept.add(need)
   }
 
+  prove is_self_sufficient(catalog, kept)
   kept
 }
 
@@ -130,6 +161,7 @@ fn Plan.stranded(self, catalog: Catalog) -> Text? {
 // was made. What has to be on comes back in its cheapest mode, and what has lost a need goes off.
 pub fn Plan.made_safe(self, catalog: Catalog) -> Plan {
   claim is_safe(catalog, result)
+  claim is_as_dim_as_allowed(catalog, result, self)
   claim if is_safe(catalog, self) {
     is_as_dim(catalog, result, self) and is_as_dim(catalog, self, result)
   }
@@ -186,9 +218,11 @@ fn Plan.with_all_on(self, catalog: Catalog, kept: Set<Text>) -> Plan {
   plan
 }
 
-// Returns a safe plan in which each feature is at least as dim as in both of these.
+// Returns a safe plan in which each feature is at least as dim as in both of these, if it may be.
 pub fn Plan.dimmed_to(self, catalog: Catalog, wanted: Plan) -> Plan {
   claim is_safe(catalog, result)
+  claim is_as_dim_as_allowed(catalog, result, self)
+  claim is_as_dim_as_allowed(catalog, result, wanted)
   claim if is_safe(catalog, self) { is_as_dim(catalog, result, self) }
   claim if is_safe(catalog, wanted) { is_as_dim(catalog, result, wanted) }
 
@@ -198,6 +232,9 @@ pub fn Plan.dimmed_to(self, catalog: Catalog, wanted: Plan) -> Plan {
     both.set(name, mode_at(feature, level))
   }
 
+  // These steps only make the proof quicker.
+  prove is_as_dim(catalog, both, self)
+  prove is_as_dim(catalog, both, wanted)
   both.made_safe(catalog)
 }
 
@@ -205,6 +242,8 @@ pub fn Plan.dimmed_to(self, catalog: Catalog, wanted: Plan) -> Plan {
 pub fn Plan.with_restored(self, catalog: Catalog, name: Str) -> Plan? {
   claim if result is some(brighter) {
     (if is_safe(catalog, self) { is_safe(catalog, brighter) })
+      and catalog.features.get(name) is some(feature)
+      and level_of(feature, brighter.mode(name)) == level_of(feature, @mode(name)) - 1
       and every other: Text { other == name or brighter.mode(other) == @mode(other) }
   }
 
