@@ -27,6 +27,9 @@
 - An edit reaches a server at its next check-in. What now has to be on comes back at once, in its
   cheapest mode, and what now lacks a need goes off. A removed mode gives way to the cheapest one
   that's left, or to full.
+- An edit doesn't put off relief. If the server is overloaded and its last change has settled, that
+  same check-in also gives up enough to pay for what came back, unless the edit or a reversal has
+  already taken something away.
 - Features can't need each other in a circle, and one that's essential or needed can't be removed.
 - Unranked features come last, in order of name. A feature that's removed and recorded again gets its
   rank back, unless the ranking was replaced in between.

@@ -193,21 +193,26 @@ fn Dimmer.decide(
 ) -> ChangeKind? {
   claim is_safe(catalog, @plan)
 
-  overload = policy.overload(report.reading)
-  if overload is not none and @trial.take() is some(trial) {
-    @reverse(catalog, policy, trial, report.at)
-    return :reversed
+  previous = replace(edit @plan, @plan.made_safe(catalog))
+  is_adjusted = @plan != previous
+
+  if policy.overload(report.reading) is some(gauge) {
+    if @trial.take() is some(trial) {
+      @reverse(catalog, policy, trial, report.at)
+      if @plan.gives_up_more(catalog, previous) { return :reversed }
+    }
+
+    // An edit can leave a reversal nothing to take back, or add to the work. Neither is relief.
+    if @is_settled(policy, report.at) and not @plan.gives_up_more(catalog, previous) {
+      @dim(catalog, policy, costs, Sample { plan: previous, reading: report.reading }, gauge)
+    }
+
+    return if is_adjusted { :adjusted } else { :dimmed }
   }
 
-  previous = replace(edit @plan, @plan.made_safe(catalog))
-  if @plan != previous { return :adjusted }
+  if is_adjusted { return :adjusted }
   prove is_safe(catalog, previous)  // So the steps below never meet an edit.
   if not @is_settled(policy, report.at) { return none }
-
-  if overload is some(gauge) {
-    @dim(catalog, policy, costs, report.reading, gauge)
-    return :dimmed
-  }
 
   if @trial is some(trial) {
     if not has_passed(policy.trial_seconds, @changed_at, report.at) { return none }
@@ -224,15 +229,18 @@ fn Dimmer.reverse(edit self, catalog: Catalog, policy: Policy, trial: Trial, now
   @holds[trial.feature] = Hold { since: now, wait }
 }
 
+// Asks for the relief that the reading calls for, and for whatever an edit has brought back since.
 fn Dimmer.dim(
   edit self,
   catalog: Catalog,
   policy: Policy,
   costs: Costs,
-  reading: Reading,
+  overloaded: Sample,
   gauge: Gauge,
 ) {
-  goal = relief.needed(policy, reading, gauge, costs.work(catalog, @plan, gauge))
+  work = costs.work(catalog, overloaded.plan, gauge)
+  added = costs.work(catalog, @plan, gauge) - work
+  goal = relief.needed(policy, overloaded.reading, gauge, work) + max(added, 0)
   @plan = @plan.dimmed_to(catalog, relief.propose(catalog, costs, @plan, gauge, goal))
 }
 

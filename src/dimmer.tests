@@ -273,3 +273,43 @@ test "a feature that's marked essential during its trial still goes back to its 
   bench.catalog.rank(Ranking { order: [], essential: ["recipes", "photos"] })
   expect bench.after(5s, 100) == :reversed and bench.dimmer.plan == small_photos
 }
+
+// ## Edits don't hold up relief
+
+fn without_search() -> Bench {
+  var bench = Bench {}
+  bench.after(0s, 110)
+  expect bench.dimmer.plan == plan_of([("photos", :cheaper("small")), ("search", :off)])
+  bench
+}
+
+test "a settled server gives up enough to pay for a feature that's newly essential" {
+  var bench = without_search()
+  bench.catalog.rank(Ranking { order: [], essential: ["recipes", "search"] })
+
+  // One more step would do for this reading, but not with the search on top of it.
+  expect bench.after(10m, 86) == :adjusted
+  expect bench.dimmer.plan == plan_of([("photos", :off), ("comments", :off), ("ratings", :off)])
+}
+
+test "removing a feature that's off doesn't put off the next dimming" {
+  var bench = without_search()
+  bench.catalog.remove("search")
+  expect bench.after(30s, 500) == :adjusted and bench.dimmer.plan.is_off("photos")
+}
+
+test "if an edit has switched something off, that settles before more goes" {
+  var bench = without_search()
+  bench.catalog.put("ratings", samples.feature(`{"cost_percent":5,"needs":["search"]}`))
+  expect bench.after(30s, 500) == :adjusted
+  expect bench.dimmer.plan
+    == plan_of([("photos", :cheaper("small")), ("search", :off), ("ratings", :off)])
+}
+
+test "if an edit has left a reversal nothing to take back, something else goes at once" {
+  var bench = on_trial()
+  bench.catalog.put("photos", samples.feature(`{"cost_percent":30}`))
+  bench.catalog.rank(Ranking { order: [], essential: ["recipes", "photos"] })
+  expect bench.after(30s, 500) == :dimmed and bench.dimmer.plan.is_off("search")
+  expect bench.dimmer.holds.has("photos") and bench.dimmer.trial is none
+}

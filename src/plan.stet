@@ -73,6 +73,15 @@ pub spec fn is_as_dim(catalog: Catalog, plan: Plan, other: Plan) -> Bool {
   }
 }
 
+// Whether any feature is in a worse mode than it is in `other`.
+pub fn Plan.gives_up_more(self, catalog: Catalog, other: Plan) -> Bool {
+  claim result == not is_as_dim(catalog, other, self)
+
+  catalog.features.any((name, feature) => {
+    level_of(feature, @mode(name)) > level_of(feature, other.mode(name))
+  })
+}
+
 // The feature is essential, or an essential one needs it, directly or through others.
 pub spec fn is_required(catalog: Catalog, name: Str) -> Bool {
   opaque
