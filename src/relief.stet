@@ -1,5 +1,5 @@
-// Chooses what to give up for an overloaded server. This is a knapsack problem, so it makes a
-// greedy choice, and then searches for a better one for a limited time. It only proposes a plan,
+// Chooses what to give up for an overloaded server. This is a knapsack problem, so it makes
+// greedy choices, and then searches for a better one for a limited time. It only proposes a plan,
 // and `Plan.dimmed_to` makes sure that it's safe.
 import ./catalog { Catalog, Feature }
 import ./costs { Costs }
@@ -9,6 +9,9 @@ import ./policy { Gauge, Policy, Reading }
 // Enough to try every plan for ten features that have a cheaper mode each. Other check-ins wait for
 // the search, so it can't run for long.
 const max_search_steps = 100_000
+
+// The greedy choices use up those steps too, at about this rate.
+const lookups_per_step = 5
 
 // How much of the whole has to be saved to bring a server that does `work` down to its target.
 pub fn needed(policy: Policy, reading: Reading, gauge: Gauge, work: Int) -> Int {
@@ -39,7 +42,10 @@ pub fn loss_at(feature: Feature, weight: Int, level: Size) -> Int {
 pub fn propose(catalog: Catalog, costs: Costs, current: Plan, gauge: Gauge, goal: Int) -> Plan {
   dials = dials_of(catalog, costs, current, gauge)
   var start = Choice { levels: dials.map(dial => dial.start) }
-  var search = Search { goal, best: greedy(dials, start, goal), steps_left: max_search_steps }
+  var lookups = 0
+  best = best_greedy(dials, start, goal, edit lookups)
+  steps_left = max(max_search_steps - lookups / lookups_per_step, 0)
+  var search = Search { goal, best, steps_left }
   search.explore(dials, edit start, 0, dials.sum(dial => dial.headroom()))
 
   var proposed = Plan {}
@@ -112,12 +118,42 @@ fn Choice.effect_of(self, dials: [Dial], at: Size, level: Size) -> Effect {
   effect
 }
 
+fn Choice.turn_down(edit self, dials: [Dial], at: Size, level: Size) {
+  @turn(dials, at, level)
+  if level == dials[at].off() {
+    for other in dials[at].dependents { @turn(dials, other, dials[other].off()) }
+  }
+}
+
+// A greedy choice weighs one turn at a time, so it misses that once a valued feature is off, all
+// that it needs can go for little more, and that a large turn can make earlier ones needless. So
+// this also tries starting with each feature off, and builds on the starts that do better.
+fn best_greedy(dials: [Dial], start: Choice, goal: Int, edit lookups: Int) -> Choice {
+  var base = copy start, best = greedy(dials, start, goal, edit lookups)
+  for at, dial in dials {
+    if lookups >= max_search_steps * lookups_per_step { break }
+    if dial.lowest != dial.off() { continue }
+
+    var opening = copy base
+    opening.turn_down(dials, at, dial.off())
+    if opening.effect.loss >= best.effect.loss { continue }
+    rival = greedy(dials, opening, goal, edit lookups)
+    if rival.effect.loss < best.effect.loss {
+      best = rival
+      base = opening
+    }
+  }
+
+  best
+}
+
 // Keeps making the turn that loses the least for each bit of the saving that's still needed.
-fn greedy(dials: [Dial], start: Choice, goal: Int) -> Choice {
+fn greedy(dials: [Dial], start: Choice, goal: Int, edit lookups: Int) -> Choice {
   var choice = copy start
   while choice.effect.saving < goal {
     var best: (Size, Size, Effect)? = none
     for at, dial in dials {
+      lookups += dial.effects.size + dial.dependents.size
       for level in choice.levels[at] + 1..=dial.lowest {
         effect = choice.effect_of(dials, at, level)
         useful = Effect { ..effect, saving: min(effect.saving, goal - choice.effect.saving) }
@@ -131,10 +167,7 @@ fn greedy(dials: [Dial], start: Choice, goal: Int) -> Choice {
     }
 
     (at, level, _) = best else break
-    choice.turn(dials, at, level)
-    if level == dials[at].off() {
-      for other in dials[at].dependents { choice.turn(dials, other, dials[other].off()) }
-    }
+    choice.turn_down(dials, at, level)
   }
 
   choice
