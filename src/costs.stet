@@ -55,6 +55,8 @@ pub fn Costs.saving(self, name: Str, feature: Feature, level: Size, gauge: Gauge
 
 // The share of the whole that a server still does under this plan.
 pub fn Costs.work(self, catalog: Catalog, plan: Plan, gauge: Gauge) -> Int {
+  claim result > 0
+
   var left = whole
   for name, feature in catalog.features {
     left -= @saving(name, feature, level_of(feature, plan.mode(name)), gauge)

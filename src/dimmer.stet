@@ -3,7 +3,10 @@
 import server/store
 import ./catalog { Catalog }
 import ./costs { Costs, Sample }
-import ./plan { Plan, is_as_dim, is_as_dim_as_allowed, is_required, is_safe, level_of }
+import ./plan {
+  Plan, has_more_to_give, is_as_dim, is_as_dim_as_allowed, is_required, is_safe, level_of,
+  loses_only_stranded,
+}
 import ./policy { Gauge, Policy, Reading, Seconds, is_overloaded }
 import ./relief
 import ./restoration { Candidate }
@@ -64,6 +67,23 @@ pub fn Dimmer.check_in(
     is_as_dim(catalog, @plan, old @plan)
   }
 
+  // An overloaded server that has settled gives something up, as long as there's anything left.
+  claim if is_overloaded(policy, report.reading) and has_settled(old self, policy, report) {
+    not has_more_to_give(catalog, old @plan) or not is_as_dim(catalog, old @plan, @plan)
+  }
+
+  // Only a new plan, or a server that lacks the latest one, starts the settling time again.
+  claim @revision == old @revision + if @plan == old @plan { 0 } else { 1 }
+  claim @changed_at
+    == if @plan == old @plan and is_up_to_date(old self, report) {
+      min(old @changed_at, report.at)
+    } else {
+      report.at
+    }
+
+  // A server within its limits loses nothing, but for a feature whose need an edit has left off.
+  claim is_overloaded(policy, report.reading) or loses_only_stranded(catalog, @plan, old @plan)
+
   // A restoration that brings the overload back is reversed, and has to wait longer than last time.
   claim if is_overloaded(policy, report.reading) and old @trial is some(trial) {
     @trial is none
@@ -122,6 +142,16 @@ pub fn Dimmer.check_in(
   @changed_at = report.at
   @unmeasured = kind.map(it => Unmeasured { kind: it, at: report.at, before })
   Outcome { was_measurement, change: kind }
+}
+
+// The server is running its latest modes, as far as it says.
+spec fn is_up_to_date(dimmer: Dimmer, report: Report) -> Bool {
+  report.running is none or report.running == dimmer.revision
+}
+
+spec fn has_settled(dimmer: Dimmer, policy: Policy, report: Report) -> Bool {
+  is_up_to_date(dimmer, report)
+    and (report.at - dimmer.changed_at).ms() >= policy.settle_seconds * 1000
 }
 
 spec fn is_watching(dimmer: Dimmer, policy: Policy, now: Moment) -> Bool {
@@ -238,6 +268,11 @@ fn Dimmer.dim(
   overloaded: Sample,
   gauge: Gauge,
 ) {
+  proved require is_safe(catalog, @plan)
+  claim is_safe(catalog, @plan) and is_as_dim(catalog, @plan, old @plan)
+  claim if has_more_to_give(catalog, old @plan) { not is_as_dim(catalog, old @plan, @plan) }
+  claim identical(self, Dimmer { ..old self, plan: @plan })
+
   work = costs.work(catalog, overloaded.plan, gauge)
   added = costs.work(catalog, @plan, gauge) - work
   goal = relief.needed(policy, overloaded.reading, gauge, work) + max(added, 0)
@@ -252,6 +287,17 @@ fn Dimmer.restore(
   costs: Costs,
   report: Report,
 ) -> Bool {
+  claim identical(self, Dimmer { ..old self, plan: @plan, trial: @trial })
+  claim if result {
+    @trial is some(trial)
+      and identical(trial.previous, old @plan)
+      and (old @plan).with_restored(catalog, trial.feature) is some(brighter)
+      and identical(@plan, brighter)
+      and not is_waiting(old self, policy, trial.feature, report.at)
+  } else {
+    identical(self, old self)
+  }
+
   for candidate in restoration.candidates(catalog, policy, costs, @plan, report.reading) {
     if not @is_due(policy, candidate, report.at) { continue }
     brighter = @plan.with_restored(catalog, candidate.feature) else continue

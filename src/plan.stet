@@ -73,6 +73,14 @@ pub spec fn is_as_dim(catalog: Catalog, plan: Plan, other: Plan) -> Bool {
   }
 }
 
+// Any feature that's in a worse mode than it was `before` is off, because something it needs is.
+pub spec fn loses_only_stranded(catalog: Catalog, plan: Plan, before: Plan) -> Bool {
+  every name, feature in catalog.features {
+    level_of(feature, plan.mode(name)) <= level_of(feature, before.mode(name))
+      or (plan.is_off(name) and any need in feature.needs { plan.is_off(need) })
+  }
+}
+
 // Whether any feature is in a worse mode than it is in `other`.
 pub fn Plan.gives_up_more(self, catalog: Catalog, other: Plan) -> Bool {
   claim result == not is_as_dim(catalog, other, self)
@@ -99,6 +107,12 @@ spec fn is_self_sufficient(catalog: Catalog, names: Set<Text>) -> Bool {
 // How far down a feature may go: off, or to its cheapest mode if it's required.
 pub spec fn lowest_level(catalog: Catalog, name: Str, feature: Feature) -> Int {
   feature.modes.size + if is_required(catalog, name) { 0 } else { 1 }
+}
+
+pub spec fn has_more_to_give(catalog: Catalog, plan: Plan) -> Bool {
+  any name, feature in catalog.features {
+    level_of(feature, plan.mode(name)) < lowest_level(catalog, name, feature)
+  }
 }
 
 // Like `is_as_dim`, but `other` may be from before an edit. If it has a feature off that's now
@@ -157,7 +171,13 @@ fn missing_need(catalog: Catalog, names: Set<Text>) -> Text? {
 
 // Finds a feature that's on while something that it needs is off.
 fn Plan.stranded(self, catalog: Catalog) -> Text? {
-  claim if is_safe(catalog, self) { result is none }
+  claim (result is none) == every name, feature in catalog.features {
+    @is_off(name) or every need in feature.needs { not @is_off(need) }
+  }
+
+  claim if result is some(name) {
+    catalog.features.get(name) is some(feature) and any need in feature.needs { @is_off(need) }
+  }
 
   for name, feature in catalog.features {
     if not @is_off(name) and feature.needs.any(need => @is_off(need)) { return name }
@@ -171,6 +191,7 @@ fn Plan.stranded(self, catalog: Catalog) -> Text? {
 pub fn Plan.made_safe(self, catalog: Catalog) -> Plan {
   claim is_safe(catalog, result)
   claim is_as_dim_as_allowed(catalog, result, self)
+  claim loses_only_stranded(catalog, result, self)
   claim if is_safe(catalog, self) {
     is_as_dim(catalog, result, self) and is_as_dim(catalog, self, result)
   }
@@ -196,8 +217,10 @@ pub fn Plan.made_safe(self, catalog: Catalog) -> Plan {
   while safe.stranded(catalog) is some(name) {
     invariant every other in kept { not safe.is_off(other) }
     invariant is_as_dim(catalog, safe, start)
+    invariant loses_only_stranded(catalog, safe, self)
     invariant if is_safe(catalog, self) { identical(safe, start) }
 
+    prove not kept.has(name)  // What it needs would be kept too, and so be on.
     safe.set(name, :off)
   }
 

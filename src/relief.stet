@@ -3,7 +3,9 @@
 // and `Plan.dimmed_to` makes sure that it's safe.
 import ./catalog { Catalog, Feature }
 import ./costs { Costs }
-import ./plan { Plan, level_of, mode_at, must_stay_on }
+import ./plan {
+  Plan, has_more_to_give, is_as_dim, is_safe, level_of, lowest_level, mode_at, must_stay_on,
+}
 import ./policy { Gauge, Policy, Reading }
 
 // Enough to try every plan for ten features that have a cheaper mode each. Other check-ins wait for
@@ -16,6 +18,7 @@ const lookups_per_step = 5
 // How much of the whole has to be saved to bring a server that does `work` down to its target.
 pub fn needed(policy: Policy, reading: Reading, gauge: Gauge, work: Int) -> Int {
   require reading.on(gauge) > policy.target(gauge)
+  claim if work > 0 { result > 0 }
 
   excess = reading.on(gauge) - policy.target(gauge)
   in_proportion = (work * excess).ceil_div(reading.on(gauge))
@@ -40,16 +43,34 @@ pub fn loss_at(feature: Feature, weight: Int, level: Size) -> Int {
 // Returns a plan that saves at least `goal` more than `current` does, for little loss of value. If
 // none does, it returns the dimmest.
 pub fn propose(catalog: Catalog, costs: Costs, current: Plan, gauge: Gauge, goal: Int) -> Plan {
+  proved require is_safe(catalog, current)
+  claim every name, feature in catalog.features {
+    level_of(feature, current.mode(name))
+      <= level_of(feature, result.mode(name))
+      <= lowest_level(catalog, name, feature)
+  }
+
+  claim if goal > 0 and has_more_to_give(catalog, current) {
+    not is_as_dim(catalog, current, result)
+  }
+
   dials = dials_of(catalog, costs, current, gauge)
   var start = Choice { levels: dials.map(dial => dial.start) }
+  proof nothing_saved_at_start(dials, start.levels, dials.size)
   var lookups = 0
   best = best_greedy(dials, start, goal, edit lookups)
   steps_left = max(max_search_steps - lookups / lookups_per_step, 0)
   var search = Search { goal, best, steps_left }
   search.explore(dials, edit start, 0, dials.sum(dial => dial.headroom()))
 
+  proof nothing_saved_at_start(dials, search.best.levels, dials.size)
   var proposed = Plan {}
   for at, dial in dials {
+    invariant every i in 0..at {
+      level_of(catalog.features[dials[i].name], proposed.mode(dials[i].name))
+        == search.best.levels[i]
+    }
+
     proposed.set(dial.name, mode_at(catalog.features[dial.name], search.best.levels[at]))
   }
 
@@ -79,6 +100,20 @@ fn Dial.headroom(self) -> Int { @turning(@start, @lowest).saving }
 
 // Each dial comes after those of its dependents, since they have fewer dependents of their own.
 fn dials_of(catalog: Catalog, costs: Costs, current: Plan, gauge: Gauge) -> List<Dial> {
+  claim every dial in result {
+    catalog.features.get(dial.name) is some(feature)
+      and dial.start == level_of(feature, current.mode(dial.name))
+      and dial.lowest == lowest_level(catalog, dial.name, feature)
+  }
+
+  claim every name, _ in catalog.features {
+    any dial in result { dial.name == name }
+  }
+
+  claim every i in 0..result.size {
+    every j in 0..i { result[i].name != result[j].name }
+  }
+
   kept = must_stay_on(catalog)
   weights = catalog.weights()
   dependents = catalog.dependents()
@@ -101,7 +136,51 @@ fn dials_of(catalog: Catalog, costs: Costs, current: Plan, gauge: Gauge) -> List
 // A level for each dial, and their effect compared with the start.
 data Choice { levels: List<Size>, effect: Effect = Effect {} }
 
+spec fn Dial.saving_at(self, level: Int) -> Int { @effects.get(level)?.saving else 0 }
+
+// What the first `count` dials save at these levels, compared with the start.
+spec fn saved_by(dials: [Dial], levels: [Size], count: Int) -> Int {
+  if count <= 0 or count > dials.size or count > levels.size { return 0 }
+  dial = dials[count - 1]
+  saved_by(dials, levels, count - 1)
+    + dial.saving_at(levels[count - 1])
+    - dial.saving_at(dial.start)
+}
+
+proof fn saved_by_turning(dials: [Dial], levels: [Size], at: Size, level: Size, count: Int) {
+  claim if at < dials.size and levels.size == dials.size and 0 <= count <= dials.size {
+    saved_by(dials, levels.with_item_at(at, level), count)
+      == saved_by(dials, levels, count)
+        + if at < count { dials[at].saving_at(level) - dials[at].saving_at(levels[at]) } else { 0 }
+  }
+}
+
+proof fn nothing_saved_at_start(dials: [Dial], levels: [Size], count: Int) {
+  claim if levels.size == dials.size
+      and every at in 0..dials.size { levels[at] == dials[at].start } {
+    saved_by(dials, levels, count) == 0
+  }
+}
+
+// Each dial is within its range, and the saving has been added up correctly.
+spec fn Choice.is_valid(self, dials: [Dial]) -> Bool {
+  @levels.size == dials.size
+    and (every at in 0..dials.size { dials[at].start <= @levels[at] <= dials[at].lowest })
+    and @effect.saving == saved_by(dials, @levels, dials.size)
+}
+
+// It saves enough, or there's nothing more to turn down.
+spec fn Choice.is_enough(self, dials: [Dial], goal: Int) -> Bool {
+  @is_valid(dials)
+    and (@effect.saving >= goal or every at in 0..dials.size { @levels[at] == dials[at].lowest })
+}
+
 fn Choice.turn(edit self, dials: [Dial], at: Size, level: Size) {
+  claim if (old self).is_valid(dials) and dials[at].start <= level <= dials[at].lowest {
+    @is_valid(dials)
+  }
+
+  proof saved_by_turning(dials, @levels, at, level, dials.size)
   @effect = @effect.plus(dials[at].turning(@levels[at], level))
   @levels[at] = level
 }
@@ -119,9 +198,14 @@ fn Choice.effect_of(self, dials: [Dial], at: Size, level: Size) -> Effect {
 }
 
 fn Choice.turn_down(edit self, dials: [Dial], at: Size, level: Size) {
+  claim if (old self).is_valid(dials) and dials[at].start <= level <= dials[at].lowest {
+    @is_valid(dials)
+  }
+
   @turn(dials, at, level)
   if level == dials[at].off() {
-    for other in dials[at].dependents { @turn(dials, other, dials[other].off()) }
+    // They aren't required if this one isn't, so their lowest level is off.
+    for other in dials[at].dependents { @turn(dials, other, dials[other].lowest) }
   }
 }
 
@@ -129,8 +213,13 @@ fn Choice.turn_down(edit self, dials: [Dial], at: Size, level: Size) {
 // that it needs can go for little more, and that a large turn can make earlier ones needless. So
 // this also tries starting with each feature off, and builds on the starts that do better.
 fn best_greedy(dials: [Dial], start: Choice, goal: Int, edit lookups: Int) -> Choice {
+  proved require start.is_valid(dials)
+  claim result.is_enough(dials, goal)
+
   var base = copy start, best = greedy(dials, start, goal, edit lookups)
   for at, dial in dials {
+    invariant base.is_valid(dials) and best.is_enough(dials, goal)
+
     if lookups >= max_search_steps * lookups_per_step { break }
     if dial.lowest != dial.off() { continue }
 
@@ -149,12 +238,34 @@ fn best_greedy(dials: [Dial], start: Choice, goal: Int, edit lookups: Int) -> Ch
 
 // Keeps making the turn that loses the least for each bit of the saving that's still needed.
 fn greedy(dials: [Dial], start: Choice, goal: Int, edit lookups: Int) -> Choice {
+  proved require start.is_valid(dials)
+  claim result.is_enough(dials, goal)
+
   var choice = copy start
   while choice.effect.saving < goal {
+    invariant choice.is_valid(dials)
+
     var best: (Size, Size, Effect)? = none
     for at, dial in dials {
+      invariant if best is some((i, to, _)) {
+        i < dials.size and dials[i].start <= to <= dials[i].lowest
+      }
+
+      invariant if best is none {
+        every i in 0..at { choice.levels[i] == dials[i].lowest }
+      }
+
       lookups += dial.effects.size + dial.dependents.size
       for level in choice.levels[at] + 1..=dial.lowest {
+        invariant if best is some((i, to, _)) {
+          i < dials.size and dials[i].start <= to <= dials[i].lowest
+        }
+
+        invariant if best is none {
+          level == choice.levels[at] + 1
+            and every i in 0..at { choice.levels[i] == dials[i].lowest }
+        }
+
         effect = choice.effect_of(dials, at, level)
         useful = Effect { ..effect, saving: min(effect.saving, goal - choice.effect.saving) }
         if best is some((_, _, rival))
@@ -177,6 +288,8 @@ type Search { goal: Int, best: Choice, steps_left: Int }
 
 // Tries each level of the dials from `at` on, which between them can save `headroom` at most.
 fn Search.explore(edit self, dials: [Dial], edit choice: Choice, at: Size, headroom: Int) {
+  proved require choice.is_valid(dials), @best.is_enough(dials, @goal)
+  claim choice.is_valid(dials) and @best.is_enough(dials, @goal) and @goal == old @goal
   decreases dials.size - at
 
   if @steps_left == 0 { return }
@@ -190,6 +303,8 @@ fn Search.explore(edit self, dials: [Dial], edit choice: Choice, at: Size, headr
   dial = dials[at]
   can_go_off = dial.dependents.all(other => choice.levels[other] == dials[other].off())
   for level in dial.start..=dial.lowest {
+    invariant choice.is_valid(dials) and @best.is_enough(dials, @goal) and @goal == old @goal
+
     if level == dial.off() and not can_go_off { continue }
     choice.turn(dials, at, level)
 
