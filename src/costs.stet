@@ -4,7 +4,7 @@
 // traffic. It's kept for each step down from one mode to the next, so a cheaper mode can never come
 // to look dearer than a better one.
 import ./catalog { Catalog, Feature }
-import ./plan { Mode, Plan, level_of, mode_at }
+import ./plan { Mode, Plan, is_as_dim, level_of, mode_at }
 import ./policy { Gauge, Reading }
 
 pub const whole = 10_000
@@ -47,15 +47,79 @@ fn guessed_percent(feature: Feature, level: Size) -> Int {
 
 // What's saved by running a feature at `level` in place of full.
 pub fn Costs.saving(self, name: Str, feature: Feature, level: Size, gauge: Gauge) -> Int {
+  claim result == @saved_at(name, feature, level, gauge)
+
   var total = 0
-  for step in 1..=level { total += @estimate(name, feature, step, gauge).saving }
+  for above in 0..level {
+    invariant total == @saved_at(name, feature, above, gauge)
+
+    total += @estimate(name, feature, above + 1, gauge).saving
+  }
 
   total
 }
 
+pub spec fn Costs.saved_at(self, name: Str, feature: Feature, level: Int, gauge: Gauge) -> Int {
+  claim result >= 0
+
+  if level <= 0 or level > feature.modes.size + 1 { return 0 }
+  @saved_at(name, feature, level - 1, gauge) + @estimate(name, feature, level, gauge).saving
+}
+
+// What a plan is thought to save on one feature, and on all of them.
+pub spec fn Costs.saved_on(self, catalog: Catalog, plan: Plan, gauge: Gauge, name: Str) -> Int {
+  feature = catalog.features.get(name) else return 0
+  @saved_at(name, feature, level_of(feature, plan.mode(name)), gauge)
+}
+
+pub spec fn Costs.saved_by(self, catalog: Catalog, plan: Plan, gauge: Gauge) -> Int {
+  catalog.features.keys().sum(name => @saved_on(catalog, plan, gauge, name))
+}
+
+pub spec fn Costs.work_left(self, catalog: Catalog, plan: Plan, gauge: Gauge) -> Int {
+  max(whole - @saved_by(catalog, plan, gauge), least_work)
+}
+
+proof fn lower_saves_more(
+  costs: Costs,
+  name: Str,
+  feature: Feature,
+  above: Int,
+  level: Int,
+  gauge: Gauge,
+) {
+  claim if above <= level <= feature.modes.size + 1 {
+    costs.saved_at(name, feature, above, gauge) <= costs.saved_at(name, feature, level, gauge)
+  }
+}
+
+pub proof fn dimmer_saves_more(
+  costs: Costs,
+  catalog: Catalog,
+  dim: Plan,
+  bright: Plan,
+  gauge: Gauge,
+) {
+  require is_as_dim(catalog, dim, bright)
+  claim costs.saved_by(catalog, bright, gauge) <= costs.saved_by(catalog, dim, gauge)
+
+  prove every name, feature in catalog.features {
+    costs.saved_on(catalog, bright, gauge, name) <= costs.saved_on(catalog, dim, gauge, name)
+  } by {
+    lower_saves_more(
+      costs,
+      name,
+      feature,
+      level_of(feature, bright.mode(name)),
+      level_of(feature, dim.mode(name)),
+      gauge,
+    )
+  }
+}
+
 // The share of the whole that a server still does under this plan.
 pub fn Costs.work(self, catalog: Catalog, plan: Plan, gauge: Gauge) -> Int {
-  claim result > 0
+  claim result == @work_left(catalog, plan, gauge)
 
   var left = whole
   for name, feature in catalog.features {

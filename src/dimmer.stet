@@ -2,7 +2,7 @@
 // measures its effect before it makes another.
 import server/store
 import ./catalog { Catalog }
-import ./costs { Costs, Sample }
+import ./costs { Costs, Sample, dimmer_saves_more, whole }
 import ./plan {
   Plan, has_more_to_give, is_as_dim, is_as_dim_as_allowed, is_required, is_safe, level_of,
   loses_only_stranded,
@@ -70,6 +70,15 @@ pub fn Dimmer.check_in(
   // An overloaded server that has settled gives something up, as long as there's anything left.
   claim if is_overloaded(policy, report.reading) and has_settled(old self, policy, report) {
     not has_more_to_give(catalog, old @plan) or not is_as_dim(catalog, old @plan, @plan)
+  }
+
+  // By the estimates it gives up enough, or else all that it may. If a trial has just been
+  // reversed, or an edit has switched something off, that's left to settle instead.
+  claim if has_settled(old self, policy, report)
+      and old @trial is none
+      and policy.overload(report.reading) is some(gauge)
+      and is_as_dim(catalog, old @plan, (old @plan).made_safe(catalog)) {
+    is_relieved(catalog, policy, costs, gauge, report.reading, old @plan, @plan)
   }
 
   // Only a new plan, or a server that lacks the latest one, starts the settling time again.
@@ -152,6 +161,26 @@ spec fn is_up_to_date(dimmer: Dimmer, report: Report) -> Bool {
 spec fn has_settled(dimmer: Dimmer, policy: Policy, report: Report) -> Bool {
   is_up_to_date(dimmer, report)
     and (report.at - dimmer.changed_at).ms() >= policy.settle_seconds * 1000
+}
+
+spec fn is_relieved(
+  catalog: Catalog,
+  policy: Policy,
+  costs: Costs,
+  gauge: Gauge,
+  reading: Reading,
+  before: Plan,
+  after: Plan,
+) -> Bool {
+  work = costs.work_left(catalog, before, gauge)
+  not has_more_to_give(catalog, after)
+    or relief.is_enough_less(
+      policy,
+      reading,
+      gauge,
+      work,
+      whole - costs.saved_by(catalog, after, gauge),
+    )
 }
 
 spec fn is_watching(dimmer: Dimmer, policy: Policy, now: Moment) -> Bool {
@@ -271,12 +300,15 @@ fn Dimmer.dim(
   proved require is_safe(catalog, @plan)
   claim is_safe(catalog, @plan) and is_as_dim(catalog, @plan, old @plan)
   claim if has_more_to_give(catalog, old @plan) { not is_as_dim(catalog, old @plan, @plan) }
+  claim is_relieved(catalog, policy, costs, gauge, overloaded.reading, overloaded.plan, @plan)
   claim identical(self, Dimmer { ..old self, plan: @plan })
 
   work = costs.work(catalog, overloaded.plan, gauge)
   added = costs.work(catalog, @plan, gauge) - work
   goal = relief.needed(policy, overloaded.reading, gauge, work) + max(added, 0)
-  @plan = @plan.dimmed_to(catalog, relief.propose(catalog, costs, @plan, gauge, goal))
+  proposed = relief.propose(catalog, costs, @plan, gauge, goal)
+  @plan = @plan.dimmed_to(catalog, proposed)
+  proof dimmer_saves_more(costs, catalog, @plan, proposed, gauge)
 }
 
 // Puts the best feature that's due on trial, a level higher. Returns false if there's none.

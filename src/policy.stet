@@ -51,6 +51,7 @@ pub fn Policy.target(self, gauge: Gauge) -> Limit { @limit(gauge) - @limit(gauge
 // Returns the gauge that's over its limit. If both are, the load is taken to be the cause.
 pub fn Policy.overload(self, reading: Reading) -> Gauge? {
   claim (result is not none) == is_overloaded(self, reading)
+  claim (result == :load) == (reading.load_percent > @max_load_percent)
 
   Gauge.all.first_where(gauge => reading.on(gauge) > @limit(gauge))
 }

@@ -15,10 +15,28 @@ const max_search_steps = 100_000
 // The greedy choices use up those steps too, at about this rate.
 const lookups_per_step = 5
 
+// Going from `work` to `left` should bring the reading to 90% of its limit. For slow responses, a
+// third less work will do.
+pub spec fn is_enough_less(
+  policy: Policy,
+  reading: Reading,
+  gauge: Gauge,
+  work: Int,
+  left: Int,
+) -> Bool {
+  match gauge {
+    :load => left * reading.load_percent <= work * (policy.max_load_percent * 9).ceil_div(10)
+    :response => left * reading.response_ms <= work * (policy.max_response_ms * 9).ceil_div(10)
+      or left * 3 <= work * 2
+  }
+}
+
 // How much of the whole has to be saved to bring a server that does `work` down to its target.
 pub fn needed(policy: Policy, reading: Reading, gauge: Gauge, work: Int) -> Int {
   require reading.on(gauge) > policy.target(gauge)
-  claim if work > 0 { result > 0 }
+  claim if work > 0 {
+    result > 0 and is_enough_less(policy, reading, gauge, work, work - result)
+  }
 
   excess = reading.on(gauge) - policy.target(gauge)
   in_proportion = (work * excess).ceil_div(reading.on(gauge))
@@ -54,6 +72,9 @@ pub fn propose(catalog: Catalog, costs: Costs, current: Plan, gauge: Gauge, goal
     not is_as_dim(catalog, current, result)
   }
 
+  claim not has_more_to_give(catalog, result)
+    or costs.saved_by(catalog, result, gauge) >= costs.saved_by(catalog, current, gauge) + goal
+
   dials = dials_of(catalog, costs, current, gauge)
   var start = Choice { levels: dials.map(dial => dial.start) }
   proof nothing_saved_at_start(dials, start.levels, dials.size)
@@ -74,6 +95,31 @@ pub fn propose(catalog: Catalog, costs: Costs, current: Plan, gauge: Gauge, goal
     proposed.set(dial.name, mode_at(catalog.features[dial.name], search.best.levels[at]))
   }
 
+  spec names = dials.map(dial => dial.name)
+  prove every at in 0..dials.size {
+    dials[at].saving_at(search.best.levels[at])
+        == costs.saved_on(catalog, proposed, gauge, names[at])
+      and dials[at].saving_at(dials[at].start) == costs.saved_on(catalog, current, gauge, names[at])
+  }
+
+  proof saved_by_is_sum(
+    dials,
+    search.best.levels,
+    names,
+    dials.size,
+    name => costs.saved_on(catalog, current, gauge, name),
+    name => costs.saved_on(catalog, proposed, gauge, name),
+  )
+  proof permutation_sum(
+    names,
+    catalog.features.keys(),
+    name => costs.saved_on(catalog, current, gauge, name),
+  )
+  proof permutation_sum(
+    names,
+    catalog.features.keys(),
+    name => costs.saved_on(catalog, proposed, gauge, name),
+  )
   proposed
 }
 
@@ -104,8 +150,12 @@ fn dials_of(catalog: Catalog, costs: Costs, current: Plan, gauge: Gauge) -> List
     catalog.features.get(dial.name) is some(feature)
       and dial.start == level_of(feature, current.mode(dial.name))
       and dial.lowest == lowest_level(catalog, dial.name, feature)
+      and every level in 0..=feature.modes.size + 1 {
+        dial.saving_at(level) == costs.saved_at(dial.name, feature, level, gauge)
+      }
   }
 
+  claim is_permutation(result.map(dial => dial.name), catalog.features.keys())
   claim every name, _ in catalog.features {
     any dial in result { dial.name == name }
   }
@@ -118,7 +168,12 @@ fn dials_of(catalog: Catalog, costs: Costs, current: Plan, gauge: Gauge) -> List
   weights = catalog.weights()
   dependents = catalog.dependents()
   order = List.filled_by(dependents.size, at => at).sorted_by(at => dependents[at].size)
-  order.map(at => {
+  spec positions = range_list(0, catalog.features.size)
+  prove dependents.size == catalog.features.size
+  prove is_permutation(order, positions)
+  proof permutation_map(order, positions, at => catalog.features.keys().get(at) else "")
+  prove positions.map(at => catalog.features.keys().get(at) else "") == catalog.features.keys()
+  dials = order.map(at => {
     (name, feature) = (catalog.features.key_at(at), catalog.features.value_at(at))
     Dial {
       name,
@@ -131,6 +186,9 @@ fn dials_of(catalog: Catalog, costs: Costs, current: Plan, gauge: Gauge) -> List
       dependents: dependents[at].map(other => order.find(other) else panic("each has a dial")),
     }
   })
+
+  prove dials.map(dial => dial.name) == order.map(at => catalog.features.keys().get(at) else "")
+  dials
 }
 
 // A level for each dial, and their effect compared with the start.
@@ -152,6 +210,27 @@ proof fn saved_by_turning(dials: [Dial], levels: [Size], at: Size, level: Size, 
     saved_by(dials, levels.with_item_at(at, level), count)
       == saved_by(dials, levels, count)
         + if at < count { dials[at].saving_at(level) - dials[at].saving_at(levels[at]) } else { 0 }
+  }
+}
+
+proof fn saved_by_is_sum(
+  dials: [Dial],
+  levels: [Size],
+  names: [Text],
+  count: Int,
+  before: fn(Text) -> Int,
+  after: fn(Text) -> Int,
+) {
+  require 0 <= count <= dials.size, levels.size == dials.size, names.size == dials.size
+  require every at in 0..dials.size {
+    dials[at].saving_at(levels[at]) == after(names[at])
+      and dials[at].saving_at(dials[at].start) == before(names[at])
+  }
+
+  claim saved_by(dials, levels, count) == names[..count].sum(after) - names[..count].sum(before)
+
+  if count > 0 {
+    saved_by_is_sum(dials, levels, names, count - 1, before, after)
   }
 }
 
