@@ -122,6 +122,8 @@ pub fn Catalog.is_essential(self, name: Str) -> Bool { @ranking.essential.has(na
 
 // Every feature's name, most valued first. Those that haven't been ranked come last.
 pub fn Catalog.by_rank(self) -> List<Text> {
+  claim every name: Text { result.has(name) == @features.has(name) }
+
   @features.keys().sorted_by(name => { (@ranking.order.find(name) else max_features, name[..]) })
 }
 

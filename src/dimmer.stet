@@ -4,8 +4,8 @@ import server/store
 import ./catalog { Catalog }
 import ./costs { Costs, Sample, dimmer_saves_more, whole }
 import ./plan {
-  Plan, has_more_to_give, is_as_dim, is_as_dim_as_allowed, is_required, is_safe, level_of,
-  loses_only_stranded,
+  Plan, can_come_back, has_more_to_give, is_as_dim, is_as_dim_as_allowed, is_required, is_safe,
+  level_of, loses_only_stranded,
 }
 import ./policy { Gauge, Policy, Reading, Seconds, is_overloaded }
 import ./relief
@@ -121,8 +121,29 @@ pub fn Dimmer.check_in(
         and is_as_dim(catalog, trial.previous, old @plan)
         and (not is_waiting(old self, policy, name, report.at) or (old @trial)?.feature == name)
         and not is_watching(old self, policy, report.at)
+        and is_calm_for(old self, policy.calm_seconds, report.at)
     }
   }
+
+  // If a feature is due on a calm server, and there's no trial or edit to see to, one comes back.
+  claim every name, _ in catalog.features {
+    if not is_overloaded(policy, report.reading)
+        and has_settled(old self, policy, report)
+        and not is_watching(old self, policy, report.at)
+        and (old @plan).made_safe(catalog) == old @plan
+        and can_come_back(catalog, old @plan, name)
+        and has_waited(old self, policy, name, report.at) {
+      not is_as_dim(catalog, @plan, old @plan)
+    }
+  }
+
+  // Calm is counted from the first reading since the last overloaded one.
+  claim @calm_since
+    == if is_overloaded(policy, report.reading) {
+      none
+    } else {
+      some(min(old @calm_since else report.at, report.at))
+    }
 
   // A trial isn't cut short, and a wait isn't forgotten until its feature has had another trial.
   claim if is_watching(old self, policy, report.at) and not is_overloaded(policy, report.reading) {
@@ -190,6 +211,21 @@ spec fn is_watching(dimmer: Dimmer, policy: Policy, now: Moment) -> Bool {
 spec fn is_waiting(dimmer: Dimmer, policy: Policy, name: Str, now: Moment) -> Bool {
   dimmer.holds.get(name) is some(hold)
     and (now - hold.since).ms() < min(hold.wait, policy.longest_wait_seconds) * 1000
+}
+
+spec fn is_calm_for(dimmer: Dimmer, seconds: Int, now: Moment) -> Bool {
+  dimmer.calm_since is some(since) and (now - since).ms() >= seconds * 1000
+}
+
+// A reversed feature is due once its wait is over. Any other is due after the longest wait, if not
+// before.
+spec fn has_waited(dimmer: Dimmer, policy: Policy, name: Str, now: Moment) -> Bool {
+  is_calm_for(dimmer, policy.calm_seconds, now)
+    and if dimmer.holds.has(name) and dimmer.trial?.feature != name {
+      not is_waiting(dimmer, policy, name, now)
+    } else {
+      is_calm_for(dimmer, policy.longest_wait_seconds, now)
+    }
 }
 
 fn Dimmer.is_running(self, report: Report) -> Bool { (report.running else @revision) == @revision }
@@ -319,6 +355,11 @@ fn Dimmer.restore(
   costs: Costs,
   report: Report,
 ) -> Bool {
+  proved require @trial is none
+  claim result or every name, _ in catalog.features {
+    not (can_come_back(catalog, @plan, name) and has_waited(self, policy, name, report.at))
+  }
+
   claim identical(self, Dimmer { ..old self, plan: @plan, trial: @trial })
   claim if result {
     @trial is some(trial)
@@ -326,6 +367,7 @@ fn Dimmer.restore(
       and (old @plan).with_restored(catalog, trial.feature) is some(brighter)
       and identical(@plan, brighter)
       and not is_waiting(old self, policy, trial.feature, report.at)
+      and is_calm_for(old self, policy.calm_seconds, report.at)
   } else {
     identical(self, old self)
   }

@@ -270,8 +270,16 @@ pub fn Plan.dimmed_to(self, catalog: Catalog, wanted: Plan) -> Plan {
   both.made_safe(catalog)
 }
 
+// The feature is dimmed, and all that it needs is on.
+pub spec fn can_come_back(catalog: Catalog, plan: Plan, name: Str) -> Bool {
+  catalog.features.get(name) is some(feature)
+    and level_of(feature, plan.mode(name)) > 0
+    and every need in feature.needs { not plan.is_off(need) }
+}
+
 // Returns this plan with one feature a level higher, unless something that it needs is off.
 pub fn Plan.with_restored(self, catalog: Catalog, name: Str) -> Plan? {
+  claim (result is not none) == can_come_back(catalog, self, name)
   claim if result is some(brighter) {
     (if is_safe(catalog, self) { is_safe(catalog, brighter) })
       and catalog.features.get(name) is some(feature)

@@ -16,6 +16,10 @@ pub fn candidates(
   plan: Plan,
   reading: Reading,
 ) -> List<Candidate> {
+  claim every name, feature in catalog.features {
+    level_of(feature, plan.mode(name)) == 0 or any it in result { it.feature == name }
+  }
+
   weights = catalog.weights()
   work = Map.of(Gauge.all, gauge => (gauge, costs.work(catalog, plan, gauge)))
   var found = catalog.by_rank().filter_map(name => {
