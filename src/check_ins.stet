@@ -44,6 +44,15 @@ fn check_in(caller: SignedIn<Text>, request: Request, sent: CheckIn) -> Response
 }
 
 fn apply(edit state: State, edit tx: Tx, viewer: Viewer, sent: CheckIn) -> Instructions {
+  // What's saved for this server is the check-in of its own record, under its own site's settings.
+  // The reply is what's saved.
+  claim if succeeds {
+    viewer.server(state, sent.server) is some(saved)
+      and identical(saved.dimmer, checked_in(old state, viewer, sent, (old tx).now))
+      and result.tells(viewer.catalog(old state), saved.dimmer)
+      and result.keeps_rules(viewer.catalog(old state))
+  }
+
   CheckIn { server: name, load_percent, response_ms, requests_per_minute, revision } = sent
   reading = Reading { load_percent, response_ms, requests_per_minute }
   known = viewer.server(state, name)
@@ -87,15 +96,37 @@ fn apply(edit state: State, edit tx: Tx, viewer: Viewer, sent: CheckIn) -> Instr
   reply
 }
 
+// What a check-in should make of a server's record. Only the claim above calls this.
+fn checked_in(state: State, viewer: Viewer, sent: CheckIn, at: Moment) -> Dimmer {
+  var dimmer = viewer.server(state, sent.server)?.dimmer else Dimmer(), costs = viewer.costs(state)
+  reading = Reading {
+    load_percent: sent.load_percent,
+    response_ms: sent.response_ms,
+    requests_per_minute: sent.requests_per_minute,
+  }
+
+  report = Report { reading, running: sent.revision, at }
+  _ = dimmer.check_in(viewer.catalog(state), viewer.policy(state), edit costs, report)
+  dimmer
+}
+
+spec fn Instructions.tells(self, catalog: Catalog, dimmer: Dimmer) -> Bool {
+  @revision == dimmer.revision
+    and every name, _ in catalog.features { @modes.get(name) == dimmer.plan.mode(name).name() }
+}
+
+// A server is never told to switch off an essential feature, or what a running feature needs.
+spec fn Instructions.keeps_rules(self, catalog: Catalog) -> Bool {
+  (every name in catalog.ranking.essential { @modes.get(name) != "off" })
+    and every name, feature in catalog.features {
+      @modes.get(name) is some(mode)
+        and (mode == "off" or every need in feature.needs { @modes.get(need) != "off" })
+    }
+}
+
 fn instructions(catalog: Catalog, dimmer: Dimmer) -> Instructions {
   proved require is_safe(catalog, dimmer.plan)
-
-  // A server is never told to switch off an essential feature, or what a running feature needs.
-  claim every name in catalog.ranking.essential { result.modes.get(name) != "off" }
-  claim every name, feature in catalog.features {
-    result.modes.get(name) is some(mode)
-      and (mode == "off" or every need in feature.needs { result.modes.get(need) != "off" })
-  }
+  claim result.tells(catalog, dimmer) and result.keeps_rules(catalog)
 
   Instructions { revision: dimmer.revision, modes: dimmer.plan.mode_names(catalog) }
 }

@@ -6,6 +6,8 @@ pub type Mode = full | cheaper(catalog.ModeName) | off
 
 pub fn Mode.name(self) -> Text {
   claim (result == "off") == (self is :off)
+  claim (result == "full") == (self is :full)
+  claim if self is :cheaper(name) { result == name }
 
   match self {
     :full => "full"
