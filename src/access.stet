@@ -19,6 +19,14 @@ pub fn viewer_for(state: State, caller: SignedIn<Text>, site_id: Str) -> Viewer 
     result.reader.owner == site_id and state.works_on(caller.id, site_id)
   }
 
+  // Its people always get in, each in their own role. Nobody else can tell that it exists.
+  claim if state.sites.row(site_id) is some(site)
+      and (site.owner == caller.id or site.maintainers.has(caller.id)) {
+    succeeds and result.member_id == caller.id and result.is_owner == (site.owner == caller.id)
+  } else {
+    fails error.Error(refusal) and identical(refusal, error.not_found())
+  }
+
   if not state.works_on(caller.id, site_id) { fail error.not_found() }
   is_owner = state.owns(caller.id, site_id)
   Viewer { reader: private_rows.read_as(site_id), member_id: caller.id, is_owner }
@@ -27,12 +35,15 @@ pub fn viewer_for(state: State, caller: SignedIn<Text>, site_id: Str) -> Viewer 
 // A server is let in to the site whose key it has.
 pub fn viewer_for_key(all: Members, caller: SignedIn<Text>) -> Viewer {
   claim if succeeds { api_keys.team_of(all, caller) == result.reader.owner }
+  claim if succeeds { not result.is_owner }
 
   site_id = api_keys.team_of(all, caller) else fail error.new(401, code: "key_revoked")
   Viewer { reader: private_rows.read_as(site_id), member_id: none, is_owner: false }
 }
 
 pub fn Viewer.require_owner(self) {
+  claim succeeds == @is_owner
+
   if not @is_owner {
     fail error.forbidden("Only the site's owner may do that.", code: "not_owner")
   }

@@ -3,7 +3,8 @@ import json
 import tasks
 import server/access_test { Customer }
 import server/request_search
-import server/scenarios { TestClient, becomes_true, day, kill, start, wait }
+import server/scenarios { TestClient, anonymous, becomes_true, day, kill, start, wait }
+import server/two_worlds
 import ./clients { add_blog, add_key, add_site, log_in, report, sign_up }
 
 with scenarios
@@ -93,6 +94,21 @@ test "a maintainer records features, but ranking and people are the owner's" {
     expect max.put("{site}/ranking", `{"order":[],"essential":[]}`).status() == 403
     expect max.post("{site}/maintainers", `{"name":"max"}`).status() == 403
     expect max.delete(other).status() == 403 and max.delete(site).status() == 403
+  })
+}
+
+test "a site has at most 20 maintainers" {
+  with_server(() => {
+    ann = sign_up("ann")
+    site = add_site(ann)
+    for i in 0..=20 {
+      wait(1h)  // Sign-ups are limited.
+      _ = sign_up("max{i}")
+      reply = ann.post("{site}/maintainers", json.object().put("name", "max{i}").finish())
+      expect reply.status() == if i < 20 { 200 } else { 409 }
+    }
+
+    expect ann.get("{site}/maintainers").int_at("maintainers.size") == 20
   })
 }
 
@@ -203,4 +219,42 @@ test "each route keeps customers apart" {
 
 test "no sequence of requests breaks a rule" (seed: request_search.Seed) {
   request_search.run(with_server, seed, set_up_customer)
+}
+
+test "an outsider can't tell what's on Ann's site, or what its servers are going through" {
+  set_time_limit(5m)
+  two_worlds.run(with_server, worlds => {
+    (ann, bo) = (sign_up("ann"), sign_up("bo"))
+    (hers, his) = (add_blog(ann), add_blog(bo))
+    (her_key, his_key) = (add_key(ann, hers), add_key(bo, his))
+    _ = worlds.secretly(owner: ann, outsiders: [bo, his_key, anonymous()], () => {
+      _ = ann.put("{hers}/features/shop", `{"cost_percent":5}`)
+      _ = ann.put("{hers}/ranking", `{"order":["shop"],"essential":["shop"]}`)
+      _ = ann.patch("{hers}/policy", `{"max_load_percent":60}`)
+      _ = report(her_key, "web", 200)
+      wait(30s)
+      report(her_key, "web", 100)
+    })
+
+    // His server has the same name as hers, and his features too.
+    for _ in 0..2 {
+      _ = report(his_key, "web", 90)
+      wait(30s)
+    }
+
+    worlds.also_get(["{his}/changes?limit=1"])
+  })
+}
+
+test "an outsider can't tell that Ann has a site" {
+  set_time_limit(5m)
+  two_worlds.run(with_server, worlds => {
+    (ann, bo) = (sign_up("ann"), sign_up("bo"))
+    _ = worlds.secretly(
+      owner: ann,
+      outsiders: [bo, anonymous()],
+      () => ann.post("/sites", `{"name":"Soup"}`),
+    )
+    _ = add_blog(bo)
+  })
 }
