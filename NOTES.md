@@ -7,6 +7,10 @@
 - **May an essential feature run in a cheaper mode?** Yes. The spec only says that it's never off.
 - **How much more is one rank worth than the next?** The last feature is worth 1, the one above it
   2, and so on. So one dear feature may go in place of several lesser ones.
+- **In a long spike, should a feature be tried even though it isn't expected to fit?** Only after a
+  calm of `longest_wait_seconds`, and a failed trial ends the calm. So while one feature keeps
+  failing, another whose cost is overestimated stays dimmed until the spike is over. Trying each in
+  turn would win some value back, but would overload the server far more often.
 - **Who does what?** The blogger owns the site, and she alone ranks features and marks them
   essential. She may also do whatever her maintainers may.
 - **Who may sign up?** Anyone who can reach the service, and an owner can add any member as a

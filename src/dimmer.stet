@@ -390,6 +390,6 @@ fn Dimmer.is_due(self, policy: Policy, candidate: Candidate, now: Moment) -> Boo
     return has_passed(hold.length(policy), hold.since, now)
   }
 
-  // An estimate may be wrong, so in the end even what isn't expected to fit gets a try.
+  // An estimate may be wrong, so after a long calm even what isn't expected to fit gets a try.
   candidate.fits or has_passed(policy.longest_wait_seconds, calm_since, now)
 }

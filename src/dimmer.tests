@@ -227,6 +227,20 @@ test "others come back while one feature waits" {
   expect bench.time_to_restore() == 130s and bench.dimmer.trial?.feature != waiting
 }
 
+// NOTES.md has this as an open question.
+test "while one feature keeps failing its trials, one that isn't expected to fit gets none" {
+  var bench = blacked_out()
+  while bench.after(10s, 76) != :restored {}
+
+  failing = copy bench.dimmer.trial?.feature
+  for _ in 0..8 {
+    expect bench.after(10s, 100) == :reversed
+    while bench.after(10s, 76) != :restored {}
+
+    expect bench.dimmer.trial?.feature == failing
+  }
+}
+
 test "neither a lowered limit nor a clock that's set back leaves a wait over the limit" {
   var lowered = on_trial(), set_back = on_trial()
   lowered.after(10s, 100)
