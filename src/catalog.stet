@@ -48,6 +48,10 @@ pub fn Catalog.empty() -> Catalog { Catalog {} }
 // Adds a feature, or replaces the one that has this name.
 pub fn Catalog.put(edit self, name: Name, take feature: Feature) {
   claim @ranking == old @ranking
+  claim if succeeds { @features.get(name) == old feature } else { identical(self, old self) }
+  claim every other: Text {
+    other == name or @features.get(other) == (old @features).get(other)
+  }
 
   feature.check_modes()
   if feature.needs.has(name) or @dependents_of(name).any(other => feature.needs.has(other)) {
@@ -95,6 +99,11 @@ fn Catalog.check_known(self, names: [Text]) {
 // The feature keeps its place in the ranking, in case it's recorded again.
 pub fn Catalog.remove(edit self, name: Str) {
   claim @ranking == old @ranking
+  claim if @ranking.essential.has(name) { fails }
+  claim if succeeds { not @features.has(name) } else { identical(self, old self) }
+  claim every other: Text {
+    other == name or @features.get(other) == (old @features).get(other)
+  }
 
   if not @features.has(name) { fail error.not_found() }
   if @is_essential(name) {
@@ -109,6 +118,9 @@ pub fn Catalog.remove(edit self, name: Str) {
 }
 
 pub fn Catalog.rank(edit self, take ranking: Ranking) {
+  claim identical(@features, old @features)
+  claim @ranking == if succeeds { old ranking } else { old @ranking }
+
   if Set.of(ranking.order).size < ranking.order.size {
     fail error.bad_request("A feature is ranked twice.", code: "ranked_twice")
   }
