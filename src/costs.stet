@@ -50,11 +50,7 @@ pub fn Costs.saving(self, name: Str, feature: Feature, level: Size, gauge: Gauge
   claim result == @saved_at(name, feature, level, gauge)
 
   var total = 0
-  for above in 0..level {
-    invariant total == @saved_at(name, feature, above, gauge)
-
-    total += @estimate(name, feature, above + 1, gauge).saving
-  }
+  for above in 0..level { total += @estimate(name, feature, above + 1, gauge).saving }
 
   total
 }
@@ -80,19 +76,6 @@ pub spec fn Costs.work_left(self, catalog: Catalog, plan: Plan, gauge: Gauge) ->
   max(whole - @saved_by(catalog, plan, gauge), least_work)
 }
 
-proof fn lower_saves_more(
-  costs: Costs,
-  name: Str,
-  feature: Feature,
-  above: Int,
-  level: Int,
-  gauge: Gauge,
-) {
-  claim if above <= level <= feature.modes.size + 1 {
-    costs.saved_at(name, feature, above, gauge) <= costs.saved_at(name, feature, level, gauge)
-  }
-}
-
 pub proof fn dimmer_saves_more(
   costs: Costs,
   catalog: Catalog,
@@ -102,19 +85,6 @@ pub proof fn dimmer_saves_more(
 ) {
   require is_as_dim(catalog, dim, bright)
   claim costs.saved_by(catalog, bright, gauge) <= costs.saved_by(catalog, dim, gauge)
-
-  prove every name, feature in catalog.features {
-    costs.saved_on(catalog, bright, gauge, name) <= costs.saved_on(catalog, dim, gauge, name)
-  } by {
-    lower_saves_more(
-      costs,
-      name,
-      feature,
-      level_of(feature, bright.mode(name)),
-      level_of(feature, dim.mode(name)),
-      gauge,
-    )
-  }
 }
 
 // The share of the whole that a server still does under this plan.

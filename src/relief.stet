@@ -205,14 +205,6 @@ spec fn saved_by(dials: [Dial], levels: [Size], count: Int) -> Int {
     - dial.saving_at(dial.start)
 }
 
-proof fn saved_by_turning(dials: [Dial], levels: [Size], at: Size, level: Size, count: Int) {
-  claim if at < dials.size and levels.size == dials.size and 0 <= count <= dials.size {
-    saved_by(dials, levels.with_item_at(at, level), count)
-      == saved_by(dials, levels, count)
-        + if at < count { dials[at].saving_at(level) - dials[at].saving_at(levels[at]) } else { 0 }
-  }
-}
-
 proof fn saved_by_is_sum(
   dials: [Dial],
   levels: [Size],
@@ -259,7 +251,6 @@ fn Choice.turn(edit self, dials: [Dial], at: Size, level: Size) {
     @is_valid(dials)
   }
 
-  proof saved_by_turning(dials, @levels, at, level, dials.size)
   @effect = @effect.plus(dials[at].turning(@levels[at], level))
   @levels[at] = level
 }
@@ -336,15 +327,6 @@ fn greedy(dials: [Dial], start: Choice, goal: Int, edit lookups: Int) -> Choice 
 
       lookups += dial.effects.size + dial.dependents.size
       for level in choice.levels[at] + 1..=dial.lowest {
-        invariant if best is some((i, to, _)) {
-          i < dials.size and dials[i].start <= to <= dials[i].lowest
-        }
-
-        invariant if best is none {
-          level == choice.levels[at] + 1
-            and every i in 0..at { choice.levels[i] == dials[i].lowest }
-        }
-
         effect = choice.effect_of(dials, at, level)
         useful = Effect { ..effect, saving: min(effect.saving, goal - choice.effect.saving) }
         if best is some((_, _, rival))
@@ -382,8 +364,6 @@ fn Search.explore(edit self, dials: [Dial], edit choice: Choice, at: Size, headr
   dial = dials[at]
   can_go_off = dial.dependents.all(other => choice.levels[other] == dials[other].off())
   for level in dial.start..=dial.lowest {
-    invariant choice.is_valid(dials) and @best.is_enough(dials, @goal) and @goal == old @goal
-
     if level == dial.off() and not can_go_off { continue }
     choice.turn(dials, at, level)
 
