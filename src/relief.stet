@@ -1,6 +1,8 @@
 // Chooses what to give up for an overloaded server. This is a knapsack problem, so it makes
 // greedy choices, and then searches for a better one for a limited time. It only proposes a plan,
 // and `Plan.dimmed_to` makes sure that it's safe.
+part proofs/relief
+
 import ./catalog { Catalog, Feature }
 import ./costs { Costs }
 import ./plan {
@@ -95,30 +97,8 @@ pub fn propose(catalog: Catalog, costs: Costs, current: Plan, gauge: Gauge, goal
     proposed.set(dial.name, mode_at(catalog.features[dial.name], search.best.levels[at]))
   }
 
-  spec names = dials.map(dial => dial.name)
-  prove every at in 0..dials.size {
-    dials[at].saving_at(search.best.levels[at])
-        == costs.saved_on(catalog, proposed, gauge, names[at])
-      and dials[at].saving_at(dials[at].start) == costs.saved_on(catalog, current, gauge, names[at])
-  }
-
-  proof saved_by_is_sum(
-    dials,
-    search.best.levels,
-    names,
-    dials.size,
-    name => costs.saved_on(catalog, current, gauge, name),
-    name => costs.saved_on(catalog, proposed, gauge, name),
-  )
-  proof permutation_sum(
-    names,
-    catalog.features.keys(),
-    name => costs.saved_on(catalog, current, gauge, name),
-  )
-  proof permutation_sum(
-    names,
-    catalog.features.keys(),
-    name => costs.saved_on(catalog, proposed, gauge, name),
+  proof dials_save_what_plans_do(
+    catalog, costs, gauge, dials, search.best.levels, current, proposed,
   )
   proposed
 }
@@ -146,16 +126,7 @@ fn Dial.headroom(self) -> Int { @turning(@start, @lowest).saving }
 
 // Each dial comes after those of its dependents, since they have fewer dependents of their own.
 fn dials_of(catalog: Catalog, costs: Costs, current: Plan, gauge: Gauge) -> List<Dial> {
-  claim every dial in result {
-    catalog.features.get(dial.name) is some(feature)
-      and dial.start == level_of(feature, current.mode(dial.name))
-      and dial.lowest == lowest_level(catalog, dial.name, feature)
-      and every level in 0..=feature.modes.size + 1 {
-        dial.saving_at(level) == costs.saved_at(dial.name, feature, level, gauge)
-      }
-  }
-
-  claim is_permutation(result.map(dial => dial.name), catalog.features.keys())
+  claim dials_describe(catalog, costs, gauge, result, current)
   claim every name, _ in catalog.features {
     any dial in result { dial.name == name }
   }
@@ -193,58 +164,6 @@ fn dials_of(catalog: Catalog, costs: Costs, current: Plan, gauge: Gauge) -> List
 
 // A level for each dial, and their effect compared with the start.
 data Choice { levels: List<Size>, effect: Effect = Effect {} }
-
-spec fn Dial.saving_at(self, level: Int) -> Int { @effects.get(level)?.saving else 0 }
-
-// What the first `count` dials save at these levels, compared with the start.
-spec fn saved_by(dials: [Dial], levels: [Size], count: Int) -> Int {
-  if count <= 0 or count > dials.size or count > levels.size { return 0 }
-  dial = dials[count - 1]
-  saved_by(dials, levels, count - 1)
-    + dial.saving_at(levels[count - 1])
-    - dial.saving_at(dial.start)
-}
-
-proof fn saved_by_is_sum(
-  dials: [Dial],
-  levels: [Size],
-  names: [Text],
-  count: Int,
-  before: fn(Text) -> Int,
-  after: fn(Text) -> Int,
-) {
-  require 0 <= count <= dials.size, levels.size == dials.size, names.size == dials.size
-  require every at in 0..dials.size {
-    dials[at].saving_at(levels[at]) == after(names[at])
-      and dials[at].saving_at(dials[at].start) == before(names[at])
-  }
-
-  claim saved_by(dials, levels, count) == names[..count].sum(after) - names[..count].sum(before)
-
-  if count > 0 {
-    saved_by_is_sum(dials, levels, names, count - 1, before, after)
-  }
-}
-
-proof fn nothing_saved_at_start(dials: [Dial], levels: [Size], count: Int) {
-  claim if levels.size == dials.size
-      and every at in 0..dials.size { levels[at] == dials[at].start } {
-    saved_by(dials, levels, count) == 0
-  }
-}
-
-// Each dial is within its range, and the saving has been added up correctly.
-spec fn Choice.is_valid(self, dials: [Dial]) -> Bool {
-  @levels.size == dials.size
-    and (every at in 0..dials.size { dials[at].start <= @levels[at] <= dials[at].lowest })
-    and @effect.saving == saved_by(dials, @levels, dials.size)
-}
-
-// It saves enough, or there's nothing more to turn down.
-spec fn Choice.is_enough(self, dials: [Dial], goal: Int) -> Bool {
-  @is_valid(dials)
-    and (@effect.saving >= goal or every at in 0..dials.size { @levels[at] == dials[at].lowest })
-}
 
 fn Choice.turn(edit self, dials: [Dial], at: Size, level: Size) {
   claim if (old self).is_valid(dials) and dials[at].start <= level <= dials[at].lowest {
