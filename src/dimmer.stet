@@ -145,13 +145,17 @@ pub fn Dimmer.check_in(
       some(min(old @calm_since else report.at, report.at))
     }
 
-  // A trial isn't cut short, and a wait isn't forgotten until its feature has had another trial.
+  // A trial isn't cut short, and a wait isn't forgotten until its feature's next trial is over.
   claim if is_watching(old self, policy, report.at) and not is_overloaded(policy, report.reading) {
     identical(@trial, old @trial) and @changed_at >= min(old @changed_at, report.at)
   }
 
   claim every name, hold in old @holds {
-    if catalog.features.has(name) and (old @trial)?.feature != name and hold.since <= report.at {
+    trial_goes_on =
+      is_watching(old self, policy, report.at) and not is_overloaded(policy, report.reading)
+    if catalog.features.has(name)
+        and ((old @trial)?.feature != name or trial_goes_on)
+        and hold.since <= report.at {
       @holds.get(name) == hold
     }
   }
