@@ -21,8 +21,8 @@
 2. No feature stays on while something that it needs is off.
 3. A restoration that brings the overload back is reversed.
 4. After that, the wait before it's tried again grows, but never past the limit that I set.
-5. Features come back one at a time, and never while the server is overloaded, unless an edit of
-   the features or the ranking calls for it.
+5. Features come back one at a time, and never while the server is overloaded. An edit brings back
+   only what now has to be on, and saves nothing else from a reversal.
 6. An overloaded server gets the relief that it needs, and I lose little for it.
 7. Nobody else can see or change my site.
 

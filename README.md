@@ -98,23 +98,51 @@ The rest are under `/sites/ID`. The owner may use them all, and a maintainer tho
 
 ## What's proved, and what's only tested
 
-Proved, for any features, readings and times:
-- The modes that are worked out for a check-in never have an essential feature off, or a feature on
-  while something that it needs is off.
-- An overloaded reading during a trial takes every feature at least as low as it was before that
-  restoration. The feature's new wait is longer than its last one or is at the limit, and is never
-  over the limit.
-- A feature isn't restored before its wait is over, or while the server is overloaded. Only one is
-  restored at a time, and the next only after a full trial.
+A feature is *required* if it's essential, or an essential one needs it, directly or through others.
+A server has *settled* once it has run its latest modes for `settle_seconds`.
 
-The last two leave out a check-in at which an edit of the features or the ranking has made the
-earlier modes break the first rule. Those cases are tested.
+Proved of each check-in, for any features, readings and times, and whatever was edited before it:
+- **What's off.** The reply never has an essential feature off, or a feature on while something that
+  it needs is off.
+- **Relief.** An overloaded server that has settled gives something up, if anything is left. By the
+  estimates, that's enough to bring the reading to 90% of its limit, or else it's all that may go.
+  For slow responses, a third of the work counts as enough. The amount isn't proved for a check-in
+  that ends a trial, or at which an edit switches something off.
+- **No needless loss.** A server within its limits loses nothing, except a feature whose need an
+  edit has left off.
+- **Reversal.** An overloaded reading during a trial takes every feature at least as low as it was
+  before that restoration, except that a required one stops at its cheapest mode. The feature's new
+  wait is longer than its last one or is at the limit, and is never over the limit.
+- **One at a time.** A feature that has become required comes back from off to its cheapest mode.
+  Apart from that, only one feature goes up, by one mode, and only after `calm_seconds` of calm, its
+  own wait, and the whole of the last trial.
+- **Coming back.** A calm, settled server with no trial running and no edit to apply restores
+  something, if a dimmed feature whose needs are on is due. A reversed one is due when its wait is
+  over, and any other after a calm of `longest_wait_seconds` at the latest. It isn't proved which.
+- **What's saved.** The reply has the modes and the revision that are saved for the server, and they
+  come from its own record and its own site's features and policy. The few lines that fetch those
+  rows are only tested.
+
+It's also proved that the function which lets a member in to a site admits just its owner and
+maintainers, and gives everyone else the same 404. That each route uses it rightly is tested.
+
+The proofs are about calls that return, so they don't rule out a panic, and they take the store's
+word for what it keeps.
+
+Checked on every write, but not proved: who may change a site, its ranking, its setup and its
+measurements, and how many sites a member owns.
 
 Only tested:
-- That an overloaded server gets relief, that features come back, and that costs are learned. Whole
-  spikes are played against simulated servers.
+- That the estimates come near the real costs, so that the relief is real, and that everything
+  returns after a spike. Whole spikes are played on up to three simulated servers that share what
+  they learn, with loads off by up to 10%, response times off by up to 20%, slow features, queueing
+  and lost replies.
 - That little value is lost. By the estimates, it's the least possible on generated sites of up to
-  six features, and within a tenth of that on sites of up to 100 that have no dependencies.
-- That a check-in uses the right site's features and the right server's record, and that modes,
-  trials and waits outlast a crash.
-- That nobody sees another's site. Who may change a site's data is also checked on every write.
+  six features. On generated sites of 20 to 100, it's within a tenth of the least if there are no
+  dependencies. With chains, trees and small groups of them, it's within a quarter, and within 1% on
+  average. The search has a limit, so other sites may lose more.
+- That features can't need each other in a circle, and that no mix of edits and readings causes a
+  panic or leaves a server stuck.
+- That modes, trials and waits outlast a crash.
+- That nobody sees another's site, and that an outsider's replies are the same whatever is on it.
+  How long a reply takes isn't compared.
