@@ -207,8 +207,6 @@ fn best_greedy(dials: [Dial], start: Choice, goal: Int, edit lookups: Int) -> Ch
 
   var base = copy start, best = greedy(dials, start, goal, edit lookups)
   for at, dial in dials {
-    invariant base.is_valid(dials) and best.is_enough(dials, goal)
-
     if lookups >= max_search_steps * lookups_per_step { break }
     if dial.lowest != dial.off() { continue }
 

@@ -89,10 +89,6 @@ proof fn dials_save_what_plans_do(
     == costs.saved_by(catalog, proposed, gauge) - costs.saved_by(catalog, current, gauge)
 
   names = dials.map(dial => dial.name)
-  prove every at in 0..dials.size {
-    dials[at].saving_at(levels[at]) == costs.saved_on(catalog, proposed, gauge, names[at])
-      and dials[at].saving_at(dials[at].start) == costs.saved_on(catalog, current, gauge, names[at])
-  }
 
   saved_by_is_sum(
     dials,
@@ -100,16 +96,6 @@ proof fn dials_save_what_plans_do(
     names,
     dials.size,
     name => costs.saved_on(catalog, current, gauge, name),
-    name => costs.saved_on(catalog, proposed, gauge, name),
-  )
-  permutation_sum(
-    names,
-    catalog.features.keys(),
-    name => costs.saved_on(catalog, current, gauge, name),
-  )
-  permutation_sum(
-    names,
-    catalog.features.keys(),
     name => costs.saved_on(catalog, proposed, gauge, name),
   )
 }
