@@ -219,6 +219,15 @@ test "passing a trial forgets the wait, and a later overload isn't blamed on it"
   expect bench.after(1s, 100) == :dimmed and bench.dimmer.holds.is_empty()
 }
 
+test "the wait grows even if the feature went lower, and passed a trial on its way back" {
+  var bench = on_trial()
+  for wait in [300, 600, 1200] {
+    expect bench.after(10s, 100) == :reversed and bench.dimmer.holds["photos"].wait == wait
+    expect bench.after(30s, 5000) == :dimmed and bench.dimmer.plan.is_off("photos")
+    while bench.dimmer.plan.mode("photos") != :full { _ = bench.time_to_restore() }
+  }
+}
+
 test "others come back while one feature waits" {
   var bench = blacked_out()
   _ = bench.time_to_restore()
