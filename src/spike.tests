@@ -69,6 +69,10 @@ type Referee {
   reversals: Map<Text, (Moment, Duration)> = Map(),  // the latest, and the least wait after it
 }
 
+// A reversal counts against its feature, and also against that one step of it, which a trial of
+// another step doesn't clear.
+fn on_trial(name: Str, before: Levels) -> List<Text> { [name, "{name} from {before[name]}"] }
+
 fn Referee.watch(edit self, reading: Reading, before: Levels, after: Levels, now: Moment) {
   restored = after.keys().filter(name => after[name] < before[name])
   expect restored.size <= if is_over(reading) { 0 } else { 1 }
@@ -77,17 +81,22 @@ fn Referee.watch(edit self, reading: Reading, before: Levels, after: Levels, now
   if is_over(reading) {
     if @last_restoration.take() is some((name, _, earlier)) {
       expect after == earlier
-      wait = @reversals.get(name).map(it => min(it.1 * 2, 1h)) else 5m
-      @reversals[name] = (now, wait)
+      for tried in on_trial(name, earlier) {
+        wait = @reversals.get(tried).map(it => min(it.1 * 2, 1h)) else 5m
+        @reversals[tried] = (now, wait)
+      }
     }
-  } else if @last_restoration is some((name, at, _)) and now - at >= 2m {
-    @reversals.swap_remove(name)
+  } else if @last_restoration is some((name, at, earlier)) and now - at >= 2m {
+    for tried in on_trial(name, earlier) { @reversals.swap_remove(tried) }
     @last_restoration = none
   }
 
   if restored.first() is some(name) {
     expect @last_restoration is none
-    if @reversals.get(name) is some((at, wait)) { expect now - at >= wait }
+    for tried in on_trial(name, before) {
+      if @reversals.get(tried) is some((at, wait)) { expect now - at >= wait }
+    }
+
     @last_restoration = (copy name, now, before)
   }
 }
@@ -239,6 +248,17 @@ test "on any site and traffic, the rules hold, relief comes, and everything retu
 
   site.serve(30, 100m)
   expect site.has_everything_on()
+}
+
+test "through short bursts of traffic, each restoration that fails waits longer" (seed: u32) {
+  set_time_limit(120s)
+  var rng = random.new(seed)
+  catalog = random_catalog(edit rng, 1 + rng.below(2))
+  var site = Site(World { catalog, real_costs: random_ladders(edit rng, catalog, 30) })
+  for _ in 0..12 {
+    site.serve(100 + rng.below(300), 15s * (1 + rng.below(6)))
+    site.serve(20, 15s * (1 + rng.below(60)))
+  }
 }
 
 // ## Several servers, with noisy readings and lost replies
