@@ -44,7 +44,8 @@
   that isn't is only tried after the server has been calm for `longest_wait_seconds`. A reversed one
   is tried again when its wait is over and the server is calm, whatever is expected.
 - A trial ends only at a check-in, so one that's overloaded after a long silence still reverses it.
-  Passing a trial resets the feature's wait.
+- A feature has one wait, which holds up all of its modes. It's reset once the best mode that has
+  failed passes a trial.
 - A measurement moves an estimate halfway. Nothing is learned from a reading under 10, from one that
   comes over five minutes after the change settled, or if the dimmer modes read over 10% worse.
   Response times teach nothing while the load is over its limit.

@@ -112,7 +112,8 @@ Proved of each check-in, for any features, readings and times, and whatever was 
   edit has left off.
 - **Reversal.** An overloaded reading during a trial takes every feature at least as low as it was
   before that restoration, except that a required one stops at its cheapest mode. The feature's new
-  wait is longer than its last one or is at the limit, and is never over the limit.
+  wait is longer than its last one or is at the limit, and is never over the limit. It's
+  remembered until the best mode that failed has passed a trial, or the feature is removed.
 - **One at a time.** A feature that has become required comes back from off to its cheapest mode.
   Apart from that, only one feature goes up, by one mode, and only after `calm_seconds` of calm, its
   own wait, and the whole of the last trial.

@@ -4,8 +4,8 @@ import server/store
 import ./catalog { Catalog }
 import ./costs { Costs, Sample, dimmer_saves_more, whole }
 import ./plan {
-  Plan, can_come_back, has_more_to_give, is_as_dim, is_as_dim_as_allowed, is_required, is_safe,
-  level_of, loses_only_stranded,
+  Mode, Plan, can_come_back, has_more_to_give, is_as_dim, is_as_dim_as_allowed, is_required,
+  is_safe, level_of, loses_only_stranded,
 }
 import ./policy { Gauge, Policy, Reading, Seconds, is_overloaded }
 import ./relief
@@ -24,9 +24,15 @@ data Unmeasured { kind: ChangeKind, at: Moment, before: Sample }
 // A restoration that's still being watched, and the plan from just before it.
 pub data Trial { feature: Text, previous: Plan }
 
-// The wait after a feature's restoration was reversed. It's kept until the feature passes a trial,
-// so that the next wait can be longer.
-pub data Hold { since: Moment, wait: Seconds }
+// The wait after a feature's restoration was reversed. `mode` is the best one that has failed. The
+// hold is kept until the feature passes a trial of that one, so that the next wait can be longer.
+pub data Hold { since: Moment, wait: Seconds, mode: Mode = :full }
+
+// Whether the plan has the feature in the mode that failed, or a better one.
+fn Hold.is_reached(self, catalog: Catalog, name: Str, plan: Plan) -> Bool {
+  feature = catalog.features.get(name) else return true
+  level_of(feature, plan.mode(name)) <= level_of(feature, @mode)
+}
 
 // The limit may have been lowered since the wait began.
 pub fn Hold.length(self, policy: Policy) -> Seconds { min(@wait, policy.longest_wait_seconds) }
@@ -106,6 +112,16 @@ pub fn Dimmer.check_in(
       }
   }
 
+  // The wait is for the mode that has just failed, or for a better one that failed before it.
+  claim if is_overloaded(policy, report.reading)
+      and old @trial is some(trial)
+      and catalog.features.get(trial.feature) is some(feature) {
+    tried = level_of(feature, (old @plan).mode(trial.feature))
+    earlier = (old @holds).get(trial.feature).map(last => level_of(feature, last.mode))
+    @holds.get(trial.feature) is some(hold)
+      and level_of(feature, hold.mode) == min(tried, earlier else tried)
+  }
+
   // Whatever comes back without being required goes up one level and is put on trial, so it's the
   // only one. Its own wait is over, and so is the trial of the one before it.
   claim every name, feature in catalog.features {
@@ -132,7 +148,7 @@ pub fn Dimmer.check_in(
         and not is_watching(old self, policy, report.at)
         and (old @plan).made_safe(catalog) == old @plan
         and can_come_back(catalog, old @plan, name)
-        and has_waited(old self, policy, name, report.at) {
+        and has_waited(old self, catalog, policy, name, report.at) {
       not is_as_dim(catalog, @plan, old @plan)
     }
   }
@@ -145,17 +161,15 @@ pub fn Dimmer.check_in(
       some(min(old @calm_since else report.at, report.at))
     }
 
-  // A trial isn't cut short, and a wait isn't forgotten until its feature's next trial is over.
+  // A trial isn't cut short, and a wait is kept until it grows, or the mode that failed passes.
   claim if is_watching(old self, policy, report.at) and not is_overloaded(policy, report.reading) {
     identical(@trial, old @trial) and @changed_at >= min(old @changed_at, report.at)
   }
 
   claim every name, hold in old @holds {
-    trial_goes_on =
-      is_watching(old self, policy, report.at) and not is_overloaded(policy, report.reading)
-    if catalog.features.has(name)
-        and ((old @trial)?.feature != name or trial_goes_on)
-        and hold.since <= report.at {
+    grows = (old @trial)?.feature == name and is_overloaded(policy, report.reading)
+    passes = is_retrying(old self, catalog, name) and not is_watching(old self, policy, report.at)
+    if catalog.features.has(name) and not grows and not passes and hold.since <= report.at {
       @holds.get(name) == hold
     }
   }
@@ -221,11 +235,25 @@ spec fn is_calm_for(dimmer: Dimmer, seconds: Int, now: Moment) -> Bool {
   dimmer.calm_since is some(since) and (now - since).ms() >= seconds * 1000
 }
 
+// The feature is on trial in the mode that its wait is for, or a better one.
+spec fn is_retrying(dimmer: Dimmer, catalog: Catalog, name: Str) -> Bool {
+  dimmer.trial?.feature == name
+    and dimmer.holds.get(name) is some(hold)
+    and catalog.features.get(name) is some(feature)
+    and level_of(feature, dimmer.plan.mode(name)) <= level_of(feature, hold.mode)
+}
+
 // A reversed feature is due once its wait is over. Any other is due after the longest wait, if not
 // before.
-spec fn has_waited(dimmer: Dimmer, policy: Policy, name: Str, now: Moment) -> Bool {
+spec fn has_waited(
+  dimmer: Dimmer,
+  catalog: Catalog,
+  policy: Policy,
+  name: Str,
+  now: Moment,
+) -> Bool {
   is_calm_for(dimmer, policy.calm_seconds, now)
-    and if dimmer.holds.has(name) and dimmer.trial?.feature != name {
+    and if dimmer.holds.has(name) and not is_retrying(dimmer, catalog, name) {
       not is_waiting(dimmer, policy, name, now)
     } else {
       is_calm_for(dimmer, policy.longest_wait_seconds, now)
@@ -297,7 +325,7 @@ fn Dimmer.decide(
 
   if policy.overload(report.reading) is some(gauge) {
     if @trial.take() is some(trial) {
-      @reverse(catalog, policy, trial, report.at)
+      @reverse(catalog, policy, trial, previous, report.at)
       if @plan.gives_up_more(catalog, previous) { return :reversed }
     }
 
@@ -315,17 +343,34 @@ fn Dimmer.decide(
 
   if @trial is some(trial) {
     if not has_passed(policy.trial_seconds, @changed_at, report.at) { return none }
-    @holds.swap_remove(trial.feature)
+    if @holds.get(trial.feature) is some(hold) and hold.is_reached(catalog, trial.feature, @plan) {
+      @holds.swap_remove(trial.feature)
+    }
+
     @trial = none
   }
 
   if @restore(catalog, policy, costs, report) { :restored } else { none }
 }
 
-fn Dimmer.reverse(edit self, catalog: Catalog, policy: Policy, trial: Trial, now: Moment) {
+fn Dimmer.reverse(
+  edit self,
+  catalog: Catalog,
+  policy: Policy,
+  trial: Trial,
+  tried: Plan,
+  now: Moment,
+) {
   @plan = @plan.dimmed_to(catalog, trial.previous)
-  wait = policy.next_wait(@holds.get(trial.feature)?.wait)
-  @holds[trial.feature] = Hold { since: now, wait }
+
+  last = @holds.get(trial.feature)
+  mode = if last is some(hold) and not hold.is_reached(catalog, trial.feature, tried) {
+    hold.mode
+  } else {
+    tried.mode(trial.feature)
+  }
+
+  @holds[trial.feature] = Hold { since: now, wait: policy.next_wait(last?.wait), mode }
 }
 
 // Asks for the relief that the reading calls for, and for whatever an edit has brought back since.
@@ -361,7 +406,7 @@ fn Dimmer.restore(
 ) -> Bool {
   proved require @trial is none
   claim result or every name, _ in catalog.features {
-    not (can_come_back(catalog, @plan, name) and has_waited(self, policy, name, report.at))
+    not (can_come_back(catalog, @plan, name) and has_waited(self, catalog, policy, name, report.at))
   }
 
   claim identical(self, Dimmer { ..old self, plan: @plan, trial: @trial })

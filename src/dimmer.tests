@@ -228,6 +228,27 @@ test "the wait grows even if the feature went lower, and passed a trial on its w
   }
 }
 
+test "a cheaper mode that fails and then passes doesn't end the wait of a better one" {
+  var bench = on_trial()
+  expect bench.after(10s, 100) == :reversed and bench.after(30s, 5000) == :dimmed
+  while bench.dimmer.plan.is_off("photos") { _ = bench.time_to_restore() }
+
+  expect bench.after(10s, 100) == :reversed
+  while bench.dimmer.plan.mode("photos") != :full { _ = bench.time_to_restore() }
+
+  expect bench.after(10s, 100) == :reversed and bench.dimmer.holds["photos"].wait == 1200
+}
+
+test "a cheaper mode's own wait ends when it passes" {
+  var bench = blacked_out()
+  _ = bench.time_to_restore()
+  expect bench.after(10s, 100) == :reversed and bench.dimmer.holds.has("photos")
+  while bench.dimmer.plan.is_off("photos") { _ = bench.time_to_restore() }
+
+  bench.after(2m, 30)
+  expect bench.dimmer.holds.is_empty()
+}
+
 test "others come back while one feature waits" {
   var bench = blacked_out()
   _ = bench.time_to_restore()
