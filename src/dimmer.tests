@@ -202,6 +202,23 @@ test "a failed trial teaches the cost, unless the server never ran it" {
   expect missed.after(5s, 100, running: 1) == :reversed and missed.photo_saving() == 2000
 }
 
+test "reversing a trial that the server never ran doesn't make its feature look free" {
+  var bench = on_trial()
+  expect bench.after(5s, 100, running: 1) == :reversed
+  bench.after(30s, 100, running: 3)
+  expect bench.photo_saving() == 2000
+}
+
+test "a reversal isn't blamed for the work that an edit brought back with it" {
+  var bench = blacked_out()
+  _ = bench.time_to_restore()
+  bench.catalog.rank(Ranking { order: [], essential: ["recipes", "comments"] })
+  expect bench.after(5s, 100) == :reversed
+  costs = copy bench.costs
+  bench.after(30s, 105)
+  expect bench.costs == costs
+}
+
 test "the wait doubles with each reversal, up to the limit" {
   var bench = on_trial()
   for wait in [5m, 10m, 20m, 40m, 1h, 1h] {
@@ -340,6 +357,13 @@ test "removing a feature that's off doesn't put off the next dimming" {
   var bench = without_search()
   bench.catalog.remove("search")
   expect bench.after(30s, 500) == :adjusted and bench.dimmer.plan.is_off("photos")
+}
+
+test "what a removed feature saved isn't credited to those that went with it" {
+  var bench = without_search()
+  bench.catalog.remove("search")
+  bench.after(30s, 66)
+  expect bench.photo_saving() == 2000
 }
 
 test "if an edit has switched something off, that settles before more goes" {
