@@ -49,6 +49,8 @@
 - A measurement moves an estimate halfway. Nothing is learned from a reading under 10, from one that
   comes over five minutes after the change settled, or if the dimmer modes read over 10% worse.
   Response times teach nothing while the load is over its limit.
+- Nor is anything learned from a server that wasn't running the modes that it had been given, from a
+  change that also brought something back for an edit, or once one of its modes has been removed.
 - Changing a feature's guessed costs or its modes' names forgets what was learned about it.
 - A server that reports any revision but the latest is sent its modes again, and isn't dimmed further
   until it has run them.

@@ -105,6 +105,10 @@ pub data Sample { plan: Plan, reading: Reading }
 // Moves the estimates of the steps between two plans halfway to what was measured, since traffic
 // never holds quite still. Several steps share the measurement in proportion to their estimates.
 pub fn Costs.learn(edit self, catalog: Catalog, bright: Sample, dim: Sample, gauge: Gauge) {
+  // An edit may have removed what made the difference, or brought something back in between.
+  if not bright.plan.is_recorded_in(catalog) or not dim.plan.is_recorded_in(catalog) { return }
+  if bright.plan.gives_up_more(catalog, dim.plan) { return }
+
   relief = relief_between(bright.reading, dim.reading, gauge) else return
   measured = @work(catalog, bright.plan, gauge) * relief / whole
 

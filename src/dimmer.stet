@@ -18,8 +18,9 @@ const latest_measurement = 5m
 // `adjusted` follows an edit of the features or the ranking.
 pub type ChangeKind = dimmed | restored | reversed | adjusted
 
-// The latest change, until it has been measured.
-data Unmeasured { kind: ChangeKind, at: Moment, before: Sample }
+// The latest change, until it has been measured. `before` is none if the server wasn't known to be
+// running the earlier plan when it took that reading.
+data Unmeasured { kind: ChangeKind, at: Moment, before: Sample? }
 
 // A restoration that's still being watched, and the plan from just before it.
 pub data Trial { feature: Text, previous: Plan }
@@ -182,12 +183,13 @@ pub fn Dimmer.check_in(
   shows_effect = @is_settled(policy, report.at) or (fails_trial and @is_running(report))
   was_measurement = shows_effect and @measure(catalog, policy, edit costs, report)
 
-  before = Sample { plan: @plan, reading: report.reading }
+  sample = Sample { plan: @plan, reading: report.reading }
   kind = @decide(catalog, policy, costs, report)
-  if kind is none or @plan == before.plan { return Outcome { was_measurement, change: none } }
+  if kind is none or @plan == sample.plan { return Outcome { was_measurement, change: none } }
 
   @revision += 1
   @changed_at = report.at
+  before = if shows_effect { some(sample) } else { none }
   @unmeasured = kind.map(it => Unmeasured { kind: it, at: report.at, before })
   Outcome { was_measurement, change: kind }
 }
@@ -290,11 +292,12 @@ fn Dimmer.measure(
   edit costs: Costs,
   report: Report,
 ) -> Bool {
-  Unmeasured { kind, at, before } = @unmeasured.take() else return false
-  if has_passed(policy.settle_seconds, at + latest_measurement, report.at) { return false }
+  change = @unmeasured.take() else return false
+  if has_passed(policy.settle_seconds, change.at + latest_measurement, report.at) { return false }
 
+  before = change.before else return true
   after = Sample { plan: @plan, reading: report.reading }
-  (bright, dim) = match kind {
+  (bright, dim) = match change.kind {
     :dimmed | :reversed => (before, after)
     :restored => (after, before)
     :adjusted => return true  // It may have gone both ways at once.

@@ -60,6 +60,13 @@ pub fn Plan.set(edit self, name: Str, take mode: Mode) {
   if mode is :full { @dimmed.swap_remove(name) } else { @dimmed[name] = mode }
 }
 
+// Whether the catalog still has each feature that this plan dims, and the mode that it's in.
+pub fn Plan.is_recorded_in(self, catalog: Catalog) -> Bool {
+  @dimmed.all((name, mode) => {
+    catalog.features.get(name) is some(feature) and mode_at(feature, level_of(feature, mode)) == mode
+  })
+}
+
 // Nothing essential is off, and nothing is on while something that it needs is off.
 pub spec fn is_safe(catalog: Catalog, plan: Plan) -> Bool {
   (every name in catalog.ranking.essential { not plan.is_off(name) })
