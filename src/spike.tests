@@ -224,6 +224,20 @@ test "a spike is relieved in spite of bad guesses, and a later one costs only wh
   expect site.servers[0].dimmer.plan.dimmed.keys() == ["search"]
 }
 
+// Each of the 80 features really takes 1% of the work, so 72 have to go. At a fifth of what's
+// expected from each change, that should take about eight.
+test "guesses that add up to four times the whole don't slow relief to a feature at a time" {
+  var world = World { catalog: Catalog.empty(), real_costs: Ladders() }
+  for i in 0..80 {
+    world.catalog.put("f{i}", samples.feature(`{"cost_percent":5}`))
+    world.real_costs["f{i}"] = [1, 0]
+  }
+
+  var site = Site(world)
+  site.serve(300, 5m)
+  expect site.real_reading(0, 300).load_percent <= 85
+}
+
 test "through a day-long spike, trials overload the server for under one check-in in a hundred" {
   var site = Site(blog_world())
   site.serve(140, 24h)
