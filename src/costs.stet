@@ -76,6 +76,22 @@ pub spec fn Costs.work_left(self, catalog: Catalog, plan: Plan, gauge: Gauge) ->
   max(whole - @saved_by(catalog, plan, gauge), least_work)
 }
 
+// What the features are thought to cost with all of them in full.
+pub spec fn Costs.of_all(self, catalog: Catalog, gauge: Gauge) -> Int {
+  catalog.features.keys().sum(name => @of_one(catalog, gauge, name))
+}
+
+spec fn Costs.of_one(self, catalog: Catalog, gauge: Gauge, name: Str) -> Int {
+  feature = catalog.features.get(name) else return 0
+  @saved_at(name, feature, feature.modes.size + 1, gauge)
+}
+
+// A server has no less work than its running features are thought to cost, up to the whole.
+pub spec fn Costs.work_running(self, catalog: Catalog, plan: Plan, gauge: Gauge) -> Int {
+  still_on = @of_all(catalog, gauge) - @saved_by(catalog, plan, gauge)
+  max(@work_left(catalog, plan, gauge), min(still_on, whole))
+}
+
 pub proof fn dimmer_saves_more(
   costs: Costs,
   catalog: Catalog,

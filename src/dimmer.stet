@@ -2,7 +2,7 @@
 // measures its effect before it makes another.
 import server/store
 import ./catalog { Catalog }
-import ./costs { Costs, Sample, dimmer_saves_more, whole }
+import ./costs { Costs, Sample, dimmer_saves_more }
 import ./plan {
   Mode, Plan, can_come_back, has_more_to_give, is_as_dim, is_as_dim_as_allowed, is_required,
   is_safe, level_of, loses_only_stranded,
@@ -213,15 +213,10 @@ spec fn is_relieved(
   before: Plan,
   after: Plan,
 ) -> Bool {
-  work = costs.work_left(catalog, before, gauge)
+  work = costs.work_running(catalog, before, gauge)
+  saved = costs.saved_by(catalog, after, gauge) - costs.saved_by(catalog, before, gauge)
   not has_more_to_give(catalog, after)
-    or relief.is_enough_less(
-      policy,
-      reading,
-      gauge,
-      work,
-      whole - costs.saved_by(catalog, after, gauge),
-    )
+    or relief.is_enough_less(policy, reading, gauge, work, work - saved)
 }
 
 spec fn is_watching(dimmer: Dimmer, policy: Policy, now: Moment) -> Bool {
