@@ -38,6 +38,8 @@
 - Unranked features come last, in order of name. A feature that's removed and recorded again gets its
   rank back, unless the ranking was replaced in between.
 - Each mode has to cost less than the one before it, and be worth no more.
+- Guesses may add up to more than 100%. A server is then taken to have as much work left as its
+  running features are thought to cost, up to the whole.
 - If no plan gives enough relief, everything goes as low as it may.
 - If only the response time is over its limit, one change asks for at most a third of the work.
 - Restorations that are expected to stay within 90% of the limits go first, by value for cost. One

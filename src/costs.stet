@@ -103,16 +103,36 @@ pub proof fn dimmer_saves_more(
   claim costs.saved_by(catalog, bright, gauge) <= costs.saved_by(catalog, dim, gauge)
 }
 
+pub fn Costs.total_saving(self, catalog: Catalog, plan: Plan, gauge: Gauge) -> Int {
+  claim result == @saved_by(catalog, plan, gauge)
+
+  var total = 0
+  for name, feature in catalog.features {
+    total += @saving(name, feature, level_of(feature, plan.mode(name)), gauge)
+  }
+
+  total
+}
+
 // The share of the whole that a server still does under this plan.
 pub fn Costs.work(self, catalog: Catalog, plan: Plan, gauge: Gauge) -> Int {
   claim result == @work_left(catalog, plan, gauge)
 
-  var left = whole
+  max(whole - @total_saving(catalog, plan, gauge), least_work)
+}
+
+// The work that relief has to come out of. If the estimates add up to more than the whole, `work`
+// runs out while features are still on, and a share of it would be too little to help.
+pub fn Costs.work_to_relieve(self, catalog: Catalog, plan: Plan, gauge: Gauge) -> Int {
+  claim result == @work_running(catalog, plan, gauge)
+
+  var all = 0
   for name, feature in catalog.features {
-    left -= @saving(name, feature, level_of(feature, plan.mode(name)), gauge)
+    all += @saving(name, feature, feature.modes.size + 1, gauge)
   }
 
-  max(left, least_work)
+  still_on = all - @total_saving(catalog, plan, gauge)
+  max(@work(catalog, plan, gauge), min(still_on, whole))
 }
 
 // A reading, and the plan that the server was running when it was taken.

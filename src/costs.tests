@@ -24,6 +24,15 @@ test "costs start as the maintainer's guesses" {
   expect Costs {}.work(blog(), plan, :load) == 6000
 }
 
+test "relief comes out of all that's still on, even if the guesses add up to too much" {
+  var site = Catalog.empty()
+  for name in ["a", "b", "c", "d"] { site.put(name, Feature { cost_percent: 40 }) }
+
+  plans = [without([]), without(["a"]), without(["a", "b", "c"]), without(["a", "b", "c", "d"])]
+  expect plans.map(plan => Costs {}.work_to_relieve(site, plan, :load)) == [10_000, 10_000, 4000, 500]
+  expect Costs {}.work_to_relieve(blog(), without(["photos"]), :load) == 7000
+}
+
 test "a measurement moves an estimate halfway, on its own gauge, until it's forgotten" {
   var costs = learned(sample(Plan {}, 100), sample(without(["search"]), 60))
   expect costs.of_feature("search") == 3000 and costs.of_feature("search", :response) == 2000
