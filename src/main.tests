@@ -72,6 +72,17 @@ test "a site's keys are made, listed and revoked by its people, and can't edit t
   })
 }
 
+test "a site has at most 100 keys, and only its people are told so" {
+  with_server(() => {
+    ann = sign_up("ann")
+    site = add_site(ann)
+    for _ in 0..100 { _ = add_key(ann, site) }
+
+    expect ann.post("{site}/keys", `{"label":"web"}`).text_at("error") == "too_many_keys"
+    expect sign_up("bo").post("{site}/keys", `{"label":"mine"}`).status() == 404
+  })
+}
+
 // ## Maintainers
 
 // Returns the path of their place on the site.
