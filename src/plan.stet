@@ -63,7 +63,8 @@ pub fn Plan.set(edit self, name: Str, take mode: Mode) {
 // Whether the catalog still has each feature that this plan dims, and the mode that it's in.
 pub fn Plan.is_recorded_in(self, catalog: Catalog) -> Bool {
   @dimmed.all((name, mode) => {
-    catalog.features.get(name) is some(feature) and mode_at(feature, level_of(feature, mode)) == mode
+    catalog.features.get(name) is some(feature)
+      and mode_at(feature, level_of(feature, mode)) == mode
   })
 }
 
