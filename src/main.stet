@@ -15,6 +15,7 @@
 import cores
 import settings
 import system
+import server/api_keys
 import server/auth
 import server/config
 import server/http
@@ -37,6 +38,8 @@ claim never uses private_rows.read_as except [
   access.viewer_for_key,
   state.State.rules,
 ]
+
+claim never uses api_keys.create except [server_keys.create]
 
 fn add_routes(edit router: http.Router<Text>) {
   accounts.add_routes(edit router)

@@ -18,6 +18,11 @@ data NewKey is Json { label: Text, password: account.Password? = none }
 
 // Ten minutes after logging in, a member has to send their password to do this.
 fn create(caller: SignedIn<Text>, request: Request, site: Str, new: NewKey) -> Response {
+  // The library's refusals depend on the site's keys, so only its people may get that far.
+  claim before api_keys.create(rights: rights) {
+    rights is :team(id) and access.viewer_for(_, caller, id) returned _
+  }
+
   api_keys.create(
     request,
     caller,
