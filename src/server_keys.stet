@@ -23,6 +23,7 @@ fn create(caller: SignedIn<Text>, request: Request, site: Str, new: NewKey) -> R
     rights is :team(id) and access.viewer_for(_, caller, id) returned _
   }
 
+  _ = access.viewer_for(database.state(), caller, site)
   api_keys.create(
     request,
     caller,
@@ -32,7 +33,7 @@ fn create(caller: SignedIn<Text>, request: Request, site: Str, new: NewKey) -> R
     password_grace: 10m,
     rights: :team(site),
     (state, _, key) => {
-      _ = access.viewer_for(state, caller, site)
+      _ = access.viewer_for(state, caller, site)  // They may have been removed in the meantime.
       http.json_of(201, key)
     },
   )
