@@ -21,6 +21,11 @@ pub fn Mode.name(self) -> Text {
 pub fn level_of(feature: Feature, mode: Mode) -> Size {
   claim result <= feature.modes.size + 1
   claim (result == feature.modes.size + 1) == (mode is :off)
+  claim if mode is :full { result == 0 }
+  claim if mode is :cheaper(name) {
+    (every at in 0..feature.modes.size { feature.modes[at].name != name or result == at + 1 })
+      and (result == feature.modes.size or any it in feature.modes { it.name == name })
+  }
 
   match mode {
     :full => 0
