@@ -13,7 +13,8 @@ told which mode to run each feature in.
     tmp/main
 
 It listens on `HOST` (127.0.0.1) and `PORT` (8080), and keeps its data in the folder `DATA` (data).
-To serve it under a public name, list that in `HOSTS`, and put it behind a proxy that ends TLS.
+To serve it under a public name, list that in `HOSTS`, put it behind a proxy that ends TLS, and set
+`STET_BEHIND_PROXY=https`. Without that, all callers share one limit on sign-ups and wrong passwords.
 
 ## Trying it
 
