@@ -11,10 +11,18 @@
   calm of `longest_wait_seconds`, and a failed trial ends the calm. So while one feature keeps
   failing, another whose cost is overestimated stays dimmed until the spike is over. Trying each in
   turn would win some value back, but would overload the server far more often.
+- **What should replace a mode that's removed while a server is in it?** The cheapest one that's
+  left, or full, even in an overload or a trial. The work that this adds is only relieved once the
+  server has settled. Switching the feature off would be safer for the server, but then renaming a
+  mode would take the feature away.
+- **Is a silent server calm?** Yes, if its last reading was. So a restoration that crashes a server
+  before it can report an overload is never reversed, and a server that restarts between all of its
+  check-ins is never dimmed further. Blaming silences and restarts would also blame deploys.
 - **Who does what?** The blogger owns the site, and she alone ranks features and marks them
   essential. She may also do whatever her maintainers may.
 - **Who may sign up?** Anyone who can reach the service, and an owner can add any member as a
-  maintainer without asking. A maintainer can leave.
+  maintainer without asking. A maintainer can leave. One member can store well over 100 MB, and once
+  the store is full, everyone's check-ins get 507, so a public service needs a limit on who joins.
 
 ## Rules that must always hold
 1. A feature that I marked essential is never switched off.
@@ -22,7 +30,7 @@
 3. A restoration that brings the overload back is reversed.
 4. After that, the wait before it's tried again grows, but never past the limit that I set.
 5. Features come back one at a time, and never while the server is overloaded. An edit brings back
-   only what now has to be on, and saves nothing else from a reversal.
+   only what now has to be on or has lost its mode, and saves nothing else from a reversal.
 6. An overloaded server gets the relief that it needs, and I lose little for it.
 7. Nobody else can see or change my site.
 
@@ -32,8 +40,8 @@
   cheapest mode, and what now lacks a need goes off. A removed mode gives way to the cheapest one
   that's left, or to full.
 - An edit doesn't put off relief. If the server is overloaded and its last change has settled, that
-  same check-in also gives up enough to pay for what came back, unless the edit or a reversal has
-  already taken something away.
+  same check-in also gives up enough to pay for what now has to be on, unless the edit or a reversal
+  has already taken something away.
 - Features can't need each other in a circle, and one that's essential or needed can't be removed.
 - Unranked features come last, in order of name. A feature that's removed and recorded again gets its
   rank back, unless the ranking was replaced in between.
@@ -56,6 +64,7 @@
 - Changing a feature's guessed costs or its modes' names forgets what was learned about it.
 - A server that reports any revision but the latest is sent its modes again, and isn't dimmed further
   until it has run them.
+- A server that has been forgotten starts over with everything on, even if it's overloaded.
 - Check-ins ignore the idempotency-key header, so that a repeat gets today's modes.
 - A name has 1 to 100 ASCII letters, digits, dashes, underscores or dots, and doesn't begin with a dot.
 - A member owns at most 10 sites. A site has at most 100 features of 8 cheaper modes each, 20

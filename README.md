@@ -100,7 +100,12 @@ The rest are under `/sites/ID`. The owner may use them all, and a maintainer tho
 ## What's proved, and what's only tested
 
 A feature is *required* if it's essential, or an essential one needs it, directly or through others.
-A server has *settled* once it has run its latest modes for `settle_seconds`.
+A server has *settled* once it has run its latest modes for `settle_seconds`, as far as it says. It's
+*calm* from its first reading within the limits until one that's over, even while it's silent.
+
+If an edit removes or renames the mode that a server is in, the server moves to the cheapest one
+that's left, or to full. The proofs count that as no change, though it may add work to an overloaded
+server, take value from a calm one, or leave a reversal with nothing to go back to.
 
 Proved of each check-in, for any features, readings and times, and whatever was edited before it:
 - **What's off.** The reply never has an essential feature off, or a feature on while something that
@@ -108,13 +113,15 @@ Proved of each check-in, for any features, readings and times, and whatever was 
 - **Relief.** An overloaded server that has settled gives something up, if anything is left. By the
   estimates, that's enough to bring the reading to 90% of its limit, or else it's all that may go.
   For slow responses, a third of the work counts as enough. The amount isn't proved for a check-in
-  that ends a trial, or at which an edit switches something off.
+  that ends a trial, or at which an edit switches something off. Guesses that are too high make it
+  take several changes.
 - **No needless loss.** A server within its limits loses nothing, except a feature whose need an
   edit has left off.
 - **Reversal.** An overloaded reading during a trial takes every feature at least as low as it was
   before that restoration, except that a required one stops at its cheapest mode. The feature's new
   wait is longer than its last one or is at the limit, and is never over the limit. It's
-  remembered until the best mode that failed has passed a trial, or the feature is removed.
+  remembered until the best mode that failed has passed a trial, or the feature is removed. If the
+  clock is set back, that's only tested.
 - **One at a time.** A feature that has become required comes back from off to its cheapest mode.
   Apart from that, only one feature goes up, by one mode, and only after `calm_seconds` of calm, its
   own wait, and the whole of the last trial.
@@ -126,7 +133,8 @@ Proved of each check-in, for any features, readings and times, and whatever was 
   rows are only tested.
 
 It's also proved that the function which lets a member in to a site admits just its owner and
-maintainers, and gives everyone else the same 404. That each route uses it rightly is tested.
+maintainers, and gives everyone else the same 404. That each route uses it rightly is tested, and
+it's proved that a request for a key passes it before the site's keys are counted.
 
 The proofs are about calls that return, so they don't rule out a panic, and they take the store's
 word for what it keeps.
@@ -139,6 +147,8 @@ Only tested:
   returns after a spike. Whole spikes are played on up to three simulated servers that share what
   they learn, with loads off by up to 10%, response times off by up to 20%, slow features, queueing
   and lost replies.
+- That a reading is only credited to the modes that it was taken under. With exact readings, right
+  guesses stay right through lost replies, restarts and edits, if the server reports its `revision`.
 - That little value is lost. By the estimates, it's the least possible on generated sites of up to
   six features. On generated sites of 20 to 100, it's within a tenth of the least if there are no
   dependencies. With chains, trees and small groups of them, it's within a quarter, and within 1% on
@@ -146,5 +156,5 @@ Only tested:
 - That features can't need each other in a circle, and that no mix of edits and readings causes a
   panic or leaves a server stuck.
 - That modes, trials and waits outlast a crash.
-- That nobody sees another's site, and that an outsider's replies are the same whatever is on it.
-  How long a reply takes isn't compared.
+- That nobody sees another's site, and that an outsider's replies are the same on a busy site as on
+  a quiet one. How long a reply takes isn't compared.
