@@ -1,28 +1,7 @@
 # Notes
 
 ## Open questions
-- **Is a site dimmed as a whole, or server by server?** Each server gets its own modes, so a healthy
-  one loses nothing, and each change is measured on the server that made it. Visitors behind a load
-  balancer may therefore see a feature on one page and not on the next.
-- **May an essential feature run in a cheaper mode?** Yes. The spec only says that it's never off.
-- **How much more is one rank worth than the next?** The last feature is worth 1, the one above it
-  2, and so on. So one dear feature may go in place of several lesser ones.
-- **In a long spike, should a feature be tried even though it isn't expected to fit?** Only after a
-  calm of `longest_wait_seconds`, and a failed trial ends the calm. So while one feature keeps
-  failing, another whose cost is overestimated stays dimmed until the spike is over. Trying each in
-  turn would win some value back, but would overload the server far more often.
-- **What should replace a mode that's removed while a server is in it?** The cheapest one that's
-  left, or full, even in an overload or a trial. The work that this adds is only relieved once the
-  server has settled. Switching the feature off would be safer for the server, but then renaming a
-  mode would take the feature away.
-- **Is a silent server calm?** Yes, if its last reading was. So a restoration that crashes a server
-  before it can report an overload is never reversed, and a server that restarts between all of its
-  check-ins is never dimmed further. Blaming silences and restarts would also blame deploys.
-- **Who does what?** The blogger owns the site, and she alone ranks features and marks them
-  essential. She may also do whatever her maintainers may.
-- **Who may sign up?** Anyone who can reach the service, and an owner can add any member as a
-  maintainer without asking. A maintainer can leave. One member can store well over 100 MB, and once
-  the store is full, everyone's check-ins get 507, so a public service needs a limit on who joins.
+None.
 
 ## Rules that must always hold
 1. A feature that I marked essential is never switched off.
@@ -33,12 +12,32 @@
    only what now has to be on or has lost its mode, and saves nothing else from a reversal.
 6. An overloaded server gets the relief that it needs, and I lose little for it.
 7. Nobody else can see or change my site.
+8. With a code set, nobody joins without it.
 
 ## Other rules
+The owner has settled these:
+- Servers are dimmed separately, so visitors behind a load balancer may see a feature on one page
+  and not on the next.
+- An essential feature may run in a cheaper mode.
+- Worth rises evenly by rank. The last feature is worth 1, the one above it 2, and so on, so one
+  dear feature may go in place of several lesser ones.
+- What isn't expected to fit is only tried after a calm of `longest_wait_seconds`, and a failed
+  trial ends the calm. So while one feature keeps failing, another whose cost is overestimated stays
+  dimmed until the spike is over.
+- A mode that's removed while a server is in it gives way to the cheapest one that's left, or to
+  full, even in an overload or a trial. The work that this adds is only relieved once the server has
+  settled.
+- Silence alone isn't an overload. A silent server is calm if its last reading was.
+- The blogger owns the site, and she alone ranks features and marks them essential. She may also do
+  whatever her maintainers may.
+
+And these also hold:
+- If `JOIN_CODE` is set, a request to join without that `code` gets 403 `wrong_code`, whatever else
+  is wrong with its body. Such requests don't use up the limit on sign-ups.
+- An owner can add any member as a maintainer without asking, and a maintainer can leave.
 - What an essential feature needs is never off either.
 - An edit reaches a server at its next check-in. What now has to be on comes back at once, in its
-  cheapest mode, and what now lacks a need goes off. A removed mode gives way to the cheapest one
-  that's left, or to full.
+  cheapest mode, and what now lacks a need goes off.
 - An edit doesn't put off relief. If the server is overloaded and its last change has settled, that
   same check-in also gives up enough to pay for what now has to be on, unless the edit or a reversal
   has already taken something away.
@@ -50,9 +49,8 @@
   running features are thought to cost, up to the whole.
 - If no plan gives enough relief, everything goes as low as it may.
 - If only the response time is over its limit, one change asks for at most a third of the work.
-- Restorations that are expected to stay within 90% of the limits go first, by value for cost. One
-  that isn't is only tried after the server has been calm for `longest_wait_seconds`. A reversed one
-  is tried again when its wait is over and the server is calm, whatever is expected.
+- Restorations that are expected to stay within 90% of the limits go first, by value for cost. A
+  reversed one is tried again when its wait is over and the server is calm, whatever is expected.
 - A trial ends only at a check-in, so one that's overloaded after a long silence still reverses it.
 - A feature has one wait, which holds up all of its modes. It's reset once the best mode that has
   failed passes a trial.

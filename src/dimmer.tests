@@ -274,7 +274,7 @@ test "others come back while one feature waits" {
   expect bench.time_to_restore() == 130s and bench.dimmer.trial?.feature != waiting
 }
 
-// NOTES.md has this as an open question.
+// The owner chose this, as NOTES.md says.
 test "while one feature keeps failing its trials, one that isn't expected to fit gets none" {
   var bench = blacked_out()
   while bench.after(10s, 76) != :restored {}
