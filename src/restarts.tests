@@ -1,0 +1,86 @@
+// What the real server tells a web server that restarts, or misses its replies.
+import json
+import server/scenarios { Reply, TestClient, wait }
+import ./clients { add_key, add_site, sign_up }
+import ./main
+
+with scenarios
+
+// One web server of Ann's site. `seconds` is when it last checked in, counted from its first time.
+data Web { ann: TestClient, site: Text, key: TestClient, seconds: Int = 0 }
+
+// Checks in at this time. A call takes a moment too, so no two are closer than their times say.
+fn Web.at(edit self, seconds: Int, load: Int, revision: Int) -> Reply {
+  wait(Duration.from_seconds(seconds - @seconds))
+  @seconds = seconds
+  body = json.object().put("server", "web").put("load_percent", load)
+  @key.post("/check-ins", body.put("response_ms", 100).put("revision", revision).finish())
+}
+
+fn Web.shown(self, field: Str) -> Text { @ann.get("{@site}/servers").json_at("servers.0.{field}") }
+fn Web.costs(self) -> Text { @ann.get("{@site}/costs").body }
+fn Web.newest_change(self) -> Text { @ann.get("{@site}/changes").text_at("changes.0.kind") }
+
+const all_on = `{"recipes":"full","search":"full","comments":"full"}`
+const no_comments = `{"recipes":"full","search":"full","comments":"off"}`
+
+fn tells(reply: Reply, revision: Int, modes: Str) -> Bool {
+  reply.int_at("revision") == revision and reply.json_at("modes") == modes
+}
+
+// Runs a scene with a server that has just lost its comments.
+fn with_dimmed(scene: fn(edit Web)) {
+  scenarios.run(main.main, () => {
+    ann = sign_up("ann")
+    site = add_site(ann)
+    for (name, cost) in [("recipes", 20), ("search", 20), ("comments", 30)] {
+      _ = ann.put("{site}/features/{name}", json.object().put("cost_percent", cost).finish())
+    }
+
+    ranking = `{"order":["recipes","search","comments"],"essential":["recipes"]}`
+    _ = ann.put("{site}/ranking", ranking)
+    var web = Web { key: add_key(ann, site), ann, site }
+    expect tells(web.at(0, load: 100, revision: 0), 1, no_comments)
+    scene(edit web)
+  })
+}
+
+// Runs a scene with a server that got its comments back on trial, at 150 seconds.
+fn with_trial(scene: fn(edit Web)) {
+  with_dimmed(web => {
+    expect tells(web.at(30, load: 70, revision: 1), 1, no_comments)
+    expect tells(web.at(150, load: 40, revision: 1), 2, all_on)
+    scene(edit web)
+  })
+}
+
+// ## In a trial
+
+test "a restart fails a trial, and teaches no cost" {
+  with_trial(web => {
+    costs = web.costs()
+    expect tells(web.at(165, load: 20, revision: 0), 3, no_comments)
+    expect web.shown("on_trial") == "null" and web.shown("waits.comments.wait_seconds") == "300"
+    expect web.newest_change() == "reversed" and web.costs() == costs
+  })
+}
+
+test "a second restart on trial doubles the wait" {
+  with_trial(web => {
+    _ = web.at(165, load: 20, revision: 0)
+    for seconds in 180..=450 by 15 {
+      expect tells(web.at(seconds, load: 40, revision: 3), 3, no_comments)
+    }
+
+    expect tells(web.at(465, load: 40, revision: 3), 4, all_on)
+    expect tells(web.at(480, load: 20, revision: 0), 5, no_comments)
+    expect web.shown("waits.comments.wait_seconds") == "600"
+  })
+}
+
+test "a lost reply doesn't fail a trial" {
+  with_trial(web => {
+    expect tells(web.at(165, load: 40, revision: 1), 2, all_on)
+    expect web.shown("on_trial") == `"comments"` and web.shown("waits") == `{}`
+  })
+}
