@@ -5,7 +5,7 @@ import ./catalog { Catalog }
 import ./costs { Costs, Sample, dimmer_saves_more }
 import ./plan {
   Mode, Plan, can_come_back, has_more_to_give, is_as_dim, is_as_dim_as_allowed, is_required,
-  is_safe, level_of, loses_only_stranded,
+  is_safe, level_of, loses_only_stranded, loses_only_to,
 }
 import ./policy { Gauge, Policy, Reading, Seconds, is_overloaded }
 import ./relief
@@ -68,9 +68,9 @@ pub fn Dimmer.check_in(
 ) -> Outcome {
   claim is_safe(catalog, @plan)
 
-  // An overloaded server is never given more to do, but for what an edit has made required.
-  claim if is_overloaded(policy, report.reading) { is_as_dim_as_allowed(catalog, @plan, old @plan) }
-  claim if is_overloaded(policy, report.reading) and is_safe(catalog, old @plan) {
+  // After a setback, a server is never given more to do, but for what an edit has made required.
+  claim if is_setback(old self, policy, report) { is_as_dim_as_allowed(catalog, @plan, old @plan) }
+  claim if is_setback(old self, policy, report) and is_safe(catalog, old @plan) {
     is_as_dim(catalog, @plan, old @plan)
   }
 
@@ -97,11 +97,18 @@ pub fn Dimmer.check_in(
       report.at
     }
 
-  // A server within its limits loses nothing, but for a feature whose need an edit has left off.
-  claim is_overloaded(policy, report.reading) or loses_only_stranded(catalog, @plan, old @plan)
+  // A server within its limits loses only what a reversal takes back, or a feature whose need an
+  // edit has left off.
+  claim is_overloaded(policy, report.reading)
+    or if is_setback(old self, policy, report) and old @trial is some(trial) {
+      loses_only_to(catalog, @plan, old @plan, trial.previous)
+    } else {
+      loses_only_stranded(catalog, @plan, old @plan)
+    }
 
-  // A restoration that brings the overload back is reversed, and has to wait longer than last time.
-  claim if is_overloaded(policy, report.reading) and old @trial is some(trial) {
+  // A restoration that brings the overload back, or that the server restarts under, is reversed,
+  // and has to wait longer than last time.
+  claim if is_setback(old self, policy, report) and old @trial is some(trial) {
     @trial is none
       and is_as_dim_as_allowed(catalog, @plan, trial.previous)
       and (if is_safe(catalog, trial.previous) { is_as_dim(catalog, @plan, trial.previous) })
@@ -114,7 +121,7 @@ pub fn Dimmer.check_in(
   }
 
   // The wait is for the mode that has just failed, or for a better one that failed before it.
-  claim if is_overloaded(policy, report.reading)
+  claim if is_setback(old self, policy, report)
       and old @trial is some(trial)
       and catalog.features.get(trial.feature) is some(feature) {
     tried = level_of(feature, (old @plan).mode(trial.feature))
@@ -144,7 +151,7 @@ pub fn Dimmer.check_in(
 
   // If a feature is due on a calm server, and there's no trial or edit to see to, one comes back.
   claim every name, _ in catalog.features {
-    if not is_overloaded(policy, report.reading)
+    if not is_setback(old self, policy, report)
         and has_settled(old self, policy, report)
         and not is_watching(old self, policy, report.at)
         and (old @plan).made_safe(catalog) == old @plan
@@ -154,21 +161,21 @@ pub fn Dimmer.check_in(
     }
   }
 
-  // Calm is counted from the first reading since the last overloaded one.
+  // Calm is counted from the first reading since the last setback.
   claim @calm_since
-    == if is_overloaded(policy, report.reading) {
+    == if is_setback(old self, policy, report) {
       none
     } else {
       some(min(old @calm_since else report.at, report.at))
     }
 
   // A trial isn't cut short, and a wait is kept until it grows, or the mode that failed passes.
-  claim if is_watching(old self, policy, report.at) and not is_overloaded(policy, report.reading) {
+  claim if is_watching(old self, policy, report.at) and not is_setback(old self, policy, report) {
     identical(@trial, old @trial) and @changed_at >= min(old @changed_at, report.at)
   }
 
   claim every name, hold in old @holds {
-    grows = (old @trial)?.feature == name and is_overloaded(policy, report.reading)
+    grows = (old @trial)?.feature == name and is_setback(old self, policy, report)
     passes = is_retrying(old self, catalog, name) and not is_watching(old self, policy, report.at)
     if catalog.features.has(name) and not grows and not passes and hold.since <= report.at {
       @holds.get(name) == hold
@@ -192,6 +199,11 @@ pub fn Dimmer.check_in(
   before = if shows_effect { some(sample) } else { none }
   @unmeasured = kind.map(it => Unmeasured { kind: it, at: report.at, before })
   Outcome { was_measurement, change: kind }
+}
+
+// The server is overloaded, or has restarted during a trial.
+spec fn is_setback(dimmer: Dimmer, policy: Policy, report: Report) -> Bool {
+  is_overloaded(policy, report.reading) or (dimmer.trial is not none and report.running == 0)
 }
 
 // The server is running its latest modes, as far as it says.

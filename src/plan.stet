@@ -96,6 +96,15 @@ pub spec fn loses_only_stranded(catalog: Catalog, plan: Plan, before: Plan) -> B
   }
 }
 
+// Like `loses_only_stranded`, but a feature may also have gone as low as it is in `wanted`.
+pub spec fn loses_only_to(catalog: Catalog, plan: Plan, before: Plan, wanted: Plan) -> Bool {
+  every name, feature in catalog.features {
+    level_of(feature, plan.mode(name))
+      <= max(level_of(feature, before.mode(name)), level_of(feature, wanted.mode(name)))
+      or (plan.is_off(name) and any need in feature.needs { plan.is_off(need) })
+  }
+}
+
 // Whether any feature is in a worse mode than it is in `other`.
 pub fn Plan.gives_up_more(self, catalog: Catalog, other: Plan) -> Bool {
   claim result == not is_as_dim(catalog, other, self)

@@ -20,6 +20,13 @@ data World {
   delays: Ladders? = none,
   noise_percent: Int = 0,  // the most that a load is off by, and twice that for a response time
   lost_reply_percent: Int = 0,
+  restart_percent: Int = 0,  // how often a server restarts for no reason, as in a deploy
+  fatal_load: Int? = none,   // a load that crashes a server before it can report
+}
+
+// Its servers only say which revision they're running if that can be an old one.
+fn World.reports_revisions(self) -> Bool {
+  @lost_reply_percent > 0 or @restart_percent > 0 or @fatal_load is not none
 }
 
 const fixed_cost = 20
@@ -73,12 +80,14 @@ type Referee {
 // another step doesn't clear.
 fn on_trial(name: Str, before: Levels) -> List<Text> { [name, "{name} from {before[name]}"] }
 
-fn Referee.watch(edit self, reading: Reading, before: Levels, after: Levels, now: Moment) {
+fn Referee.watch(edit self, report: Report, before: Levels, after: Levels) {
+  now = report.at
+  is_bad = is_over(report.reading) or (report.running == 0 and @last_restoration is not none)
   restored = after.keys().filter(name => after[name] < before[name])
-  expect restored.size <= if is_over(reading) { 0 } else { 1 }
-  if not is_over(reading) { expect after.all((name, level) => level <= before[name]) }
+  expect restored.size <= if is_bad { 0 } else { 1 }
+  if not is_bad { expect after.all((name, level) => level <= before[name]) }
 
-  if is_over(reading) {
+  if is_bad {
     if @last_restoration.take() is some((name, _, earlier)) {
       expect after == earlier
       for tried in on_trial(name, earlier) {
@@ -116,6 +125,7 @@ type Server {
   overloaded_check_ins: Int = 0,  // by its real readings, as are the next two
   overloaded_in_a_row: Int = 0,
   longest_overload: Int = 0,
+  crashes: Int = 0,
 }
 
 // A site's servers, which share what's learned.
@@ -138,8 +148,21 @@ fn Site.real_reading(self, at: Size, traffic: Int) -> Reading {
   @world.reading(@servers[at].levels, traffic * @servers[at].traffic_percent / 100)
 }
 
+// A server starts with everything on, and has had little traffic by its first check-in.
+fn Site.restart(edit self, at: Size) -> Reading {
+  @servers[at].levels = levels_of(@world.catalog, Dimmer.new())
+  @servers[at].revision = 0
+  @real_reading(at, 20)
+}
+
 fn Site.check_in(edit self, at: Size, traffic: Int) {
-  real = @real_reading(at, traffic)
+  var real = @real_reading(at, traffic)
+  crashes = @world.fatal_load is some(fatal) and real.load_percent >= fatal
+  if crashes { @servers[at].crashes += 1 }
+  if crashes or (@world.restart_percent > 0 and @rng.below(100) < @world.restart_percent) {
+    real = @restart(at)
+  }
+
   reading = @world.with_noise(edit @rng, real)
   edit server = @servers[at]
   if is_over(real) { server.overloaded_check_ins += 1 }
@@ -149,13 +172,13 @@ fn Site.check_in(edit self, at: Size, traffic: Int) {
   if server.revision != server.dimmer.revision { server.referee.restart_trial(@now) }
 
   before = levels_of(@world.catalog, server.dimmer)
-  running: Size? = if @world.lost_reply_percent > 0 { server.revision } else { none }
+  running: Size? = if @world.reports_revisions() { server.revision } else { none }
   report = Report { reading, running, at: @now }
   _ = server.dimmer.check_in(@world.catalog, Policy {}, edit @costs, report)
   expect keeps_rules(@world.catalog, server.dimmer.plan.mode_names(@world.catalog))
 
   after = levels_of(@world.catalog, server.dimmer)
-  server.referee.watch(reading, before, after, @now)
+  server.referee.watch(report, before, after)
   if @rng.below(100) >= @world.lost_reply_percent {
     server.levels = after
     server.revision = server.dimmer.revision
@@ -380,6 +403,41 @@ test "on any noisy site, the rules hold, each server is relieved, and everything
     if is_clearly_over(site.real_reading(at, traffic)) { expect site.has_nothing_left(at) }
   }
 
+  site.serve(20, 2h)
+  expect site.has_everything_on()
+}
+
+// ## Servers that restart
+
+test "through a day-long spike, trials crash the server about once for each longest wait" {
+  var site = Site(blog_world())
+  site.serve(140, 5m)
+  site.world.fatal_load = 100
+  site.serve(140, 24h)
+  expect 20 <= site.servers[0].crashes <= 28
+}
+
+test "through crashes, deploys and lost replies, the rules hold, and everything returns" (
+  seed: u32,
+) {
+  set_time_limit(120s)
+  var rng = random.new(seed)
+  catalog = random_catalog(edit rng, 1 + rng.below(4))
+  world = World {
+    catalog,
+    real_costs: random_ladders(edit rng, catalog, 30),
+    lost_reply_percent: rng.below(30),
+    restart_percent: 1 + rng.below(10),
+    fatal_load: 90 + rng.below(200),
+  }
+
+  var site = Site(world, [100], seed)
+  for _ in 0..6 {
+    site.serve(100 + rng.below(200), 15s * (1 + rng.below(20)))
+    site.serve(20, 15s * (1 + rng.below(60)))
+  }
+
+  site.world.restart_percent = 0
   site.serve(20, 2h)
   expect site.has_everything_on()
 }
