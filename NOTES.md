@@ -6,7 +6,7 @@ None.
 ## Rules that must always hold
 1. A feature that I marked essential is never switched off.
 2. No feature stays on while something that it needs is off.
-3. A restoration that brings the overload back is reversed.
+3. A restoration that brings the overload back, or that the server restarts under, is reversed.
 4. After that, the wait before it's tried again grows, but never past the limit that I set.
 5. Features come back one at a time, and never while the server is overloaded. An edit brings back
    only what now has to be on or has lost its mode, and saves nothing else from a reversal.
@@ -51,7 +51,12 @@ And these also hold:
 - If only the response time is over its limit, one change asks for at most a third of the work.
 - Restorations that are expected to stay within 90% of the limits go first, by value for cost. A
   reversed one is tried again when its wait is over and the server is calm, whatever is expected.
-- A trial ends only at a check-in, so one that's overloaded after a long silence still reverses it.
+- A trial ends only at a check-in, so an overload or a restart after a long silence still fails it.
+- A restart is a check-in with `revision` 0, and any other old revision is a lost reply. Only a
+  restart during a trial fails anything. Its reading teaches no cost, and the server's calm starts
+  over at its next check-in within the limits.
+- If an edit has left a reversal nothing to take back, the wait still grows, but no `reversed` change
+  is listed.
 - A feature has one wait, which holds up all of its modes. It's reset once the best mode that has
   failed passes a trial.
 - A measurement moves an estimate halfway. Nothing is learned from a reading under 10, from one that

@@ -53,7 +53,7 @@ pub Dimmer is store.Row
 
 pub fn Dimmer.new() -> Dimmer { Dimmer {} }
 
-// `running` is the revision that the server is using, if it says.
+// `running` is the revision that the server is using, if it says. It's 0 after a restart.
 pub data Report { reading: Reading, running: Size?, at: Moment }
 
 // Whether the reading was the measurement of the previous change, and the new change, if any.
@@ -182,12 +182,20 @@ pub fn Dimmer.check_in(
     }
   }
 
+  // A reading teaches nothing, now or later, unless the server had settled, or was overloaded in a
+  // trial that it was running.
+  claim has_settled(old self, policy, report)
+    or (old @trial is not none
+      and is_overloaded(policy, report.reading)
+      and is_up_to_date(old self, report))
+    or (identical(costs, old costs) and (@plan == old @plan or @unmeasured?.before is none))
+
   @holds.retain((name, _) => catalog.features.has(name))
   @update_timers(policy, report)
 
   // An overload shows that a restoration has taken effect, however soon it comes.
-  fails_trial = @trial is not none and policy.overload(report.reading) is not none
-  shows_effect = @is_settled(policy, report.at) or (fails_trial and @is_running(report))
+  overloads_trial = @trial is not none and policy.overload(report.reading) is not none
+  shows_effect = @is_settled(policy, report.at) or (overloads_trial and @is_running(report))
   was_measurement = shows_effect and @measure(catalog, policy, edit costs, report)
 
   sample = Sample { plan: @plan, reading: report.reading }
@@ -271,13 +279,18 @@ spec fn has_waited(
 
 fn Dimmer.is_running(self, report: Report) -> Bool { (report.running else @revision) == @revision }
 
+// A crash can't be told from a deploy, so any restart during a trial counts against it.
+fn Dimmer.has_setback(self, policy: Policy, report: Report) -> Bool {
+  policy.overload(report.reading) is not none or (@trial is not none and report.running == 0)
+}
+
 fn Dimmer.update_timers(edit self, policy: Policy, report: Report) {
   // If the clock was set back, start again, and don't wait for it to catch up.
   @changed_at = min(@changed_at, report.at)
   for _, edit hold in @holds { hold.since = min(hold.since, report.at) }
 
   calm_since = min(@calm_since else report.at, report.at)
-  @calm_since = if policy.overload(report.reading) is none { calm_since } else { none }
+  @calm_since = if @has_setback(policy, report) { none } else { calm_since }
 
   // A server that missed a reply, or has restarted, only gets the plan now.
   if not @is_running(report) { @changed_at = report.at }
@@ -333,14 +346,16 @@ fn Dimmer.decide(
   previous = replace(edit @plan, @plan.made_safe(catalog))
   is_adjusted = @plan != previous
 
-  if policy.overload(report.reading) is some(gauge) {
+  if @has_setback(policy, report) {
     if @trial.take() is some(trial) {
       @reverse(catalog, policy, trial, previous, report.at)
       if @plan.gives_up_more(catalog, previous) { return :reversed }
     }
 
     // An edit can leave a reversal nothing to take back, or add to the work. Neither is relief.
-    if @is_settled(policy, report.at) and not @plan.gives_up_more(catalog, previous) {
+    if policy.overload(report.reading) is some(gauge)
+        and @is_settled(policy, report.at)
+        and not @plan.gives_up_more(catalog, previous) {
       @dim(catalog, policy, costs, Sample { plan: previous, reading: report.reading }, gauge)
     }
 

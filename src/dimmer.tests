@@ -335,6 +335,50 @@ test "a feature that's marked essential during its trial still goes back to its 
   expect bench.after(5s, 100) == :reversed and bench.dimmer.plan == small_photos
 }
 
+// ## Restarts
+
+test "a restart fails a trial whatever it reads, however late, and teaches nothing" {
+  var bench = on_trial()
+  expect bench.after(each(1s, 119s, 24h), each(20, 100), running: 0) == :reversed
+  expect bench.dimmer.plan == small_photos and bench.dimmer.holds["photos"].wait == 300
+  bench.after(30s, 15, running: 3)
+  expect bench.costs == Costs {}
+}
+
+test "after a restart on trial, the calm starts at the next check-in" {
+  var bench = blacked_out()
+  _ = bench.time_to_restore()
+  expect bench.after(10s, 10, running: 0) == :reversed and bench.after(1h, 10) is none
+  expect bench.after(119s, 10) is none and bench.after(1s, 10) == :restored
+}
+
+test "a restart outside a trial costs no wait and no calm" {
+  var bench = blacked_out()
+  expect bench.after(90s, 10, running: 0) is none and bench.dimmer.holds.is_empty()
+  expect bench.after(30s, 10, running: 1) == :restored
+}
+
+test "a restart whose reversal is lost on the way only counts once" {
+  var bench = on_trial()
+  expect bench.after(10s, 20, running: 0) == :reversed and bench.after(10s, 20, running: 0) is none
+  expect bench.dimmer.holds["photos"].wait == 300
+}
+
+test "an edit doesn't save a restoration from a restart" {
+  var bench = blacked_out()
+  _ = bench.time_to_restore()
+  bench.catalog.rank(Ranking { order: [], essential: ["recipes", "search"] })
+  expect bench.after(5s, 10, running: 0) == :reversed
+  expect bench.dimmer.plan.is_off("photos") and not bench.dimmer.plan.is_off("search")
+}
+
+test "if an edit has left a restart's reversal nothing to take back, nothing else goes" {
+  var bench = on_trial()
+  bench.catalog.put("photos", samples.feature(`{"cost_percent":30}`))
+  expect bench.after(30s, 20, running: 0) is none and bench.dimmer.plan == Plan {}
+  expect bench.dimmer.holds.has("photos") and bench.dimmer.trial is none
+}
+
 // ## Edits don't hold up relief
 
 fn without_search() -> Bench {

@@ -100,7 +100,7 @@ pub spec fn loses_only_stranded(catalog: Catalog, plan: Plan, before: Plan) -> B
 pub spec fn loses_only_to(catalog: Catalog, plan: Plan, before: Plan, wanted: Plan) -> Bool {
   every name, feature in catalog.features {
     level_of(feature, plan.mode(name))
-      <= max(level_of(feature, before.mode(name)), level_of(feature, wanted.mode(name)))
+        <= max(level_of(feature, before.mode(name)), level_of(feature, wanted.mode(name)))
       or (plan.is_off(name) and any need in feature.needs { plan.is_off(need) })
   }
 }
@@ -281,6 +281,7 @@ pub fn Plan.dimmed_to(self, catalog: Catalog, wanted: Plan) -> Plan {
   claim is_as_dim_as_allowed(catalog, result, wanted)
   claim if is_safe(catalog, self) { is_as_dim(catalog, result, self) }
   claim if is_safe(catalog, wanted) { is_as_dim(catalog, result, wanted) }
+  claim loses_only_to(catalog, result, self, wanted)
 
   var both = Plan {}
   for name, feature in catalog.features {
