@@ -23,6 +23,7 @@ fn Web.newest_change(self) -> Text { @ann.get("{@site}/changes").text_at("change
 
 const all_on = `{"recipes":"full","search":"full","comments":"full"}`
 const no_comments = `{"recipes":"full","search":"full","comments":"off"}`
+const recipes_only = `{"recipes":"full","search":"off","comments":"off"}`
 
 fn tells(reply: Reply, revision: Int, modes: Str) -> Bool {
   reply.int_at("revision") == revision and reply.json_at("modes") == modes
@@ -82,5 +83,46 @@ test "a lost reply doesn't fail a trial" {
   with_trial(web => {
     expect tells(web.at(165, load: 40, revision: 1), 2, all_on)
     expect web.shown("on_trial") == `"comments"` and web.shown("waits") == `{}`
+  })
+}
+
+// ## In an overload
+
+test "a server that restarts at every check-in is dimmed further, and teaches no cost" {
+  with_dimmed(web => {
+    guesses = web.costs()
+    for seconds in 15..=60 by 15 {
+      expect tells(web.at(seconds, load: 300, revision: 0), 1, no_comments)
+    }
+
+    expect tells(web.at(75, load: 300, revision: 0), 2, recipes_only)
+    expect web.costs() == guesses
+
+    // Nor is that reading compared with the next one that has settled.
+    _ = web.at(105, load: 50, revision: 2)
+    expect web.costs() == guesses
+  })
+}
+
+test "a server that restarts at every other check-in is dimmed further" {
+  with_dimmed(web => {
+    for seconds in [15, 45] {
+      expect tells(web.at(seconds, load: 20, revision: 0), 1, no_comments)
+      expect tells(web.at(seconds + 15, load: 300, revision: 1), 1, no_comments)
+    }
+
+    expect tells(web.at(75, load: 20, revision: 0), 1, no_comments)
+    expect tells(web.at(90, load: 300, revision: 1), 2, recipes_only)
+  })
+}
+
+test "two overloaded restarts cost nothing if the server settled in between" {
+  with_dimmed(web => {
+    check_ins = [(30, 70, 1), (45, 100, 0), (60, 70, 1), (75, 70, 1), (120, 100, 0)]
+    for (seconds, load, revision) in check_ins {
+      expect tells(web.at(seconds, load, revision), 1, no_comments)
+    }
+
+    expect web.shown("waits") == `{}`
   })
 }
