@@ -1,7 +1,10 @@
 # Notes
 
 ## Open questions
-None.
+- **May an overload early in a trial still teach a cost?** It does, as before, if the server was
+  running the trial's modes. "No cost is learned from a reading taken while it was unsettled" is
+  taken to be about relief that was put off. Otherwise a feature that overloads a server within
+  `settle_seconds` would never be measured by its failed trials.
 
 ## Rules that must always hold
 1. A feature that I marked essential is never switched off.
@@ -10,7 +13,8 @@ None.
 4. After that, the wait before it's tried again grows, but never past the limit that I set.
 5. Features come back one at a time, and never while the server is overloaded. An edit brings back
    only what now has to be on or has lost its mode, and saves nothing else from a reversal.
-6. An overloaded server gets the relief that it needs, and I lose little for it.
+6. An overloaded server gets the relief that it needs, and I lose little for it. No mix of restarts
+   and lost replies keeps relief from it for ever.
 7. Nobody else can see or change my site.
 8. With a code set, nobody joins without it.
 
@@ -65,8 +69,12 @@ And these also hold:
 - Nor is anything learned from a server that wasn't running the modes that it had been given, from a
   change that also brought something back for an edit, or once one of its modes has been removed.
 - Changing a feature's guessed costs or its modes' names forgets what was learned about it.
-- A server that reports any revision but the latest is sent its modes again, and isn't dimmed further
-  until it has run them.
+- A server that reports any revision but the latest is sent its modes again, and its settling time
+  starts over.
+- A count starts at the first overloaded check-in that finds a server unsettled and doesn't change
+  its modes. It's dropped when they change, or when a check-in finds the server settled. Once it
+  reaches twice `settle_seconds`, an overloaded check-in dims the server as if it had settled,
+  whatever revision it reports, and that reading teaches no cost.
 - A server that has been forgotten starts over with everything on, even if it's overloaded.
 - Check-ins ignore the idempotency-key header, so that a repeat gets today's modes.
 - A name has 1 to 100 ASCII letters, digits, dashes, underscores or dots, and doesn't begin with a dot.

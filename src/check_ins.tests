@@ -56,7 +56,7 @@ test "a repeated check-in honors an essential mark that was made since" {
   })
 }
 
-test "a server that says it's on an old revision isn't dimmed further" {
+test "a server that says it's on an old revision isn't dimmed further at once" {
   with_blog((_, _, key) => {
     behind = `{"server":"web","load_percent":90,"response_ms":100,"revision":0}`
     expect key.post("/check-ins", behind).int_at("revision") == 1

@@ -39,6 +39,7 @@ fn Hold.is_reached(self, catalog: Catalog, name: Str, plan: Plan) -> Bool {
 pub fn Hold.length(self, policy: Policy) -> Seconds { min(@wait, policy.longest_wait_seconds) }
 
 // `revision` counts the plan's changes, and `changed_at` is when the server began to run it.
+// `put_off_since` is when an overload first had to wait for this plan to settle, if it hasn't yet.
 pub type Dimmer {
   pub readonly plan: Plan = Plan {},
   pub readonly revision: Size = 0,
@@ -47,6 +48,7 @@ pub type Dimmer {
   changed_at: Moment = Moment.epoch(),
   calm_since: Moment? = none,
   unmeasured: Unmeasured? = none,
+  put_off_since: Moment? = none,
 }
 
 pub Dimmer is store.Row
@@ -74,19 +76,37 @@ pub fn Dimmer.check_in(
     is_as_dim(catalog, @plan, old @plan)
   }
 
-  // An overloaded server that has settled gives something up, as long as there's anything left.
-  claim if is_overloaded(policy, report.reading) and has_settled(old self, policy, report) {
+  // An overloaded server that's owed relief gives something up, as long as there's anything left.
+  claim if is_overloaded(policy, report.reading) and is_owed_relief(old self, policy, report) {
     not has_more_to_give(catalog, old @plan) or not is_as_dim(catalog, old @plan, @plan)
   }
 
   // By the estimates it gives up enough, or else all that it may. If a trial has just been
   // reversed, or an edit has switched something off, that's left to settle instead.
-  claim if has_settled(old self, policy, report)
+  claim if is_owed_relief(old self, policy, report)
       and old @trial is none
       and policy.overload(report.reading) is some(gauge)
       and is_as_dim(catalog, old @plan, (old @plan).made_safe(catalog)) {
     is_relieved(catalog, policy, costs, gauge, report.reading, old @plan, @plan)
   }
+
+  // Until it's owed relief, only a reversal or an edit takes anything from it.
+  claim is_owed_relief(old self, policy, report)
+    or old @trial is not none
+    or loses_only_stranded(catalog, @plan, old @plan)
+
+  // Relief is put off from the first overload that has to wait. No restart or lost reply ends that
+  // count or makes it begin later.
+  claim @put_off_since
+    == if @plan != old @plan or has_settled(old self, policy, report) {
+      none
+    } else if old @put_off_since is some(since) {
+      some(min(since, report.at))
+    } else if is_overloaded(policy, report.reading) {
+      some(report.at)
+    } else {
+      none
+    }
 
   // Only a new plan, or a server that lacks the latest one, starts the settling time again.
   claim @revision == old @revision + if @plan == old @plan { 0 } else { 1 }
@@ -204,6 +224,7 @@ pub fn Dimmer.check_in(
 
   @revision += 1
   @changed_at = report.at
+  @put_off_since = none
   before = if shows_effect { some(sample) } else { none }
   @unmeasured = kind.map(it => Unmeasured { kind: it, at: report.at, before })
   Outcome { was_measurement, change: kind }
@@ -222,6 +243,13 @@ spec fn is_up_to_date(dimmer: Dimmer, report: Report) -> Bool {
 spec fn has_settled(dimmer: Dimmer, policy: Policy, report: Report) -> Bool {
   is_up_to_date(dimmer, report)
     and (report.at - dimmer.changed_at).ms() >= policy.settle_seconds * 1000
+}
+
+// The server has settled, or its relief has been put off for twice as long as that should take.
+spec fn is_owed_relief(dimmer: Dimmer, policy: Policy, report: Report) -> Bool {
+  has_settled(dimmer, policy, report)
+    or (dimmer.put_off_since is some(since)
+      and (report.at - since).ms() >= 2 * policy.settle_seconds * 1000)
 }
 
 spec fn is_relieved(
@@ -294,6 +322,12 @@ fn Dimmer.update_timers(edit self, policy: Policy, report: Report) {
 
   // A server that missed a reply, or has restarted, only gets the plan now.
   if not @is_running(report) { @changed_at = report.at }
+
+  if @is_settled(policy, report.at) {
+    @put_off_since = none
+  } else if @put_off_since is not none or policy.overload(report.reading) is not none {
+    @put_off_since = min(@put_off_since else report.at, report.at)
+  }
 }
 
 fn has_passed(wait: Seconds, since: Moment, now: Moment) -> Bool {
@@ -302,6 +336,12 @@ fn has_passed(wait: Seconds, since: Moment, now: Moment) -> Bool {
 
 fn Dimmer.is_settled(self, policy: Policy, now: Moment) -> Bool {
   has_passed(policy.settle_seconds, @changed_at, now)
+}
+
+// A server that keeps restarting, or missing its replies, may never settle.
+fn Dimmer.may_dim(self, policy: Policy, now: Moment) -> Bool {
+  longest_delay = Duration.from_seconds(policy.settle_seconds) * 2
+  @is_settled(policy, now) or (@put_off_since is some(since) and now - since >= longest_delay)
 }
 
 // Learns from the latest change. Returns false if there's none to measure, or it's too late.
@@ -354,7 +394,7 @@ fn Dimmer.decide(
 
     // An edit can leave a reversal nothing to take back, or add to the work. Neither is relief.
     if policy.overload(report.reading) is some(gauge)
-        and @is_settled(policy, report.at)
+        and @may_dim(policy, report.at)
         and not @plan.gives_up_more(catalog, previous) {
       @dim(catalog, policy, costs, Sample { plan: previous, reading: report.reading }, gauge)
     }

@@ -379,6 +379,12 @@ test "if an edit has left a restart's reversal nothing to take back, nothing els
   expect bench.dimmer.holds.has("photos") and bench.dimmer.trial is none
 }
 
+test "a clock that's set back doesn't hold up relief for a server that never settles" {
+  var bench = dimmed()
+  expect bench.after(10s, 90, running: 0) is none and bench.after(-24h, 90, running: 0) is none
+  expect bench.after(59s, 90, running: 0) is none and bench.after(1s, 90, running: 0) == :dimmed
+}
+
 // ## Edits don't hold up relief
 
 fn without_search() -> Bench {

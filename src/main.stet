@@ -6,8 +6,9 @@
 //   claims in plan.stet and check_ins.stet rule that out.
 // - A restoration that brings the overload back, or that the server restarts under, is kept, or is
 //   tried again too soon. The claims on `Dimmer.check_in` rule that out.
-// - An overloaded server gets no relief, a calm one loses features, or one that's due never gets
-//   any back. The claims on `Dimmer.check_in` and `relief.propose` rule those out.
+// - An overloaded server gets no relief, even if it keeps restarting. A calm one loses features, or
+//   one that's due never gets any back. The claims on `Dimmer.check_in` and `relief.propose` rule
+//   those out.
 // - Someone reads another's site. Its rows only open for a Viewer, by the claim below.
 // - Someone changes another's site, or a maintainer changes its ranking. `State.rules` refuses
 //   that, whichever route tries.

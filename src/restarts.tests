@@ -1,6 +1,6 @@
 // What the real server tells a web server that restarts, or misses its replies.
 import json
-import server/scenarios { Reply, TestClient, wait }
+import server/scenarios { Reply, TestClient, power_loss, start, wait }
 import ./clients { add_key, add_site, sign_up }
 import ./main
 
@@ -113,6 +113,15 @@ test "a server that restarts at every other check-in is dimmed further" {
 
     expect tells(web.at(75, load: 20, revision: 0), 1, no_comments)
     expect tells(web.at(90, load: 300, revision: 1), 2, recipes_only)
+  })
+}
+
+test "the count outlasts a power failure" {
+  with_dimmed(web => {
+    _ = web.at(15, load: 300, revision: 0)
+    power_loss()
+    start([])
+    expect tells(web.at(75, load: 300, revision: 0), 2, recipes_only)
   })
 }
 

@@ -3,7 +3,7 @@ import random
 import ./catalog { Catalog }
 import ./costs { Costs }
 import ./dimmer { Dimmer, Report }
-import ./plan { Plan }
+import ./plan { Mode, Plan }
 import ./policy { Amount, Policy, Reading, Seconds }
 import ./samples { random_catalog }
 
@@ -30,11 +30,9 @@ fn Server.new(seed: u32) -> Server {
   settle_seconds = settling_times[rng.below(settling_times.size)]
   policy = Policy { settle_seconds, trial_seconds: settle_seconds }
   (restart_percent, lost_reply_percent) = (25 * rng.below(5), 25 * rng.below(5))
-  fresh = Server { rng, catalog, policy, lowest: Plan {}, restart_percent, lost_reply_percent }
-
-  var crushed = copy fresh
-  _ = crushed.check_in(10_000_000)
-  Server { ..fresh, lowest: crushed.dimmer.plan }
+  everything_off = Plan { dimmed: Map.of(catalog.features.keys(), name => (copy name, Mode.off)) }
+  lowest = everything_off.made_safe(catalog)
+  Server { rng, catalog, policy, lowest, restart_percent, lost_reply_percent }
 }
 
 fn Server.settling(self) -> Duration { Duration.from_seconds(@policy.settle_seconds) }
@@ -61,7 +59,7 @@ test "a server that's only ever quiet just after a restart isn't kept from relie
   var server = Server(seed), refused_since: Moment? = none
   _ = server.check_in(90)
   for _ in 0..200 {
-    if server.dimmer.plan == server.lowest { return }
+    if server.dimmer.plan == server.lowest { break }
     if server.pause() and server.rng.below(4) == 0 {
       _ = server.check_in(20)
     } else if server.check_in(100) {
