@@ -5,7 +5,7 @@ import ./catalog { Catalog }
 import ./costs { Costs, Sample, dimmer_saves_more }
 import ./plan {
   Mode, Plan, can_come_back, has_more_to_give, is_as_dim, is_as_dim_as_allowed, is_required,
-  is_safe, level_of, loses_only_stranded, loses_only_to,
+  is_safe, level_of, loses_only_stranded, loses_only_to, stays_stranded,
 }
 import ./policy { Gauge, Policy, Reading, Seconds, is_overloaded }
 import ./relief
@@ -313,6 +313,30 @@ fn Dimmer.has_setback(self, policy: Policy, report: Report) -> Bool {
 }
 
 fn Dimmer.update_timers(edit self, policy: Policy, report: Report) {
+  claim identical(@plan, old @plan) and identical(@trial, old @trial) and @revision == old @revision
+  claim @changed_at
+    == if is_up_to_date(old self, report) { min(old @changed_at, report.at) } else { report.at }
+  claim @calm_since
+    == if is_setback(old self, policy, report) {
+      none
+    } else {
+      some(min(old @calm_since else report.at, report.at))
+    }
+
+  claim @put_off_since
+    == if has_settled(old self, policy, report) {
+      none
+    } else if old @put_off_since is not none or is_overloaded(policy, report.reading) {
+      some(min(old @put_off_since else report.at, report.at))
+    } else {
+      none
+    }
+
+  claim every name: Text { @holds.has(name) == (old @holds).has(name) }
+  claim every name, hold in old @holds {
+    @holds.get(name) == Hold { ..hold, since: min(hold.since, report.at) }
+  }
+
   // If the clock was set back, start again, and don't wait for it to catch up.
   @changed_at = min(@changed_at, report.at)
   for _, edit hold in @holds { hold.since = min(hold.since, report.at) }
@@ -383,12 +407,27 @@ fn Dimmer.decide(
 ) -> ChangeKind? {
   claim is_safe(catalog, @plan)
 
+  // `check_in` claims this too. It's three times as slow to prove from there.
+  claim every name, _ in catalog.features {
+    if not is_setback(old self, policy, report)
+        and has_settled(old self, policy, report)
+        and not is_watching(old self, policy, report.at)
+        and (old @plan).made_safe(catalog) == old @plan
+        and can_come_back(catalog, old @plan, name)
+        and has_waited(old self, catalog, policy, name, report.at) {
+      not is_as_dim(catalog, @plan, old @plan)
+    }
+  }
+
   previous = replace(edit @plan, @plan.made_safe(catalog))
   is_adjusted = @plan != previous
+  spec safe = @plan
 
   if @has_setback(policy, report) {
     if @trial.take() is some(trial) {
       @reverse(catalog, policy, trial, previous, report.at)
+      prove is_as_dim(catalog, @plan, safe)
+      proof stays_stranded(catalog, @plan, safe, previous, trial.previous)
       if @plan.gives_up_more(catalog, previous) { return :reversed }
     }
 

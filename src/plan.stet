@@ -105,6 +105,20 @@ pub spec fn loses_only_to(catalog: Catalog, plan: Plan, before: Plan, wanted: Pl
   }
 }
 
+// What was stranded on the way to `middle` is still stranded after more has gone.
+pub proof fn stays_stranded(
+  catalog: Catalog,
+  plan: Plan,
+  middle: Plan,
+  before: Plan,
+  wanted: Plan,
+) {
+  require loses_only_stranded(catalog, middle, before)
+  require loses_only_to(catalog, plan, middle, wanted)
+  require every name: Text { not middle.is_off(name) or plan.is_off(name) }
+  claim loses_only_to(catalog, plan, before, wanted)
+}
+
 // Whether any feature is in a worse mode than it is in `other`.
 pub fn Plan.gives_up_more(self, catalog: Catalog, other: Plan) -> Bool {
   claim result == not is_as_dim(catalog, other, self)
@@ -216,6 +230,7 @@ pub fn Plan.made_safe(self, catalog: Catalog) -> Plan {
   claim is_safe(catalog, result)
   claim is_as_dim_as_allowed(catalog, result, self)
   claim loses_only_stranded(catalog, result, self)
+  claim every name: Text { catalog.features.has(name) or not result.is_off(name) }
   claim if is_safe(catalog, self) {
     is_as_dim(catalog, result, self) and is_as_dim(catalog, self, result)
   }
@@ -240,6 +255,7 @@ pub fn Plan.made_safe(self, catalog: Catalog) -> Plan {
   prove if is_safe(catalog, self) { is_safe(catalog, safe) }
   while safe.stranded(catalog) is some(name) {
     invariant every other in kept { not safe.is_off(other) }
+    invariant every other: Text { catalog.features.has(other) or not safe.is_off(other) }
     invariant is_as_dim(catalog, safe, start)
     invariant loses_only_stranded(catalog, safe, self)
     invariant if is_safe(catalog, self) { identical(safe, start) }
@@ -287,6 +303,11 @@ pub fn Plan.dimmed_to(self, catalog: Catalog, wanted: Plan) -> Plan {
   for name, feature in catalog.features {
     level = max(level_of(feature, @mode(name)), level_of(feature, wanted.mode(name)))
     both.set(name, mode_at(feature, level))
+  }
+
+  prove every name, feature in catalog.features {
+    level_of(feature, both.mode(name))
+      == max(level_of(feature, @mode(name)), level_of(feature, wanted.mode(name)))
   }
 
   // These steps only make the proof quicker.
