@@ -16,6 +16,11 @@ It listens on `HOST` (127.0.0.1) and `PORT` (8080), and keeps its data in the fo
 To serve it under a public name, list that in `HOSTS`, put it behind a proxy that ends TLS, and set
 `STET_BEHIND_PROXY=https`. Without that, all callers share one limit on sign-ups and wrong passwords.
 
+**If you serve the public, set `JOIN_CODE`.** Otherwise any stranger can join and fill the store, and
+then check-ins fail. With it set, `POST /join` needs a `code` that equals it, or replies 403
+`wrong_code`. Logins, members and keys aren't affected. The service won't start if it's empty or has
+under 16 characters. Wrong guesses aren't limited, so make it random, as `openssl rand -hex 16` does.
+
 ## Trying it
 
 ```sh
@@ -68,7 +73,7 @@ A list marked * has pages: pass `?limit=`, and the last page's `next` as `?from=
 
 | Route | Who | What |
 |-|-|-|
-| `POST /join`, `POST /login` | anyone | Takes `name` and `password`, and returns a `token` |
+| `POST /join`, `POST /login` | anyone | Takes `name` and `password`, and returns a `token`. Joining also takes `code`, if `JOIN_CODE` is set |
 | `POST /logout`, `DELETE /me` | a member | Ends the session, or deletes the account and its sites |
 | `POST /sites`, `GET /sites`* | a member | Makes a site from a `name`, or lists those that they work on |
 | `POST /check-ins` | a site's key | Takes a reading, and returns the modes |
@@ -135,6 +140,10 @@ Proved of each check-in, for any features, readings and times, and whatever was 
 It's also proved that the function which lets a member in to a site admits just its owner and
 maintainers, and gives everyone else the same 404. That each route uses it rightly is tested, and
 it's proved that a request for a key passes it before the site's keys are counted.
+
+And it's proved that only `POST /join` signs anyone up, and that if the service has a join code, it
+does so only after finding the same code in the request. Reading the setting and the request's
+`code` is only tested, as is that the code stays out of replies, logs and files.
 
 The proofs are about calls that return, so they don't rule out a panic, and they take the store's
 word for what it keeps.

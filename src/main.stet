@@ -12,10 +12,14 @@
 // - Someone reads another's site. Its rows only open for a Viewer, by the claim below.
 // - Someone changes another's site, or a maintainer changes its ranking. `State.rules` refuses
 //   that, whichever route tries.
+// - A stranger joins without the code, if one is set. Only `accounts.join` makes accounts, by the
+//   claim below, and its own claim says that the code is checked first.
+// - The code is shown or logged. It's a Secret, which package.stet only lets join_code.stet read.
 
 import cores
 import settings
 import system
+import server/account
 import server/api_keys
 import server/auth
 import server/config
@@ -28,6 +32,7 @@ import ./accounts
 import ./check_ins
 import ./features
 import ./history
+import ./join_code
 import ./maintainers
 import ./reports
 import ./server_keys
@@ -41,6 +46,8 @@ claim never uses private_rows.read_as except [
 ]
 
 claim never uses api_keys.create except [server_keys.create]
+claim never uses account.sign_up_with_rules except [accounts.join]
+claim never uses members.add_account except [accounts.join]
 
 fn add_routes(edit router: http.Router<Text>) {
   accounts.add_routes(edit router)
@@ -62,11 +69,12 @@ fn main() {
   system.private_file_modes()  // so that this machine's other users can't read what it saves
   host = settings.host("HOST") else "127.0.0.1"
   port = settings.port("PORT") else 8080
+  code = join_code.from_settings()
   http_config = http.Config { max_body: 65_536, logged_params: ["site"] }
 
   // Check the settings first, since opening the data may upgrade it, and that can't be undone.
   http_config.validate(host)
-  with saved_state.Store = database.open() {
+  with saved_state.Store = database.open(), settings.Given = settings.give(code) {
     cores.each(config.core_count(port), _ => {
       http.serve(
         host,
