@@ -57,14 +57,20 @@ numbers are whole.
 | `load_percent` | A share of its capacity. Report over 100 when work is queueing, since that says how much relief it needs |
 | `response_ms` | A recent response time, such as the 95th percentile. Measure both over no more than `settle_seconds` |
 | `requests_per_minute` | Optional. It lets a change's effect be told apart from a change in traffic |
-| `revision` | Optional. That of the modes that it's running, or 0 when it starts. It keeps a lost reply from looking like a change that did nothing |
+| `revision` | Optional. That of the modes that it's running, or 0 when it starts. It shows a restart, and keeps a lost reply from looking like a change that did nothing |
 
 - **Over a limit,** the server is given modes that should bring it to 90% of that limit, for little
-  loss of value. If it's still over once that has settled, more goes.
+  loss of value. If it's still over once that has settled, more goes. Restarts and lost replies can
+  put that off, but only for twice `settle_seconds` from the first overload that had to wait.
 - **Each change is measured** by the readings on either side, which correct the maintainer's guesses
   for all of the site's servers.
 - **Once it's calm,** one feature goes up by one mode, on trial. If the overload returns during the
-  trial, that's reversed at once, and the feature's wait doubles, up to the limit.
+  trial, or the server restarts, that's reversed at once, and the feature's wait doubles, up to the
+  limit.
+
+The service only knows of a restart by `revision` 0, and can't tell a crash from a deploy. So **a
+deploy during a trial costs that feature a wait,** and **a crash goes unnoticed if the server leaves
+out `revision`.**
 
 ## Routes
 
@@ -99,14 +105,17 @@ The rest are under `/sites/ID`. The owner may use them all, and a maintainer tho
 | `max_load_percent`, `max_response_ms` | 85, 1000 | A server that's past either is overloaded |
 | `settle_seconds` | 30 | How long a change takes to show in the readings |
 | `calm_seconds` | 120 | How long without overload before anything is restored |
-| `trial_seconds` | 120 | How long an overload is blamed on a restoration |
+| `trial_seconds` | 120 | How long an overload or a restart is blamed on a restoration |
 | `first_wait_seconds`, `longest_wait_seconds` | 300, 3600 | The wait after a first reversal, and the most that it grows to |
 
 ## What's proved, and what's only tested
 
 A feature is *required* if it's essential, or an essential one needs it, directly or through others.
 A server has *settled* once it has run its latest modes for `settle_seconds`, as far as it says. It's
-*calm* from its first reading within the limits until one that's over, even while it's silent.
+*calm* from its first reading within the limits until one that's over, or a restart during a trial,
+even while it's silent. It's *owed relief* once it has settled, or once twice `settle_seconds` have
+passed since the first overloaded check-in that found it unsettled and changed nothing. Only a change
+of its modes, or a check-in that finds it settled, drops that count.
 
 If an edit removes or renames the mode that a server is in, the server moves to the cheapest one
 that's left, or to full. The proofs count that as no change, though it may add work to an overloaded
@@ -115,18 +124,22 @@ server, take value from a calm one, or leave a reversal with nothing to go back 
 Proved of each check-in, for any features, readings and times, and whatever was edited before it:
 - **What's off.** The reply never has an essential feature off, or a feature on while something that
   it needs is off.
-- **Relief.** An overloaded server that has settled gives something up, if anything is left. By the
-  estimates, that's enough to bring the reading to 90% of its limit, or else it's all that may go.
-  For slow responses, a third of the work counts as enough. The amount isn't proved for a check-in
-  that ends a trial, or at which an edit switches something off. Guesses that are too high make it
-  take several changes.
-- **No needless loss.** A server within its limits loses nothing, except a feature whose need an
-  edit has left off.
-- **Reversal.** An overloaded reading during a trial takes every feature at least as low as it was
-  before that restoration, except that a required one stops at its cheapest mode. The feature's new
-  wait is longer than its last one or is at the limit, and is never over the limit. It's
-  remembered until the best mode that failed has passed a trial, or the feature is removed. If the
-  clock is set back, that's only tested.
+- **Relief.** An overloaded server that's owed relief gives something up, if anything is left,
+  whatever revision it reports. By the estimates, that's enough to bring the reading to 90% of its
+  limit, or else it's all that may go. For slow responses, a third of the work counts as enough. The
+  amount isn't proved for a check-in that ends a trial, or at which an edit switches something off.
+  Guesses that are too high make it take several changes.
+- **No needless loss.** A server within its limits loses only what a restart's reversal takes back,
+  and any feature whose need has been left off. Outside a trial, that also holds for an overloaded
+  one that isn't yet owed relief.
+- **Reversal.** An overloaded reading or a restart during a trial takes every feature at least as
+  low as it was before that restoration, except that a required one stops at its cheapest mode.
+  Nothing else cuts a trial short. The feature's new wait is longer than its last one or is at the
+  limit, and is never over the limit. It's remembered until the best mode that failed has passed a
+  trial, or the feature is removed. If the clock is set back, that's only tested.
+- **What teaches nothing.** A reading from a server that hasn't settled changes no estimate, and
+  isn't kept to compare with a later one. The exception is an overload from a server that's running
+  a trial's modes, as far as it says.
 - **One at a time.** A feature that has become required comes back from off to its cheapest mode.
   Apart from that, only one feature goes up, by one mode, and only after `calm_seconds` of calm, its
   own wait, and the whole of the last trial.
@@ -155,7 +168,8 @@ Only tested:
 - That the estimates come near the real costs, so that the relief is real, and that everything
   returns after a spike. Whole spikes are played on up to three simulated servers that share what
   they learn, with loads off by up to 10%, response times off by up to 20%, slow features, queueing
-  and lost replies.
+  and lost replies, and on single servers that crash and are deployed.
+- That a reversal is listed as `reversed`.
 - That a reading is only credited to the modes that it was taken under. With exact readings, right
   guesses stay right through lost replies, restarts and edits, if the server reports its `revision`.
 - That little value is lost. By the estimates, it's the least possible on generated sites of up to
@@ -164,6 +178,6 @@ Only tested:
   average. The search has a limit, so other sites may lose more.
 - That features can't need each other in a circle, and that no mix of edits and readings causes a
   panic or leaves a server stuck.
-- That modes, trials and waits outlast a crash.
+- That modes, trials, waits and the count toward relief outlast a crash of the service.
 - That nobody sees another's site, and that an outsider's replies are the same on a busy site as on
   a quiet one. How long a reply takes isn't compared.
