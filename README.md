@@ -154,9 +154,9 @@ It's also proved that the function which lets a member in to a site admits just 
 maintainers, and gives everyone else the same 404. That each route uses it rightly is tested, and
 it's proved that a request for a key passes it before the site's keys are counted.
 
-And it's proved that only `POST /join` signs anyone up, and that if the service has a join code, it
-does so only after finding the same code in the request. Reading the setting and the request's
-`code` is only tested, as is that the code stays out of replies, logs and files.
+And it's proved that only `POST /join` signs anyone up with a password, and that if the service has a
+join code, it does so only after finding the same code in the request. Reading the setting and the
+request's `code` is only tested, as is that the code stays out of replies, logs and files.
 
 The proofs are about calls that return, so they don't rule out a panic, and they take the store's
 word for what it keeps.

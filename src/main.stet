@@ -13,7 +13,7 @@
 // - Someone changes another's site, or a maintainer changes its ranking. `State.rules` refuses
 //   that, whichever route tries.
 // - A stranger joins without the code, if one is set. Only `accounts.join` makes accounts, by the
-//   claim below, and its own claim says that the code is checked first.
+//   claims below, and its own claim says that the code is checked first.
 // - The code is shown or logged. It's a Secret, which package.stet only lets join_code.stet read.
 
 import cores
@@ -46,8 +46,10 @@ claim never uses private_rows.read_as except [
 ]
 
 claim never uses api_keys.create except [server_keys.create]
-claim never uses account.sign_up_with_rules except [accounts.join]
-claim never uses members.add_account except [accounts.join]
+
+claim never uses members.sign_up_by_name except [accounts.join]
+claim never uses account.sign_up_with_rules except [members.sign_up_by_name]
+claim never uses members.add_account except [members.sign_up_by_name]
 
 fn add_routes(edit router: http.Router<Text>) {
   accounts.add_routes(edit router)
