@@ -36,8 +36,8 @@ The owner has settled these:
   whatever her maintainers may.
 
 And these also hold:
-- If `JOIN_CODE` is set, a request to join without that `code` gets 403 `wrong_code`, whatever else
-  is wrong with its body. Such requests don't use up the limit on sign-ups.
+- If `JOIN_CODE` is set, a request to join without that `code` gets 403 `wrong_code`, even if its
+  body can't be parsed. Such requests don't use up the limit on sign-ups.
 - An owner can add any member as a maintainer without asking, and a maintainer can leave.
 - What an essential feature needs is never off either.
 - An edit reaches a server at its next check-in. What now has to be on comes back at once, in its
@@ -74,7 +74,7 @@ And these also hold:
 - A count starts at the first overloaded check-in that finds a server unsettled and doesn't change
   its modes. It's dropped when they change, or when a check-in finds the server settled. Once it
   reaches twice `settle_seconds`, an overloaded check-in dims the server as if it had settled,
-  whatever revision it reports, and that reading teaches no cost.
+  whatever revision it reports, though its unsettled reading teaches no cost.
 - A server that has been forgotten starts over with everything on, even if it's overloaded.
 - Check-ins ignore the idempotency-key header, so that a repeat gets today's modes.
 - A name has 1 to 100 ASCII letters, digits, dashes, underscores or dots, and doesn't begin with a dot.
