@@ -1,10 +1,14 @@
 # Notes
 
 ## Open questions
-- **May an overload early in a trial still teach a cost?** It does, as before, if the server was
-  running the trial's modes. "No cost is learned from a reading taken while it was unsettled" is
-  taken to be about relief that was put off. Otherwise a feature that overloads a server within
-  `settle_seconds` would never be measured by its failed trials.
+- **May a member that keeps falling silent have a count of its own?** It does. The pool's count is
+  dropped once every present member has settled, so a member that crashes, and takes over
+  `silent_seconds` to come back each time, would never get relief. That breaks rules 6 and 10. So
+  when a member has come back from such a silence, its next put-off overload also starts its own
+  count, which only its settling or a change of modes drops.
+- **Is `revision` 0 a restart if that's what the member was last given?** It's taken not to be, as for
+  a newcomer. Otherwise a member that was silent from before the pool's first change would fail a
+  trial by telling the truth.
 
 ## Rules that must always hold
 1. A feature that I marked essential is never switched off.
@@ -17,11 +21,14 @@
    and lost replies keeps relief from it for ever.
 7. Nobody else can see or change my site.
 8. With a code set, nobody joins without it.
+9. A pool's members are told the same modes. Two replies differ only if a listed change or an edit
+   came between them.
+10. Every rule that must hold for a server holds for a pool, however its members come and go.
+11. A pool of one behaves just like a server alone.
 
 ## Other rules
 The owner has settled these:
-- Servers are dimmed separately, so visitors behind a load balancer may see a feature on one page
-  and not on the next.
+- An overload early in a trial still teaches a cost, if the server was running the trial's modes.
 - An essential feature may run in a cheaper mode.
 - Worth rises evenly by rank. The last feature is worth 1, the one above it 2, and so on, so one
   dear feature may go in place of several lesser ones.
@@ -34,6 +41,21 @@ The owner has settled these:
 - Silence alone isn't an overload. A silent server is calm if its last reading was.
 - The blogger owns the site, and she alone ranks features and marks them essential. She may also do
   whatever her maintainers may.
+- A server that changes its pool, or starts or stops naming one, starts over as a new server there.
+  A pool is forgotten with its last server.
+- Each member settles on its own, from the reply that gave it the pool's latest modes, even if it
+  leaves out `revision`. A pool that has never changed dims at its first overload.
+- The count toward relief is the pool's. Any member's put-off overload starts it. It's dropped when
+  the modes change, or when every present member's latest check-in found it settled. At twice
+  `settle_seconds`, any member's overload dims the pool, even a newcomer's.
+- A pool's calm begins at a check-in that leaves no present member's latest reading over a limit.
+  Any member's overload ends it, and so does a failed trial.
+- A restoration begins only at a settled member's check-in, and is fitted to the highest load and the
+  highest response time among the present members' latest readings.
+- A trial passes once some member, and every present one that was in the pool when it began, has
+  checked in after running it for `trial_seconds`.
+- A pool's change is listed once, under the server whose check-in caused it, and only that server's
+  readings measure it.
 
 And these also hold:
 - If `JOIN_CODE` is set, a request to join without that `code` gets 403 `wrong_code`, even if its
@@ -56,9 +78,9 @@ And these also hold:
 - Restorations that are expected to stay within 90% of the limits go first, by value for cost. A
   reversed one is tried again when its wait is over and the server is calm, whatever is expected.
 - A trial ends only at a check-in, so an overload or a restart after a long silence still fails it.
-- A restart is a check-in with `revision` 0, and any other old revision is a lost reply. Only a
-  restart during a trial fails anything. Its reading teaches no cost, and the server's calm starts
-  over at its next check-in within the limits.
+- A restart is a check-in with `revision` 0 from a server that has been given a later one, and any
+  other old revision is a lost reply. Only a restart during a trial fails anything. Its reading
+  teaches no cost, and the calm starts over at the next check-in within the limits.
 - If an edit has left a reversal nothing to take back, the wait still grows, but no `reversed` change
   is listed.
 - A feature has one wait, which holds up all of its modes. It's reset once the best mode that has
@@ -75,7 +97,12 @@ And these also hold:
   its modes. It's dropped when they change, or when a check-in finds the server settled. Once it
   reaches twice `settle_seconds`, an overloaded check-in dims the server as if it had settled,
   whatever revision it reports, though its unsettled reading teaches no cost.
-- A server that has been forgotten starts over with everything on, even if it's overloaded.
+- A member's silence or departure takes effect at the pool's next check-in, which counts too. So if
+  that's an overload, it still fails the trial, or finds the count running.
+- If a limit is lowered below a present member's latest reading, the pool's calm ends.
+- If an edit changes a pool's modes during a trial, its members run the trial afresh.
+- A server that has been forgotten starts over with everything on, even if it's overloaded, unless
+  its pool has other servers.
 - Check-ins ignore the idempotency-key header, so that a repeat gets today's modes.
 - A name has 1 to 100 ASCII letters, digits, dashes, underscores or dots, and doesn't begin with a dot.
 - A member owns at most 10 sites. A site has at most 100 features of 8 cheaper modes each, 20
