@@ -60,9 +60,10 @@ fn apply(edit state: State, edit tx: Tx, viewer: Viewer, sent: CheckIn) -> Instr
 
   recorded = viewer.catalog(state)
   var costs = viewer.costs(state), dimmer = known?.dimmer else Dimmer()
+  var member = known?.member else dimmer.newcomer(tx.now)
   before = copy dimmer.plan
   report = Report { reading, running: revision, at: tx.now }
-  outcome = dimmer.check_in(recorded, viewer.policy(state), edit costs, report)
+  outcome = dimmer.check_in(recorded, viewer.policy(state), edit costs, edit member, report)
   reply = instructions(recorded, dimmer)
 
   site = viewer.site_id()
@@ -86,12 +87,7 @@ fn apply(edit state: State, edit tx: Tx, viewer: Viewer, sent: CheckIn) -> Instr
     last_change = id
   }
 
-  state.servers.put((site, name), Private(site, Server {
-    dimmer,
-    reading,
-    seen_at: tx.now,
-    last_change,
-  }))
+  state.servers.put((site, name), Private(site, Server { dimmer, member, last_change }))
 
   reply
 }
@@ -99,6 +95,7 @@ fn apply(edit state: State, edit tx: Tx, viewer: Viewer, sent: CheckIn) -> Instr
 // What a check-in should make of a server's record. Only the claim above calls this.
 fn checked_in(state: State, viewer: Viewer, sent: CheckIn, at: Moment) -> Dimmer {
   var dimmer = viewer.server(state, sent.server)?.dimmer else Dimmer(), costs = viewer.costs(state)
+  var member = viewer.server(state, sent.server)?.member else dimmer.newcomer(at)
   reading = Reading {
     load_percent: sent.load_percent,
     response_ms: sent.response_ms,
@@ -106,7 +103,7 @@ fn checked_in(state: State, viewer: Viewer, sent: CheckIn, at: Moment) -> Dimmer
   }
 
   report = Report { reading, running: sent.revision, at }
-  _ = dimmer.check_in(viewer.catalog(state), viewer.policy(state), edit costs, report)
+  _ = dimmer.check_in(viewer.catalog(state), viewer.policy(state), edit costs, edit member, report)
   dimmer
 }
 
@@ -137,7 +134,7 @@ fn make_room(edit state: State, viewer: Viewer, now: Moment) {
 
   rows = state.servers.all().under(viewer.site_id()).to_list()
   for (key, stored) in rows {
-    if now - viewer.open(stored).seen_at >= forgettable_after { state.servers.remove(key) }
+    if now - viewer.open(stored).member.seen_at >= forgettable_after { state.servers.remove(key) }
   }
 
   if state.servers.count_under(viewer.site_id()) >= max_servers {

@@ -1,5 +1,7 @@
 // Decides one server's modes, a check-in at a time. It makes one change, lets it settle, and
 // measures its effect before it makes another.
+part member, old_dimmer
+
 import server/store
 import ./catalog { Catalog }
 import ./costs { Costs, Sample, dimmer_saves_more }
@@ -11,16 +13,8 @@ import ./policy { Gauge, Policy, Reading, Seconds, is_overloaded }
 import ./relief
 import ./restoration { Candidate }
 
-// A reading that comes this long after a change has settled says more about the traffic than about
-// the change.
-const latest_measurement = 5m
-
 // `adjusted` follows an edit of the features or the ranking.
 pub type ChangeKind = dimmed | restored | reversed | adjusted
-
-// The latest change, until it has been measured. `before` is none if the server wasn't known to be
-// running the earlier plan when it took that reading.
-data Unmeasured { kind: ChangeKind, at: Moment, before: Sample? }
 
 // A restoration that's still being watched, and the plan from just before it.
 pub data Trial { feature: Text, previous: Plan }
@@ -38,16 +32,14 @@ fn Hold.is_reached(self, catalog: Catalog, name: Str, plan: Plan) -> Bool {
 // The limit may have been lowered since the wait began.
 pub fn Hold.length(self, policy: Policy) -> Seconds { min(@wait, policy.longest_wait_seconds) }
 
-// `revision` counts the plan's changes, and `changed_at` is when the server began to run it.
-// `put_off_since` is when an overload first had to wait for this plan to settle, if it hasn't yet.
+// `revision` counts the plan's changes. `put_off_since` is when an overload first had to wait for
+// this plan to settle, if it hasn't yet.
 pub type Dimmer {
   pub readonly plan: Plan = Plan {},
   pub readonly revision: Size = 0,
   pub readonly trial: Trial? = none,
   pub readonly holds: Map<Text, Hold> = Map(),
-  changed_at: Moment = Moment.epoch(),
   calm_since: Moment? = none,
-  unmeasured: Unmeasured? = none,
   put_off_since: Moment? = none,
 }
 
@@ -66,24 +58,29 @@ pub fn Dimmer.check_in(
   catalog: Catalog,
   policy: Policy,
   edit costs: Costs,
+  edit member: Member,
   report: Report,
 ) -> Outcome {
   claim is_safe(catalog, @plan)
 
   // After a setback, a server is never given more to do, but for what an edit has made required.
-  claim if is_setback(old self, policy, report) { is_as_dim_as_allowed(catalog, @plan, old @plan) }
-  claim if is_setback(old self, policy, report) and is_safe(catalog, old @plan) {
+  claim if is_setback(old self, old member, policy, report) {
+    is_as_dim_as_allowed(catalog, @plan, old @plan)
+  }
+
+  claim if is_setback(old self, old member, policy, report) and is_safe(catalog, old @plan) {
     is_as_dim(catalog, @plan, old @plan)
   }
 
   // An overloaded server that's owed relief gives something up, as long as there's anything left.
-  claim if is_overloaded(policy, report.reading) and is_owed_relief(old self, policy, report) {
+  claim if is_overloaded(policy, report.reading)
+      and is_owed_relief(old self, old member, policy, report) {
     not has_more_to_give(catalog, old @plan) or not is_as_dim(catalog, old @plan, @plan)
   }
 
   // By the estimates it gives up enough, or else all that it may. If a trial has just been
   // reversed, or an edit has switched something off, that's left to settle instead.
-  claim if is_owed_relief(old self, policy, report)
+  claim if is_owed_relief(old self, old member, policy, report)
       and old @trial is none
       and policy.overload(report.reading) is some(gauge)
       and is_as_dim(catalog, old @plan, (old @plan).made_safe(catalog)) {
@@ -91,14 +88,14 @@ pub fn Dimmer.check_in(
   }
 
   // Until it's owed relief, only a reversal or an edit takes anything from it.
-  claim is_owed_relief(old self, policy, report)
+  claim is_owed_relief(old self, old member, policy, report)
     or old @trial is not none
     or loses_only_stranded(catalog, @plan, old @plan)
 
   // Relief is put off from the first overload that has to wait. No restart or lost reply ends that
   // count or makes it begin later.
   claim @put_off_since
-    == if @plan != old @plan or has_settled(old self, policy, report) {
+    == if @plan != old @plan or has_settled(old self, old member, policy, report) {
       none
     } else if old @put_off_since is some(since) {
       some(min(since, report.at))
@@ -110,9 +107,10 @@ pub fn Dimmer.check_in(
 
   // Only a new plan, or a server that lacks the latest one, starts the settling time again.
   claim @revision == old @revision + if @plan == old @plan { 0 } else { 1 }
-  claim @changed_at
-    == if @plan == old @plan and is_up_to_date(old self, report) {
-      min(old @changed_at, report.at)
+  claim member.revision == @revision
+  claim member.changed_at
+    == if @plan == old @plan and is_up_to_date(old self, old member, report) {
+      min(old member.changed_at, report.at)
     } else {
       report.at
     }
@@ -120,7 +118,7 @@ pub fn Dimmer.check_in(
   // A server within its limits loses only what a reversal takes back, or a feature whose need an
   // edit has left off.
   claim is_overloaded(policy, report.reading)
-    or if is_setback(old self, policy, report) and old @trial is some(trial) {
+    or if is_setback(old self, old member, policy, report) and old @trial is some(trial) {
       loses_only_to(catalog, @plan, old @plan, trial.previous)
     } else {
       loses_only_stranded(catalog, @plan, old @plan)
@@ -128,7 +126,7 @@ pub fn Dimmer.check_in(
 
   // A restoration that brings the overload back, or that the server restarts under, is reversed,
   // and has to wait longer than last time.
-  claim if is_setback(old self, policy, report) and old @trial is some(trial) {
+  claim if is_setback(old self, old member, policy, report) and old @trial is some(trial) {
     @trial is none
       and is_as_dim_as_allowed(catalog, @plan, trial.previous)
       and (if is_safe(catalog, trial.previous) { is_as_dim(catalog, @plan, trial.previous) })
@@ -141,7 +139,7 @@ pub fn Dimmer.check_in(
   }
 
   // The wait is for the mode that has just failed, or for a better one that failed before it.
-  claim if is_setback(old self, policy, report)
+  claim if is_setback(old self, old member, policy, report)
       and old @trial is some(trial)
       and catalog.features.get(trial.feature) is some(feature) {
     tried = level_of(feature, (old @plan).mode(trial.feature))
@@ -160,20 +158,20 @@ pub fn Dimmer.check_in(
       to == from - 1
         and @trial is some(trial)
         and trial.feature == name
-        and @changed_at == report.at
+        and member.changed_at == report.at
         and is_safe(catalog, trial.previous)
         and is_as_dim(catalog, trial.previous, old @plan)
         and (not is_waiting(old self, policy, name, report.at) or (old @trial)?.feature == name)
-        and not is_watching(old self, policy, report.at)
+        and not is_watching(old self, old member, policy, report)
         and is_calm_for(old self, policy.calm_seconds, report.at)
     }
   }
 
   // If a feature is due on a calm server, and there's no trial or edit to see to, one comes back.
   claim every name, _ in catalog.features {
-    if not is_setback(old self, policy, report)
-        and has_settled(old self, policy, report)
-        and not is_watching(old self, policy, report.at)
+    if not is_setback(old self, old member, policy, report)
+        and has_settled(old self, old member, policy, report)
+        and not is_watching(old self, old member, policy, report)
         and (old @plan).made_safe(catalog) == old @plan
         and can_come_back(catalog, old @plan, name)
         and has_waited(old self, catalog, policy, name, report.at) {
@@ -183,20 +181,22 @@ pub fn Dimmer.check_in(
 
   // Calm is counted from the first reading since the last setback.
   claim @calm_since
-    == if is_setback(old self, policy, report) {
+    == if is_setback(old self, old member, policy, report) {
       none
     } else {
       some(min(old @calm_since else report.at, report.at))
     }
 
   // A trial isn't cut short, and a wait is kept until it grows, or the mode that failed passes.
-  claim if is_watching(old self, policy, report.at) and not is_setback(old self, policy, report) {
-    identical(@trial, old @trial) and @changed_at >= min(old @changed_at, report.at)
+  claim if is_watching(old self, old member, policy, report)
+      and not is_setback(old self, old member, policy, report) {
+    identical(@trial, old @trial) and member.changed_at >= min(old member.changed_at, report.at)
   }
 
   claim every name, hold in old @holds {
-    grows = (old @trial)?.feature == name and is_setback(old self, policy, report)
-    passes = is_retrying(old self, catalog, name) and not is_watching(old self, policy, report.at)
+    grows = (old @trial)?.feature == name and is_setback(old self, old member, policy, report)
+    passes =
+      is_retrying(old self, catalog, name) and not is_watching(old self, old member, policy, report)
     if catalog.features.has(name) and not grows and not passes and hold.since <= report.at {
       @holds.get(name) == hold
     }
@@ -204,50 +204,58 @@ pub fn Dimmer.check_in(
 
   // A reading teaches nothing, now or later, unless the server had settled, or was overloaded in a
   // trial that it was running.
-  claim has_settled(old self, policy, report)
+  claim has_settled(old self, old member, policy, report)
     or (old @trial is not none
       and is_overloaded(policy, report.reading)
-      and is_up_to_date(old self, report))
-    or (identical(costs, old costs) and (@plan == old @plan or @unmeasured?.before is none))
+      and is_up_to_date(old self, old member, report))
+    or (identical(costs, old costs) and (@plan == old @plan or member.unmeasured?.before is none))
 
   @holds.retain((name, _) => catalog.features.has(name))
-  @update_timers(policy, report)
+  is_running = member.is_running(@revision, report)
+  standing = @record(policy, edit member, report)
 
   // An overload shows that a restoration has taken effect, however soon it comes.
   overloads_trial = @trial is not none and policy.overload(report.reading) is not none
-  shows_effect = @is_settled(policy, report.at) or (overloads_trial and @is_running(report))
-  was_measurement = shows_effect and @measure(catalog, policy, edit costs, report)
+  shows_effect = standing.is_settled or (overloads_trial and is_running)
+  was_measurement = shows_effect and member.measure(catalog, policy, edit costs, @plan)
 
   sample = Sample { plan: @plan, reading: report.reading }
-  kind = @decide(catalog, policy, costs, report)
+  kind = @decide(catalog, policy, costs, report, standing)
   if kind is none or @plan == sample.plan { return Outcome { was_measurement, change: none } }
 
   @revision += 1
-  @changed_at = report.at
   @put_off_since = none
+  member.revision = @revision
+  member.changed_at = report.at
   before = if shows_effect { some(sample) } else { none }
-  @unmeasured = kind.map(it => Unmeasured { kind: it, at: report.at, before })
+  member.unmeasured = kind.map(it => Unmeasured { kind: it, at: report.at, before })
   Outcome { was_measurement, change: kind }
 }
 
-// The server is overloaded, or has restarted during a trial.
-spec fn is_setback(dimmer: Dimmer, policy: Policy, report: Report) -> Bool {
-  is_overloaded(policy, report.reading) or (dimmer.trial is not none and report.running == 0)
+// The server is overloaded, or has restarted during a trial. One that has never been given a later
+// revision than 0 shows no restart by reporting it.
+spec fn is_setback(dimmer: Dimmer, member: Member, policy: Policy, report: Report) -> Bool {
+  is_overloaded(policy, report.reading)
+    or (dimmer.trial is not none and report.running == 0 and member.revision > 0)
 }
 
-// The server is running its latest modes, as far as it says.
-spec fn is_up_to_date(dimmer: Dimmer, report: Report) -> Bool {
-  report.running is none or report.running == dimmer.revision
+// The server has been given the latest modes, and is running them, as far as it says.
+spec fn is_up_to_date(dimmer: Dimmer, member: Member, report: Report) -> Bool {
+  member.revision == dimmer.revision
+    and (report.running is none or report.running == dimmer.revision)
 }
 
-spec fn has_settled(dimmer: Dimmer, policy: Policy, report: Report) -> Bool {
-  is_up_to_date(dimmer, report)
-    and (report.at - dimmer.changed_at).ms() >= policy.settle_seconds * 1000
+spec fn has_run_for(dimmer: Dimmer, member: Member, seconds: Int, report: Report) -> Bool {
+  is_up_to_date(dimmer, member, report) and (report.at - member.changed_at).ms() >= seconds * 1000
+}
+
+spec fn has_settled(dimmer: Dimmer, member: Member, policy: Policy, report: Report) -> Bool {
+  has_run_for(dimmer, member, policy.settle_seconds, report)
 }
 
 // The server has settled, or its relief has been put off for twice as long as that should take.
-spec fn is_owed_relief(dimmer: Dimmer, policy: Policy, report: Report) -> Bool {
-  has_settled(dimmer, policy, report)
+spec fn is_owed_relief(dimmer: Dimmer, member: Member, policy: Policy, report: Report) -> Bool {
+  has_settled(dimmer, member, policy, report)
     or (dimmer.put_off_since is some(since)
       and (report.at - since).ms() >= 2 * policy.settle_seconds * 1000)
 }
@@ -267,8 +275,8 @@ spec fn is_relieved(
     or relief.is_enough_less(policy, reading, gauge, work, work - saved)
 }
 
-spec fn is_watching(dimmer: Dimmer, policy: Policy, now: Moment) -> Bool {
-  dimmer.trial is not none and (now - dimmer.changed_at).ms() < policy.trial_seconds * 1000
+spec fn is_watching(dimmer: Dimmer, member: Member, policy: Policy, report: Report) -> Bool {
+  dimmer.trial is not none and not has_run_for(dimmer, member, policy.trial_seconds, report)
 }
 
 spec fn is_waiting(dimmer: Dimmer, policy: Policy, name: Str, now: Moment) -> Bool {
@@ -305,26 +313,40 @@ spec fn has_waited(
     }
 }
 
-fn Dimmer.is_running(self, report: Report) -> Bool { (report.running else @revision) == @revision }
-
 // A crash can't be told from a deploy, so any restart during a trial counts against it.
-fn Dimmer.has_setback(self, policy: Policy, report: Report) -> Bool {
-  policy.overload(report.reading) is not none or (@trial is not none and report.running == 0)
+fn Dimmer.has_setback(self, policy: Policy, member: Member, report: Report) -> Bool {
+  policy.overload(report.reading) is not none
+    or (@trial is not none and member.has_restarted(report))
 }
 
-fn Dimmer.update_timers(edit self, policy: Policy, report: Report) {
+// What a check-in finds, which is all that a decision needs to know of the servers.
+data Standing { has_setback: Bool, is_settled: Bool, may_dim: Bool, has_passed_trial: Bool }
+
+// Records a check-in, and brings the timers up to date.
+fn Dimmer.record(edit self, policy: Policy, edit member: Member, report: Report) -> Standing {
   claim identical(@plan, old @plan) and identical(@trial, old @trial) and @revision == old @revision
-  claim @changed_at
-    == if is_up_to_date(old self, report) { min(old @changed_at, report.at) } else { report.at }
+  claim result.has_setback == is_setback(old self, old member, policy, report)
+  claim result.is_settled == has_settled(old self, old member, policy, report)
+  claim result.may_dim == is_owed_relief(old self, old member, policy, report)
+  claim result.has_passed_trial
+    == (@trial is not none and not is_watching(old self, old member, policy, report))
+  claim member.revision == @revision
+  claim member.changed_at
+    == if is_up_to_date(old self, old member, report) {
+      min(old member.changed_at, report.at)
+    } else {
+      report.at
+    }
+
   claim @calm_since
-    == if is_setback(old self, policy, report) {
+    == if is_setback(old self, old member, policy, report) {
       none
     } else {
       some(min(old @calm_since else report.at, report.at))
     }
 
   claim @put_off_since
-    == if has_settled(old self, policy, report) {
+    == if has_settled(old self, old member, policy, report) {
       none
     } else if old @put_off_since is not none or is_overloaded(policy, report.reading) {
       some(min(old @put_off_since else report.at, report.at))
@@ -337,20 +359,28 @@ fn Dimmer.update_timers(edit self, policy: Policy, report: Report) {
     @holds.get(name) == Hold { ..hold, since: min(hold.since, report.at) }
   }
 
+  now = report.at
+  has_setback = @has_setback(policy, member, report)
+  member.record(policy, @revision, report)
+
   // If the clock was set back, start again, and don't wait for it to catch up.
-  @changed_at = min(@changed_at, report.at)
-  for _, edit hold in @holds { hold.since = min(hold.since, report.at) }
+  for _, edit hold in @holds { hold.since = min(hold.since, now) }
 
-  calm_since = min(@calm_since else report.at, report.at)
-  @calm_since = if @has_setback(policy, report) { none } else { calm_since }
+  calm_since = min(@calm_since else now, now)
+  @calm_since = if has_setback { none } else { calm_since }
 
-  // A server that missed a reply, or has restarted, only gets the plan now.
-  if not @is_running(report) { @changed_at = report.at }
-
-  if @is_settled(policy, report.at) {
+  if member.was_settled {
     @put_off_since = none
   } else if @put_off_since is not none or policy.overload(report.reading) is not none {
-    @put_off_since = min(@put_off_since else report.at, report.at)
+    @put_off_since = min(@put_off_since else now, now)
+  }
+
+  Standing {
+    has_setback,
+    is_settled: member.was_settled,
+    may_dim: member.was_settled or is_overdue(policy, @put_off_since, now),
+    has_passed_trial: @trial is not none
+      and has_passed(policy.trial_seconds, member.changed_at, now),
   }
 }
 
@@ -358,43 +388,9 @@ fn has_passed(wait: Seconds, since: Moment, now: Moment) -> Bool {
   now - since >= Duration.from_seconds(wait)
 }
 
-fn Dimmer.is_settled(self, policy: Policy, now: Moment) -> Bool {
-  has_passed(policy.settle_seconds, @changed_at, now)
-}
-
 // A server that keeps restarting, or missing its replies, may never settle.
-fn Dimmer.may_dim(self, policy: Policy, now: Moment) -> Bool {
-  longest_delay = Duration.from_seconds(policy.settle_seconds) * 2
-  @is_settled(policy, now) or (@put_off_since is some(since) and now - since >= longest_delay)
-}
-
-// Learns from the latest change. Returns false if there's none to measure, or it's too late.
-fn Dimmer.measure(
-  edit self,
-  catalog: Catalog,
-  policy: Policy,
-  edit costs: Costs,
-  report: Report,
-) -> Bool {
-  change = @unmeasured.take() else return false
-  if has_passed(policy.settle_seconds, change.at + latest_measurement, report.at) { return false }
-
-  before = change.before else return true
-  after = Sample { plan: @plan, reading: report.reading }
-  (bright, dim) = match change.kind {
-    :dimmed | :reversed => (before, after)
-    :restored => (after, before)
-    :adjusted => return true  // It may have gone both ways at once.
-  }
-
-  costs.learn(catalog, bright, dim, :load)
-
-  // Past the load limit, responses are slow from queueing, whatever the features are.
-  if max(bright.reading.load_percent, dim.reading.load_percent) <= policy.max_load_percent {
-    costs.learn(catalog, bright, dim, :response)
-  }
-
-  true
+fn is_overdue(policy: Policy, put_off_since: Moment?, now: Moment) -> Bool {
+  put_off_since is some(since) and now - since >= Duration.from_seconds(policy.settle_seconds) * 2
 }
 
 // Sets the plan, and returns the kind of change that it tried to make.
@@ -404,14 +400,16 @@ fn Dimmer.decide(
   policy: Policy,
   costs: Costs,
   report: Report,
+  standing: Standing,
 ) -> ChangeKind? {
+  proved require standing.has_setback or not is_overloaded(policy, report.reading)
   claim is_safe(catalog, @plan)
 
   // `check_in` claims this too. It's three times as slow to prove from there.
   claim every name, _ in catalog.features {
-    if not is_setback(old self, policy, report)
-        and has_settled(old self, policy, report)
-        and not is_watching(old self, policy, report.at)
+    if not standing.has_setback
+        and standing.is_settled
+        and (old @trial is none or standing.has_passed_trial)
         and (old @plan).made_safe(catalog) == old @plan
         and can_come_back(catalog, old @plan, name)
         and has_waited(old self, catalog, policy, name, report.at) {
@@ -423,7 +421,7 @@ fn Dimmer.decide(
   is_adjusted = @plan != previous
   spec safe = @plan
 
-  if @has_setback(policy, report) {
+  if standing.has_setback {
     if @trial.take() is some(trial) {
       @reverse(catalog, policy, trial, previous, report.at)
       prove is_as_dim(catalog, @plan, safe)
@@ -433,7 +431,7 @@ fn Dimmer.decide(
 
     // An edit can leave a reversal nothing to take back, or add to the work. Neither is relief.
     if policy.overload(report.reading) is some(gauge)
-        and @may_dim(policy, report.at)
+        and standing.may_dim
         and not @plan.gives_up_more(catalog, previous) {
       @dim(catalog, policy, costs, Sample { plan: previous, reading: report.reading }, gauge)
     }
@@ -443,10 +441,9 @@ fn Dimmer.decide(
 
   if is_adjusted { return :adjusted }
   prove is_safe(catalog, previous)  // So the steps below never meet an edit.
-  if not @is_settled(policy, report.at) { return none }
 
   if @trial is some(trial) {
-    if not has_passed(policy.trial_seconds, @changed_at, report.at) { return none }
+    if not standing.has_passed_trial { return none }
     if @holds.get(trial.feature) is some(hold) and hold.is_reached(catalog, trial.feature, @plan) {
       @holds.swap_remove(trial.feature)
     }
@@ -454,7 +451,7 @@ fn Dimmer.decide(
     @trial = none
   }
 
-  if @restore(catalog, policy, costs, report) { :restored } else { none }
+  if standing.is_settled and @restore(catalog, policy, costs, report) { :restored } else { none }
 }
 
 fn Dimmer.reverse(

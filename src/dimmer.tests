@@ -1,6 +1,6 @@
 import ./catalog { Ranking }
 import ./policy { Amount }
-import ./samples { blog, plan_of }
+import ./samples { blog, new_server, plan_of }
 
 // One server of the blog, under the default policy.
 type Bench {
@@ -8,6 +8,7 @@ type Bench {
   policy: Policy = Policy {},
   costs: Costs = Costs {},
   dimmer: Dimmer = Dimmer {},
+  member: Member = new_server(),
   now: Moment = Moment.from_seconds(1_800_000_000),
 }
 
@@ -20,7 +21,7 @@ fn Bench.after(
 ) -> ignorable ChangeKind? {
   @now = @now + pause
   report = Report { reading: Reading { load_percent, response_ms }, running, at: @now }
-  @dimmer.check_in(@catalog, @policy, edit @costs, report).change
+  @dimmer.check_in(@catalog, @policy, edit @costs, edit @member, report).change
 }
 
 // What the step from full photos to small ones is thought to save.

@@ -6,7 +6,7 @@ import ./catalog { Catalog, CheaperMode, Feature, Name, Ranking }
 import ./costs { Costs }
 import ./dimmer { Dimmer, Report }
 import ./policy { Policy, Reading }
-import ./samples { keeps_rules }
+import ./samples { keeps_rules, new_server }
 
 const names: List<Name> = ["a", "b", "c", "d", "e"]
 
@@ -67,7 +67,7 @@ fn some_amount(edit rng: random.Rng) -> Int { amounts[rng.below(amounts.size)] }
 
 test "after any edits and readings, the rules hold, and everything returns in a calm" (seed: u32) {
   var rng = random.new(seed), site = Catalog.empty(), costs = Costs {}, dimmer = Dimmer.new()
-  var now = Moment.from_seconds(1_800_000_000)
+  var member = new_server(), now = Moment.from_seconds(1_800_000_000)
   for _ in 0..80 {
     while rng.below(3) == 0 { make_edit(edit rng, edit site) }
 
@@ -79,7 +79,12 @@ test "after any edits and readings, the rules hold, and everything returns in a 
     }
 
     running: Size = if rng.below(10) == 0 { 0 } else { dimmer.revision }
-    _ = dimmer.check_in(site, Policy {}, edit costs, Report { reading, running, at: now })
+    _ = dimmer.check_in(site, Policy {}, edit costs, edit member, Report {
+      reading,
+      running,
+      at: now,
+    })
+
     expect keeps_rules(site, dimmer.plan.mode_names(site))
 
     // The claim that features come back waits for this, so it mustn't look like an edit for ever.
@@ -90,7 +95,11 @@ test "after any edits and readings, the rules hold, and everything returns in a 
   for _ in 0..22 {
     now = now + 1h
     reading = Reading { load_percent: 85, response_ms: 1000 }
-    _ = dimmer.check_in(site, Policy {}, edit costs, Report { reading, running: none, at: now })
+    _ = dimmer.check_in(site, Policy {}, edit costs, edit member, Report {
+      reading,
+      running: none,
+      at: now,
+    })
   }
 
   expect dimmer.plan.dimmed.is_empty() and dimmer.trial is none

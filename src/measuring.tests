@@ -5,7 +5,7 @@ import ./catalog { Catalog, Feature, Ranking }
 import ./costs { Costs }
 import ./dimmer { Dimmer, Report }
 import ./policy { Policy, Reading }
-import ./samples { blog, feature }
+import ./samples { blog, feature, new_server }
 
 // The blog, where search has two cheaper modes. These guesses are what its features really cost.
 fn real_site() -> Catalog {
@@ -57,7 +57,7 @@ test "right guesses stay right, through lost replies, restarts and edits" (seed:
   real = real_site()
   var rng = random.new(seed), site = copy real, costs = Costs {}, dimmer = Dimmer.new()
   var modes = Map<Text, Text>(), running: Size = 0, now = Moment.from_seconds(1_800_000_000)
-  var has_learned = false
+  var member = new_server(), has_learned = false
   for _ in 0..150 {
     if rng.below(8) == 0 { make_edit(edit rng, real, edit site, edit costs) }
     if rng.below(30) == 0 {
@@ -68,7 +68,7 @@ test "right guesses stay right, through lost replies, restarts and edits" (seed:
     now = now + pauses[rng.below(pauses.size)]
     traffic = if rng.below(5) == 0 { 90 + rng.below(200) } else { 10 + rng.below(40) }
     report = Report { reading: reading_under(real, modes, traffic), running, at: now }
-    _ = dimmer.check_in(site, limits, edit costs, report)
+    _ = dimmer.check_in(site, limits, edit costs, edit member, report)
     has_learned = has_learned or not costs.learned.is_empty()
     if rng.below(5) > 0 {
       modes = dimmer.plan.mode_names(site)

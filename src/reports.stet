@@ -38,7 +38,7 @@ data ServerList { servers: List<ServerView>, next: Text? }
 ServerList is Json { writes_null = true }
 
 fn server_view(catalog: Catalog, policy: Policy, name: Str, server: Server) -> ServerView {
-  Server { dimmer, reading, seen_at, .. } = server
+  Server { dimmer, member, .. } = server
   var waits = Map<Text, WaitView>()
   for feature, hold in dimmer.holds {
     wait_seconds = hold.length(policy)
@@ -50,9 +50,9 @@ fn server_view(catalog: Catalog, policy: Policy, name: Str, server: Server) -> S
 
   ServerView {
     name,
-    seen_at,
-    reading,
-    overloaded: policy.overload(reading) is not none,
+    seen_at: member.seen_at,
+    reading: member.reading,
+    overloaded: policy.overload(member.reading) is not none,
     revision: dimmer.revision,
     modes: dimmer.plan.mode_names(catalog),
     on_trial: dimmer.trial?.feature,

@@ -2,6 +2,7 @@
 import json
 import random
 import ./catalog { Catalog, CheaperMode, Feature, Ranking }
+import ./dimmer { Dimmer, Member }
 import ./plan { Mode, Plan }
 
 pub fn feature(text: Str) -> Feature { json.decode<Feature>(text) }
@@ -27,6 +28,9 @@ pub const photos =
   `{"cost_percent":30,"modes":[{"name":"small","cost_percent":10,"worth_percent":80}]}`
 
 pub fn plan_of(modes: List<(Text, Mode)>) -> Plan { Plan { dimmed: Map.of_pairs(modes) } }
+
+// A server that has yet to check in with a new dimmer.
+pub fn new_server() -> Member { Dimmer.new().newcomer(Moment.epoch()) }
 
 // Features named f0, f1 and so on, with random costs, modes, needs, ranks and essential marks.
 pub fn random_catalog(edit rng: random.Rng, size: Int) -> Catalog {

@@ -3,9 +3,9 @@
 import random
 import ./catalog { Catalog }
 import ./costs { Costs }
-import ./dimmer { Dimmer, Report }
+import ./dimmer { Dimmer, Member, Report }
 import ./policy { Gauge, Policy, Reading }
-import ./samples { blog, keeps_rules, random_catalog }
+import ./samples { blog, keeps_rules, new_server, random_catalog }
 
 // How far down each feature is, from 0 for full.
 type Levels = Map<Text, Int>
@@ -121,6 +121,7 @@ type Server {
   levels: Levels,
   revision: Size = 0,
   dimmer: Dimmer = Dimmer.new(),
+  member: Member = new_server(),
   referee: Referee = Referee {},
   overloaded_check_ins: Int = 0,  // by its real readings, as are the next two
   overloaded_in_a_row: Int = 0,
@@ -174,7 +175,7 @@ fn Site.check_in(edit self, at: Size, traffic: Int) {
   before = levels_of(@world.catalog, server.dimmer)
   running: Size? = if @world.reports_revisions() { server.revision } else { none }
   report = Report { reading, running, at: @now }
-  _ = server.dimmer.check_in(@world.catalog, Policy {}, edit @costs, report)
+  _ = server.dimmer.check_in(@world.catalog, Policy {}, edit @costs, edit server.member, report)
   expect keeps_rules(@world.catalog, server.dimmer.plan.mode_names(@world.catalog))
 
   after = levels_of(@world.catalog, server.dimmer)

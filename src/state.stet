@@ -5,7 +5,7 @@ import server/saved_state { Tx }
 import server/store
 import ./catalog { Catalog }
 import ./costs { Costs }
-import ./dimmer { ChangeKind, Dimmer }
+import ./dimmer { ChangeKind, Dimmer, DimmerV1, Member }
 import ./policy { Policy, Reading }
 
 const max_sites_per_owner = 10
@@ -30,7 +30,18 @@ SiteIndexes is store.Indexes<Text, Site> {
 }
 
 // A web server, as of its latest check-in. `last_change` is an id in `State.changes`.
-pub data Server { dimmer: Dimmer, reading: Reading, seen_at: Moment, last_change: Text? = none }
+pub data Server { dimmer: Dimmer, member: Member, last_change: Text? = none }
+
+pub Server is store.Row {
+  version = 2
+  fn upgrade(take old: ServerV1) -> Server {
+    (dimmer, member) = old.dimmer.split(old.reading, old.seen_at)
+    Server { dimmer, member, last_change: old.last_change }
+  }
+}
+
+data ServerV1 { dimmer: DimmerV1, reading: Reading, seen_at: Moment, last_change: Text? = none }
+pub ServerV1 is store.Row
 
 pub data Switch { feature: Text, from: Text, to: Text }
 

@@ -1,5 +1,6 @@
 // These tests break each rule in `State.rules` on purpose. The routes never do, so nothing else
 // would notice if a rule were weakened or removed.
+import ./samples
 
 // Ann owns the site "soup", and Max and Mo maintain it.
 fn sample_state() -> State {
@@ -60,8 +61,7 @@ test "only a site's people change its setup" {
 }
 
 fn add_server(edit state: State) {
-  reading = Reading { load_percent: 1, response_ms: 1 }
-  server = Server { dimmer: Dimmer(), reading, seen_at: Moment.epoch() }
+  server = Server { dimmer: Dimmer(), member: samples.new_server() }
   state.servers.put(("soup", "web"), Private("soup", server))
 }
 

@@ -2,10 +2,10 @@
 import random
 import ./catalog { Catalog }
 import ./costs { Costs }
-import ./dimmer { Dimmer, Report }
+import ./dimmer { Dimmer, Member, Report }
 import ./plan { Mode, Plan }
 import ./policy { Amount, Policy, Reading, Seconds }
-import ./samples { random_catalog }
+import ./samples { new_server, random_catalog }
 
 // The last is the longest that a policy allows.
 const settling_times: List<Seconds> = [1, 30, 45, 31_536_000]
@@ -20,6 +20,7 @@ type Server {
   lost_reply_percent: Int,
   costs: Costs = Costs {},
   dimmer: Dimmer = Dimmer.new(),
+  member: Member = new_server(),
   running: Size = 0,
   now: Moment = Moment.from_seconds(1_800_000_000),
 }
@@ -50,7 +51,7 @@ fn Server.check_in(edit self, load_percent: Amount) -> Bool {
   before = copy @dimmer.plan
   reading = Reading { load_percent, response_ms: 100 }
   report = Report { reading, running: @running, at: @now }
-  _ = @dimmer.check_in(@catalog, @policy, edit @costs, report)
+  _ = @dimmer.check_in(@catalog, @policy, edit @costs, edit @member, report)
   if @rng.below(100) >= @lost_reply_percent { @running = @dimmer.revision }
   @dimmer.plan != before
 }

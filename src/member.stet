@@ -1,0 +1,76 @@
+// What's kept of each server that a dimmer gives modes to. It gets them at its own check-ins, so it
+// settles on its own, and it alone measures the changes that it causes.
+part of dimmer
+
+// A reading that comes this long after a change has settled says more about the traffic than about
+// the change.
+const latest_measurement = 5m
+
+// The latest change, until it has been measured. `before` is none if the server wasn't known to be
+// running the earlier plan when it took that reading.
+data Unmeasured { kind: ChangeKind, at: Moment, before: Sample? }
+
+// A server as of its latest check-in. `revision` is what it was last given, and `changed_at` is
+// when it began to run that.
+pub type Member {
+  pub readonly reading: Reading = Reading { load_percent: 0, response_ms: 0 },
+  pub readonly seen_at: Moment,
+  revision: Size = 0,
+  changed_at: Moment = Moment.epoch(),
+  was_settled: Bool = false,
+  unmeasured: Unmeasured? = none,
+}
+
+pub Member is store.Row
+
+// A server that's about to check in for the first time. It has always had everything on.
+pub fn Dimmer.newcomer(self, now: Moment) -> Member { Member { seen_at: now } }
+
+fn Member.is_running(self, revision: Size, report: Report) -> Bool {
+  @revision == revision and (report.running else revision) == revision
+}
+
+fn Member.has_restarted(self, report: Report) -> Bool { report.running == 0 and @revision > 0 }
+
+// Records a check-in whose reply will have this revision, unless it changes the modes.
+fn Member.record(edit self, policy: Policy, revision: Size, report: Report) {
+  // A server that has missed a change or a reply, or has restarted, only gets the plan now. If the
+  // clock was set back, start again, and don't wait for it to catch up.
+  @changed_at = if @is_running(revision, report) { min(@changed_at, report.at) } else { report.at }
+  if @revision != revision { @unmeasured = none }
+
+  @revision = revision
+  @reading = report.reading
+  @seen_at = report.at
+  @was_settled = has_passed(policy.settle_seconds, @changed_at, report.at)
+}
+
+// Learns from the latest change, which led to `plan`. Returns false if this server has none to
+// measure, or it's too late.
+fn Member.measure(
+  edit self,
+  catalog: Catalog,
+  policy: Policy,
+  edit costs: Costs,
+  plan: Plan,
+) -> Bool {
+  change = @unmeasured.take() else return false
+  if has_passed(policy.settle_seconds, change.at + latest_measurement, @seen_at) { return false }
+
+  before = change.before else return true
+  after = Sample { plan, reading: @reading }
+  (bright, dim) = match change.kind {
+    :dimmed | :reversed => (before, after)
+    :restored => (after, before)
+    :adjusted => return true  // It may have gone both ways at once.
+  }
+
+  costs.learn(catalog, bright, dim, :load)
+
+  // Past the load limit, responses are slow from queueing, whatever the features are.
+  if max(bright.reading.load_percent, dim.reading.load_percent) <= policy.max_load_percent {
+    costs.learn(catalog, bright, dim, :response)
+  }
+
+  true
+}
