@@ -1,5 +1,5 @@
-// Decides one server's modes, a check-in at a time. It makes one change, lets it settle, and
-// measures its effect before it makes another.
+// Decides a pool's modes, a check-in at a time. It makes one change, lets it settle, and measures
+// its effect before it makes another. A server that's alone is a pool of one.
 part member, old_dimmer
 
 import server/store
@@ -53,6 +53,7 @@ pub data Report { reading: Reading, running: Size?, at: Moment }
 // Whether the reading was the measurement of the previous change, and the new change, if any.
 pub data Outcome { was_measurement: Bool, change: ChangeKind? }
 
+// `member` is the server that's checking in, and `others` are the rest of its pool.
 pub fn Dimmer.check_in(
   edit self,
   catalog: Catalog,
@@ -60,8 +61,12 @@ pub fn Dimmer.check_in(
   edit costs: Costs,
   edit member: Member,
   report: Report,
+  others: [Member] = [],
 ) -> Outcome {
   claim is_safe(catalog, @plan)
+
+  // The modes only change with an outcome that says so, to be listed.
+  claim (result.change is none) == (@plan == old @plan)
 
   // After a setback, a server is never given more to do, but for what an edit has made required.
   claim if is_setback(old self, old member, policy, report) {
@@ -92,15 +97,11 @@ pub fn Dimmer.check_in(
     or old @trial is not none
     or loses_only_stranded(catalog, @plan, old @plan)
 
-  // Relief is put off from the first overload that has to wait. No restart or lost reply ends that
-  // count or makes it begin later.
+  // Relief is put off from the first overload that has to wait. No restart, lost reply or newcomer
+  // ends that count or makes it begin later.
   claim @put_off_since
-    == if @plan != old @plan or has_settled(old self, old member, policy, report) {
-      none
-    } else if old @put_off_since is some(since) {
-      some(min(since, report.at))
-    } else if is_overloaded(policy, report.reading) {
-      some(report.at)
+    == if @plan == old @plan {
+      count_after(old self, old member, others, policy, report)
     } else {
       none
     }
@@ -114,6 +115,10 @@ pub fn Dimmer.check_in(
     } else {
       report.at
     }
+
+  // What the others' check-ins will know of this one.
+  claim member.reading == report.reading and member.seen_at == report.at
+  claim member.was_settled == has_settled(old self, old member, policy, report)
 
   // A server within its limits loses only what a reversal takes back, or a feature whose need an
   // edit has left off.
@@ -212,7 +217,7 @@ pub fn Dimmer.check_in(
 
   @holds.retain((name, _) => catalog.features.has(name))
   is_running = member.is_running(@revision, report)
-  standing = @record(policy, edit member, report)
+  standing = @record(policy, edit member, report, others)
 
   // An overload shows that a restoration has taken effect, however soon it comes.
   overloads_trial = @trial is not none and policy.overload(report.reading) is not none
@@ -253,7 +258,28 @@ spec fn has_settled(dimmer: Dimmer, member: Member, policy: Policy, report: Repo
   has_run_for(dimmer, member, policy.settle_seconds, report)
 }
 
-// The server has settled, or its relief has been put off for twice as long as that should take.
+// When the count toward relief began, unless this check-in changes the modes.
+spec fn count_after(
+  dimmer: Dimmer,
+  member: Member,
+  others: [Member],
+  policy: Policy,
+  report: Report,
+) -> Moment? {
+  is_settled = has_settled(dimmer, member, policy, report)
+  if is_settled
+      and every it in others { it.was_settled or not is_heard_from(it, policy, report.at) } {
+    none
+  } else if dimmer.put_off_since is some(since) {
+    some(min(since, report.at))
+  } else if is_overloaded(policy, report.reading) and not is_settled {
+    some(report.at)
+  } else {
+    none
+  }
+}
+
+// The server has settled, or relief has been put off for twice as long as that should take.
 spec fn is_owed_relief(dimmer: Dimmer, member: Member, policy: Policy, report: Report) -> Bool {
   has_settled(dimmer, member, policy, report)
     or (dimmer.put_off_since is some(since)
@@ -323,7 +349,13 @@ fn Dimmer.has_setback(self, policy: Policy, member: Member, report: Report) -> B
 data Standing { has_setback: Bool, is_settled: Bool, may_dim: Bool, has_passed_trial: Bool }
 
 // Records a check-in, and brings the timers up to date.
-fn Dimmer.record(edit self, policy: Policy, edit member: Member, report: Report) -> Standing {
+fn Dimmer.record(
+  edit self,
+  policy: Policy,
+  edit member: Member,
+  report: Report,
+  others: [Member],
+) -> Standing {
   claim identical(@plan, old @plan) and identical(@trial, old @trial) and @revision == old @revision
   claim result.has_setback == is_setback(old self, old member, policy, report)
   claim result.is_settled == has_settled(old self, old member, policy, report)
@@ -345,15 +377,7 @@ fn Dimmer.record(edit self, policy: Policy, edit member: Member, report: Report)
       some(min(old @calm_since else report.at, report.at))
     }
 
-  claim @put_off_since
-    == if has_settled(old self, old member, policy, report) {
-      none
-    } else if old @put_off_since is not none or is_overloaded(policy, report.reading) {
-      some(min(old @put_off_since else report.at, report.at))
-    } else {
-      none
-    }
-
+  claim @put_off_since == count_after(old self, old member, others, policy, report)
   claim every name: Text { @holds.has(name) == (old @holds).has(name) }
   claim every name, hold in old @holds {
     @holds.get(name) == Hold { ..hold, since: min(hold.since, report.at) }
@@ -369,9 +393,10 @@ fn Dimmer.record(edit self, policy: Policy, edit member: Member, report: Report)
   calm_since = min(@calm_since else now, now)
   @calm_since = if has_setback { none } else { calm_since }
 
-  if member.was_settled {
+  is_put_off = policy.overload(report.reading) is not none and not member.was_settled
+  if member.was_settled and others.all(it => it.was_settled or not it.is_present(policy, now)) {
     @put_off_since = none
-  } else if @put_off_since is not none or policy.overload(report.reading) is not none {
+  } else if @put_off_since is not none or is_put_off {
     @put_off_since = min(@put_off_since else now, now)
   }
 

@@ -26,6 +26,16 @@ pub Member is store.Row
 // A server that's about to check in for the first time. It has always had everything on.
 pub fn Dimmer.newcomer(self, now: Moment) -> Member { Member { seen_at: now } }
 
+pub fn Member.is_present(self, policy: Policy, now: Moment) -> Bool {
+  claim result == is_heard_from(self, policy, now)
+
+  not has_passed(policy.silent_seconds, @seen_at, now)
+}
+
+spec fn is_heard_from(member: Member, policy: Policy, now: Moment) -> Bool {
+  (now - member.seen_at).ms() < policy.silent_seconds * 1000
+}
+
 fn Member.is_running(self, revision: Size, report: Report) -> Bool {
   @revision == revision and (report.running else revision) == revision
 }

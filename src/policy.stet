@@ -31,6 +31,7 @@ pub data Policy {
   trial_seconds: Seconds = 120,  // how long an overload is blamed on a restoration
   first_wait_seconds: Seconds = 300,
   longest_wait_seconds: Seconds = 3600,
+  silent_seconds: Seconds = 60,  // how long a pool's member is still present without checking in
 }
   where settle_seconds <= trial_seconds, "settle_seconds can't be more than trial_seconds",
     first_wait_seconds <= longest_wait_seconds,
