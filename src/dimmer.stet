@@ -16,8 +16,9 @@ import ./restoration { Candidate }
 // `adjusted` follows an edit of the features or the ranking.
 pub type ChangeKind = dimmed | restored | reversed | adjusted
 
-// A restoration that's still being watched, and the plan from just before it.
-pub data Trial { feature: Text, previous: Plan }
+// A restoration that's still being watched, the plan from just before it, and the revision that it
+// made.
+pub data Trial { feature: Text, previous: Plan, revision: Size = 0 }
 
 // The wait after a feature's restoration was reversed. `mode` is the best one that has failed. The
 // hold is kept until the feature passes a trial of that one, so that the next wait can be longer.
@@ -163,20 +164,24 @@ pub fn Dimmer.check_in(
       to == from - 1
         and @trial is some(trial)
         and trial.feature == name
+        and trial.revision == @revision
         and member.changed_at == report.at
         and is_safe(catalog, trial.previous)
         and is_as_dim(catalog, trial.previous, old @plan)
         and (not is_waiting(old self, policy, name, report.at) or (old @trial)?.feature == name)
-        and not is_watching(old self, old member, policy, report)
+        and not is_watching(old self, old member, others, policy, report)
         and is_calm_for(old self, policy.calm_seconds, report.at)
+        and has_settled(old self, old member, policy, report)
+        and not has_overloaded(others, policy, report.at)
     }
   }
 
   // If a feature is due on a calm server, and there's no trial or edit to see to, one comes back.
   claim every name, _ in catalog.features {
     if not is_setback(old self, old member, policy, report)
+        and not has_overloaded(others, policy, report.at)
         and has_settled(old self, old member, policy, report)
-        and not is_watching(old self, old member, policy, report)
+        and not is_watching(old self, old member, others, policy, report)
         and (old @plan).made_safe(catalog) == old @plan
         and can_come_back(catalog, old @plan, name)
         and has_waited(old self, catalog, policy, name, report.at) {
@@ -184,24 +189,32 @@ pub fn Dimmer.check_in(
     }
   }
 
-  // Calm is counted from the first reading since the last setback.
+  // Calm is counted from the first reading since the last setback that leaves no member overloaded.
   claim @calm_since
-    == if is_setback(old self, old member, policy, report) {
-      none
-    } else {
-      some(min(old @calm_since else report.at, report.at))
-    }
+    == if is_setback(old self, old member, policy, report)
+        or has_overloaded(others, policy, report.at) {
+          none
+        } else {
+          some(min(old @calm_since else report.at, report.at))
+        }
 
   // A trial isn't cut short, and a wait is kept until it grows, or the mode that failed passes.
-  claim if is_watching(old self, old member, policy, report)
+  claim if is_watching(old self, old member, others, policy, report)
       and not is_setback(old self, old member, policy, report) {
     identical(@trial, old @trial) and member.changed_at >= min(old member.changed_at, report.at)
   }
 
+  // Nor does it go on once it has been run, unless there's an edit to see to.
+  claim if old @trial is not none
+      and not is_watching(old self, old member, others, policy, report)
+      and (old @plan).made_safe(catalog) == old @plan {
+    @trial is none or @trial?.revision == old @revision + 1
+  }
+
   claim every name, hold in old @holds {
     grows = (old @trial)?.feature == name and is_setback(old self, old member, policy, report)
-    passes =
-      is_retrying(old self, catalog, name) and not is_watching(old self, old member, policy, report)
+    passes = is_retrying(old self, catalog, name)
+      and not is_watching(old self, old member, others, policy, report)
     if catalog.features.has(name) and not grows and not passes and hold.since <= report.at {
       @holds.get(name) == hold
     }
@@ -301,8 +314,36 @@ spec fn is_relieved(
     or relief.is_enough_less(policy, reading, gauge, work, work - saved)
 }
 
-spec fn is_watching(dimmer: Dimmer, member: Member, policy: Policy, report: Report) -> Bool {
-  dimmer.trial is not none and not has_run_for(dimmer, member, policy.trial_seconds, report)
+// A trial goes on until some member has run the whole of it, and so has each one that's present and
+// was there when it began.
+spec fn is_watching(
+  dimmer: Dimmer,
+  member: Member,
+  others: [Member],
+  policy: Policy,
+  report: Report,
+) -> Bool {
+  trial = dimmer.trial else return false
+  is_done = has_run_for(dimmer, member, policy.trial_seconds, report)
+  (not is_done and every it in others { not has_run_trial(dimmer, it, policy) })
+    or (not is_done and member.joined_under < trial.revision)
+    or any it in others {
+      is_heard_from(it, policy, report.at)
+        and it.joined_under < trial.revision
+        and not has_run_trial(dimmer, it, policy)
+    }
+}
+
+spec fn has_run_trial(dimmer: Dimmer, other: Member, policy: Policy) -> Bool {
+  other.revision == dimmer.revision
+    and (other.seen_at - other.changed_at).ms() >= policy.trial_seconds * 1000
+}
+
+// The latest reading of a member that's present is over a limit.
+spec fn has_overloaded(others: [Member], policy: Policy, now: Moment) -> Bool {
+  any it in others {
+    is_heard_from(it, policy, now) and is_overloaded(policy, it.reading)
+  }
 }
 
 spec fn is_waiting(dimmer: Dimmer, policy: Policy, name: Str, now: Moment) -> Bool {
@@ -346,7 +387,13 @@ fn Dimmer.has_setback(self, policy: Policy, member: Member, report: Report) -> B
 }
 
 // What a check-in finds, which is all that a decision needs to know of the servers.
-data Standing { has_setback: Bool, is_settled: Bool, may_dim: Bool, has_passed_trial: Bool }
+data Standing {
+  has_setback: Bool,
+  is_settled: Bool,
+  may_dim: Bool,
+  has_passed_trial: Bool,
+  highest: Reading,
+}
 
 // Records a check-in, and brings the timers up to date.
 fn Dimmer.record(
@@ -361,7 +408,7 @@ fn Dimmer.record(
   claim result.is_settled == has_settled(old self, old member, policy, report)
   claim result.may_dim == is_owed_relief(old self, old member, policy, report)
   claim result.has_passed_trial
-    == (@trial is not none and not is_watching(old self, old member, policy, report))
+    == (@trial is not none and not is_watching(old self, old member, others, policy, report))
   claim member.revision == @revision
   claim member.changed_at
     == if is_up_to_date(old self, old member, report) {
@@ -371,11 +418,12 @@ fn Dimmer.record(
     }
 
   claim @calm_since
-    == if is_setback(old self, old member, policy, report) {
-      none
-    } else {
-      some(min(old @calm_since else report.at, report.at))
-    }
+    == if is_setback(old self, old member, policy, report)
+        or has_overloaded(others, policy, report.at) {
+          none
+        } else {
+          some(min(old @calm_since else report.at, report.at))
+        }
 
   claim @put_off_since == count_after(old self, old member, others, policy, report)
   claim every name: Text { @holds.has(name) == (old @holds).has(name) }
@@ -390,8 +438,9 @@ fn Dimmer.record(
   // If the clock was set back, start again, and don't wait for it to catch up.
   for _, edit hold in @holds { hold.since = min(hold.since, now) }
 
-  calm_since = min(@calm_since else now, now)
-  @calm_since = if has_setback { none } else { calm_since }
+  highest = member.highest_among(others, policy)
+  is_calm = not has_setback and policy.overload(highest) is none
+  @calm_since = if is_calm { min(@calm_since else now, now) } else { none }
 
   is_put_off = policy.overload(report.reading) is not none and not member.was_settled
   if member.was_settled and others.all(it => it.was_settled or not it.is_present(policy, now)) {
@@ -404,9 +453,25 @@ fn Dimmer.record(
     has_setback,
     is_settled: member.was_settled,
     may_dim: member.was_settled or is_overdue(policy, @put_off_since, now),
-    has_passed_trial: @trial is not none
-      and has_passed(policy.trial_seconds, member.changed_at, now),
+    has_passed_trial: @has_passed_trial(policy, member, others),
+    highest,
   }
+}
+
+// A trial doesn't wait for a member that has fallen silent, or that came after it began.
+fn Dimmer.has_passed_trial(self, policy: Policy, member: Member, others: [Member]) -> Bool {
+  trial = @trial else return false
+  if not member.has_tried(policy, @revision) {
+    if member.was_there_for(trial) or not others.any(it => it.has_tried(policy, @revision)) {
+      return false
+    }
+  }
+
+  others.all(
+    it => it.has_tried(policy, @revision)
+      or not it.was_there_for(trial)
+      or not it.is_present(policy, member.seen_at)
+  )
 }
 
 fn has_passed(wait: Seconds, since: Moment, now: Moment) -> Bool {
@@ -476,7 +541,11 @@ fn Dimmer.decide(
     @trial = none
   }
 
-  if standing.is_settled and @restore(catalog, policy, costs, report) { :restored } else { none }
+  if standing.is_settled and @restore(catalog, policy, costs, standing.highest, report.at) {
+    :restored
+  } else {
+    none
+  }
 }
 
 fn Dimmer.reverse(
@@ -529,29 +598,32 @@ fn Dimmer.restore(
   catalog: Catalog,
   policy: Policy,
   costs: Costs,
-  report: Report,
+  highest: Reading,
+  now: Moment,
 ) -> Bool {
   proved require @trial is none
   claim result or every name, _ in catalog.features {
-    not (can_come_back(catalog, @plan, name) and has_waited(self, catalog, policy, name, report.at))
+    not (can_come_back(catalog, @plan, name) and has_waited(self, catalog, policy, name, now))
   }
 
   claim identical(self, Dimmer { ..old self, plan: @plan, trial: @trial })
   claim if result {
     @trial is some(trial)
+      and trial.revision == @revision + 1
       and identical(trial.previous, old @plan)
       and (old @plan).with_restored(catalog, trial.feature) is some(brighter)
       and identical(@plan, brighter)
-      and not is_waiting(old self, policy, trial.feature, report.at)
-      and is_calm_for(old self, policy.calm_seconds, report.at)
+      and not is_waiting(old self, policy, trial.feature, now)
+      and is_calm_for(old self, policy.calm_seconds, now)
   } else {
     identical(self, old self)
   }
 
-  for candidate in restoration.candidates(catalog, policy, costs, @plan, report.reading) {
-    if not @is_due(policy, candidate, report.at) { continue }
+  for candidate in restoration.candidates(catalog, policy, costs, @plan, highest) {
+    if not @is_due(policy, candidate, now) { continue }
     brighter = @plan.with_restored(catalog, candidate.feature) else continue
-    @trial = Trial { feature: candidate.feature, previous: replace(edit @plan, brighter) }
+    previous = replace(edit @plan, brighter)
+    @trial = Trial { feature: candidate.feature, previous, revision: @revision + 1 }
     return true
   }
 

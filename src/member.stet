@@ -11,10 +11,11 @@ const latest_measurement = 5m
 data Unmeasured { kind: ChangeKind, at: Moment, before: Sample? }
 
 // A server as of its latest check-in. `revision` is what it was last given, and `changed_at` is
-// when it began to run that.
+// when it began to run that. `joined_under` is the revision that the pool had when it came.
 pub type Member {
   pub readonly reading: Reading = Reading { load_percent: 0, response_ms: 0 },
   pub readonly seen_at: Moment,
+  joined_under: Size = 0,
   revision: Size = 0,
   changed_at: Moment = Moment.epoch(),
   was_settled: Bool = false,
@@ -24,7 +25,9 @@ pub type Member {
 pub Member is store.Row
 
 // A server that's about to check in for the first time. It has always had everything on.
-pub fn Dimmer.newcomer(self, now: Moment) -> Member { Member { seen_at: now } }
+pub fn Dimmer.newcomer(self, now: Moment) -> Member {
+  Member { seen_at: now, joined_under: @revision }
+}
 
 pub fn Member.is_present(self, policy: Policy, now: Moment) -> Bool {
   claim result == is_heard_from(self, policy, now)
@@ -41,6 +44,35 @@ fn Member.is_running(self, revision: Size, report: Report) -> Bool {
 }
 
 fn Member.has_restarted(self, report: Report) -> Bool { report.running == 0 and @revision > 0 }
+
+fn Member.was_there_for(self, trial: Trial) -> Bool { @joined_under < trial.revision }
+
+// Whether it has checked in after running this revision for as long as a trial takes.
+fn Member.has_tried(self, policy: Policy, revision: Size) -> Bool {
+  @revision == revision and has_passed(policy.trial_seconds, @changed_at, @seen_at)
+}
+
+// The highest load and the highest response time of this server and the others that are present.
+fn Member.highest_among(self, others: [Member], policy: Policy) -> Reading {
+  claim every gauge: Gauge {
+    result.on(gauge) >= @reading.on(gauge)
+      and (every it in others {
+        not is_heard_from(it, policy, @seen_at) or result.on(gauge) >= it.reading.on(gauge)
+      })
+      and (result.on(gauge) == @reading.on(gauge) or any it in others {
+        is_heard_from(it, policy, @seen_at) and result.on(gauge) == it.reading.on(gauge)
+      })
+  }
+
+  var highest = copy @reading
+  for other in others {
+    if not other.is_present(policy, @seen_at) { continue }
+    highest.load_percent = max(highest.load_percent, other.reading.load_percent)
+    highest.response_ms = max(highest.response_ms, other.reading.response_ms)
+  }
+
+  highest
+}
 
 // Records a check-in whose reply will have this revision, unless it changes the modes.
 fn Member.record(edit self, policy: Policy, revision: Size, report: Report) {

@@ -97,3 +97,114 @@ test "how long a member stays present is the site's setting" {
   bench.pool.policy = Policy { silent_seconds: 600 }
   expect bench.at(604, "a", 70) is none and bench.at(606, "c", 300) == :dimmed
 }
+
+// ## Coming back
+
+// Both have settled, too late to measure anything, and have been calm since 400.
+fn calm() -> Bench {
+  var bench = dimmed()
+  expect bench.at(400, "a", 30) is none and bench.at(400, "b", 30) is none
+  bench
+}
+
+test "the calm waits for an overloaded member to recover, or to fall silent" {
+  var bench = dimmed()
+  expect bench.at(400, "c", 90) == :dimmed and bench.at(410, "a", 10) is none
+  began = each(420, 460)
+  expect bench.at(began, if began == 420 { "c" } else { "a" }, 10) is none
+  expect bench.at(began + 119, "a", 10) is none and bench.at(began + 120, "a", 10) == :restored
+}
+
+test "even a newcomer's overload ends the calm" {
+  var bench = calm()
+  expect bench.at(500, "c", 90) is none and bench.at(510, "c", 30) is none
+  expect bench.at(629, "a", 30) is none and bench.at(630, "a", 30) == :restored
+}
+
+test "nothing comes back while a lowered limit leaves a member overloaded" {
+  var bench = calm()
+  expect bench.at(510, "b", 30, response_ms: 900) is none
+  bench.pool.policy = Policy { max_response_ms: 800 }
+  expect bench.at(520, "a", 30) is none
+}
+
+test "a member that hasn't settled begins no restoration" {
+  var bench = calm()
+  expect bench.at(520, "c", 30) is none and bench.at(521, "b", 30, running: 0) is none
+  expect bench.at(522, "a", 30) == :restored
+}
+
+test "a restoration has to fit the highest load and response time, whoever has them" {
+  var bench = Bench {}
+  bench.at(0, "a", 40, 1100)
+  bench.at(30, "a", 40, 500)
+  (load, response) = each((76, 100), (10, 800))
+  expect bench.at(140, "b", load, response) is none and bench.at(150, "a", 40, 400) is none
+  expect bench.at(199, "a", 40, 400) is none and bench.at(200, "a", 40, 400) == :restored
+}
+
+// Full photos are on trial. At 520 a was told so, and at 530 b was.
+fn on_trial() -> Bench {
+  var bench = calm()
+  expect bench.at(520, "a", 30) == :restored and bench.at(530, "b", 30) is none
+  bench
+}
+
+fn Bench.is_on_trial(self) -> Bool { @pool.dimmer.trial is not none }
+
+test "any member's overload or restart reverses a trial, and the wait grows once" {
+  var bench = on_trial()
+  (name, load, running) = each(("b", 90, 2), ("b", 20, 0), ("c", 90, 0))
+  expect bench.at(535, name, load, running: running) == :reversed
+  expect bench.at(536, "a", load, running: running) is none
+  expect bench.pool.dimmer.holds["photos"].wait == 300
+}
+
+test "a member that was last given revision 0 hasn't restarted by reporting it" {
+  var bench = Bench {}
+  bench.at(0, "b", 30)
+  expect bench.at(0, "a", 90) == :dimmed and bench.at(400, "a", 30) is none
+  expect bench.at(520, "a", 30) == :restored
+  expect bench.at(530, each("b", "c"), 30) is none and bench.is_on_trial()
+}
+
+test "a failed trial only teaches a cost if it fails on the server that began it" {
+  var own = on_trial(), other = on_trial()
+  expect own.at(535, "a", 100) == :reversed and own.pool.saving("photos") == 4500
+  expect other.at(535, "b", 100) == :reversed and other.pool.saving("photos") == 2000
+}
+
+test "a trial waits for a member until it falls silent, and may then pass at anyone's check-in" {
+  var bench = on_trial()
+  for (seconds, name) in [(600, "b"), (640, "a"), (659, "a")] { bench.at(seconds, name, 30) }
+
+  expect bench.is_on_trial()
+  bench.at(660, each("a", "c"), 30)
+  expect not bench.is_on_trial()
+}
+
+test "a trial doesn't wait for a member that came after it began" {
+  var bench = on_trial()
+  for (seconds, name) in [(630, "c"), (640, "a"), (650, "b")] { bench.at(seconds, name, 30) }
+
+  expect not bench.is_on_trial()
+}
+
+test "if all the first members have gone, a newcomer has to run the whole trial" {
+  var bench = on_trial()
+  bench.at(1000, "c", 30)
+  bench.at(1119, "c", 30)
+  expect bench.is_on_trial()
+  bench.at(1120, "c", 30)
+  expect not bench.is_on_trial()
+}
+
+test "a member whose reply was lost runs the trial from when it got it" {
+  var bench = on_trial()
+  bench.at(545, "b", 30, running: 1)
+  for (seconds, name) in [(600, "b"), (640, "a"), (664, "b")] { bench.at(seconds, name, 30) }
+
+  expect bench.is_on_trial()
+  bench.at(665, "b", 30)
+  expect not bench.is_on_trial()
+}
