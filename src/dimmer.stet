@@ -107,6 +107,12 @@ pub fn Dimmer.check_in(
       none
     }
 
+  claim member.put_off_since
+    == if @plan == old @plan { own_count_after(old self, old member, policy, report) } else { none }
+  claim member.has_lapsed
+    == (not has_settled(old self, old member, policy, report)
+      and is_back_from_silence(old member, policy, report.at))
+
   // Only a new plan, or a server that lacks the latest one, starts the settling time again.
   claim @revision == old @revision + if @plan == old @plan { 0 } else { 1 }
   claim member.revision == @revision
@@ -120,6 +126,7 @@ pub fn Dimmer.check_in(
   // What the others' check-ins will know of this one.
   claim member.reading == report.reading and member.seen_at == report.at
   claim member.was_settled == has_settled(old self, old member, policy, report)
+  claim member.joined_under == old member.joined_under
 
   // A server within its limits loses only what a reversal takes back, or a feature whose need an
   // edit has left off.
@@ -238,15 +245,14 @@ pub fn Dimmer.check_in(
   was_measurement = shows_effect and member.measure(catalog, policy, edit costs, @plan)
 
   sample = Sample { plan: @plan, reading: report.reading }
-  kind = @decide(catalog, policy, costs, report, standing)
-  if kind is none or @plan == sample.plan { return Outcome { was_measurement, change: none } }
+  decided = @decide(catalog, policy, costs, report, standing)
+  kind = decided else return Outcome { was_measurement, change: none }
+  if @plan == sample.plan { return Outcome { was_measurement, change: none } }
 
   @revision += 1
   @put_off_since = none
-  member.revision = @revision
-  member.changed_at = report.at
   before = if shows_effect { some(sample) } else { none }
-  member.unmeasured = kind.map(it => Unmeasured { kind: it, at: report.at, before })
+  member.begin(@revision, Unmeasured { kind, at: report.at, before })
   Outcome { was_measurement, change: kind }
 }
 
@@ -292,11 +298,33 @@ spec fn count_after(
   }
 }
 
+// The same for the member's own count, which it only starts once it has come back from a silence.
+spec fn own_count_after(dimmer: Dimmer, member: Member, policy: Policy, report: Report) -> Moment? {
+  if has_settled(dimmer, member, policy, report) {
+    none
+  } else if member.put_off_since is some(since) and member.revision == dimmer.revision {
+    some(min(since, report.at))
+  } else if is_overloaded(policy, report.reading)
+      and is_back_from_silence(member, policy, report.at) {
+    some(report.at)
+  } else {
+    none
+  }
+}
+
+spec fn is_back_from_silence(member: Member, policy: Policy, now: Moment) -> Bool {
+  member.has_lapsed or not is_heard_from(member, policy, now)
+}
+
 // The server has settled, or relief has been put off for twice as long as that should take.
 spec fn is_owed_relief(dimmer: Dimmer, member: Member, policy: Policy, report: Report) -> Bool {
   has_settled(dimmer, member, policy, report)
-    or (dimmer.put_off_since is some(since)
-      and (report.at - since).ms() >= 2 * policy.settle_seconds * 1000)
+    or is_count_up(dimmer.put_off_since, policy, report.at)
+    or (member.revision == dimmer.revision and is_count_up(member.put_off_since, policy, report.at))
+}
+
+spec fn is_count_up(began: Moment?, policy: Policy, now: Moment) -> Bool {
+  began is some(since) and (now - since).ms() >= 2 * policy.settle_seconds * 1000
 }
 
 spec fn is_relieved(
@@ -410,6 +438,9 @@ fn Dimmer.record(
   claim result.has_passed_trial
     == (@trial is not none and not is_watching(old self, old member, others, policy, report))
   claim member.revision == @revision
+    and member.reading == report.reading
+    and member.seen_at == report.at
+  claim member.was_settled == result.is_settled and member.joined_under == old member.joined_under
   claim member.changed_at
     == if is_up_to_date(old self, old member, report) {
       min(old member.changed_at, report.at)
@@ -426,6 +457,10 @@ fn Dimmer.record(
         }
 
   claim @put_off_since == count_after(old self, old member, others, policy, report)
+  claim member.put_off_since == own_count_after(old self, old member, policy, report)
+  claim member.has_lapsed
+    == (not has_settled(old self, old member, policy, report)
+      and is_back_from_silence(old member, policy, report.at))
   claim every name: Text { @holds.has(name) == (old @holds).has(name) }
   claim every name, hold in old @holds {
     @holds.get(name) == Hold { ..hold, since: min(hold.since, report.at) }
@@ -452,7 +487,9 @@ fn Dimmer.record(
   Standing {
     has_setback,
     is_settled: member.was_settled,
-    may_dim: member.was_settled or is_overdue(policy, @put_off_since, now),
+    may_dim: member.was_settled
+      or is_overdue(policy, @put_off_since, now)
+      or is_overdue(policy, member.put_off_since, now),
     has_passed_trial: @has_passed_trial(policy, member, others),
     highest,
   }

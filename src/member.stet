@@ -20,6 +20,11 @@ pub type Member {
   changed_at: Moment = Moment.epoch(),
   was_settled: Bool = false,
   unmeasured: Unmeasured? = none,
+
+  // The pool's count toward relief doesn't wait for a silent member, so one that's slow to restart
+  // could lose it every time. Once it has come back from a silence, it keeps a count of its own.
+  has_lapsed: Bool = false,
+  put_off_since: Moment? = none,
 }
 
 pub Member is store.Row
@@ -76,15 +81,30 @@ fn Member.highest_among(self, others: [Member], policy: Policy) -> Reading {
 
 // Records a check-in whose reply will have this revision, unless it changes the modes.
 fn Member.record(edit self, policy: Policy, revision: Size, report: Report) {
+  now = report.at
+
   // A server that has missed a change or a reply, or has restarted, only gets the plan now. If the
   // clock was set back, start again, and don't wait for it to catch up.
-  @changed_at = if @is_running(revision, report) { min(@changed_at, report.at) } else { report.at }
+  @changed_at = if @is_running(revision, report) { min(@changed_at, now) } else { now }
+  @was_settled = has_passed(policy.settle_seconds, @changed_at, now)
+  @has_lapsed = not @was_settled and (@has_lapsed or not @is_present(policy, now))
   if @revision != revision { @unmeasured = none }
+  if @revision != revision or @was_settled { @put_off_since = none }
+  if @put_off_since is not none or (@has_lapsed and policy.overload(report.reading) is not none) {
+    @put_off_since = min(@put_off_since else now, now)
+  }
 
   @revision = revision
   @reading = report.reading
-  @seen_at = report.at
-  @was_settled = has_passed(policy.settle_seconds, @changed_at, report.at)
+  @seen_at = now
+}
+
+// Its reply will be the first to have this revision, which its check-in has caused.
+fn Member.begin(edit self, revision: Size, take change: Unmeasured) {
+  @revision = revision
+  @changed_at = change.at
+  @put_off_since = none
+  @unmeasured = change
 }
 
 // Learns from the latest change, which led to `plan`. Returns false if this server has none to

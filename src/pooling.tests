@@ -98,6 +98,26 @@ test "how long a member stays present is the site's setting" {
   expect bench.at(604, "a", 70) is none and bench.at(606, "c", 300) == :dimmed
 }
 
+test "a member that takes so long to restart that its count is dropped is still relieved" {
+  var bench = dimmed()
+  expect bench.at(70, "a", 70) is none and bench.at(80, "b", 300, running: 0) is none
+  expect bench.at(145, "a", 70) is none and bench.at(150, "c", 300) is none
+  expect bench.at(155, "b", 300, running: 0) == :dimmed
+  expect bench.at(160, "b", 300, running: 0) is none
+}
+
+test "a member's own count is dropped when it settles, or the modes change" {
+  var bench = dimmed()
+  expect bench.at(70, "a", 70) is none and bench.at(80, "b", 300, running: 0) is none
+  if each(true, false) {
+    expect bench.at(110, "b", 70) is none
+  } else {
+    expect bench.at(110, "a", 90) == :dimmed
+  }
+
+  expect bench.at(155, "b", 300, running: 0) is none
+}
+
 // ## Coming back
 
 // Both have settled, too late to measure anything, and have been calm since 400.
