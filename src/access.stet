@@ -7,6 +7,7 @@ import server/members { Members }
 import server/private_rows { Private, Reader }
 import ./catalog { Catalog }
 import ./costs { Costs }
+import ./dimmer { Dimmer }
 import ./policy { Policy }
 import ./state { Server, Site, State }
 
@@ -78,4 +79,16 @@ pub fn Viewer.costs(self, state: State) -> Costs {
 
 pub fn Viewer.server(self, state: State, name: Str) -> Server? {
   @open(try state.servers.get((@site_id(), name)))
+}
+
+pub fn Viewer.pool(self, state: State, name: Str) -> Dimmer? {
+  @open(try state.pools.get((@site_id(), name)))
+}
+
+// The dimmer that gives a server its modes.
+pub fn Viewer.dimmer_of(self, state: State, server: Server) -> Dimmer {
+  match server.home {
+    :alone(dimmer) => dimmer
+    :pool(name) => @pool(state, name) else panic("a server's pool exists")
+  }
 }

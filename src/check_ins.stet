@@ -8,11 +8,12 @@ import server/saved_state { Tx }
 import server/verbs { Verbs }
 import ./access { Viewer }
 import ./catalog { Catalog, Name }
-import ./dimmer { Dimmer, Report }
+import ./dimmer { Dimmer, Member, Report }
 import ./history
 import ./plan { is_safe }
 import ./policy { Amount, Reading }
-import ./state { Change, database, Server, State }
+import ./pools
+import ./state { Change, database, Home, Server, State }
 
 const max_servers = 1000
 const forgettable_after = 24h
@@ -26,6 +27,7 @@ pub fn add_routes(edit router: http.Router<Text>) {
 // `revision` is that of the modes that the server is running.
 data CheckIn is Json {
   server: Name,
+  pool: Name? = none,
   load_percent: Amount,
   response_ms: Amount,
   requests_per_minute: Amount? = none,
@@ -39,31 +41,55 @@ data Instructions is Json { revision: Int, modes: Map<Text, Text> }
 fn check_in(caller: SignedIn<Text>, request: Request, sent: CheckIn) -> Response {
   database.write(request, rules.caller(caller).ignore_idempotency_key(), (state, tx) => {
     viewer = access.viewer_for_key(tx.members, caller)
+    admit(edit state, viewer, sent, tx.now)
     http.json_of(200, apply(edit state, edit tx, viewer, sent))
   })
 }
 
+// A server that's new, or has moved to or from a pool, needs room and has no record.
+fn admit(edit state: State, viewer: Viewer, sent: CheckIn, now: Moment) {
+  claim if viewer.server(old state, sent.server) is some(known) and known.pool() == sent.pool {
+    succeeds and identical(state, old state)
+  }
+
+  if viewer.server(state, sent.server) is some(known) {
+    if known.pool() == sent.pool { return }
+    pools.forget_server(edit state, viewer, sent.server)
+  }
+
+  make_room(edit state, viewer, now)
+}
+
+// The dimmer of the pool that it names, or else its own. Either may be new.
+fn dimmer_for(state: State, viewer: Viewer, sent: CheckIn) -> Dimmer {
+  if sent.pool is some(pool) { return viewer.pool(state, pool) else Dimmer() }
+  if viewer.server(state, sent.server)?.home is some(:alone(dimmer)) { dimmer } else { Dimmer() }
+}
+
 fn apply(edit state: State, edit tx: Tx, viewer: Viewer, sent: CheckIn) -> Instructions {
-  // What's saved for this server is the check-in of its own record, under its own site's settings.
-  // The reply is what's saved.
+  // What's saved for this server and its pool is the check-in of their own records, under their own
+  // site's settings. The reply is what's saved.
   claim if succeeds {
+    (dimmer, member) = checked_in(old state, viewer, sent, (old tx).now)
     viewer.server(state, sent.server) is some(saved)
-      and identical(saved.dimmer, checked_in(old state, viewer, sent, (old tx).now))
-      and result.tells(viewer.catalog(old state), saved.dimmer)
+      and saved.pool() == sent.pool
+      and identical(saved.member, member)
+      and identical(viewer.dimmer_of(state, saved), dimmer)
+      and result.tells(viewer.catalog(old state), dimmer)
       and result.keeps_rules(viewer.catalog(old state))
   }
 
-  CheckIn { server: name, load_percent, response_ms, requests_per_minute, revision } = sent
+  CheckIn { server: name, pool, load_percent, response_ms, requests_per_minute, revision } = sent
   reading = Reading { load_percent, response_ms, requests_per_minute }
   known = viewer.server(state, name)
-  if known is none { make_room(edit state, viewer, tx.now) }
+  others = pools.others(state, viewer, name, pool)
 
   recorded = viewer.catalog(state)
-  var costs = viewer.costs(state), dimmer = known?.dimmer else Dimmer()
+  var costs = viewer.costs(state), dimmer = dimmer_for(state, viewer, sent)
   var member = known?.member else dimmer.newcomer(tx.now)
   before = copy dimmer.plan
   report = Report { reading, running: revision, at: tx.now }
-  outcome = dimmer.check_in(recorded, viewer.policy(state), edit costs, edit member, report)
+  outcome = dimmer.check_in(recorded, viewer.policy(state), edit costs, edit member, report, others)
   reply = instructions(recorded, dimmer)
 
   site = viewer.site_id()
@@ -87,14 +113,21 @@ fn apply(edit state: State, edit tx: Tx, viewer: Viewer, sent: CheckIn) -> Instr
     last_change = id
   }
 
-  state.servers.put((site, name), Private(site, Server { dimmer, member, last_change }))
+  home: Home = if pool is some(shared) {
+    if others.any(it => it.seen_at > tx.now) { pools.set_back(edit state, viewer, shared, tx.now) }
+    state.pools.put((site, shared), Private(site, dimmer))
+    :pool(shared)
+  } else {
+    :alone(dimmer)
+  }
 
+  state.servers.put((site, name), Private(site, Server { home, member, last_change }))
   reply
 }
 
-// What a check-in should make of a server's record. Only the claim above calls this.
-fn checked_in(state: State, viewer: Viewer, sent: CheckIn, at: Moment) -> Dimmer {
-  var dimmer = viewer.server(state, sent.server)?.dimmer else Dimmer(), costs = viewer.costs(state)
+// What a check-in should make of the records. Only the claim above calls this.
+fn checked_in(state: State, viewer: Viewer, sent: CheckIn, at: Moment) -> (Dimmer, Member) {
+  var dimmer = dimmer_for(state, viewer, sent), costs = viewer.costs(state)
   var member = viewer.server(state, sent.server)?.member else dimmer.newcomer(at)
   reading = Reading {
     load_percent: sent.load_percent,
@@ -103,8 +136,16 @@ fn checked_in(state: State, viewer: Viewer, sent: CheckIn, at: Moment) -> Dimmer
   }
 
   report = Report { reading, running: sent.revision, at }
-  _ = dimmer.check_in(viewer.catalog(state), viewer.policy(state), edit costs, edit member, report)
-  dimmer
+  others = pools.others(state, viewer, sent.server, sent.pool)
+  _ = dimmer.check_in(
+    viewer.catalog(state),
+    viewer.policy(state),
+    edit costs,
+    edit member,
+    report,
+    others,
+  )
+  (dimmer, member)
 }
 
 spec fn Instructions.tells(self, catalog: Catalog, dimmer: Dimmer) -> Bool {
@@ -133,8 +174,10 @@ fn make_room(edit state: State, viewer: Viewer, now: Moment) {
   if state.servers.count_under(viewer.site_id()) < max_servers { return }
 
   rows = state.servers.all().under(viewer.site_id()).to_list()
-  for (key, stored) in rows {
-    if now - viewer.open(stored).member.seen_at >= forgettable_after { state.servers.remove(key) }
+  for ((_, name), stored) in rows {
+    if now - viewer.open(stored).member.seen_at >= forgettable_after {
+      pools.forget_server(edit state, viewer, name)
+    }
   }
 
   if state.servers.count_under(viewer.site_id()) >= max_servers {

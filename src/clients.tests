@@ -34,6 +34,26 @@ pub fn add_blog(owner: TestClient) -> Text {
   site
 }
 
+// Makes the site that the tickets' cases use, and returns its path.
+pub fn add_three_features(owner: TestClient) -> Text {
+  site = add_site(owner)
+  for (name, cost) in [("recipes", 20), ("search", 20), ("comments", 30)] {
+    _ = owner.put("{site}/features/{name}", json.object().put("cost_percent", cost).finish())
+  }
+
+  ranking = `{"order":["recipes","search","comments"],"essential":["recipes"]}`
+  _ = owner.put("{site}/ranking", ranking)
+  site
+}
+
+pub const all_on = `{"recipes":"full","search":"full","comments":"full"}`
+pub const no_comments = `{"recipes":"full","search":"full","comments":"off"}`
+pub const recipes_only = `{"recipes":"full","search":"off","comments":"off"}`
+
+pub fn tells(reply: Reply, revision: Int, modes: Str) -> Bool {
+  reply.int_at("revision") == revision and reply.json_at("modes") == modes
+}
+
 // Returns a client that has a new key for this site, as its servers would.
 pub fn add_key(member: TestClient, site: Str) -> TestClient {
   reply = member.post("{site}/keys", json.object().put("label", member.name).finish())

@@ -44,6 +44,10 @@ spec fn is_heard_from(member: Member, policy: Policy, now: Moment) -> Bool {
   (now - member.seen_at).ms() < policy.silent_seconds * 1000
 }
 
+pub fn Member.set_back_to(self, now: Moment) -> Member {
+  Member { ..self, seen_at: min(@seen_at, now), changed_at: min(@changed_at, now) }
+}
+
 fn Member.is_running(self, revision: Size, report: Report) -> Bool {
   @revision == revision and (report.running else revision) == revision
 }

@@ -6,9 +6,11 @@ import server/verbs { Verbs }
 import ./access
 import ./catalog { Catalog, Feature, Name }
 import ./costs { Costs }
+import ./dimmer { Dimmer }
 import ./paging { Wanted }
 import ./plan { mode_at }
 import ./policy { Gauge, Policy, Reading }
+import ./pools
 import ./state { database, Server }
 
 pub fn add_routes(edit router: http.Router<Text>) {
@@ -37,8 +39,14 @@ ServerView is Json { writes_null = true }
 data ServerList { servers: List<ServerView>, next: Text? }
 ServerList is Json { writes_null = true }
 
-fn server_view(catalog: Catalog, policy: Policy, name: Str, server: Server) -> ServerView {
-  Server { dimmer, member, .. } = server
+fn server_view(
+  catalog: Catalog,
+  policy: Policy,
+  name: Str,
+  server: Server,
+  dimmer: Dimmer,
+) -> ServerView {
+  member = server.member
   var waits = Map<Text, WaitView>()
   for feature, hold in dimmer.holds {
     wait_seconds = hold.length(policy)
@@ -65,18 +73,20 @@ fn list_servers(caller: SignedIn<Text>, request: Request, site: Str, wanted: Wan
     viewer = access.viewer_for(state, caller, site)
     (recorded, limits) = (viewer.catalog(state), viewer.policy(state))
     page = state.servers.all().under(site).page(wanted.from, wanted.limit, ((_, name), stored) => {
-      some(server_view(recorded, limits, name, viewer.open(stored)))
+      server = viewer.open(stored)
+      some(server_view(recorded, limits, name, server, viewer.dimmer_of(state, server)))
     })
 
     ServerList { servers: page.items, next: page.next }
   })
 }
 
-// If it checks in again, it starts over with everything on.
+// If it checks in again, it starts over as a new server.
 fn forget_server(caller: SignedIn<Text>, request: Request, site: Str, name: Name) -> Response {
   database.write(request, caller, (state, _) => {
-    _ = error.found(access.viewer_for(state, caller, site).server(state, name))
-    state.servers.remove((site, name))
+    viewer = access.viewer_for(state, caller, site)
+    _ = error.found(viewer.server(state, name))
+    pools.forget_server(edit state, viewer, name)
     http.empty(204)
   })
 }

@@ -1,7 +1,7 @@
 // What the real server tells a web server that restarts, or misses its replies.
 import json
 import server/scenarios { Reply, TestClient, power_loss, start, wait }
-import ./clients { add_key, add_site, sign_up }
+import ./clients { add_key, add_three_features, all_on, no_comments, recipes_only, sign_up, tells }
 import ./main
 
 with scenarios
@@ -21,25 +21,11 @@ fn Web.shown(self, field: Str) -> Text { @ann.get("{@site}/servers").json_at("se
 fn Web.costs(self) -> Text { @ann.get("{@site}/costs").body }
 fn Web.newest_change(self) -> Text { @ann.get("{@site}/changes").text_at("changes.0.kind") }
 
-const all_on = `{"recipes":"full","search":"full","comments":"full"}`
-const no_comments = `{"recipes":"full","search":"full","comments":"off"}`
-const recipes_only = `{"recipes":"full","search":"off","comments":"off"}`
-
-fn tells(reply: Reply, revision: Int, modes: Str) -> Bool {
-  reply.int_at("revision") == revision and reply.json_at("modes") == modes
-}
-
 // Runs a scene with a server that has just lost its comments.
 fn with_dimmed(scene: fn(edit Web)) {
   scenarios.run(main.main, () => {
     ann = sign_up("ann")
-    site = add_site(ann)
-    for (name, cost) in [("recipes", 20), ("search", 20), ("comments", 30)] {
-      _ = ann.put("{site}/features/{name}", json.object().put("cost_percent", cost).finish())
-    }
-
-    ranking = `{"order":["recipes","search","comments"],"essential":["recipes"]}`
-    _ = ann.put("{site}/ranking", ranking)
+    site = add_three_features(ann)
     var web = Web { key: add_key(ann, site), ann, site }
     expect tells(web.at(0, load: 100, revision: 0), 1, no_comments)
     scene(edit web)

@@ -29,19 +29,34 @@ SiteIndexes is store.Indexes<Text, Site> {
   }
 }
 
+// A server has a dimmer of its own, or shares that of the pool with this name.
+pub type Home = alone(Dimmer) | pool(Text)
+
 // A web server, as of its latest check-in. `last_change` is an id in `State.changes`.
-pub data Server { dimmer: Dimmer, member: Member, last_change: Text? = none }
+pub data Server { home: Home, member: Member, last_change: Text? = none }
 
 pub Server is store.Row {
   version = 2
   fn upgrade(take old: ServerV1) -> Server {
     (dimmer, member) = old.dimmer.split(old.reading, old.seen_at)
-    Server { dimmer, member, last_change: old.last_change }
+    Server { home: :alone(dimmer), member, last_change: old.last_change }
   }
 }
 
 data ServerV1 { dimmer: DimmerV1, reading: Reading, seen_at: Moment, last_change: Text? = none }
 pub ServerV1 is store.Row
+
+pub fn Server.pool(self) -> Text? {
+  if @home is :pool(name) { name } else { none }
+}
+
+pub data ServerIndexes { pub pool: store.Index<(Text, Text)> }  // by site and name
+
+ServerIndexes is store.Indexes<(Text, Text), Private<Server>> {
+  fn add_keys(edit self, id: (Text, Text), stored: Private<Server>) {
+    if stored.read_for_index(@pool).home is :pool(name) { @pool.add((id.0, name)) }
+  }
+}
 
 pub data Switch { feature: Text, from: Text, to: Text }
 
@@ -62,7 +77,10 @@ pub type State {
   pub catalogs: store.Table<Text, Private<Catalog>> = store.Table(),
   pub policies: store.Table<Text, Private<Policy>> = store.Table(),
   pub costs: store.Table<Text, Private<Costs>> = store.Table(),
-  pub servers: store.Table<(Text, Text), Private<Server>> = store.Table(),  // by site and name
+  // These two are by site and name.
+  pub servers: store.Table<(Text, Text), Private<Server>, store.InMemory, ServerIndexes> =
+    store.Table(),
+  pub pools: store.Table<(Text, Text), Private<Dimmer>> = store.Table(),
   pub changes: store.Table<(Text, Text), Private<Change>> = store.Table(),  // by site and id
 }
 
@@ -78,6 +96,10 @@ pub fn State.works_on(self, member_id: Str, site_id: Str) -> Bool {
   @sites.get(site_id) is some(site) and (site.owner == member_id or site.maintainers.has(member_id))
 }
 
+pub fn State.has_members(self, site_id: Str, pool: Str) -> Bool {
+  @servers.count_by(it => it.pool, (site_id, pool)) > 0
+}
+
 fn State.may_record(self, tx: Tx, site_id: Str) -> Bool {
   @works_on(tx.user_id, site_id)
     or api_keys.list(tx.members, :team(site_id)).any(key => tx.user_id == "key:{key.id}")
@@ -85,12 +107,13 @@ fn State.may_record(self, tx: Tx, site_id: Str) -> Bool {
 
 pub fn State.remove_site(edit self, edit tx: Tx, id: Str) {
   // A new table won't compile until it's listed here.
-  State { sites: _, catalogs: _, policies: _, costs: _, servers: _, changes: _ } = self
+  State { sites: _, catalogs: _, policies: _, costs: _, servers: _, pools: _, changes: _ } = self
   @sites.remove(id)
   @catalogs.remove(id)
   @policies.remove(id)
   @costs.remove(id)
   _ = @servers.remove_range(:under(id))
+  _ = @pools.remove_range(:under(id))
   _ = @changes.remove_range(:under(id))
   api_keys.revoke_team_keys(edit tx, id)
 }
@@ -122,7 +145,7 @@ pub State is saved_state.Stored {
 
   fn rules(before: State, after: State, edit tx: Tx) {
     // A new table won't compile until it's listed here.
-    State { sites, catalogs, policies, costs, servers, changes } = after
+    State { sites, catalogs, policies, costs, servers, pools, changes } = after
 
     by_its_owner = sites.all_changes(before.sites, (_, old_site, new_site) => {
       if old_site is some(was) and was.owner != tx.user_id {
@@ -155,8 +178,23 @@ pub State is saved_state.Stored {
 
     by_its_servers = costs.all_changes(before.costs, (id, _, _) => before.may_record(tx, id))
       and servers.all_changes(before.servers, ((id, _), _, _) => before.may_record(tx, id))
+      and pools.all_changes(before.pools, ((id, _), _, _) => before.may_record(tx, id))
       and changes.all_changes(before.changes, ((id, _), _, _) => before.may_record(tx, id))
     tx.guard_rule("only a site's people and keys change its measurements", by_its_servers)
+
+    pools_have_members = pools.all_changes(
+      before.pools,
+      ((id, name), _, row) => (row is not none) == after.has_members(id, name),
+    )
+      and servers.all_changes(before.servers, ((id, _), old_row, new_row) => {
+        reader = private_rows.read_as(id)
+        [old_row?.read(reader)?.pool(), new_row?.read(reader)?.pool()].all(pool => {
+          name = pool else return true
+          pools.has((id, name)) == after.has_members(id, name)
+        })
+      })
+
+    tx.guard_rule("a pool is kept for just as long as it has a server", pools_have_members)
 
     few_sites = sites.all_new_values(
       before.sites,

@@ -11,7 +11,10 @@ fn sample_state() -> State {
 
 // Returns whether the rules let `user_id` make this edit to the sample state.
 fn is_allowed(user_id: Str, make_edit: fn(edit State)) -> Bool {
-  before = sample_state()
+  is_allowed_from(sample_state(), user_id, make_edit)
+}
+
+fn is_allowed_from(before: State, user_id: Str, make_edit: fn(edit State)) -> Bool {
   var after = copy before, tx = saved_state.fake_tx(user_id, Moment.epoch())
   make_edit(edit after)
   saved_state.run_rules(before, after, edit tx)
@@ -61,8 +64,15 @@ test "only a site's people change its setup" {
 }
 
 fn add_server(edit state: State) {
-  server = Server { dimmer: Dimmer(), member: samples.new_server() }
+  server = Server { home: :alone(Dimmer()), member: samples.new_server() }
   state.servers.put(("soup", "web"), Private("soup", server))
+}
+
+fn add_pool(edit state: State) { state.pools.put(("soup", "web"), Private("soup", Dimmer())) }
+
+fn add_member(edit state: State) {
+  server = Server { home: :pool("web"), member: samples.new_server() }
+  state.servers.put(("soup", "a"), Private("soup", server))
 }
 
 fn add_change(edit state: State) {
@@ -79,6 +89,37 @@ test "only a site's people and keys change its measurements" {
   expect not is_allowed(stranger, state => state.costs.put("soup", Private("soup", Costs {})))
 }
 
+fn with_pool() -> State {
+  var state = sample_state()
+  add_pool(edit state)
+  add_member(edit state)
+  state
+}
+
+test "only a site's people and keys change its pools" {
+  var changed = Dimmer(), costs = Costs {}, member = samples.new_server()
+  report = dimmer.Report { reading: member.reading, running: none, at: Moment.epoch() }
+  _ = changed.check_in(Catalog.empty(), Policy {}, edit costs, edit member, report)
+
+  user_id = each("ann", "bo", "key:other")
+  row = Private("soup", changed)
+  expect is_allowed_from(with_pool(), user_id, state => state.pools.put(("soup", "web"), row))
+    == (user_id == "ann")
+}
+
+test "a pool is kept for just as long as it has a server" {
+  expect not is_allowed("ann", state => add_pool(edit state))
+  expect not is_allowed("ann", state => add_member(edit state))
+
+  (loses_server, loses_pool) = (each(true, false), each(true, false))
+  is_accepted = is_allowed_from(with_pool(), "ann", state => {
+    if loses_server { state.servers.remove(("soup", "a")) }
+    if loses_pool { state.pools.remove(("soup", "web")) }
+  })
+
+  expect is_accepted == (loses_server == loses_pool)
+}
+
 test "a member owns at most 10 sites" {
   expect is_allowed("bo", state => for i in 0..10 { add_site(edit state, "{i}", "bo") })
   expect not is_allowed("bo", state => for i in 0..11 { add_site(edit state, "{i}", "bo") })
@@ -90,7 +131,10 @@ test "a removed member's sites are deleted, and nobody else's are" {
   add_catalog(edit state)
   add_server(edit state)
   add_change(edit state)
+  add_pool(edit state)
+  add_member(edit state)
   state.remove_member(edit tx, "ann")
   expect state.sites.all().keys() == ["stew"]
   expect state.catalogs.size() == 0 and state.servers.size() == 0 and state.changes.size() == 0
+  expect state.pools.size() == 0
 }

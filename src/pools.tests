@@ -1,0 +1,190 @@
+// What the real service tells the members of a pool.
+import json
+import server/scenarios { Reply, TestClient, power_loss, start, wait }
+import ./clients { add_key, add_three_features, all_on, no_comments, recipes_only, sign_up, tells }
+import ./main
+
+with scenarios
+
+// Ann's site. `seconds` is the time of its last check-in, and `revisions` has what each server was
+// last given.
+data Site {
+  ann: TestClient,
+  path: Text,
+  key: TestClient,
+  sends_revisions: Bool = true,
+  seconds: Int = 0,
+  revisions: Map<Text, Int> = Map(),
+}
+
+fn Site.new(ann: TestClient) -> Site {
+  path = add_three_features(ann)
+  Site { key: add_key(ann, path), ann, path }
+}
+
+fn Site.send(self, server: Str, load: Int, pool: Str?) -> Reply {
+  var body = json.object().put("server", server).put("load_percent", load).put("response_ms", 100)
+  if pool is some(name) { body = body.put("pool", name) }
+  if @sends_revisions { body = body.put("revision", @revisions.get(server) else 0) }
+  @key.post("/check-ins", body.finish())
+}
+
+// A call takes a moment too, so no two are closer than their times say.
+fn Site.wait_until(edit self, seconds: Int) {
+  wait(Duration.from_seconds(seconds - @seconds))
+  @seconds = seconds
+}
+
+fn Site.at(edit self, seconds: Int, server: Str, load: Int, pool: Str? = "web") -> ignorable Reply {
+  @wait_until(seconds)
+  reply = @send(server, load, pool)
+  @revisions[server] = reply.int_at("revision")
+  reply
+}
+
+fn Site.get(self, list: Str) -> Reply { @ann.get("{@path}/{list}") }
+
+// Runs a scene in which a has dimmed the pool at 0, and b was told at 5.
+fn with_dimmed(sends_revisions: Bool, scene: fn(edit Site)) {
+  scenarios.run(main.main, () => {
+    var site = Site { ..Site(sign_up("ann")), sends_revisions }
+    expect tells(site.at(0, "a", 100), 1, no_comments)
+    expect tells(site.at(5, "b", 100), 1, no_comments)
+    scene(edit site)
+  })
+}
+
+// ## Relief
+
+test "each member settles on its own, and dims the whole pool" {
+  with_dimmed(sends_revisions: each(true, false), site => {
+    site.at(30, "a", 70)
+    expect tells(site.at(32, "b", 100), 1, no_comments)
+    expect tells(site.at(35, "b", 100), 2, recipes_only)
+    expect tells(site.at(45, "a", 70), 2, recipes_only)
+
+    changes = site.get("changes")
+    expect changes.int_at("changes.size") == 2 and changes.text_at("changes.0.server") == "b"
+    expect changes.json_at("changes.0.after") == "null"
+    expect changes.int_at("changes.1.after.load_percent") == 70
+  })
+}
+
+test "newcomers don't keep relief away" {
+  with_dimmed(sends_revisions: true, site => {
+    expect tells(site.at(20, "c", 300), 1, no_comments)
+    site.at(30, "a", 70)
+    expect tells(site.at(35, "d", 300), 1, no_comments)
+    expect tells(site.at(50, "e", 300), 1, no_comments)
+    site.at(60, "a", 70)
+    expect tells(site.at(65, "f", 300), 2, recipes_only)
+  })
+}
+
+// ## Coming back
+
+// Has a report load 40 every 15 seconds, and b report this load 5 seconds later.
+fn Site.serve(edit self, from: Int, through: Int, b_load: Int, revision: Int, modes: Str) {
+  for seconds in from..=through by 15 {
+    expect tells(@at(seconds, "a", 40), revision, modes)
+    expect tells(@at(seconds + 5, "b", b_load), revision, modes)
+  }
+}
+
+// Runs a scene in which b got the comments back on trial at 155, and both have checked in since.
+fn with_trial(scene: fn(edit Site)) {
+  with_dimmed(sends_revisions: true, site => {
+    site.at(30, "a", 70)
+    site.at(35, "b", 70)
+    site.serve(45, 135, 40, 1, no_comments)
+    expect tells(site.at(150, "a", 40), 1, no_comments)
+    expect tells(site.at(155, "b", 40), 2, all_on)
+    site.serve(165, 165, 40, 2, all_on)
+    scene(edit site)
+  })
+}
+
+fn Site.shown(self, field: Str) -> Text { @get("servers").json_at("servers.0.{field}") }
+
+test "a trial passes once every member has run it, even across a restart of the service" {
+  with_trial(site => {
+    site.serve(180, 195, 40, 2, all_on)
+    if each(false, true) {
+      power_loss()
+      start([])
+    }
+
+    site.serve(210, 270, 40, 2, all_on)
+    expect site.shown("on_trial") == `"comments"`
+    expect tells(site.at(285, "a", 40), 2, all_on)
+    expect site.shown("on_trial") == "null" and site.shown("waits") == `{}`
+  })
+}
+
+test "one member's overload or restart reverses a trial for all, but a newcomer doesn't" {
+  with_trial(site => {
+    expect tells(site.at(172, "d", 20), 2, all_on) and site.shown("on_trial") == `"comments"`
+
+    restarts = each(false, true)
+    if restarts { site.revisions["a"] = 0 }
+    expect tells(site.at(180, "a", if restarts { 20 } else { 100 }), 3, no_comments)
+    expect tells(site.at(185, "b", 100), 3, no_comments)
+    expect site.shown("waits.comments.wait_seconds") == "300"
+
+    changes = site.get("changes")
+    expect List.filled_by(changes.int_at("changes.size"), i => changes.text_at("changes.{i}.kind"))
+      == ["reversed", "restored", "dimmed"]
+  })
+}
+
+test "a restoration waits for the busiest member, until that one falls silent" {
+  with_dimmed(sends_revisions: true, site => {
+    site.at(30, "a", 70)
+    site.at(35, "b", 70)
+    site.serve(45, 300, 70, 1, no_comments)
+    for seconds in 315..=360 by 15 { expect tells(site.at(seconds, "a", 40), 1, no_comments) }
+
+    expect tells(site.at(375, "a", 40), 2, all_on)
+  })
+}
+
+// ## Coming and going
+
+test "a pool is apart from other pools, and from a server of the same name" {
+  with_dimmed(sends_revisions: true, site => {
+    expect tells(site.at(6, "web", 40, pool: none), 0, all_on)
+    expect tells(site.at(7, "c", 40, pool: "api"), 0, all_on)
+    expect tells(Site(site.ann).send("a", 40, "web"), 0, all_on)
+
+    (bad_pool, bad_server) = (site.send("a", 40, ".web"), site.send(".web", 40, "web"))
+    expect bad_pool.status() == 400 and bad_pool.body == bad_server.body.replace("server", "pool")
+  })
+}
+
+test "a server that leaves starts over, and a pool is forgotten with its last server" {
+  with_dimmed(sends_revisions: true, site => {
+    expect tells(site.at(10, "b", 40, pool: none), 0, all_on)
+    expect site.shown("modes") == no_comments
+    expect site.ann.delete("{site.path}/servers/a").status() == 204
+    site.revisions["a"] = 0
+    expect tells(site.at(20, "a", 40), 0, all_on)
+  })
+}
+
+test "a server that moves takes nothing with it, and leaves nothing behind" {
+  with_dimmed(sends_revisions: true, site => {
+    expect tells(site.at(10, "c", 900, pool: none), 1, recipes_only)
+    expect tells(site.at(60, "c", 100), 1, no_comments)
+    expect tells(site.at(61, "c", 40, pool: none), 0, all_on)
+
+    // It has settled in the pool before, but that was as another server.
+    expect tells(site.at(62, "a", 40, pool: "api"), 0, all_on)
+    expect tells(site.at(63, "a", 70), 1, no_comments)
+    site.at(93, "a", 70)
+    expect site.get("changes").json_at("changes.1.after") == "null"
+
+    for name in ["a", "b"] { site.at(94, name, 40, pool: "api") }
+
+    expect tells(site.at(95, "d", 40), 0, all_on)
+  })
+}
