@@ -104,6 +104,7 @@ fn apply(edit state: State, edit tx: Tx, viewer: Viewer, sent: CheckIn) -> Instr
     switches = history.switches(recorded, before, dimmer.plan)
     history.add(edit state, viewer, id, Change {
       server: name,
+      pool,
       at: tx.now,
       kind,
       switches,

@@ -61,7 +61,8 @@ pub fn add_key(member: TestClient, site: Str) -> TestClient {
 }
 
 // Checks a server in with this load, and quick responses.
-pub fn report(key: TestClient, server: Str, load_percent: Int) -> Reply {
-  body = json.object().put("server", server).put("load_percent", load_percent)
+pub fn report(key: TestClient, server: Str, load_percent: Int, pool: Str? = none) -> Reply {
+  var body = json.object().put("server", server).put("load_percent", load_percent)
+  if pool is some(name) { body = body.put("pool", name) }
   key.post("/check-ins", body.put("response_ms", 100).finish())
 }

@@ -40,6 +40,7 @@ pub fn add_measurement(edit state: State, viewer: Viewer, id: Str, after: Readin
 
 data ChangeView {
   server: Text,
+  pool: Text?,
   at: Moment,
   kind: ChangeKind,
   switches: List<Switch>,
@@ -60,6 +61,7 @@ fn list(caller: SignedIn<Text>, request: Request, site: Str, wanted: Wanted) -> 
       it = viewer.open(stored)
       some(ChangeView {
         server: it.server,
+        pool: it.pool,
         at: it.at,
         kind: it.kind,
         switches: it.switches,

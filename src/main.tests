@@ -193,9 +193,9 @@ test "two edits at once can't make features need each other" {
 
 // ## Every route
 
-// The next two tests find each route by themselves. If they can't make a request work, send that
+// The next three tests find each route by themselves. If they can't make a request work, send that
 // route one here.
-fn set_up_customer(name: Str) -> Customer {
+fn set_up_customer(name: Str, is_pooled: Bool) -> Customer {
   (owner, spare) = (sign_up(name), log_in(name))
   site = add_blog(owner)
   for feature in ["{name}-ads", "{name}-polls"] {
@@ -204,7 +204,7 @@ fn set_up_customer(name: Str) -> Customer {
 
   _ = owner.delete("{site}/features/{name}-polls")
   key = add_key(owner, site)
-  _ = report(key, "{name}-web", 200)
+  _ = report(key, "{name}-web", 200, if is_pooled { some("{name}-pool") } else { none })
   _ = owner.patch("{site}/policy", `{"calm_seconds":1}`)
   (maintainer, leaver) = (sign_up("{name}-max"), sign_up("{name}-mo"))
   _ = add_maintainer(owner, site, "{name}-max")
@@ -219,17 +219,25 @@ fn set_up_customer(name: Str) -> Customer {
   }
 }
 
-test "each route keeps customers apart" {
-  set_time_limit(5m)
-
+fn keep_customers_apart(is_pooled: Bool) {
   // A maintainer may work for several bloggers, so an owner can name any member.
-  access_test.run(with_server, set_up_customer, [
+  access_test.run(with_server, name => set_up_customer(name, is_pooled), [
     :shared_input("POST /sites/:site/maintainers", "name"),
   ])
 }
 
-test "no sequence of requests breaks a rule" (seed: request_search.Seed) {
-  request_search.run(with_server, seed, set_up_customer)
+test "each route keeps customers apart" {
+  set_time_limit(5m)
+  keep_customers_apart(is_pooled: false)
+}
+
+test "each route keeps customers' pools apart" {
+  set_time_limit(5m)
+  keep_customers_apart(is_pooled: true)
+}
+
+test "no sequence of requests breaks a rule" (seed: request_search.Seed, is_pooled: Bool) {
+  request_search.run(with_server, seed, name => set_up_customer(name, is_pooled))
 }
 
 test "an outsider can't tell what's on Ann's site, or what its servers are going through" {
@@ -243,13 +251,15 @@ test "an outsider can't tell what's on Ann's site, or what its servers are going
       _ = ann.put("{hers}/ranking", `{"order":["shop"],"essential":["shop"]}`)
       _ = ann.patch("{hers}/policy", `{"max_load_percent":60}`)
       _ = report(her_key, "web", 200)
+      _ = report(her_key, "a", 200, pool: "web")
       wait(30s)
       report(her_key, "web", 100)
     })
 
-    // His server has the same name as hers, and his features too.
+    // His server has the same name as hers, and his pool and features too.
     for _ in 0..2 {
       _ = report(his_key, "web", 90)
+      _ = report(his_key, "b", 90, pool: "web")
       wait(30s)
     }
 

@@ -2,6 +2,7 @@
 import server/private_rows { Private }
 import ./access { Viewer }
 import ./dimmer { Member }
+import ./policy { Policy }
 import ./state { Server, State }
 
 // A pool's servers in order of name. Each has its own row, so that a check-in only writes its own.
@@ -19,6 +20,11 @@ pub fn others(state: State, viewer: Viewer, name: Str, pool: Str?) -> List<Membe
   }
 
   found
+}
+
+// The names of a pool's present members, in order.
+pub fn present(state: State, viewer: Viewer, pool: Str, policy: Policy, now: Moment) -> List<Text> {
+  servers_in(state, viewer, pool).filter(it => it.1.member.is_present(policy, now)).map(it => it.0)
 }
 
 // After the clock is set back, a silent member mustn't stay present until it has caught up.

@@ -1,6 +1,6 @@
 // What the real service tells the members of a pool.
 import json
-import server/scenarios { Reply, TestClient, power_loss, start, wait }
+import server/scenarios { Reply, TestClient, day, power_loss, start, wait }
 import ./clients { add_key, add_three_features, all_on, no_comments, recipes_only, sign_up, tells }
 import ./main
 
@@ -104,7 +104,14 @@ fn with_trial(scene: fn(edit Site)) {
   })
 }
 
-fn Site.shown(self, field: Str) -> Text { @get("servers").json_at("servers.0.{field}") }
+// A field of the first pool, which the first server has to be listed with too.
+fn Site.shown(self, field: Str) -> Text {
+  shown = @get("pools").json_at("pools.0.{field}")
+  expect @get("servers").json_at("servers.0.{field}") == shown
+  shown
+}
+
+fn Site.present(self) -> Text { @get("pools").json_at("pools.0.present") }
 
 test "a trial passes once every member has run it, even across a restart of the service" {
   with_trial(site => {
@@ -144,7 +151,8 @@ test "a restoration waits for the busiest member, until that one falls silent" {
     site.serve(45, 300, 70, 1, no_comments)
     for seconds in 315..=360 by 15 { expect tells(site.at(seconds, "a", 40), 1, no_comments) }
 
-    expect tells(site.at(375, "a", 40), 2, all_on)
+    expect site.present() == `["a","b"]`
+    expect tells(site.at(375, "a", 40), 2, all_on) and site.present() == `["a"]`
   })
 }
 
@@ -156,6 +164,19 @@ test "a pool is apart from other pools, and from a server of the same name" {
     expect tells(site.at(7, "c", 40, pool: "api"), 0, all_on)
     expect tells(Site(site.ann).send("a", 40, "web"), 0, all_on)
 
+    changes = site.get("changes")
+    expect changes.int_at("changes.size") == 1
+    expect changes.text_at("changes.0.server") == "a" and changes.text_at("changes.0.pool") == "web"
+
+    listed = site.get("pools")
+    expect listed.int_at("pools.size") == 2 and listed.json_at("next") == "null"
+    expect listed.text_at("pools.0.name") == "api" and listed.json_at("pools.0.present") == `["c"]`
+    expect listed.json_at("pools.1")
+      == `{"name":"web","revision":1,"modes":`
+        + no_comments
+        + `,"on_trial":null,"waits":{},"present":["a","b"]}`
+    expect sign_up("bo").get("{site.path}/pools").status() == 404
+
     (bad_pool, bad_server) = (site.send("a", 40, ".web"), site.send(".web", 40, "web"))
     expect bad_pool.status() == 400 and bad_pool.body == bad_server.body.replace("server", "pool")
   })
@@ -164,8 +185,9 @@ test "a pool is apart from other pools, and from a server of the same name" {
 test "a server that leaves starts over, and a pool is forgotten with its last server" {
   with_dimmed(sends_revisions: true, site => {
     expect tells(site.at(10, "b", 40, pool: none), 0, all_on)
-    expect site.shown("modes") == no_comments
+    expect site.shown("modes") == no_comments and site.present() == `["a"]`
     expect site.ann.delete("{site.path}/servers/a").status() == 204
+    expect site.get("pools").body == `{"pools":[],"next":null}`
     site.revisions["a"] = 0
     expect tells(site.at(20, "a", 40), 0, all_on)
   })
@@ -186,5 +208,54 @@ test "a server that moves takes nothing with it, and leaves nothing behind" {
     for name in ["a", "b"] { site.at(94, name, 40, pool: "api") }
 
     expect tells(site.at(95, "d", 40), 0, all_on)
+  })
+}
+
+test "a full site forgets a pool along with its last silent server" {
+  set_time_limit(120s)
+  with_dimmed(sends_revisions: true, site => {
+    site.at(10, "c", 100, pool: "api")
+    for i in 3..1000 { expect site.send("web-{i}", 40, none).status() == 200 }
+
+    expect site.send("extra", 40, "web").text_at("error") == "too_many_servers"
+    expect site.send("web-3", 40, "web").status() == 200  // One that moves needs no more room.
+    wait(day, jumps: 2)
+    expect tells(site.send("b", 70, "web"), 1, no_comments)
+    expect tells(site.send("extra", 40, "web"), 1, no_comments)
+    expect site.get("pools").int_at("pools.size") == 1 and site.present() == `["b","extra"]`
+  })
+}
+
+// ## What a site's people see
+
+test "a member is listed with its own reading, and a server that's alone has no pool" {
+  with_dimmed(sends_revisions: true, site => {
+    site.at(30, "a", 70)
+    site.at(35, "b", 100)
+    site.at(36, "c", 100, pool: none)
+
+    servers = site.get("servers")
+    expect List.filled_by(3, i => servers.json_at("servers.{i}.pool")) == [`"web"`, `"web"`, "null"]
+    expect servers.int_at("servers.0.reading.load_percent") == 70
+    expect servers.json_at("servers.0.overloaded") == "false"
+    expect site.shown("revision") == "2" and site.shown("modes") == recipes_only
+    expect site.get("changes").json_at("changes.0.pool") == "null"
+  })
+}
+
+test "pools are listed in pages, for maintainers too, and presence follows the setting" {
+  with_dimmed(sends_revisions: true, site => {
+    site.at(6, "c", 40, pool: "api")
+    max = sign_up("max")
+    _ = site.ann.post("{site.path}/maintainers", `{"name":"max"}`)
+    first = max.get("{site.path}/pools?limit=1")
+    second = max.get("{site.path}/pools?limit=1&from={first.text_at("next")}")
+    expect first.int_at("pools.size") == 1 and second.text_at("pools.0.name") == "web"
+
+    site.wait_until(100)
+    expect site.get("policy").int_at("silent_seconds") == 60 and site.present() == "[]"
+    expect max.patch("{site.path}/policy", `{"silent_seconds":0}`).status() == 400
+    expect max.patch("{site.path}/policy", `{"silent_seconds":600}`).status() == 200
+    expect site.present() == `["c"]`
   })
 }

@@ -1,4 +1,5 @@
-// The routes that show a site's people how its servers are doing, and what has been learned.
+// The routes that show a site's people how its servers and pools are doing, and what has been
+// learned.
 import error
 import json { Json }
 import server/http { Request, Response, SignedIn }
@@ -16,6 +17,7 @@ import ./state { database, Server }
 pub fn add_routes(edit router: http.Router<Text>) {
   router.read("GET /sites/:site/servers", list_servers)
   router.write("DELETE /sites/:site/servers/:name", forget_server)
+  router.read("GET /sites/:site/pools", list_pools)
   router.read("GET /sites/:site/costs", list_costs)
 }
 
@@ -23,8 +25,22 @@ pub fn add_routes(edit router: http.Router<Text>) {
 
 data WaitView is Json { wait_seconds: Int, until: Moment }
 
+fn wait_views(policy: Policy, dimmer: Dimmer) -> Map<Text, WaitView> {
+  var waits = Map<Text, WaitView>()
+  for feature, hold in dimmer.holds {
+    wait_seconds = hold.length(policy)
+    waits[feature] = WaitView {
+      wait_seconds,
+      until: hold.since + Duration.from_seconds(wait_seconds),
+    }
+  }
+
+  waits
+}
+
 data ServerView {
   name: Text,
+  pool: Text?,
   seen_at: Moment,
   reading: Reading,
   overloaded: Bool,
@@ -47,24 +63,16 @@ fn server_view(
   dimmer: Dimmer,
 ) -> ServerView {
   member = server.member
-  var waits = Map<Text, WaitView>()
-  for feature, hold in dimmer.holds {
-    wait_seconds = hold.length(policy)
-    waits[feature] = WaitView {
-      wait_seconds,
-      until: hold.since + Duration.from_seconds(wait_seconds),
-    }
-  }
-
   ServerView {
     name,
+    pool: server.pool(),
     seen_at: member.seen_at,
     reading: member.reading,
     overloaded: policy.overload(member.reading) is not none,
     revision: dimmer.revision,
     modes: dimmer.plan.mode_names(catalog),
     on_trial: dimmer.trial?.feature,
-    waits,
+    waits: wait_views(policy, dimmer),
   }
 }
 
@@ -88,6 +96,43 @@ fn forget_server(caller: SignedIn<Text>, request: Request, site: Str, name: Name
     _ = error.found(viewer.server(state, name))
     pools.forget_server(edit state, viewer, name)
     http.empty(204)
+  })
+}
+
+// ## Pools
+
+data PoolView {
+  name: Text,
+  revision: Int,
+  modes: Map<Text, Text>,
+  on_trial: Text?,
+  waits: Map<Text, WaitView>,
+  present: List<Text>,
+}
+
+PoolView is Json { writes_null = true }
+
+data PoolList { pools: List<PoolView>, next: Text? }
+PoolList is Json { writes_null = true }
+
+fn list_pools(caller: SignedIn<Text>, request: Request, site: Str, wanted: Wanted) -> PoolList {
+  now = Clock.now()
+  database.read(request, state => {
+    viewer = access.viewer_for(state, caller, site)
+    (recorded, limits) = (viewer.catalog(state), viewer.policy(state))
+    page = state.pools.all().under(site).page(wanted.from, wanted.limit, ((_, name), stored) => {
+      dimmer = viewer.open(stored)
+      some(PoolView {
+        name,
+        revision: dimmer.revision,
+        modes: dimmer.plan.mode_names(recorded),
+        on_trial: dimmer.trial?.feature,
+        waits: wait_views(limits, dimmer),
+        present: pools.present(state, viewer, name, limits, now),
+      })
+    })
+
+    PoolList { pools: page.items, next: page.next }
   })
 }
 

@@ -60,7 +60,8 @@ ServerIndexes is store.Indexes<(Text, Text), Private<Server>> {
 
 pub data Switch { feature: Text, from: Text, to: Text }
 
-// One change of a server's modes. `after` is none until it has been measured.
+// One change of a server's modes, or of its pool's that its check-in caused. `after` is none until
+// it has been measured.
 pub data Change {
   server: Text,
   at: Moment,
@@ -68,6 +69,7 @@ pub data Change {
   switches: List<Switch>,
   before: Reading,
   after: Reading? = none,
+  pool: Text? = none,
 }
 
 // Each key is a site's id, or begins with one. A `Private` row belongs to that site, and only
