@@ -1,0 +1,183 @@
+// Draws members that come, go, restart and miss replies. A plain model of the rules in NOTES.md,
+// which only sees check-ins and replies, says what each one should do to the pool.
+import random
+import ./dimmer { ChangeKind, Report }
+import ./plan { Mode, Plan }
+import ./policy { Policy, Reading }
+import ./samples { Pool, random_catalog }
+
+// The waits are no longer than the calm, so whatever is dimmed is due when that's over.
+const limits = Policy {
+  settle_seconds: 20,
+  silent_seconds: 30,
+  calm_seconds: 40,
+  trial_seconds: 50,
+  first_wait_seconds: 40,
+  longest_wait_seconds: 40,
+}
+
+// One check-in. All times here are in seconds.
+data Call { name: Text, now: Int, is_over: Bool, running: Size? }
+
+data Seen {
+  at: Int,
+  is_over: Bool = false,
+  given: Int = 0,
+  given_at: Int = -1000,
+  is_settled: Bool = false,
+  has_run_trial: Bool = false,
+  is_back: Bool = false,
+  own_count: Int? = none,
+}
+
+// `witnesses` are those that were in the pool when the trial began, if there is one.
+type Model {
+  members: Map<Text, Seen> = Map(),
+  revision: Int = 0,
+  count: Int? = none,
+  calm: Int? = none,
+  witnesses: Set<Text>? = none,
+}
+
+fn Model.present(self, now: Int) -> List<Text> {
+  @members.keys().filter(name => now - @members[name].at < 30)
+}
+
+fn Model.remove(edit self, name: Str) {
+  @members.swap_remove(name)
+  if edit @witnesses is some(names) { names.swap_remove(name) }
+}
+
+fn Model.see(edit self, call: Call) {
+  edit seen = @members.get_or_insert(call.name, Seen { at: call.now })
+  if seen.given != @revision or (call.running else @revision) != @revision {
+    seen.given_at = call.now
+  }
+
+  seen.is_settled = call.now - seen.given_at >= 20
+  seen.has_run_trial = call.now - seen.given_at >= 50
+  seen.is_back = not seen.is_settled and (seen.is_back or call.now - seen.at >= 30)
+  if seen.is_settled { seen.own_count = none }
+  if seen.is_back and call.is_over { seen.own_count = seen.own_count else call.now }
+  (seen.given, seen.at, seen.is_over) = (@revision, call.now, call.is_over)
+}
+
+fn is_up(count: Int?, now: Int) -> Bool { count is some(began) and now - began >= 40 }
+
+fn Model.decide(edit self, call: Call, has_more: Bool, is_dimmed: Bool) -> ChangeKind? {
+  Call { name, now, is_over, running } = call
+  has_restarted = running == 0 and (@members.get(name)?.given else 0) > 0
+  @see(call)
+  (seen, present) = (copy @members[name], @present(now))
+  if is_over and not seen.is_settled { @count = @count else now }
+  if present.all(it => @members[it].is_settled) { @count = none }
+  @calm = if present.any(it => @members[it].is_over) { none } else { @calm else now }
+
+  if @witnesses is some(names) {
+    if is_over or has_restarted {
+      (@witnesses, @calm) = (none, none)
+      return :reversed
+    }
+
+    if present.any(it => names.has(it) and not @members[it].has_run_trial) { return none }
+    if not @members.any((_, it) => it.has_run_trial) { return none }
+    @witnesses = none
+  }
+
+  is_owed = seen.is_settled or is_up(@count, now) or is_up(seen.own_count, now)
+  if is_over and is_owed and has_more { return :dimmed }
+  if not (seen.is_settled and is_dimmed and is_up(@calm, now)) { return none }
+  @witnesses = Set.of(@members.keys())
+  :restored
+}
+
+fn Model.check_in(edit self, call: Call, has_more: Bool, is_dimmed: Bool) -> ChangeKind? {
+  kind = try @decide(call, has_more, is_dimmed)
+  @revision += 1
+  @count = none
+  for _, edit seen in @members { (seen.has_run_trial, seen.own_count) = (false, none) }
+
+  edit cause = @members[call.name]
+  (cause.given, cause.given_at) = (@revision, call.now)
+  kind
+}
+
+fn new_pool(edit rng: random.Rng) -> Pool {
+  Pool { catalog: random_catalog(edit rng, 6), policy: limits }
+}
+
+fn Pool.has_more(self) -> Bool {
+  everything_off = Plan { dimmed: Map.of(@catalog.features.keys(), name => (copy name, Mode.off)) }
+  @dimmer.plan != everything_off.made_safe(@catalog)
+}
+
+fn Pool.answer(edit self, call: Call) -> ignorable ChangeKind? {
+  reading = Reading { load_percent: if call.is_over { 90 } else { 40 }, response_ms: 100 }
+  at = Moment.from_seconds(1_800_000_000 + call.now)
+  @check_in(call.name, Report { reading, running: call.running, at })
+}
+
+test "a pool does just what the model says, however its members come and go" (seed: u32) {
+  var rng = random.new(seed), pool = new_pool(edit rng), model = Model {}
+  var running = Map<Text, Size>(), now = 0
+  (size, overload_percent, mishap_percent) = (1 + rng.below(5), 1 + rng.below(20), rng.below(15))
+  for _ in 0..300 {
+    now += 5 * rng.below(4)
+    name = "{rng.below(size)}"
+    if rng.below(100) < mishap_percent {
+      running.swap_remove(name)
+      if rng.below(2) == 0 {
+        pool.members.swap_remove(name)
+        model.remove(name)
+      }
+    }
+
+    // One of them never says which revision it's running.
+    reported: Size? = if name == "1" { none } else { running.get(name) else 0 }
+    call = Call { name, now, is_over: rng.below(100) < overload_percent, running: reported }
+    before = copy pool.dimmer.plan
+    expected = model.check_in(call, pool.has_more(), before != Plan {})
+    expect pool.answer(call) == expected and (pool.dimmer.plan == before) == (expected is none)
+    expect (pool.dimmer.trial is none) == (model.witnesses is none)
+    if rng.below(100) >= mishap_percent { running[name] = pool.dimmer.revision }
+  }
+}
+
+// ## The harm, without the model
+
+// Lets some time pass, in which healthy members check in, and newcomers come for good or just once.
+fn Pool.pass_time(edit self, edit rng: random.Rng, edit now: Int) {
+  for _ in 0..rng.below(12) {
+    now += 5
+    name = if rng.below(8) == 0 { "new-{now}" } else { "healthy-{rng.below(2)}" }
+    @answer(Call { name, now, is_over: false, running: none })
+  }
+}
+
+test "a member that restarts overloaded, however slowly, isn't kept from relief" (seed: u32) {
+  var rng = random.new(seed), pool = new_pool(edit rng), now = 0, refusals = 0
+  pool.policy.calm_seconds = 31_536_000
+  while pool.has_more() {
+    pool.pass_time(edit rng, edit now)
+    now += 10
+    is_refused = pool.answer(Call { name: "sick", now, is_over: true, running: 0 }) is none
+    refusals = if is_refused { refusals + 1 } else { 0 }
+
+    // A count is up by the fifth overload, and at worst has to be run twice.
+    expect refusals <= 8
+  }
+}
+
+test "once the members are healthy, everything returns, whoever died on the way" (seed: u32) {
+  var rng = random.new(seed), pool = new_pool(edit rng), now = 0
+  for _ in 0..20 {
+    pool.pass_time(edit rng, edit now)
+    pool.answer(Call { name: "dead-{rng.below(5)}", now, is_over: true, running: none })
+  }
+
+  // Each of six features has at most three levels to climb.
+  end = now + 19 * 200
+  while now < end { pool.pass_time(edit rng, edit now) }
+
+  expect pool.dimmer.plan == Plan {} and pool.dimmer.trial is none
+}
