@@ -1,6 +1,8 @@
 // What the real service tells the members of a pool.
 import json
-import server/scenarios { Reply, TestClient, day, power_loss, start, wait }
+import random
+import tasks
+import server/scenarios { Reply, TestClient, day, move_clock, power_loss, start, wait }
 import ./clients { add_key, add_three_features, all_on, no_comments, recipes_only, sign_up, tells }
 import ./main
 
@@ -257,5 +259,64 @@ test "pools are listed in pages, for maintainers too, and presence follows the s
     expect max.patch("{site.path}/policy", `{"silent_seconds":0}`).status() == 400
     expect max.patch("{site.path}/policy", `{"silent_seconds":600}`).status() == 200
     expect site.present() == `["c"]`
+  })
+}
+
+// ## Whatever happens
+
+test "members that check in at the same time make one change, and are told the same" {
+  with_dimmed(sends_revisions: true, site => {
+    site.wait_until(40)
+    names = ["a", "b", "a"]
+    replies = simulate(only: [], () => tasks.map_index(3, i => site.send(names[i], 100, "web")))
+    expect replies.all(reply => tells(reply, 2, recipes_only))
+    expect site.get("changes").int_at("changes.size") == 2
+  })
+}
+
+test "whatever fails, a change that one member was told is listed, and the others get it" {
+  with_dimmed(sends_revisions: true, site => {
+    site.wait_until(40)
+    replies = simulate(() => tasks.map_index(2, i => site.send(["a", "b"][i], 100, "web")))
+    for reply in replies {
+      if reply.end is not :status(200) { continue }
+      expect site.send("c", 40, "web").body == reply.body
+      expect site.get("changes").int_at("changes.size") == reply.int_at("revision")
+    }
+  })
+}
+
+test "a clock that's set back doesn't keep a dead member present" {
+  with_dimmed(sends_revisions: true, site => {
+    move_clock(-day)
+    for seconds in [10, 70, 189] { expect tells(site.at(seconds, "a", 40), 1, no_comments) }
+
+    expect site.present() == `["a"]` and tells(site.at(190, "a", 40), 2, all_on)
+  })
+}
+
+const pauses = [7, 14, 35, 70, 126, 329]
+
+test "a pool of one behaves just like a server alone" (seed: u32) {
+  set_time_limit(120s)
+  scenarios.run(main.main, () => {
+    ann = sign_up("ann")
+    var rng = random.new(seed), alone = Site(ann), pooled = Site(ann)
+    for _ in 0..30 {
+      wait(Duration.from_seconds(pauses[rng.below(pauses.size)]))
+      load = [20, 40, 40, 70, 100, 300][rng.below(6)]
+      reply = alone.send("a", load, none)
+      expect pooled.send("a", load, "web").body == reply.body
+
+      // The reply may be lost, or the server may restart.
+      luck = rng.below(8)
+      if luck > 0 {
+        alone.revisions["a"] = if luck == 1 { 0 } else { reply.int_at("revision") }
+      }
+
+      pooled.revisions = alone.revisions
+    }
+
+    expect pooled.get("costs").body == alone.get("costs").body
   })
 }

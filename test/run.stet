@@ -11,7 +11,7 @@ data Key is Json { key: Text }
 data CheaperMode is Json { name: Text, cost_percent: Int, worth_percent: Int }
 data Feature is Json { cost_percent: Int, modes: List<CheaperMode>, needs: List<Text> }
 data Ranking is Json { order: List<Text>, essential: List<Text> }
-data CheckIn is Json { server: Text, load_percent: Int, response_ms: Int }
+data CheckIn is Json { server: Text, pool: Text?, load_percent: Int, response_ms: Int }
 data Instructions is Json { revision: Int, modes: Map<Text, Text> }
 
 // Starts the server, and waits until it says that it's ready.
@@ -49,9 +49,15 @@ fn record_features(api: web.Client, site: Str) {
   }))
 }
 
-fn check_in(api: web.Client, number: Int, load_percent: Int) -> Instructions {
-  sent = CheckIn { server: longest_name(number), load_percent, response_ms: 100 }
+fn check_in(api: web.Client, number: Int, load_percent: Int, pool: Text? = none) -> Instructions {
+  sent = CheckIn { server: longest_name(number), pool, load_percent, response_ms: 100 }
   api.post_json<Instructions>("/check-ins", json.encode(sent))
+}
+
+fn get_lists(api: web.Client, site: Str) {
+  for list in ["features", "ranking", "costs", "servers", "pools", "changes"] {
+    _ = api.get("/sites/{site}/{list}?limit=200")
+  }
 }
 
 fn main() {
@@ -76,9 +82,21 @@ fn main() {
   server = start()
   if check_in(servers, 999, 80) != given[999] { panic("a server's modes were lost") }
 
-  for list in ["features", "ranking", "costs", "servers", "changes"] {
-    _ = owner.get("/sites/{site}/{list}?limit=200")
+  get_lists(owner, site)
+
+  // They all move to one pool, which the first of them dims.
+  pool = longest_name(0)
+  for i in 0..1000 {
+    if check_in(servers, i, 10_000_000, pool) != given[0] { panic("a member was told other modes") }
   }
+
+  _ = exec.stop(server, :kill, 0s)
+  server = start()
+  for i in 0..1000 {
+    if check_in(servers, i, 80, pool) != given[0] { panic("a pool's modes were lost") }
+  }
+
+  get_lists(owner, site)
 
   _ = owner.request("/sites/{site}", web.Request { method: "DELETE" })
 
