@@ -61,7 +61,7 @@ pub fn Viewer.site(self, state: State) -> Site {
 }
 
 // Opens a row that's keyed by the viewer's site.
-pub fn Viewer.open<T: Copy + Owned>(self, stored: Private<T>) -> T {
+pub fn Viewer.open<T>(self, stored: Private<T>) -> read T {
   stored.read(@reader) else panic("a row belongs to the site in its key")
 }
 

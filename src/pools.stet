@@ -12,11 +12,16 @@ fn servers_in(state: State, viewer: Viewer, pool: Str) -> List<(Text, Server)> {
     .map(row => { (copy row.key().1, viewer.open(row.value())) })
 }
 
-// The rest of the pool that this server names, if it names one.
+// The rest of the pool that this server names, if it names one. Each check-in needs them, and for a
+// large pool it's far quicker to walk the whole site than to look each one up by the index.
 pub fn others(state: State, viewer: Viewer, name: Str, pool: Str?) -> List<Member> {
+  shared = pool else return []
   var found = List<Member>()
-  for (other, server) in take servers_in(state, viewer, pool else return []) {
-    if other != name { found.push(server.member) }
+  for row in state.servers.all().under(viewer.site_id()) {
+    server = viewer.open(row.value())
+    if server.home is :pool(its) and its == shared and row.key().1 != name {
+      found.push(server.member)
+    }
   }
 
   found

@@ -184,6 +184,19 @@ test "a pool is apart from other pools, and from a server of the same name" {
   })
 }
 
+test "a pool's calm doesn't wait for servers outside it" {
+  with_dimmed(sends_revisions: true, site => {
+    elsewhere = Site(site.ann)
+    for seconds in [70, 130, 190] {
+      site.at(seconds, "c", 900, pool: "web2")
+      site.at(seconds, "web", 900, pool: none)
+      _ = elsewhere.send("d", 900, "web")
+      expect site.at(seconds, "a", 40).json_at("modes")
+        == if seconds < 190 { no_comments } else { all_on }
+    }
+  })
+}
+
 test "a server that leaves starts over, and a pool is forgotten with its last server" {
   with_dimmed(sends_revisions: true, site => {
     expect tells(site.at(10, "b", 40, pool: none), 0, all_on)
