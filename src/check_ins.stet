@@ -46,10 +46,12 @@ fn check_in(caller: SignedIn<Text>, request: Request, sent: CheckIn) -> Response
   })
 }
 
-// A server that's new, or has moved to or from a pool, needs room and has no record.
+// Finds room for a new server. One that has moved to or from a pool is forgotten, and so is new.
 fn admit(edit state: State, viewer: Viewer, sent: CheckIn, now: Moment) {
   claim if viewer.server(old state, sent.server) is some(known) and known.pool() == sent.pool {
     succeeds and identical(state, old state)
+  } else {
+    viewer.server(state, sent.server) is none
   }
 
   if viewer.server(state, sent.server) is some(known) {
@@ -128,8 +130,15 @@ fn apply(edit state: State, edit tx: Tx, viewer: Viewer, sent: CheckIn) -> Instr
 
 // What a check-in should make of the records. Only the claim above calls this.
 fn checked_in(state: State, viewer: Viewer, sent: CheckIn, at: Moment) -> (Dimmer, Member) {
-  var dimmer = dimmer_for(state, viewer, sent), costs = viewer.costs(state)
-  var member = viewer.server(state, sent.server)?.member else dimmer.newcomer(at)
+  known = viewer.server(state, sent.server)
+  saved: Dimmer? = match (sent.pool, known?.home) {
+    (some(pool), _) => viewer.pool(state, pool)
+    (none, some(:alone(own))) => own
+    else => none
+  }
+
+  var dimmer = saved else Dimmer(), costs = viewer.costs(state)
+  var member = known?.member else dimmer.newcomer(at)
   reading = Reading {
     load_percent: sent.load_percent,
     response_ms: sent.response_ms,

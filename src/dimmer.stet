@@ -113,6 +113,11 @@ pub fn Dimmer.check_in(
     == (not has_settled(old self, old member, policy, report)
       and is_back_from_silence(old member, policy, report.at))
 
+  // In a pool of one, its own count never brings relief any sooner than the pool's does.
+  claim if others.is_empty() and counts_no_longer(old member, old self) {
+    counts_no_longer(member, self)
+  }
+
   // Only a new plan, or a server that lacks the latest one, starts the settling time again.
   claim @revision == old @revision + if @plan == old @plan { 0 } else { 1 }
   claim member.revision == @revision
@@ -236,6 +241,7 @@ pub fn Dimmer.check_in(
     or (identical(costs, old costs) and (@plan == old @plan or member.unmeasured?.before is none))
 
   @holds.retain((name, _) => catalog.features.has(name))
+  @set_back_waits(report.at)
   is_running = member.is_running(@revision, report)
   standing = @record(policy, edit member, report, others)
 
@@ -312,6 +318,10 @@ spec fn own_count_after(dimmer: Dimmer, member: Member, policy: Policy, report: 
   }
 }
 
+spec fn counts_no_longer(member: Member, dimmer: Dimmer) -> Bool {
+  if member.put_off_since is some(own) { dimmer.put_off_since is some(shared) and shared <= own }
+}
+
 spec fn is_back_from_silence(member: Member, policy: Policy, now: Moment) -> Bool {
   member.has_lapsed or not is_heard_from(member, policy, now)
 }
@@ -369,6 +379,7 @@ spec fn has_run_trial(dimmer: Dimmer, other: Member, policy: Policy) -> Bool {
 
 // The latest reading of a member that's present is over a limit.
 spec fn has_overloaded(others: [Member], policy: Policy, now: Moment) -> Bool {
+  opaque
   any it in others {
     is_heard_from(it, policy, now) and is_overloaded(policy, it.reading)
   }
@@ -414,6 +425,16 @@ fn Dimmer.has_setback(self, policy: Policy, member: Member, report: Report) -> B
     or (@trial is not none and member.has_restarted(report))
 }
 
+// If the clock was set back, start again, and don't wait for it to catch up.
+fn Dimmer.set_back_waits(edit self, now: Moment) {
+  claim every name: Text { @holds.has(name) == (old @holds).has(name) }
+  claim every name, hold in old @holds {
+    @holds.get(name) == Hold { ..hold, since: min(hold.since, now) }
+  }
+
+  for _, edit hold in @holds { hold.since = min(hold.since, now) }
+}
+
 // What a check-in finds, which is all that a decision needs to know of the servers.
 data Standing {
   has_setback: Bool,
@@ -431,7 +452,12 @@ fn Dimmer.record(
   report: Report,
   others: [Member],
 ) -> Standing {
-  claim identical(@plan, old @plan) and identical(@trial, old @trial) and @revision == old @revision
+  claim identical(self, Dimmer {
+    ..old self,
+    calm_since: @calm_since,
+    put_off_since: @put_off_since,
+  })
+
   claim result.has_setback == is_setback(old self, old member, policy, report)
   claim result.is_settled == has_settled(old self, old member, policy, report)
   claim result.may_dim == is_owed_relief(old self, old member, policy, report)
@@ -461,17 +487,10 @@ fn Dimmer.record(
   claim member.has_lapsed
     == (not has_settled(old self, old member, policy, report)
       and is_back_from_silence(old member, policy, report.at))
-  claim every name: Text { @holds.has(name) == (old @holds).has(name) }
-  claim every name, hold in old @holds {
-    @holds.get(name) == Hold { ..hold, since: min(hold.since, report.at) }
-  }
 
   now = report.at
   has_setback = @has_setback(policy, member, report)
   member.record(policy, @revision, report)
-
-  // If the clock was set back, start again, and don't wait for it to catch up.
-  for _, edit hold in @holds { hold.since = min(hold.since, now) }
 
   highest = member.highest_among(others, policy)
   is_calm = not has_setback and policy.overload(highest) is none

@@ -31,6 +31,8 @@ pub Member is store.Row
 
 // A server that's about to check in for the first time. It has always had everything on.
 pub fn Dimmer.newcomer(self, now: Moment) -> Member {
+  claim result.revision == 0 and result.joined_under == @revision and result.put_off_since is none
+
   Member { seen_at: now, joined_under: @revision }
 }
 
