@@ -5,7 +5,7 @@ import ./catalog { Catalog, Feature, Ranking }
 import ./costs { Costs }
 import ./dimmer { Dimmer, Report }
 import ./policy { Policy, Reading }
-import ./samples { blog, feature, new_server }
+import ./samples { Pool, blog, feature, new_server }
 
 // The blog, where search has two cheaper modes. These guesses are what its features really cost.
 fn real_site() -> Catalog {
@@ -51,6 +51,15 @@ fn make_edit(edit rng: random.Rng, real: Catalog, edit site: Catalog, edit costs
   site.put(name, Feature { ..real.features[name], modes })
 }
 
+fn expect_no_drift(site: Catalog, costs: Costs) {
+  for name, recorded in site.features {
+    for above, mode in recorded.modes.map(it => Text(it.name)) + ["off"] {
+      error = costs.saving(name, recorded, above + 1, :load) - 100 * percent_saved(recorded, mode)
+      expect error.abs() <= 10  // a thousandth of the whole, for rounding
+    }
+  }
+}
+
 const pauses = [10s, 30s, 30s, 2m]
 
 test "right guesses stay right, through lost replies, restarts and edits" (seed: u32) {
@@ -75,12 +84,47 @@ test "right guesses stay right, through lost replies, restarts and edits" (seed:
       running = dimmer.revision
     }
 
-    for name, recorded in site.features {
-      for above, mode in recorded.modes.map(it => Text(it.name)) + ["off"] {
-        error = costs.saving(name, recorded, above + 1, :load) - 100 * percent_saved(recorded, mode)
-        expect error.abs() <= 10  // a thousandth of the whole, for rounding
+    expect_no_drift(site, costs)
+  }
+
+  expect has_learned
+}
+
+// What one member of a pool is running.
+data Running { modes: Map<Text, Text> = Map(), revision: Size = 0 }
+
+test "right guesses stay right in a pool whose members differ in size" (seed: u32) {
+  real = real_site()
+  var rng = random.new(seed), pool = Pool { catalog: real_site(), policy: limits }
+  var members = List.filled(3, Running {}), now = Moment.from_seconds(1_800_000_000)
+  var has_learned = false
+  for _ in 0..300 {
+    if rng.below(30) == 0 {
+      make_edit(edit rng, real, edit pool.catalog, edit pool.costs)
+    }
+
+    at = rng.below(3)
+    if rng.below(30) == 0 {
+      members[at] = Running {}
+      if rng.below(2) == 0 { pool.members.swap_remove("{at}") }
+    }
+
+    now = now + pauses[rng.below(pauses.size)] / 3
+    traffic = if rng.below(15) == 0 { 90 + rng.below(200) } else { 10 + rng.below(40) }
+
+    // The larger ones take more requests to reach the same load.
+    var reading = reading_under(real, members[at].modes, traffic)
+    reading.requests_per_minute = traffic * (at + 1)
+    pool.check_in("{at}", Report { reading, running: members[at].revision, at: now })
+    has_learned = has_learned or not pool.costs.learned.is_empty()
+    if rng.below(5) > 0 {
+      members[at] = Running {
+        modes: pool.dimmer.plan.mode_names(pool.catalog),
+        revision: pool.dimmer.revision,
       }
     }
+
+    expect_no_drift(pool.catalog, pool.costs)
   }
 
   expect has_learned
