@@ -6,9 +6,9 @@
   `silent_seconds` to come back each time, would never get relief. That breaks rules 6 and 10. So
   when a member has come back from such a silence, its next put-off overload also starts its own
   count, which only its settling or a change of modes drops.
-- **Is `revision` 0 a restart if that's what the member was last given?** It's taken not to be, as for
-  a newcomer. Otherwise a member that was silent from before the pool's first change would fail a
-  trial by telling the truth.
+- **Is `revision` 0 a restart if that's what the member was last given?** It's taken not to be, as
+  for a newcomer. Otherwise a member that was silent from before the pool's first change would fail
+  a trial by telling the truth.
 
 ## Rules that must always hold
 1. A feature that I marked essential is never switched off.
@@ -93,9 +93,9 @@ And these also hold:
 - Changing a feature's guessed costs or its modes' names forgets what was learned about it.
 - A server that reports any revision but the latest is sent its modes again, and its settling time
   starts over.
-- A count starts at the first overloaded check-in that finds a server unsettled and doesn't change
-  its modes. It's dropped when they change, or when a check-in finds the server settled. Once it
-  reaches twice `settle_seconds`, an overloaded check-in dims the server as if it had settled,
+- A lone server's count starts at the first overloaded check-in that finds it unsettled and doesn't
+  change its modes. It's dropped when they change, or when a check-in finds the server settled. Once
+  it reaches twice `settle_seconds`, an overloaded check-in dims the server as if it had settled,
   whatever revision it reports, though its unsettled reading teaches no cost.
 - A member's silence or departure takes effect at the pool's next check-in, which counts too. So if
   that's an overload, it still fails the trial, or finds the count running.
@@ -104,7 +104,8 @@ And these also hold:
 - A server that has been forgotten starts over with everything on, even if it's overloaded, unless
   its pool has other servers.
 - Check-ins ignore the idempotency-key header, so that a repeat gets today's modes.
-- A name has 1 to 100 ASCII letters, digits, dashes, underscores or dots, and doesn't begin with a dot.
+- A name has 1 to 100 ASCII letters, digits, dashes, underscores or dots, and doesn't begin with a
+  dot.
 - A member owns at most 10 sites. A site has at most 100 features of 8 cheaper modes each, 20
   maintainers, 100 keys and 1,000 servers, and keeps its latest 1,000 changes. When it's full of
   servers, those that have been silent for a day are forgotten to make room.

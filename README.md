@@ -5,7 +5,8 @@ what each one costs, and restores them cautiously.
 
 A blogger ranks her site's features and marks the essential ones, and her maintainer records their
 cheaper modes and what they need. Each web server checks in with its load and response time, and is
-told which mode to run each feature in.
+told which mode to run each feature in. Servers behind one load balancer can be dimmed together, as a
+pool.
 
 ## Running it
 
@@ -54,6 +55,7 @@ numbers are whole.
 | Field | Meaning |
 |-|-|
 | `server` | Its name, which it chooses |
+| `pool` | Optional. The name of the pool that it's dimmed with. Without one, it's dimmed alone |
 | `load_percent` | A share of its capacity. Report over 100 when work is queueing, since that says how much relief it needs |
 | `response_ms` | A recent response time, such as the 95th percentile. Measure both over no more than `settle_seconds` |
 | `requests_per_minute` | Optional. It lets a change's effect be told apart from a change in traffic |
@@ -71,6 +73,38 @@ numbers are whole.
 The service only knows of a restart by `revision` 0, and can't tell a crash from a deploy. So **a
 deploy during a trial costs that feature a wait,** and **a crash goes unnoticed if the server leaves
 out `revision`.**
+
+## Pools
+
+Servers that name the same `pool` share one set of modes, one revision, one trial and one set of
+waits. Each gets them at its next check-in, and a newcomer in its first reply:
+
+```sh
+for sent in '"server":"web-2","load_percent":100' '"server":"web-3","load_percent":20'; do
+  curl -s $API/check-ins -H "Authorization: Bearer $KEY" --json \
+    "{$sent,\"pool\":\"web\",\"response_ms\":900,\"revision\":0}"
+done
+as_ann $SITE/pools
+```
+
+Both are told the same, and the list is:
+
+    {"pools":[{"name":"web","revision":1,
+      "modes":{"recipes":"full","comments":"full","ratings":"off","photos":"small"},
+      "on_trial":null,"waits":{},"present":["web-2","web-3"]}],"next":null}
+
+A member is *present* until it has been silent for `silent_seconds`, so keep that well over the time
+between check-ins. Any overloaded member that has settled dims the pool. Features come back once all
+the present members are calm, by what should fit the busiest, and any member's overload or restart
+fails a trial. A change is listed under the server that caused it, and only that one measures it.
+
+The limits:
+- **One sick member dims them all,** even if the others have room to spare.
+- **Members differ until each has checked in** after a change.
+- **A member that dies and stays silent fails no trial.**
+- **Changing pools in a spike may switch everything on.** A server that changes its pool, or starts
+  or stops naming one, starts over as a new server there, and a pool is forgotten with its last
+  server.
 
 ## Routes
 
@@ -96,9 +130,10 @@ The rest are under `/sites/ID`. The owner may use them all, and a maintainer tho
 | `GET /ranking`, `PUT /ranking` (owner) | `order` begins with the most valued, and `essential` lists those that are never off |
 | `GET` or `PATCH /policy` | The settings below |
 | `GET` or `POST /keys`, `DELETE /keys/ID` | A new key takes a `label`, and the `password` if the login is over ten minutes old |
-| `GET /servers`*, `DELETE /servers/NAME` | Each server's reading, modes, trial and waits, or forgets one |
+| `GET /servers`*, `DELETE /servers/NAME` | Each server's reading, `pool`, modes, trial and waits, or forgets one |
+| `GET /pools`* | Each pool's modes, trial and waits, and its `present` members |
 | `GET /costs` | What each mode is thought to save, and how often that was measured |
-| `GET /changes`* | The latest changes, with the readings before and after |
+| `GET /changes`* | The latest changes, with the `server`, the `pool` and the readings before and after |
 
 | Setting | Default | Meaning |
 |-|-|-|
@@ -107,21 +142,27 @@ The rest are under `/sites/ID`. The owner may use them all, and a maintainer tho
 | `calm_seconds` | 120 | How long without overload before anything is restored |
 | `trial_seconds` | 120 | How long an overload or a restart is blamed on a restoration |
 | `first_wait_seconds`, `longest_wait_seconds` | 300, 3600 | The wait after a first reversal, and the most that it grows to |
+| `silent_seconds` | 60 | How long a pool's member is still present without checking in |
 
 ## What's proved, and what's only tested
 
 A feature is *required* if it's essential, or an essential one needs it, directly or through others.
-A server has *settled* once it has run its latest modes for `settle_seconds`, as far as it says. It's
-*calm* from its first reading within the limits until one that's over, or a restart during a trial,
-even while it's silent. It's *owed relief* once it has settled, or once twice `settle_seconds` have
-passed since the first overloaded check-in that found it unsettled and changed nothing. Only a change
-of its modes, or a check-in that finds it settled, drops that count.
+A server that's alone is a pool of one, and below, a server's modes, trial and waits are its pool's.
+
+A server has *settled* once it has been given the latest modes and has run them for `settle_seconds`,
+as far as it says. A pool is *calm* from a check-in that leaves no present member over a limit, until
+one that does, or a restart during a trial, even while it's silent. A server is *owed relief* once it
+has settled, or once twice `settle_seconds` have passed since the first overloaded check-in that
+found a member unsettled and changed nothing. Only a change of the modes, or a check-in that leaves
+every present member settled, drops that count. A member that has come back from a silence also has a
+count of its own, which the others' settling doesn't drop.
 
 If an edit removes or renames the mode that a server is in, the server moves to the cheapest one
 that's left, or to full. The proofs count that as no change, though it may add work to an overloaded
 server, take value from a calm one, or leave a reversal with nothing to go back to.
 
-Proved of each check-in, for any features, readings and times, and whatever was edited before it:
+Proved of each check-in, for any features, readings, times and other members, and whatever was edited
+before it:
 - **What's off.** The reply never has an essential feature off, or a feature on while something that
   it needs is off.
 - **Relief.** An overloaded server that's owed relief gives something up, if anything is left,
@@ -134,21 +175,24 @@ Proved of each check-in, for any features, readings and times, and whatever was 
   one that isn't yet owed relief.
 - **Reversal.** An overloaded reading or a restart during a trial takes every feature at least as
   low as it was before that restoration, except that a required one stops at its cheapest mode.
-  Nothing else cuts a trial short. The feature's new wait is longer than its last one or is at the
-  limit, and is never over the limit. It's remembered until the best mode that failed has passed a
-  trial, or the feature is removed. If the clock is set back, that's only tested.
+  Otherwise a trial lasts until some member, and each present one that was there when it began, has
+  checked in after running it for `trial_seconds`. The feature's new wait is longer than its last
+  one or is at the limit, and is never over the limit. It's remembered until the best mode that
+  failed has passed a trial, or the feature is removed. If the clock is set back, that's only
+  tested.
 - **What teaches nothing.** A reading from a server that hasn't settled changes no estimate, and
   isn't kept to compare with a later one. The exception is an overload from a server that's running
   a trial's modes, as far as it says.
 - **One at a time.** A feature that has become required comes back from off to its cheapest mode.
-  Apart from that, only one feature goes up, by one mode, and only after `calm_seconds` of calm, its
-  own wait, and the whole of the last trial.
+  Apart from that, only one feature goes up, by one mode, and only at a settled member's check-in,
+  after `calm_seconds` of calm, its own wait, and the whole of the last trial.
 - **Coming back.** A calm, settled server with no trial running and no edit to apply restores
   something, if a dimmed feature whose needs are on is due. A reversed one is due when its wait is
   over, and any other after a calm of `longest_wait_seconds` at the latest. It isn't proved which.
-- **What's saved.** The reply has the modes and the revision that are saved for the server, and they
-  come from its own record and its own site's features and policy. The few lines that fetch those
-  rows are only tested.
+- **What's saved.** The reply has the modes and the revision that are saved for the server's pool,
+  and they come from its own and its pool's records, and its own site's features and policy. A server
+  that has changed pools is forgotten first. The few lines that fetch those rows, and that find the
+  pool's other members, are only tested.
 
 It's also proved that the function which lets a member in to a site admits just its owner and
 maintainers, and gives everyone else the same 404. That each route uses it rightly is tested, and
@@ -162,14 +206,19 @@ The proofs are about calls that return, so they don't rule out a panic, and they
 word for what it keeps.
 
 Checked on every write, but not proved: who may change a site, its ranking, its setup and its
-measurements, and how many sites a member owns.
+measurements, how many sites a member owns, and that a pool is kept for just as long as it has a
+server.
 
 Only tested:
 - That the estimates come near the real costs, so that the relief is real, and that everything
   returns after a spike. Whole spikes are played on up to three simulated servers that share what
   they learn, with loads off by up to 10%, response times off by up to 20%, slow features, queueing
   and lost replies, and on single servers that crash and are deployed.
-- That a reversal is listed as `reversed`.
+- That each change is listed once, and a reversal as `reversed`.
+- That a pool follows its rules over many check-ins, against a plain model, with up to five members
+  that come, go, restart and miss replies. Also that a slow restart doesn't keep relief away, that a
+  restoration is fitted to the busiest member, that only the server which caused a change measures
+  it, and that a pool of one gets the replies that a server alone does.
 - That a reading is only credited to the modes that it was taken under. With exact readings, right
   guesses stay right through lost replies, restarts and edits, if the server reports its `revision`.
 - That little value is lost. By the estimates, it's the least possible on generated sites of up to
@@ -178,6 +227,6 @@ Only tested:
   average. The search has a limit, so other sites may lose more.
 - That features can't need each other in a circle, and that no mix of edits and readings causes a
   panic or leaves a server stuck.
-- That modes, trials, waits and the count toward relief outlast a crash of the service.
+- That pools, modes, trials, waits and the count toward relief outlast a crash of the service.
 - That nobody sees another's site, and that an outsider's replies are the same on a busy site as on
   a quiet one. How long a reply takes isn't compared.

@@ -9,6 +9,11 @@
 // - An overloaded server gets no relief, even if it keeps restarting. A calm one loses features, or
 //   one that's due never gets any back. The claims on `Dimmer.check_in` and `relief.propose` rule
 //   those out.
+// - A pool's members are told different modes, with no change in between. A pool has one dimmer,
+//   and the claims on `Dimmer.check_in` and `check_ins.apply` tie each reply to it.
+// - A pool breaks a rule that a server alone keeps. That server is a pool of one, so the same code
+//   and claims cover both, for any members.
+// - A pool outlasts its last server, or a member loses its pool. `State.rules` refuses that.
 // - Someone reads another's site. Its rows only open for a Viewer, by the claim below.
 // - Someone changes another's site, or a maintainer changes its ranking. `State.rules` refuses
 //   that, whichever route tries.
