@@ -432,3 +432,25 @@ test "if an edit has left a reversal nothing to take back, something else goes a
   expect bench.after(30s, 500) == :dimmed and bench.dimmer.plan.is_off("search")
   expect bench.dimmer.holds.has("photos") and bench.dimmer.trial is none
 }
+
+// ## Old data
+
+test "a trial that was saved before there were pools goes on from where it was" {
+  var bench = Bench {}
+  reading = Reading { load_percent: 30, response_ms: 100 }
+  before = Sample { plan: small_photos, reading }
+  saved = DimmerV1 {
+    revision: 2,
+    trial: Trial { feature: "photos", previous: small_photos },
+    changed_at: bench.now,
+    unmeasured: Unmeasured { kind: :restored, at: bench.now, before },
+  }
+
+  (bench.dimmer, bench.member) = saved.split(reading, bench.now)
+  expect bench.after(119s, 50, running: 2) is none and bench.photo_saving() == 3000
+  if each(true, false) {
+    expect bench.after(0s, 20, running: 0) == :reversed
+  } else {
+    expect bench.after(1s, 50, running: 2) is none and bench.dimmer.trial is none
+  }
+}
