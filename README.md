@@ -155,7 +155,8 @@ one that does, or a restart during a trial, even while it's silent. A server is 
 has settled, or once twice `settle_seconds` have passed since the first overloaded check-in that
 found a member unsettled and changed nothing. Only a change of the modes, or a check-in that leaves
 every present member settled, drops that count. A member that has come back from a silence also has a
-count of its own, which the others' settling doesn't drop.
+count of its own, which the others' settling doesn't drop. A *restart* is `revision` 0 from a server
+that has been given a later one.
 
 If an edit removes or renames the mode that a server is in, the server moves to the cheapest one
 that's left, or to full. The proofs count that as no change, though it may add work to an overloaded
@@ -175,11 +176,12 @@ before it:
   one that isn't yet owed relief.
 - **Reversal.** An overloaded reading or a restart during a trial takes every feature at least as
   low as it was before that restoration, except that a required one stops at its cheapest mode.
-  Otherwise a trial lasts until some member, and each present one that was there when it began, has
-  checked in after running it for `trial_seconds`. The feature's new wait is longer than its last
-  one or is at the limit, and is never over the limit. It's remembered until the best mode that
-  failed has passed a trial, or the feature is removed. If the clock is set back, that's only
-  tested.
+  The feature's new wait is longer than its last one or is at the limit, and is never over the
+  limit. It's remembered until the best mode that failed has passed a trial, or the feature is
+  removed. If the clock is set back, that's only tested.
+- **Passing.** A trial that isn't reversed goes on until some member, and each present one that was
+  there when it began, has checked in after running it for `trial_seconds`. It then ends, unless
+  there's an edit to apply.
 - **What teaches nothing.** A reading from a server that hasn't settled changes no estimate, and
   isn't kept to compare with a later one. The exception is an overload from a server that's running
   a trial's modes, as far as it says.
