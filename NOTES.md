@@ -1,14 +1,17 @@
 # Notes
 
 ## Open questions
-- **May a member that keeps falling silent have a count of its own?** It does. The pool's count is
-  dropped once every present member has settled, so a member that crashes, and takes over
-  `silent_seconds` to come back each time, would never get relief. That breaks rules 6 and 10. So
-  when a member has come back from such a silence, its next put-off overload also starts its own
-  count, which only its settling or a change of modes drops.
-- **Is `revision` 0 a restart if that's what the member was last given?** It's taken not to be, as
-  for a newcomer. Otherwise a member that was silent from before the pool's first change would fail
-  a trial by telling the truth.
+- **May a stray pass a trial?** It doesn't. With `slow_readings` at 10, a restoration that makes a
+  server slow at once would pass its trial before the tenth reading, and never be reversed. That
+  breaks rules 3 and 4. So a member has only run a trial at a check-in that isn't a stray. Once it
+  has, its later strays don't hold the trial up.
+- **May a restoration begin at a stray?** It doesn't, and waits for the next check-in. If the server
+  really is slow, its overload would only take that back, and relief would come later still. Another
+  member's stray doesn't make it wait, since a large pool nearly always has one. That reading still
+  counts as the highest response time that a restoration is fitted to.
+- **Should a quick reading just after a restart take `slow_in_a_row` to 0?** It does, as any quick one
+  does. So a slow server that always restarts before the count gets there, and comes back quick, only
+  ever has strays, and gets no relief unless its load is over the limit.
 
 ## Rules that must always hold
 1. A feature that I marked essential is never switched off.
@@ -25,6 +28,10 @@
    came between them.
 10. Every rule that must hold for a server holds for a pool, however its members come and go.
 11. A pool of one behaves just like a server alone.
+12. With `slow_readings` at 1, no reading is a stray, so every check-in gets the reply that it did
+    before there was such a setting.
+13. A load over its limit is always an overload, whatever `slow_readings` is.
+14. One server's readings never add to another's `slow_in_a_row`.
 
 ## Other rules
 The owner has settled these:
@@ -48,7 +55,10 @@ The owner has settled these:
 - The count toward relief is the pool's. Any member's put-off overload starts it. It's dropped when
   the modes change, or when every present member's latest check-in found it settled. At twice
   `settle_seconds`, any member's overload dims the pool, even a newcomer's.
-- A pool's calm begins at a check-in that leaves no present member's latest reading over a limit.
+- A member that keeps falling silent has a count of its own. Once it has come back from a silence,
+  its next put-off overload starts that, and only its settling or a change of modes drops it.
+- `revision` 0 isn't a restart if that's what the member was last given.
+- A pool's calm begins at a check-in that leaves no present member's latest reading an overload.
   Any member's overload ends it, and so does a failed trial.
 - A restoration begins only at a settled member's check-in, and is fitted to the highest load and the
   highest response time among the present members' latest readings.
@@ -56,6 +66,12 @@ The owner has settled these:
   checked in after running it for `trial_seconds`.
 - A pool's change is listed once, under the server whose check-in caused it, and only that server's
   readings measure it.
+- Each server counts its check-ins in a row whose response time is over the limit, whatever the load,
+  and whether or not it has settled. One within that limit takes the count to 0, and a change of
+  modes doesn't.
+- A reading is a stray if its response time is over the limit, its load isn't, and that count, with
+  this reading, is under `slow_readings`. A stray isn't an overload. It takes nothing away, doesn't
+  end the calm, starts no count toward relief, teaches no cost, and isn't a change's `after`.
 
 And these also hold:
 - If `JOIN_CODE` is set, a request to join without that `code` gets 403 `wrong_code`, even if its
@@ -80,7 +96,7 @@ And these also hold:
 - A trial ends only at a check-in, so an overload or a restart after a long silence still fails it.
 - A restart is a check-in with `revision` 0 from a server that has been given a later one, and any
   other old revision is a lost reply. Only a restart during a trial fails anything. Its reading
-  teaches no cost, and the calm starts over at the next check-in within the limits.
+  teaches no cost, and the calm starts over at the next check-in that isn't an overload.
 - If an edit has left a reversal nothing to take back, the wait still grows, but no `reversed` change
   is listed.
 - A feature has one wait, which holds up all of its modes. It's reset once the best mode that has
@@ -99,11 +115,17 @@ And these also hold:
   whatever revision it reports, though its unsettled reading teaches no cost.
 - A member's silence or departure takes effect at the pool's next check-in, which counts too. So if
   that's an overload, it still fails the trial, or finds the count running.
-- If a limit is lowered below a present member's latest reading, the pool's calm ends.
+- A member's latest reading is judged by today's settings. So if a limit or `slow_readings` is lowered
+  until a present member's is an overload, the pool's calm ends. A slow one that wasn't counted when
+  it came is taken as the first in a row.
+- A stray can begin the calm, and can find a server settled. An edit, or a restart during a trial,
+  takes effect at a stray as at any check-in.
+- Silence doesn't take `slow_in_a_row` to 0, but starting over as a new server does.
 - If an edit changes a pool's modes during a trial, its members run the trial afresh.
 - A server that has been forgotten starts over with everything on, even if it's overloaded, unless
   its pool has other servers.
-- Check-ins ignore the idempotency-key header, so that a repeat gets today's modes.
+- Check-ins ignore the idempotency-key header, so that a repeat gets today's modes. A repeat of a
+  slow reading counts again.
 - A name has 1 to 100 ASCII letters, digits, dashes, underscores or dots, and doesn't begin with a
   dot.
 - A member owns at most 10 sites. A site has at most 100 features of 8 cheaper modes each, 20
