@@ -37,7 +37,7 @@ data CheckIn is Json {
 data Instructions is Json { revision: Int, modes: Map<Text, Text> }
 
 // A stored reply could switch off what has since been marked essential, so a repeat runs again.
-// That does no harm, since the change that it first caused is still settling.
+// The change that it first caused is still settling, though a slow reading is counted twice.
 fn check_in(caller: SignedIn<Text>, request: Request, sent: CheckIn) -> Response {
   database.write(request, rules.caller(caller).ignore_idempotency_key(), (state, tx) => {
     viewer = access.viewer_for_key(tx.members, caller)

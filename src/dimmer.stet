@@ -128,6 +128,9 @@ pub fn Dimmer.check_in(
       report.at
     }
 
+  // Only its own response times count, whatever else happens.
+  claim member.slow_in_a_row == slow_count_after(old member, policy, report)
+
   // What the others' check-ins will know of this one.
   claim member.reading == report.reading and member.seen_at == report.at
   claim member.was_settled == has_settled(old self, old member, policy, report)
@@ -260,6 +263,10 @@ pub fn Dimmer.check_in(
   before = if shows_effect { some(sample) } else { none }
   member.begin(@revision, Unmeasured { kind, at: report.at, before })
   Outcome { was_measurement, change: kind }
+}
+
+spec fn slow_count_after(member: Member, policy: Policy, report: Report) -> Int {
+  if report.reading.response_ms > policy.max_response_ms { member.slow_in_a_row + 1 } else { 0 }
 }
 
 // The server is overloaded, or has restarted during a trial. One that has never been given a later
@@ -466,6 +473,7 @@ fn Dimmer.record(
   claim member.revision == @revision
     and member.reading == report.reading
     and member.seen_at == report.at
+  claim member.slow_in_a_row == slow_count_after(old member, policy, report)
   claim member.was_settled == result.is_settled and member.joined_under == old member.joined_under
   claim member.changed_at
     == if is_up_to_date(old self, old member, report) {

@@ -15,6 +15,7 @@ data Unmeasured { kind: ChangeKind, at: Moment, before: Sample? }
 pub type Member {
   pub readonly reading: Reading = Reading { load_percent: 0, response_ms: 0 },
   pub readonly seen_at: Moment,
+  pub readonly slow_in_a_row: Size = 0,
   joined_under: Size = 0,
   revision: Size = 0,
   changed_at: Moment = Moment.epoch(),
@@ -32,6 +33,7 @@ pub Member is store.Row
 // A server that's about to check in for the first time. It has always had everything on.
 pub fn Dimmer.newcomer(self, now: Moment) -> Member {
   claim result.revision == 0 and result.joined_under == @revision and result.put_off_since is none
+  claim result.slow_in_a_row == 0
 
   Member { seen_at: now, joined_under: @revision }
 }
@@ -88,6 +90,7 @@ fn Member.highest_among(self, others: [Member], policy: Policy) -> Reading {
 // Records a check-in whose reply will have this revision, unless it changes the modes.
 fn Member.record(edit self, policy: Policy, revision: Size, report: Report) {
   now = report.at
+  @slow_in_a_row = if policy.is_slow(report.reading) { @slow_in_a_row + 1 } else { 0 }
 
   // A server that has missed a change or a reply, or has restarted, only gets the plan now. If the
   // clock was set back, start again, and don't wait for it to catch up.

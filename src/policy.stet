@@ -49,6 +49,8 @@ fn Policy.limit(self, gauge: Gauge) -> Limit {
 // Aiming a tenth below the limit leaves room for the next ripple.
 pub fn Policy.target(self, gauge: Gauge) -> Limit { @limit(gauge) - @limit(gauge) / 10 }
 
+pub fn Policy.is_slow(self, reading: Reading) -> Bool { reading.response_ms > @max_response_ms }
+
 // Returns the gauge that's over its limit. If both are, the load is taken to be the cause.
 pub fn Policy.overload(self, reading: Reading) -> Gauge? {
   claim (result is not none) == is_overloaded(self, reading)

@@ -44,6 +44,7 @@ data ServerView {
   seen_at: Moment,
   reading: Reading,
   overloaded: Bool,
+  slow_in_a_row: Int,
   revision: Int,
   modes: Map<Text, Text>,
   on_trial: Text?,
@@ -69,6 +70,7 @@ fn server_view(
     seen_at: member.seen_at,
     reading: member.reading,
     overloaded: policy.overload(member.reading) is not none,
+    slow_in_a_row: member.slow_in_a_row,
     revision: dimmer.revision,
     modes: dimmer.plan.mode_names(catalog),
     on_trial: dimmer.trial?.feature,
