@@ -9,7 +9,7 @@ import ./plan {
   Mode, Plan, can_come_back, has_more_to_give, is_as_dim, is_as_dim_as_allowed, is_required,
   is_safe, level_of, loses_only_stranded, loses_only_to, stays_stranded,
 }
-import ./policy { Gauge, Policy, Reading, Seconds, is_overloaded }
+import ./policy { Gauge, Policy, Reading, Seconds, is_over_a_limit, is_overloaded }
 import ./relief
 import ./restoration { Candidate }
 
@@ -79,7 +79,7 @@ pub fn Dimmer.check_in(
   }
 
   // An overloaded server that's owed relief gives something up, as long as there's anything left.
-  claim if is_overloaded(policy, report.reading)
+  claim if is_overload(old member, policy, report)
       and is_owed_relief(old self, old member, policy, report) {
     not has_more_to_give(catalog, old @plan) or not is_as_dim(catalog, old @plan, @plan)
   }
@@ -88,7 +88,7 @@ pub fn Dimmer.check_in(
   // reversed, or an edit has switched something off, that's left to settle instead.
   claim if is_owed_relief(old self, old member, policy, report)
       and old @trial is none
-      and policy.overload(report.reading) is some(gauge)
+      and member.overload(policy) is some(gauge)
       and is_as_dim(catalog, old @plan, (old @plan).made_safe(catalog)) {
     is_relieved(catalog, policy, costs, gauge, report.reading, old @plan, @plan)
   }
@@ -136,9 +136,9 @@ pub fn Dimmer.check_in(
   claim member.was_settled == has_settled(old self, old member, policy, report)
   claim member.joined_under == old member.joined_under
 
-  // A server within its limits loses only what a reversal takes back, or a feature whose need an
-  // edit has left off.
-  claim is_overloaded(policy, report.reading)
+  // A server within its limits, or with a stray, loses only what a reversal takes back, or a
+  // feature whose need an edit has left off.
+  claim is_overload(old member, policy, report)
     or if is_setback(old self, old member, policy, report) and old @trial is some(trial) {
       loses_only_to(catalog, @plan, old @plan, trial.previous)
     } else {
@@ -235,13 +235,22 @@ pub fn Dimmer.check_in(
     }
   }
 
-  // A reading teaches nothing, now or later, unless the server had settled, or was overloaded in a
-  // trial that it was running.
-  claim has_settled(old self, old member, policy, report)
+  // A reading teaches nothing, now or later, unless the server had settled and it's no stray, or
+  // the server was overloaded in a trial that it was running.
+  claim (has_settled(old self, old member, policy, report)
+      and not is_stray(old member, policy, report))
     or (old @trial is not none
-      and is_overloaded(policy, report.reading)
+      and is_overload(old member, policy, report)
       and is_up_to_date(old self, old member, report))
     or (identical(costs, old costs) and (@plan == old @plan or member.unmeasured?.before is none))
+
+  // A change that a stray would have measured waits for the next reading.
+  claim if is_stray(old member, policy, report) {
+    not result.was_measurement
+      and if @plan == old @plan and old member.revision == old @revision {
+        identical(member.unmeasured, old member.unmeasured)
+      }
+  }
 
   @holds.retain((name, _) => catalog.features.has(name))
   @set_back_waits(report.at)
@@ -249,8 +258,8 @@ pub fn Dimmer.check_in(
   standing = @record(policy, edit member, report, others)
 
   // An overload shows that a restoration has taken effect, however soon it comes.
-  overloads_trial = @trial is not none and policy.overload(report.reading) is not none
-  shows_effect = standing.is_settled or (overloads_trial and is_running)
+  overloads_trial = @trial is not none and standing.overload is not none
+  shows_effect = (standing.is_settled and not standing.is_stray) or (overloads_trial and is_running)
   was_measurement = shows_effect and member.measure(catalog, policy, edit costs, @plan)
 
   sample = Sample { plan: @plan, reading: report.reading }
@@ -269,10 +278,18 @@ spec fn slow_count_after(member: Member, policy: Policy, report: Report) -> Int 
   if report.reading.response_ms > policy.max_response_ms { member.slow_in_a_row + 1 } else { 0 }
 }
 
+spec fn is_overload(member: Member, policy: Policy, report: Report) -> Bool {
+  is_overloaded(policy, report.reading, member.slow_in_a_row + 1)
+}
+
+spec fn is_stray(member: Member, policy: Policy, report: Report) -> Bool {
+  is_over_a_limit(policy, report.reading) and not is_overload(member, policy, report)
+}
+
 // The server is overloaded, or has restarted during a trial. One that has never been given a later
 // revision than 0 shows no restart by reporting it.
 spec fn is_setback(dimmer: Dimmer, member: Member, policy: Policy, report: Report) -> Bool {
-  is_overloaded(policy, report.reading)
+  is_overload(member, policy, report)
     or (dimmer.trial is not none and report.running == 0 and member.revision > 0)
 }
 
@@ -304,7 +321,7 @@ spec fn count_after(
     none
   } else if dimmer.put_off_since is some(since) {
     some(min(since, report.at))
-  } else if is_overloaded(policy, report.reading) and not is_settled {
+  } else if is_overload(member, policy, report) and not is_settled {
     some(report.at)
   } else {
     none
@@ -317,7 +334,7 @@ spec fn own_count_after(dimmer: Dimmer, member: Member, policy: Policy, report: 
     none
   } else if member.put_off_since is some(since) and member.revision == dimmer.revision {
     some(min(since, report.at))
-  } else if is_overloaded(policy, report.reading)
+  } else if is_overload(member, policy, report)
       and is_back_from_silence(member, policy, report.at) {
     some(report.at)
   } else {
@@ -384,11 +401,11 @@ spec fn has_run_trial(dimmer: Dimmer, other: Member, policy: Policy) -> Bool {
     and (other.seen_at - other.changed_at).ms() >= policy.trial_seconds * 1000
 }
 
-// The latest reading of a member that's present is over a limit.
+// The latest reading of a member that's present is an overload.
 spec fn has_overloaded(others: [Member], policy: Policy, now: Moment) -> Bool {
   opaque
   any it in others {
-    is_heard_from(it, policy, now) and is_overloaded(policy, it.reading)
+    is_heard_from(it, policy, now) and is_overloaded(policy, it.reading, it.slow_in_a_row)
   }
 }
 
@@ -426,12 +443,6 @@ spec fn has_waited(
     }
 }
 
-// A crash can't be told from a deploy, so any restart during a trial counts against it.
-fn Dimmer.has_setback(self, policy: Policy, member: Member, report: Report) -> Bool {
-  policy.overload(report.reading) is not none
-    or (@trial is not none and member.has_restarted(report))
-}
-
 // If the clock was set back, start again, and don't wait for it to catch up.
 fn Dimmer.set_back_waits(edit self, now: Moment) {
   claim every name: Text { @holds.has(name) == (old @holds).has(name) }
@@ -444,6 +455,8 @@ fn Dimmer.set_back_waits(edit self, now: Moment) {
 
 // What a check-in finds, which is all that a decision needs to know of the servers.
 data Standing {
+  overload: Gauge?,
+  is_stray: Bool,
   has_setback: Bool,
   is_settled: Bool,
   may_dim: Bool,
@@ -465,6 +478,8 @@ fn Dimmer.record(
     put_off_since: @put_off_since,
   })
 
+  claim result.overload == member.overload(policy)
+  claim result.is_stray == is_stray(old member, policy, report)
   claim result.has_setback == is_setback(old self, old member, policy, report)
   claim result.is_settled == has_settled(old self, old member, policy, report)
   claim result.may_dim == is_owed_relief(old self, old member, policy, report)
@@ -497,14 +512,17 @@ fn Dimmer.record(
       and is_back_from_silence(old member, policy, report.at))
 
   now = report.at
-  has_setback = @has_setback(policy, member, report)
+  has_restarted = member.has_restarted(report)
   member.record(policy, @revision, report)
+  overload = member.overload(policy)
 
-  highest = member.highest_among(others, policy)
-  is_calm = not has_setback and policy.overload(highest) is none
+  // A crash can't be told from a deploy, so any restart during a trial counts against it.
+  has_setback = overload is not none or (@trial is not none and has_restarted)
+  is_calm = not has_setback
+    and others.all(it => it.overload(policy) is none or not it.is_present(policy, now))
   @calm_since = if is_calm { min(@calm_since else now, now) } else { none }
 
-  is_put_off = policy.overload(report.reading) is not none and not member.was_settled
+  is_put_off = overload is not none and not member.was_settled
   if member.was_settled and others.all(it => it.was_settled or not it.is_present(policy, now)) {
     @put_off_since = none
   } else if @put_off_since is not none or is_put_off {
@@ -512,13 +530,15 @@ fn Dimmer.record(
   }
 
   Standing {
+    overload,
+    is_stray: policy.is_stray(member.reading, member.slow_in_a_row),
     has_setback,
     is_settled: member.was_settled,
     may_dim: member.was_settled
       or is_overdue(policy, @put_off_since, now)
       or is_overdue(policy, member.put_off_since, now),
     has_passed_trial: @has_passed_trial(policy, member, others),
-    highest,
+    highest: member.highest_among(others, policy),
   }
 }
 
@@ -556,7 +576,7 @@ fn Dimmer.decide(
   report: Report,
   standing: Standing,
 ) -> ChangeKind? {
-  proved require standing.has_setback or not is_overloaded(policy, report.reading)
+  proved require standing.has_setback or standing.overload is none
   claim is_safe(catalog, @plan)
 
   // `check_in` claims this too. It's three times as slow to prove from there.
@@ -584,7 +604,7 @@ fn Dimmer.decide(
     }
 
     // An edit can leave a reversal nothing to take back, or add to the work. Neither is relief.
-    if policy.overload(report.reading) is some(gauge)
+    if standing.overload is some(gauge)
         and standing.may_dim
         and not @plan.gives_up_more(catalog, previous) {
       @dim(catalog, policy, costs, Sample { plan: previous, reading: report.reading }, gauge)

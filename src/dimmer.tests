@@ -386,6 +386,28 @@ test "a clock that's set back doesn't hold up relief for a server that never set
   expect bench.after(59s, 90, running: 0) is none and bench.after(1s, 90, running: 0) == :dimmed
 }
 
+// ## Strays
+
+test "a stray doesn't fail a trial, but the overload that follows does" {
+  var bench = on_trial()
+  bench.policy.slow_readings = 2
+  expect bench.after(45s, 30, 1200) is none and bench.photo_saving() == 2000
+  expect bench.after(15s, 30, 1200) == :reversed
+}
+
+test "a restart fails a trial at a stray too, and nothing else goes" {
+  var bench = on_trial()
+  bench.policy.slow_readings = 2
+  expect bench.after(45s, 30, 9000, running: 0) == :reversed and bench.dimmer.plan == small_photos
+}
+
+test "an edit takes effect at a stray, which doesn't have to pay for it" {
+  var bench = without_search()
+  bench.policy.slow_readings = 2
+  bench.catalog.rank(Ranking { order: [], essential: ["recipes", "search"] })
+  expect bench.after(30s, 30, 9000) == :adjusted and bench.dimmer.plan == small_photos
+}
+
 // ## Edits don't hold up relief
 
 fn without_search() -> Bench {

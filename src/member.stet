@@ -48,6 +48,9 @@ spec fn is_heard_from(member: Member, policy: Policy, now: Moment) -> Bool {
   (now - member.seen_at).ms() < policy.silent_seconds * 1000
 }
 
+// What its latest reading shows, by today's settings.
+pub fn Member.overload(self, policy: Policy) -> Gauge? { policy.overload(@reading, @slow_in_a_row) }
+
 pub fn Member.set_back_to(self, now: Moment) -> Member {
   Member { ..self, seen_at: min(@seen_at, now), changed_at: min(@changed_at, now) }
 }
@@ -90,6 +93,7 @@ fn Member.highest_among(self, others: [Member], policy: Policy) -> Reading {
 // Records a check-in whose reply will have this revision, unless it changes the modes.
 fn Member.record(edit self, policy: Policy, revision: Size, report: Report) {
   now = report.at
+  @reading = report.reading
   @slow_in_a_row = if policy.is_slow(report.reading) { @slow_in_a_row + 1 } else { 0 }
 
   // A server that has missed a change or a reply, or has restarted, only gets the plan now. If the
@@ -99,12 +103,11 @@ fn Member.record(edit self, policy: Policy, revision: Size, report: Report) {
   @has_lapsed = not @was_settled and (@has_lapsed or not @is_present(policy, now))
   if @revision != revision { @unmeasured = none }
   if @revision != revision or @was_settled { @put_off_since = none }
-  if @put_off_since is not none or (@has_lapsed and policy.overload(report.reading) is not none) {
+  if @put_off_since is not none or (@has_lapsed and @overload(policy) is not none) {
     @put_off_since = min(@put_off_since else now, now)
   }
 
   @revision = revision
-  @reading = report.reading
   @seen_at = now
 }
 

@@ -9,6 +9,8 @@ pub type Amount = Int where 0 <= it <= 10_000_000
 pub type Limit = Int where 1 <= it <= 10_000_000
 pub type Seconds = Int where 1 <= it <= 31_536_000
 
+pub type SlowReadings = Int where 1 <= it <= 10
+
 // `load_percent` is a share of the server's capacity, and is over 100 when work is queueing.
 pub data Reading is Json {
   load_percent: Amount,
@@ -31,7 +33,8 @@ pub data Policy {
   trial_seconds: Seconds = 120,  // how long an overload is blamed on a restoration
   first_wait_seconds: Seconds = 300,
   longest_wait_seconds: Seconds = 3600,
-  silent_seconds: Seconds = 60,  // how long a pool's member is still present without checking in
+  silent_seconds: Seconds = 60,     // how long a pool's member is still present without checking in
+  slow_readings: SlowReadings = 1,  // how many slow responses in a row make an overload
 }
   where settle_seconds <= trial_seconds, "settle_seconds can't be more than trial_seconds",
     first_wait_seconds <= longest_wait_seconds,
@@ -51,16 +54,33 @@ pub fn Policy.target(self, gauge: Gauge) -> Limit { @limit(gauge) - @limit(gauge
 
 pub fn Policy.is_slow(self, reading: Reading) -> Bool { reading.response_ms > @max_response_ms }
 
-// Returns the gauge that's over its limit. If both are, the load is taken to be the cause.
-pub fn Policy.overload(self, reading: Reading) -> Gauge? {
-  claim (result is not none) == is_overloaded(self, reading)
-  claim (result == :load) == (reading.load_percent > @max_load_percent)
+// `slow_in_a_row` is the server's count, with this reading. That's 0 for a slow one if the limit
+// has been lowered since, or it was saved before there were counts.
+pub fn Policy.is_stray(self, reading: Reading, slow_in_a_row: Size) -> Bool {
+  @is_slow(reading)
+    and reading.load_percent <= @max_load_percent
+    and max(slow_in_a_row, 1) < @slow_readings
+}
 
+// Returns the gauge that's over its limit, unless the reading is a stray. If both are, the load is
+// taken to be the cause.
+pub fn Policy.overload(self, reading: Reading, slow_in_a_row: Size) -> Gauge? {
+  claim (result is not none) == is_overloaded(self, reading, slow_in_a_row)
+  claim (result == :load) == (reading.load_percent > @max_load_percent)
+  claim if @slow_readings == 1 { (result is not none) == is_over_a_limit(self, reading) }
+
+  if @is_stray(reading, slow_in_a_row) { return none }
   Gauge.all.first_where(gauge => reading.on(gauge) > @limit(gauge))
 }
 
-pub spec fn is_overloaded(policy: Policy, reading: Reading) -> Bool {
+pub spec fn is_over_a_limit(policy: Policy, reading: Reading) -> Bool {
   reading.load_percent > policy.max_load_percent or reading.response_ms > policy.max_response_ms
+}
+
+pub spec fn is_overloaded(policy: Policy, reading: Reading, slow_in_a_row: Int) -> Bool {
+  reading.load_percent > policy.max_load_percent
+    or (reading.response_ms > policy.max_response_ms
+      and (policy.slow_readings == 1 or slow_in_a_row >= policy.slow_readings))
 }
 
 // How long to leave a feature alone once its restoration has been reversed. `previous` is the wait

@@ -1,5 +1,5 @@
 fn overload(load_percent: Amount, response_ms: Amount) -> Gauge? {
-  Policy {}.overload(Reading { load_percent, response_ms })
+  Policy {}.overload(Reading { load_percent, response_ms }, slow_in_a_row: each(0, 1))
 }
 
 test "a server is overloaded once it's past either limit" {

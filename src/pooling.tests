@@ -118,6 +118,14 @@ test "a member's own count is dropped when it settles, or the modes change" {
   expect bench.at(155, "b", 300, running: 0) is none
 }
 
+test "a stray starts neither the pool's count nor a member's own" {
+  var bench = Bench {}
+  bench.pool.policy.slow_readings = 3
+  expect bench.at(0, "b", 40) is none and bench.at(1, "a", 90) == :dimmed
+  expect bench.at(70, "b", 40, response_ms: 1200, running: 0) is none
+  expect bench.at(130, "b", 300, running: 0) is none
+}
+
 // ## Coming back
 
 // Both have settled, too late to measure anything, and have been calm since 400.
@@ -146,6 +154,15 @@ test "nothing comes back while a lowered limit leaves a member overloaded" {
   expect bench.at(510, "b", 30, response_ms: 900) is none
   bench.pool.policy = Policy { max_response_ms: 800 }
   expect bench.at(520, "a", 30) is none
+}
+
+test "another member's stray doesn't end the calm, unless `slow_readings` is lowered to its count" {
+  var bench = calm()
+  bench.pool.policy.slow_readings = 10
+  for seconds in [500, 510] { expect bench.at(seconds, "b", 30, response_ms: 1200) is none }
+
+  bench.pool.policy.slow_readings = each(1, 2, 3)
+  expect (bench.at(520, "a", 30) == :restored) == (bench.pool.policy.slow_readings == 3)
 }
 
 test "a member that hasn't settled begins no restoration" {

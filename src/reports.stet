@@ -69,7 +69,7 @@ fn server_view(
     pool: server.pool(),
     seen_at: member.seen_at,
     reading: member.reading,
-    overloaded: policy.overload(member.reading) is not none,
+    overloaded: member.overload(policy) is not none,
     slow_in_a_row: member.slow_in_a_row,
     revision: dimmer.revision,
     modes: dimmer.plan.mode_names(catalog),

@@ -54,11 +54,23 @@ fn Site.counts(self) -> List<Int> {
   List.filled_by(shown.int_at("servers.size"), i => shown.int_at("servers.{i}.slow_in_a_row"))
 }
 
+fn Site.set_slow_readings(self, value: Str) -> ignorable Int {
+  @ann.patch("{@path}/policy", "\{\"slow_readings\":{value}}").status()
+}
+
 fn with_site(scene: fn(edit Site)) {
   scenarios.run(main.main, () => {
     ann = sign_up("ann")
     path = add_three_features(ann)
     var site = Site { key: add_key(ann, path), ann, path }
+    scene(edit site)
+  })
+}
+
+// Runs a scene in which it takes three slow readings to make an overload.
+fn with_patience(scene: fn(edit Site)) {
+  with_site(site => {
+    expect site.set_slow_readings("3") == 200
     scene(edit site)
   })
 }
@@ -93,5 +105,81 @@ test "members that check in at the same time each count just their own readings"
     sent = [("a", slow), ("b", slow), ("a", slow), ("c", quick)]
     _ = simulate(only: [], () => tasks.map_index(4, i => site.send(sent[i].0, sent[i].1)))
     expect site.counts() == [2, 1, 0]
+  })
+}
+
+// ## Strays
+
+test "only the third slow reading in a row is an overload, and so is each one after it" {
+  with_patience(site => {
+    for (seconds, response_ms) in [(0, slow), (15, slow), (30, quick), (45, slow), (60, slow)] {
+      expect tells(site.at(seconds, "a", response_ms), 0, all_on)
+    }
+
+    expect site.get("changes").int_at("changes.size") == 0 and site.counts() == [2]
+    expect site.get("servers").json_at("servers.0.overloaded") == "false"
+    if each(false, true) {
+      site.wait_until(65)
+      power_loss()
+      start([])
+    }
+
+    expect tells(site.at(75, "a", slow), 1, no_comments)
+    expect site.get("servers").json_at("servers.0.overloaded") == "true"
+    expect tells(site.at(90, "a", slow), 1, no_comments)
+    expect tells(site.at(105, "a", slow), 2, recipes_only) and site.counts() == [5]
+  })
+}
+
+test "the strays of a pool's members don't add up" {
+  with_patience(site => {
+    site.pool = "web"
+    for seconds in [0, 15] {
+      for name in ["a", "b", "c"] { expect tells(site.at(seconds, name, slow), 0, all_on) }
+    }
+
+    expect tells(site.at(30, "a", quick), 0, all_on)
+    expect tells(site.at(31, "b", slow), 1, no_comments) and site.counts() == [0, 3, 2]
+  })
+}
+
+test "a load over its limit dims at once, and a stray doesn't measure the change" {
+  with_patience(site => {
+    guesses = site.get("costs").body
+    expect tells(site.at(0, "a", slow, load: 100), 1, no_comments)
+    expect tells(site.at(30, "a", slow, load: 70), 1, no_comments)
+    expect site.get("changes").json_at("changes.0.after") == "null"
+    expect site.get("costs").body == guesses
+
+    site.at(45, "a", quick, load: 60)
+    expect site.get("changes").int_at("changes.0.after.load_percent") == 60
+    expect site.get("costs").int_at("costs.comments.0.load.measurements") == 1
+  })
+}
+
+test "a stray doesn't end the calm" {
+  with_patience(site => {
+    expect tells(site.at(0, "a", quick, load: 100), 1, no_comments)
+    site.at(30, "a", quick, load: 70)
+    for seconds in 45..=135 by 15 {
+      expect tells(site.at(seconds, "a", if seconds == 90 { slow } else { quick }), 1, no_comments)
+    }
+
+    expect tells(site.at(150, "a", quick), 2, all_on)
+  })
+}
+
+test "the setting is from 1 to 10, and applies from the next check-in" {
+  with_site(site => {
+    defaults = site.get("policy")
+    expect defaults.int_at("slow_readings") == 1
+    for bad in ["0", "11", "2.5", "null", `"3"`] { expect site.set_slow_readings(bad) == 400 }
+
+    expect site.get("policy").body == defaults.body and site.set_slow_readings("10") == 200
+    for seconds in [0, 15] { expect tells(site.at(seconds, "a", slow), 0, all_on) }
+
+    site.wait_until(20)
+    site.set_slow_readings("3")
+    expect tells(site.at(30, "a", slow), 1, no_comments)
   })
 }
