@@ -135,6 +135,7 @@ pub fn Dimmer.check_in(
   claim member.reading == report.reading and member.seen_at == report.at
   claim member.was_settled == has_settled(old self, old member, policy, report)
   claim member.joined_under == old member.joined_under
+  claim member.in_doubt_since == doubt_after(old member, policy, report)
 
   // A server within its limits, or with a stray, loses only what a reversal takes back, or a
   // feature whose need an edit has left off.
@@ -286,6 +287,11 @@ spec fn is_stray(member: Member, policy: Policy, report: Report) -> Bool {
   is_over_a_limit(policy, report.reading) and not is_overload(member, policy, report)
 }
 
+spec fn doubt_after(member: Member, policy: Policy, report: Report) -> Moment? {
+  if not is_stray(member, policy, report) { return none }
+  some(min(member.in_doubt_since else member.seen_at, report.at))
+}
+
 // The server is overloaded, or has restarted during a trial. One that has never been given a later
 // revision than 0 shows no restart by reporting it.
 spec fn is_setback(dimmer: Dimmer, member: Member, policy: Policy, report: Report) -> Bool {
@@ -377,7 +383,7 @@ spec fn is_relieved(
 }
 
 // A trial goes on until some member has run the whole of it, and so has each one that's present and
-// was there when it began.
+// was there when it began. That takes a check-in that isn't a stray.
 spec fn is_watching(
   dimmer: Dimmer,
   member: Member,
@@ -386,7 +392,8 @@ spec fn is_watching(
   report: Report,
 ) -> Bool {
   trial = dimmer.trial else return false
-  is_done = has_run_for(dimmer, member, policy.trial_seconds, report)
+  clear_at = doubt_after(member, policy, report) else report.at
+  is_done = has_run_for(dimmer, member, policy.trial_seconds, Report { ..report, at: clear_at })
   (not is_done and every it in others { not has_run_trial(dimmer, it, policy) })
     or (not is_done and member.joined_under < trial.revision)
     or any it in others {
@@ -398,7 +405,8 @@ spec fn is_watching(
 
 spec fn has_run_trial(dimmer: Dimmer, other: Member, policy: Policy) -> Bool {
   other.revision == dimmer.revision
-    and (other.seen_at - other.changed_at).ms() >= policy.trial_seconds * 1000
+    and ((other.in_doubt_since else other.seen_at) - other.changed_at).ms()
+      >= policy.trial_seconds * 1000
 }
 
 // The latest reading of a member that's present is an overload.
@@ -489,6 +497,7 @@ fn Dimmer.record(
     and member.reading == report.reading
     and member.seen_at == report.at
   claim member.slow_in_a_row == slow_count_after(old member, policy, report)
+  claim member.in_doubt_since == doubt_after(old member, policy, report)
   claim member.was_settled == result.is_settled and member.joined_under == old member.joined_under
   claim member.changed_at
     == if is_up_to_date(old self, old member, report) {
@@ -531,7 +540,7 @@ fn Dimmer.record(
 
   Standing {
     overload,
-    is_stray: policy.is_stray(member.reading, member.slow_in_a_row),
+    is_stray: member.in_doubt_since is not none,
     has_setback,
     is_settled: member.was_settled,
     may_dim: member.was_settled

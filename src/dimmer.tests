@@ -395,6 +395,21 @@ test "a stray doesn't fail a trial, but the overload that follows does" {
   expect bench.after(15s, 30, 1200) == :reversed
 }
 
+test "a trial whose time is up at a stray passes at the next quick reading" {
+  var bench = on_trial()
+  bench.policy.slow_readings = 3
+  expect bench.after(120s, 30, 1200) is none and bench.dimmer.trial is not none
+  expect bench.after(15s, 30) is none and bench.dimmer.trial is none
+}
+
+test "a clock that's set back between strays doesn't pass a trial" {
+  var bench = on_trial()
+  bench.policy.slow_readings = 3
+  for pause in [15s, -24h] { expect bench.after(pause, 30, 1200) is none }
+
+  expect bench.after(15s, 30, 1200) == :reversed
+}
+
 test "a restart fails a trial at a stray too, and nothing else goes" {
   var bench = on_trial()
   bench.policy.slow_readings = 2

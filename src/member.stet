@@ -26,6 +26,10 @@ pub type Member {
   // could lose it every time. Once it has come back from a silence, it keeps a count of its own.
   has_lapsed: Bool = false,
   put_off_since: Moment? = none,
+
+  // If its latest readings were strays, the time of the check-in before them, or of its first. It
+  // isn't yet known whether it has been overloaded since then.
+  in_doubt_since: Moment? = none,
 }
 
 pub Member is store.Row
@@ -33,7 +37,7 @@ pub Member is store.Row
 // A server that's about to check in for the first time. It has always had everything on.
 pub fn Dimmer.newcomer(self, now: Moment) -> Member {
   claim result.revision == 0 and result.joined_under == @revision and result.put_off_since is none
-  claim result.slow_in_a_row == 0
+  claim result.slow_in_a_row == 0 and result.in_doubt_since is none
 
   Member { seen_at: now, joined_under: @revision }
 }
@@ -52,7 +56,12 @@ spec fn is_heard_from(member: Member, policy: Policy, now: Moment) -> Bool {
 pub fn Member.overload(self, policy: Policy) -> Gauge? { policy.overload(@reading, @slow_in_a_row) }
 
 pub fn Member.set_back_to(self, now: Moment) -> Member {
-  Member { ..self, seen_at: min(@seen_at, now), changed_at: min(@changed_at, now) }
+  Member {
+    ..self,
+    seen_at: min(@seen_at, now),
+    changed_at: min(@changed_at, now),
+    in_doubt_since: @in_doubt_since.map(since => min(since, now)),
+  }
 }
 
 fn Member.is_running(self, revision: Size, report: Report) -> Bool {
@@ -63,9 +72,11 @@ fn Member.has_restarted(self, report: Report) -> Bool { report.running == 0 and 
 
 fn Member.was_there_for(self, trial: Trial) -> Bool { @joined_under < trial.revision }
 
-// Whether it has checked in after running this revision for as long as a trial takes.
+// Whether it has checked in after running this revision for as long as a trial takes. A stray
+// doesn't count, or a trial could pass before the overload that it brought back was called one.
 fn Member.has_tried(self, policy: Policy, revision: Size) -> Bool {
-  @revision == revision and has_passed(policy.trial_seconds, @changed_at, @seen_at)
+  @revision == revision
+    and has_passed(policy.trial_seconds, @changed_at, @in_doubt_since else @seen_at)
 }
 
 // The highest load and the highest response time of this server and the others that are present.
@@ -95,6 +106,8 @@ fn Member.record(edit self, policy: Policy, revision: Size, report: Report) {
   now = report.at
   @reading = report.reading
   @slow_in_a_row = if policy.is_slow(report.reading) { @slow_in_a_row + 1 } else { 0 }
+  is_stray = policy.is_stray(@reading, @slow_in_a_row)
+  @in_doubt_since = if is_stray { min(@in_doubt_since else @seen_at, now) } else { none }
 
   // A server that has missed a change or a reply, or has restarted, only gets the plan now. If the
   // clock was set back, start again, and don't wait for it to catch up.

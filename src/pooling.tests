@@ -245,3 +245,23 @@ test "a member whose reply was lost runs the trial from when it got it" {
   bench.at(665, "b", 30)
   expect not bench.is_on_trial()
 }
+
+test "a trial waits to see what comes of a member's strays" {
+  var bench = on_trial()
+  bench.pool.policy.slow_readings = 3
+  bench.at(635, "b", 30)
+  for seconds in [650, 665] { bench.at(seconds, "b", 30, response_ms: 1200) }
+
+  bench.at(670, "a", 30)
+  expect bench.at(680, "b", 30, response_ms: 1200) == :reversed
+}
+
+test "once a member has run a trial, its strays don't hold that up" {
+  var bench = on_trial()
+  bench.pool.policy.slow_readings = 3
+  for (seconds, name) in [(600, "b"), (640, "a")] { bench.at(seconds, name, 30) }
+
+  bench.at(645, "a", 30, response_ms: 1200)
+  bench.at(650, "b", 30)
+  expect not bench.is_on_trial()
+}

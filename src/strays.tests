@@ -183,3 +183,21 @@ test "the setting is from 1 to 10, and applies from the next check-in" {
     expect tells(site.at(30, "a", slow), 1, no_comments)
   })
 }
+
+// ## Trials
+
+test "a restoration that makes a server slow is reversed, even if its strays outlast the trial" {
+  with_site(site => {
+    site.set_slow_readings("10")
+    site.at(0, "a", quick, load: 100)
+    site.at(30, "a", quick, load: 70)
+    expect tells(site.at(150, "a", quick), 2, all_on)
+    for seconds in 165..=285 by 15 { expect tells(site.at(seconds, "a", slow), 2, all_on) }
+
+    power_loss()
+    start([])
+    expect tells(site.at(300, "a", slow), 3, no_comments)
+    expect site.get("changes").text_at("changes.0.kind") == "reversed"
+    expect site.get("servers").int_at("servers.0.waits.comments.wait_seconds") == 300
+  })
+}
