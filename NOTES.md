@@ -3,8 +3,9 @@
 ## Open questions
 - **May a stray pass a trial?** It doesn't. With `slow_readings` at 10, a restoration that makes a
   server slow at once would pass its trial before the tenth reading, and never be reversed. That
-  breaks rules 3 and 4. So a member has only run a trial at a check-in that isn't a stray. Once it
-  has, its later strays don't hold the trial up.
+  breaks rules 3 and 4. So a member has only run a trial at a check-in that isn't a stray. And a
+  trial waits for the strays of any present member, even a newcomer, if the check-in before them, or
+  its first, came within `trial_seconds` of the restoration. Other strays don't hold it up.
 - **May a restoration begin at a stray?** It doesn't, and waits for the next check-in. If the server
   really is slow, its overload would only take that back, and relief would come later still. Another
   member's stray doesn't make it wait, since a large pool nearly always has one. That reading still

@@ -16,9 +16,14 @@ import ./restoration { Candidate }
 // `adjusted` follows an edit of the features or the ranking.
 pub type ChangeKind = dimmed | restored | reversed | adjusted
 
-// A restoration that's still being watched, the plan from just before it, and the revision that it
-// made.
-pub data Trial { feature: Text, previous: Plan, revision: Size = 0 }
+// A restoration that's still being watched, the plan from just before it, the revision that it
+// made, and when.
+pub data Trial {
+  feature: Text,
+  previous: Plan,
+  revision: Size = 0,
+  began_at: Moment = Moment.epoch(),
+}
 
 // The wait after a feature's restoration was reversed. `mode` is the best one that has failed. The
 // hold is kept until the feature passes a trial of that one, so that the next wait can be longer.
@@ -181,6 +186,7 @@ pub fn Dimmer.check_in(
         and @trial is some(trial)
         and trial.feature == name
         and trial.revision == @revision
+        and trial.began_at == report.at
         and member.changed_at == report.at
         and is_safe(catalog, trial.previous)
         and is_as_dim(catalog, trial.previous, old @plan)
@@ -383,7 +389,8 @@ spec fn is_relieved(
 }
 
 // A trial goes on until some member has run the whole of it, and so has each one that's present and
-// was there when it began. That takes a check-in that isn't a stray.
+// was there when it began. That takes a check-in that isn't a stray. It also goes on while any
+// present member's strays go back to its first `trial_seconds`.
 spec fn is_watching(
   dimmer: Dimmer,
   member: Member,
@@ -401,6 +408,14 @@ spec fn is_watching(
         and it.joined_under < trial.revision
         and not has_run_trial(dimmer, it, policy)
     }
+    or is_during(trial, policy, doubt_after(member, policy, report))
+    or any it in others {
+      is_heard_from(it, policy, report.at) and is_during(trial, policy, it.in_doubt_since)
+    }
+}
+
+spec fn is_during(trial: Trial, policy: Policy, moment: Moment?) -> Bool {
+  moment is some(at) and (at - trial.began_at).ms() < policy.trial_seconds * 1000
 }
 
 spec fn has_run_trial(dimmer: Dimmer, other: Member, policy: Policy) -> Bool {
@@ -551,9 +566,17 @@ fn Dimmer.record(
   }
 }
 
-// A trial doesn't wait for a member that has fallen silent, or that came after it began.
+// A trial doesn't wait for a member that has fallen silent, or that came after it began, unless
+// that one's strays may yet fail it.
 fn Dimmer.has_passed_trial(self, policy: Policy, member: Member, others: [Member]) -> Bool {
   trial = @trial else return false
+  if member.casts_doubt_on(policy, trial)
+      or others.any(
+        it => it.casts_doubt_on(policy, trial) and it.is_present(policy, member.seen_at)
+      ) {
+    return false
+  }
+
   if not member.has_tried(policy, @revision) {
     if member.was_there_for(trial) or not others.any(it => it.has_tried(policy, @revision)) {
       return false
@@ -703,6 +726,7 @@ fn Dimmer.restore(
   claim if result {
     @trial is some(trial)
       and trial.revision == @revision + 1
+      and trial.began_at == now
       and identical(trial.previous, old @plan)
       and (old @plan).with_restored(catalog, trial.feature) is some(brighter)
       and identical(@plan, brighter)
@@ -716,7 +740,7 @@ fn Dimmer.restore(
     if not @is_due(policy, candidate, now) { continue }
     brighter = @plan.with_restored(catalog, candidate.feature) else continue
     previous = replace(edit @plan, brighter)
-    @trial = Trial { feature: candidate.feature, previous, revision: @revision + 1 }
+    @trial = Trial { feature: candidate.feature, previous, revision: @revision + 1, began_at: now }
     return true
   }
 

@@ -79,6 +79,12 @@ fn Member.has_tried(self, policy: Policy, revision: Size) -> Bool {
     and has_passed(policy.trial_seconds, @changed_at, @in_doubt_since else @seen_at)
 }
 
+// Whether its strays go back to the trial's own time, so that an overload would be the trial's.
+// Later ones don't count, since a large pool is seldom without one.
+fn Member.casts_doubt_on(self, policy: Policy, trial: Trial) -> Bool {
+  @in_doubt_since is some(since) and not has_passed(policy.trial_seconds, trial.began_at, since)
+}
+
 // The highest load and the highest response time of this server and the others that are present.
 fn Member.highest_among(self, others: [Member], policy: Policy) -> Reading {
   claim every gauge: Gauge {

@@ -265,3 +265,25 @@ test "once a member has run a trial, its strays don't hold that up" {
   bench.at(650, "b", 30)
   expect not bench.is_on_trial()
 }
+
+test "a trial waits for a newcomer's strays, unless they began after its time was up" {
+  var bench = on_trial()
+  bench.pool.policy.slow_readings = 2
+  bench.at(600, "b", 30)
+  began = each(639, 640)
+  bench.at(began, "c", 30, response_ms: 1200)
+  for (seconds, name) in [(640, "a"), (650, "b")] { bench.at(seconds, name, 30) }
+
+  expect bench.is_on_trial() == (began == 639)
+  expect (bench.at(655, "c", 30, response_ms: 1200) == :reversed) == (began == 639)
+}
+
+test "a trial doesn't wait for the strays of a member that has fallen silent" {
+  var bench = on_trial()
+  bench.pool.policy.slow_readings = 2
+  bench.at(600, each("b", "c"), 30, response_ms: 1200)
+  bench.at(659, "a", 30)
+  expect bench.is_on_trial()
+  bench.at(660, "a", 30)
+  expect not bench.is_on_trial()
+}
