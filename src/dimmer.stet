@@ -194,6 +194,7 @@ pub fn Dimmer.check_in(
         and not is_watching(old self, old member, others, policy, report)
         and is_calm_for(old self, policy.calm_seconds, report.at)
         and has_settled(old self, old member, policy, report)
+        and not is_over_a_limit(policy, report.reading)
         and not has_overloaded(others, policy, report.at)
     }
   }
@@ -201,6 +202,7 @@ pub fn Dimmer.check_in(
   // If a feature is due on a calm server, and there's no trial or edit to see to, one comes back.
   claim every name, _ in catalog.features {
     if not is_setback(old self, old member, policy, report)
+        and not is_stray(old member, policy, report)
         and not has_overloaded(others, policy, report.at)
         and has_settled(old self, old member, policy, report)
         and not is_watching(old self, old member, others, policy, report)
@@ -614,6 +616,7 @@ fn Dimmer.decide(
   // `check_in` claims this too. It's three times as slow to prove from there.
   claim every name, _ in catalog.features {
     if not standing.has_setback
+        and not standing.is_stray
         and standing.is_settled
         and (old @trial is none or standing.has_passed_trial)
         and (old @plan).made_safe(catalog) == old @plan
@@ -656,6 +659,9 @@ fn Dimmer.decide(
 
     @trial = none
   }
+
+  // If strays became an overload, it would only take this back, and relief would come later still.
+  if standing.is_stray { return none }
 
   if standing.is_settled and @restore(catalog, policy, costs, standing.highest, report.at) {
     :restored

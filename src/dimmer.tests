@@ -388,6 +388,14 @@ test "a clock that's set back doesn't hold up relief for a server that never set
 
 // ## Strays
 
+test "a restoration that's due at a stray waits to see what comes of it" {
+  var bench = dimmed()
+  bench.policy.slow_readings = 2
+  expect bench.after(10m, 30) is none and bench.after(2m, 30, 1200) is none
+  (response, change) = each((100, ChangeKind.restored), (1200, ChangeKind.dimmed))
+  expect bench.after(15s, 30, response) == change
+}
+
 test "a stray doesn't fail a trial, but the overload that follows does" {
   var bench = on_trial()
   bench.policy.slow_readings = 2
