@@ -3,8 +3,8 @@
 import random
 import ./dimmer { ChangeKind, Report }
 import ./plan { Mode, Plan }
-import ./policy { Policy, Reading }
-import ./samples { Pool, random_catalog }
+import ./policy { Policy, Reading, SlowReadings }
+import ./samples { Pool, blog, random_catalog }
 
 // The waits are no longer than the calm, so whatever is dimmed is due when that's over.
 const limits = Policy {
@@ -16,12 +16,16 @@ const limits = Policy {
   longest_wait_seconds: 40,
 }
 
-// One check-in. All times here are in seconds.
-data Call { name: Text, now: Int, is_over: Bool, running: Size? }
+// One check-in, where `is_over` is about its load. All times here are in seconds.
+data Call { name: Text, now: Int, is_over: Bool, running: Size?, is_slow: Bool = false }
 
+// `sure_at` is its latest check-in that wasn't a stray, or else its first.
 data Seen {
   at: Int,
+  sure_at: Int,
   is_over: Bool = false,
+  slow_in_a_row: Int = 0,
+  is_stray: Bool = false,
   given: Int = 0,
   given_at: Int = -1000,
   is_settled: Bool = false,
@@ -32,11 +36,13 @@ data Seen {
 
 // `witnesses` are those that were in the pool when the trial began, if there is one.
 type Model {
+  slow_readings: Int,
   members: Map<Text, Seen> = Map(),
   revision: Int = 0,
   count: Int? = none,
   calm: Int? = none,
   witnesses: Set<Text>? = none,
+  restored_at: Int = 0,
 }
 
 fn Model.present(self, now: Int) -> List<Text> {
@@ -49,26 +55,33 @@ fn Model.remove(edit self, name: Str) {
 }
 
 fn Model.see(edit self, call: Call) {
-  edit seen = @members.get_or_insert(call.name, Seen { at: call.now })
+  edit seen = @members.get_or_insert(call.name, Seen { at: call.now, sure_at: call.now })
   if seen.given != @revision or (call.running else @revision) != @revision {
-    seen.given_at = call.now
+    (seen.given_at, seen.has_run_trial) = (call.now, false)
+  }
+
+  seen.slow_in_a_row = if call.is_slow { seen.slow_in_a_row + 1 } else { 0 }
+  seen.is_stray = call.is_slow and not call.is_over and seen.slow_in_a_row < @slow_readings
+  seen.is_over = (call.is_over or call.is_slow) and not seen.is_stray
+  if not seen.is_stray {
+    (seen.sure_at, seen.has_run_trial) = (call.now, call.now - seen.given_at >= 50)
   }
 
   seen.is_settled = call.now - seen.given_at >= 20
-  seen.has_run_trial = call.now - seen.given_at >= 50
   seen.is_back = not seen.is_settled and (seen.is_back or call.now - seen.at >= 30)
   if seen.is_settled { seen.own_count = none }
-  if seen.is_back and call.is_over { seen.own_count = seen.own_count else call.now }
-  (seen.given, seen.at, seen.is_over) = (@revision, call.now, call.is_over)
+  if seen.is_back and seen.is_over { seen.own_count = seen.own_count else call.now }
+  (seen.given, seen.at) = (@revision, call.now)
 }
 
 fn is_up(count: Int?, now: Int) -> Bool { count is some(began) and now - began >= 40 }
 
 fn Model.decide(edit self, call: Call, has_more: Bool, is_dimmed: Bool) -> ChangeKind? {
-  Call { name, now, is_over, running } = call
+  Call { name, now, running, .. } = call
   has_restarted = running == 0 and (@members.get(name)?.given else 0) > 0
   @see(call)
   (seen, present) = (copy @members[name], @present(now))
+  is_over = seen.is_over
   if is_over and not seen.is_settled { @count = @count else now }
   if present.all(it => @members[it].is_settled) { @count = none }
   @calm = if present.any(it => @members[it].is_over) { none } else { @calm else now }
@@ -80,14 +93,18 @@ fn Model.decide(edit self, call: Call, has_more: Bool, is_dimmed: Bool) -> Chang
     }
 
     if present.any(it => names.has(it) and not @members[it].has_run_trial) { return none }
+    if present.any(it => @members[it].is_stray and @members[it].sure_at < @restored_at + 50) {
+      return none
+    }
+
     if not @members.any((_, it) => it.has_run_trial) { return none }
     @witnesses = none
   }
 
   is_owed = seen.is_settled or is_up(@count, now) or is_up(seen.own_count, now)
   if is_over and is_owed and has_more { return :dimmed }
-  if not (seen.is_settled and is_dimmed and is_up(@calm, now)) { return none }
-  @witnesses = Set.of(@members.keys())
+  if seen.is_stray or not (seen.is_settled and is_dimmed and is_up(@calm, now)) { return none }
+  (@witnesses, @restored_at) = (Set.of(@members.keys()), now)
   :restored
 }
 
@@ -112,15 +129,25 @@ fn Pool.has_more(self) -> Bool {
 }
 
 fn Pool.answer(edit self, call: Call) -> ignorable ChangeKind? {
-  reading = Reading { load_percent: if call.is_over { 90 } else { 40 }, response_ms: 100 }
+  reading = Reading {
+    load_percent: if call.is_over { 90 } else { 40 },
+    response_ms: if call.is_slow { 1200 } else { 100 },
+  }
+
   at = Moment.from_seconds(1_800_000_000 + call.now)
   @check_in(call.name, Report { reading, running: call.running, at })
 }
 
-test "a pool does just what the model says, however its members come and go" (seed: u32) {
-  var rng = random.new(seed), pool = new_pool(edit rng), model = Model {}
+fn expect_as_modeled(
+  edit rng: random.Rng,
+  overload_percent: Int,
+  slow_percent: Int = 0,
+  slow_readings: SlowReadings = 1,
+) {
+  var pool = new_pool(edit rng), model = Model { slow_readings }
   var running = Map<Text, Size>(), now = 0
-  (size, overload_percent, mishap_percent) = (1 + rng.below(5), 1 + rng.below(20), rng.below(15))
+  pool.policy.slow_readings = slow_readings
+  (size, mishap_percent) = (1 + rng.below(5), rng.below(15))
   for _ in 0..300 {
     now += 5 * rng.below(4)
     name = "{rng.below(size)}"
@@ -134,13 +161,27 @@ test "a pool does just what the model says, however its members come and go" (se
 
     // One of them never says which revision it's running.
     reported: Size? = if name == "1" { none } else { running.get(name) else 0 }
-    call = Call { name, now, is_over: rng.below(100) < overload_percent, running: reported }
+    (is_over, is_slow) = (rng.below(100) < overload_percent, rng.below(100) < slow_percent)
+    call = Call { name, now, is_over, running: reported, is_slow }
     before = copy pool.dimmer.plan
     expected = model.check_in(call, pool.has_more(), before != Plan {})
     expect pool.answer(call) == expected and (pool.dimmer.plan == before) == (expected is none)
     expect (pool.dimmer.trial is none) == (model.witnesses is none)
+    expect pool.members.all((it, member) => member.slow_in_a_row == model.members[it].slow_in_a_row)
     if rng.below(100) >= mishap_percent { running[name] = pool.dimmer.revision }
   }
+}
+
+test "a pool does just what the model says, however its members come and go" (seed: u32) {
+  var rng = random.new(seed)
+  overload_percent = 1 + rng.below(20)
+  expect_as_modeled(edit rng, overload_percent)
+}
+
+test "it does with slow readings too" (seed: u32, slow_readings: SlowReadings) {
+  var rng = random.new(seed)
+  (overload_percent, slow_percent) = (rng.below(5), 1 + rng.below(8 * slow_readings))
+  expect_as_modeled(edit rng, overload_percent, slow_percent, slow_readings)
 }
 
 // ## The harm, without the model
@@ -180,4 +221,61 @@ test "once the members are healthy, everything returns, whoever died on the way"
   while now < end { pool.pass_time(edit rng, edit now) }
 
   expect pool.dimmer.plan == Plan {} and pool.dimmer.trial is none
+}
+
+// ## The harm of strays
+
+// Lets 15 seconds pass, and checks in this many members with a light load. Returns the changes.
+fn Pool.round(edit self, edit now: Int, size: Int, is_slow: fn(Int) -> Bool) -> List<ChangeKind> {
+  now += 15
+  var changes = List<ChangeKind>()
+  for i in 0..size {
+    call = Call { name: "{i}", now, is_over: false, running: none, is_slow: is_slow(i) }
+    if @answer(call) is some(kind) { changes.push(kind) }
+  }
+
+  changes
+}
+
+// The member 0 dimmed it at 0.
+fn dimmed_pool(slow_readings: SlowReadings) -> Pool {
+  var pool = Pool { catalog: blog(), policy: Policy { slow_readings } }
+  expect pool.answer(Call { name: "0", now: 0, is_over: true, running: none }) == :dimmed
+  pool
+}
+
+test "a quiet pool loses nothing to lone slow readings, and gets everything back among them" {
+  var pool = dimmed_pool(slow_readings: 2), now = 0, changes = List<ChangeKind>()
+  pool.policy.longest_wait_seconds = 300
+
+  // With a period of 20, one of the 20 members is always slow.
+  period = each(20, 120)
+  for round in 0..440 {
+    changes += pool.round(edit now, 20, i => round % period == i * period / 20)
+  }
+
+  expect changes == [:restored] and pool.dimmer.plan == Plan {} and pool.dimmer.trial is none
+}
+
+test "a server that really is slow is dimmed at that many readings, whenever they begin" {
+  slow_readings = each(1..11)
+  var pool = dimmed_pool(slow_readings), now = 0
+  for _ in 0..each(1..9) { expect pool.round(edit now, 1, _ => false) == [] }
+
+  for _ in 1..slow_readings { expect pool.round(edit now, 1, _ => true) == [] }
+
+  expect pool.round(edit now, 1, _ => true) == [:dimmed]
+}
+
+test "a restoration is reversed if any member turns slow during its trial, and stays so" {
+  slow_readings = each(1..11)
+  var pool = dimmed_pool(slow_readings), now = 0, changes = List<ChangeKind>()
+  while pool.dimmer.trial is none { _ = pool.round(edit now, 2, _ => false) }
+
+  for _ in 0..each(0..7) { expect pool.round(edit now, 2, _ => false) == [] }
+
+  sick = each(0..3)  // The last is a newcomer.
+  for _ in 0..slow_readings { changes += pool.round(edit now, 3, i => i == sick) }
+
+  expect changes == [:reversed] and pool.dimmer.holds.has("photos")
 }
