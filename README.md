@@ -61,9 +61,10 @@ numbers are whole.
 | `requests_per_minute` | Optional. It lets a change's effect be told apart from a change in traffic |
 | `revision` | Optional. That of the modes that it's running, or 0 when it starts. It shows a restart, and keeps a lost reply from looking like a change that did nothing |
 
-- **Over a limit,** the server is given modes that should bring it to 90% of that limit, for little
-  loss of value. If it's still over once that has settled, more goes. Restarts and lost replies can
-  put that off, but only for twice `settle_seconds` from the first overload that had to wait.
+- **Over a limit,** unless that's a [stray](#stray-slow-readings), the server is given modes that
+  should bring it to 90% of that limit, for little loss of value. If it's still over once that has
+  settled, more goes. Restarts and lost replies can put that off, but only for twice `settle_seconds`
+  from the first overload that had to wait.
 - **Each change is measured** by the readings on either side, which correct the maintainer's guesses
   for all of the site's servers.
 - **Once it's calm,** one feature goes up by one mode, on trial. If the overload returns during the
@@ -73,6 +74,26 @@ numbers are whole.
 The service only knows of a restart by `revision` 0, and can't tell a crash from a deploy. So **a
 deploy during a trial costs that feature a wait,** and **a crash goes unnoticed if the server leaves
 out `revision`.**
+
+## Stray slow readings
+
+By default, one slow response time is an overload. To make it take three in a row from the same
+server:
+
+```sh
+as_ann -X PATCH $SITE/policy --json '{"slow_readings":3}'
+```
+
+Each server counts its own slow readings, as `slow_in_a_row`, and a quick one takes that to 0. Until
+the count gets to `slow_readings`, a slow reading is a *stray*. It takes nothing away, doesn't end the
+calm, and measures nothing. A load over its limit is always an overload.
+
+**The price is that relief for a server that really is slow comes `slow_readings` check-ins later,
+less one.** At 3, with a check-in every 15 seconds, that's 30 seconds. Also:
+- **A trial waits to see what comes of strays** that began during it, so that a restoration which
+  makes a server slow is still reversed. No restoration begins at a stray either.
+- **A server that always restarts before its count gets there,** and comes back quick, is never dimmed
+  for being slow.
 
 ## Pools
 
@@ -130,14 +151,15 @@ The rest are under `/sites/ID`. The owner may use them all, and a maintainer tho
 | `GET /ranking`, `PUT /ranking` (owner) | `order` begins with the most valued, and `essential` lists those that are never off |
 | `GET` or `PATCH /policy` | The settings below |
 | `GET` or `POST /keys`, `DELETE /keys/ID` | A new key takes a `label`, and the `password` if the login is over ten minutes old |
-| `GET /servers`*, `DELETE /servers/NAME` | Each server's reading, `pool`, modes, trial and waits, or forgets one |
+| `GET /servers`*, `DELETE /servers/NAME` | Each server's reading, `slow_in_a_row`, `pool`, modes, trial and waits, or forgets one |
 | `GET /pools`* | Each pool's modes, trial and waits, and its `present` members |
 | `GET /costs` | What each mode is thought to save, and how often that was measured |
 | `GET /changes`* | The latest changes, with the `server`, the `pool` and the readings before and after |
 
 | Setting | Default | Meaning |
 |-|-|-|
-| `max_load_percent`, `max_response_ms` | 85, 1000 | A server that's past either is overloaded |
+| `max_load_percent`, `max_response_ms` | 85, 1000 | A server that's past either is overloaded, unless the reading is a stray |
+| `slow_readings` | 1 | How many slow response times in a row make an overload, from 1 to 10 |
 | `settle_seconds` | 30 | How long a change takes to show in the readings |
 | `calm_seconds` | 120 | How long without overload before anything is restored |
 | `trial_seconds` | 120 | How long an overload or a restart is blamed on a restoration |
@@ -149,8 +171,10 @@ The rest are under `/sites/ID`. The owner may use them all, and a maintainer tho
 A feature is *required* if it's essential, or an essential one needs it, directly or through others.
 A server that's alone is a pool of one, and below, a server's modes, trial and waits are its pool's.
 
+A server is *overloaded* if its latest reading is over a limit, and isn't a stray.
+
 A server has *settled* once it has been given the latest modes and has run them for `settle_seconds`,
-as far as it says. A pool is *calm* from a check-in that leaves no present member over a limit, until
+as far as it says. A pool is *calm* from a check-in that leaves no present member overloaded, until
 one that does, or a restart during a trial, even while it's silent. A server is *owed relief* once it
 has settled, or once twice `settle_seconds` have passed since the first overloaded check-in that
 found a member unsettled and changed nothing. Only a change of the modes, or a check-in that leaves
@@ -166,31 +190,39 @@ Proved of each check-in, for any features, readings, times and other members, an
 before it:
 - **What's off.** The reply never has an essential feature off, or a feature on while something that
   it needs is off.
+- **Strays.** A server's `slow_in_a_row` goes up by one at each slow reading of its own, and to 0 at
+  any other, whatever the other members report. A load over its limit is always an overload, and with
+  `slow_readings` at 1, so is every slow reading. A stray starts no count toward relief, and leaves a
+  change that's still to be measured as it was, unless the modes have changed.
 - **Relief.** An overloaded server that's owed relief gives something up, if anything is left,
   whatever revision it reports. By the estimates, that's enough to bring the reading to 90% of its
   limit, or else it's all that may go. For slow responses, a third of the work counts as enough. The
   amount isn't proved for a check-in that ends a trial, or at which an edit switches something off.
   Guesses that are too high make it take several changes.
-- **No needless loss.** A server within its limits loses only what a restart's reversal takes back,
-  and any feature whose need has been left off. Outside a trial, that also holds for an overloaded
-  one that isn't yet owed relief.
+- **No needless loss.** A server that's within its limits, or has a stray, loses only what a
+  restart's reversal takes back, and any feature whose need has been left off. Outside a trial, that
+  also holds for an overloaded one that isn't yet owed relief.
 - **Reversal.** An overloaded reading or a restart during a trial takes every feature at least as
   low as it was before that restoration, except that a required one stops at its cheapest mode.
   The feature's new wait is longer than its last one or is at the limit, and is never over the
   limit. It's remembered until the best mode that failed has passed a trial, or the feature is
   removed. If the clock is set back, that's only tested.
 - **Passing.** A trial that isn't reversed goes on until some member, and each present one that was
-  there when it began, has checked in after running it for `trial_seconds`. It then ends, unless
-  there's an edit to apply.
-- **What teaches nothing.** A reading from a server that hasn't settled changes no estimate, and
-  isn't kept to compare with a later one. The exception is an overload from a server that's running
-  a trial's modes, as far as it says.
+  there when it began, has checked in after running it for `trial_seconds`, with a reading that isn't
+  a stray. It also goes on while a present member's latest readings are strays, if its check-in before
+  them, or its first, came within `trial_seconds` of the restoration. It then ends, unless there's an
+  edit to apply.
+- **What teaches nothing.** A stray, or a reading from a server that hasn't settled, changes no
+  estimate, and isn't kept to compare with a later one. The exception is an overload from a server
+  that's running a trial's modes, as far as it says.
 - **One at a time.** A feature that has become required comes back from off to its cheapest mode.
-  Apart from that, only one feature goes up, by one mode, and only at a settled member's check-in,
-  after `calm_seconds` of calm, its own wait, and the whole of the last trial.
-- **Coming back.** A calm, settled server with no trial running and no edit to apply restores
-  something, if a dimmed feature whose needs are on is due. A reversed one is due when its wait is
-  over, and any other after a calm of `longest_wait_seconds` at the latest. It isn't proved which.
+  Apart from that, only one feature goes up, by one mode, and only at a settled member's check-in
+  that's within the limits, after `calm_seconds` of calm, its own wait, and the whole of the last
+  trial.
+- **Coming back.** A calm, settled server that's within its limits, with no trial running and no edit
+  to apply, restores something, if a dimmed feature whose needs are on is due. A reversed one is due
+  when its wait is over, and any other after a calm of `longest_wait_seconds` at the latest. It isn't
+  proved which.
 - **What's saved.** The reply has the modes and the revision that are saved for the server's pool,
   and they come from its own and its pool's records, and its own site's features and policy. A server
   that has changed pools is forgotten first. The few lines that fetch those rows, and that find the
@@ -218,9 +250,11 @@ Only tested:
   and lost replies, and on single servers that crash and are deployed.
 - That each change is listed once, and a reversal as `reversed`.
 - That a pool follows its rules over many check-ins, against a plain model, with up to five members
-  that come, go, restart and miss replies. Also that a slow restart doesn't keep relief away, that a
-  restoration is fitted to the busiest member, that only the server which caused a change measures
-  it, and that a pool of one gets the replies that a server alone does.
+  that come, go, restart, miss replies and have slow readings. Also that a slow restart doesn't keep
+  relief away, that a restoration is fitted to the busiest member, that only the server which caused a
+  change measures it, and that a pool of one gets the replies that a server alone does.
+- That a check-in leaves other servers' saved counts alone, that a stray isn't listed as a change's
+  `after`, and that features still come back in a pool that always has a stray.
 - That a reading is only credited to the modes that it was taken under. With exact readings, right
   guesses stay right through lost replies, restarts and edits, if the server reports its `revision`.
 - That little value is lost. By the estimates, it's the least possible on generated sites of up to
@@ -229,6 +263,7 @@ Only tested:
   average. The search has a limit, so other sites may lose more.
 - That features can't need each other in a circle, and that no mix of edits and readings causes a
   panic or leaves a server stuck.
-- That pools, modes, trials, waits and the count toward relief outlast a crash of the service.
+- That pools, modes, trials, waits, `slow_in_a_row` and the count toward relief outlast a crash of the
+  service.
 - That nobody sees another's site, and that an outsider's replies are the same on a busy site as on
   a quiet one. How long a reply takes isn't compared.

@@ -9,6 +9,9 @@
 // - An overloaded server gets no relief, even if it keeps restarting. A calm one loses features, or
 //   one that's due never gets any back. The claims on `Dimmer.check_in` and `relief.propose` rule
 //   those out.
+// - A stray slow reading dims a server or teaches a cost, a load over its limit is taken for a
+//   stray, or one server's slow readings count against another. The claims on `Policy.overload`,
+//   `Dimmer.check_in` and `check_ins.apply` rule those out.
 // - A pool's members are told different modes, with no change in between. A pool has one dimmer,
 //   and the claims on `Dimmer.check_in` and `check_ins.apply` tie each reply to it.
 // - A pool breaks a rule that a server alone keeps. That server is a pool of one, so the same code
