@@ -168,65 +168,77 @@ The rest are under `/sites/ID`. The owner may use them all, and a maintainer tho
 
 ## What's proved, and what's only tested
 
-A feature is *required* if it's essential, or an essential one needs it, directly or through others.
-A server that's alone is a pool of one, and below, a server's modes, trial and waits are its pool's.
+A server that's alone counts as a pool of one. The rules below use these words:
+- A feature is *required* if it's essential, or an essential one needs it, directly or through others.
+- A server is *overloaded* if its latest reading is over a limit, and isn't a stray.
+- A server has *settled* once it has been given its pool's latest modes and has run them for
+  `settle_seconds`, as far as it says. If those have never changed, a new server needn't wait.
+- A *restart* is `revision` 0 from a server that has been given a later one.
+- A pool is *calm* from a check-in that leaves no present member overloaded. The calm ends at one that
+  leaves a member overloaded, or at a restart during a trial. Silence doesn't end it.
+- A server is *owed relief* once it has settled, or once relief has been put off for twice
+  `settle_seconds`. That time runs from the first overload that had to wait for a member to settle,
+  and is dropped when the modes change or every present member has settled. A member that has come
+  back from a silence also has a timer of its own, which the others' settling doesn't drop.
 
-A server is *overloaded* if its latest reading is over a limit, and isn't a stray.
-
-A server has *settled* once it has been given the latest modes and has run them for `settle_seconds`,
-as far as it says. A pool is *calm* from a check-in that leaves no present member overloaded, until
-one that does, or a restart during a trial, even while it's silent. A server is *owed relief* once it
-has settled, or once twice `settle_seconds` have passed since the first overloaded check-in that
-found a member unsettled and changed nothing. Only a change of the modes, or a check-in that leaves
-every present member settled, drops that count. A member that has come back from a silence also has a
-count of its own, which the others' settling doesn't drop. A *restart* is `revision` 0 from a server
-that has been given a later one.
-
-If an edit removes or renames the mode that a server is in, the server moves to the cheapest one
-that's left, or to full. The proofs count that as no change, though it may add work to an overloaded
-server, take value from a calm one, or leave a reversal with nothing to go back to.
-
-Proved of each check-in, for any features, readings, times and other members, and whatever was edited
-before it:
+Proved of each check-in that gets a reply, for any features, readings, times and other members, and
+whatever was edited before it:
 - **What's off.** The reply never has an essential feature off, or a feature on while something that
   it needs is off.
 - **Strays.** A server's `slow_in_a_row` goes up by one at each slow reading of its own, and to 0 at
   any other, whatever the other members report. A load over its limit is always an overload, and with
-  `slow_readings` at 1, so is every slow reading. A stray starts no count toward relief, and leaves a
-  change that's still to be measured as it was, unless the modes have changed.
-- **Relief.** An overloaded server that's owed relief gives something up, if anything is left,
-  whatever revision it reports. By the estimates, that's enough to bring the reading to 90% of its
-  limit, or else it's all that may go. For slow responses, a third of the work counts as enough. The
-  amount isn't proved for a check-in that ends a trial, or at which an edit switches something off.
-  Guesses that are too high make it take several changes.
-- **No needless loss.** A server that's within its limits, or has a stray, loses only what a
-  restart's reversal takes back, and any feature whose need has been left off. Outside a trial, that
-  also holds for an overloaded one that isn't yet owed relief.
-- **Reversal.** An overloaded reading or a restart during a trial takes every feature at least as
-  low as it was before that restoration, except that a required one stops at its cheapest mode.
-  The feature's new wait is longer than its last one or is at the limit, and is never over the
-  limit. It's remembered until the best mode that failed has passed a trial, or the feature is
-  removed. If the clock is set back, that's only tested.
-- **Passing.** A trial that isn't reversed goes on until some member, and each present one that was
-  there when it began, has checked in after running it for `trial_seconds`, with a reading that isn't
-  a stray. It also goes on while a present member's latest readings are strays, if its check-in before
-  them, or its first, came within `trial_seconds` of the restoration. It then ends, unless there's an
-  edit to apply.
+  `slow_readings` at 1, so is every slow reading. A stray starts no timer toward relief. If a change
+  is waiting to be measured, it goes on waiting, unless the modes have changed.
+- **Relief.** When an overloaded server that's owed relief checks in, its pool gives something up, if
+  anything is left. By the estimates, that's enough to bring the load to 90% of its limit, or else
+  it's all that may go. If only the response time is over, the aim is 90% of that limit, and a third
+  of the work counts as enough. The amount isn't proved for a check-in that ends a trial, or at which
+  an edit switches something off. Guesses that are too high make it take several changes.
+- **No loss without a reason.** A check-in that's within the limits, or is a stray, takes nothing
+  away. Nor, outside a trial, does an overload that isn't yet owed relief. The exceptions are that a
+  restart reverses a trial, and that a feature goes off if an edit leaves it needing one that's off.
+- **Reversal.** An overload or a restart during a trial takes every feature at least as low as it was
+  before that restoration, except that a required one stops at its cheapest mode. The feature's new
+  wait is longer than its last one or is at the limit, and is never over the limit. The wait is
+  remembered until the best mode that failed has passed a trial, or the feature is removed. That it's
+  remembered when the clock is set back is only tested.
+- **Passing.** A trial that isn't reversed passes as soon as these all hold, unless there's an edit
+  to apply, and no sooner:
+  - Some member has run it for `trial_seconds`, and then checked in with a reading that isn't a stray.
+  - So has each present member that was there when it began.
+  - No present member is still in a run of strays that goes back to the trial. A run does if the
+    check-in before it, or the member's first, came before the restoration was `trial_seconds` old.
 - **What teaches nothing.** A stray, or a reading from a server that hasn't settled, changes no
-  estimate, and isn't kept to compare with a later one. The exception is an overload from a server
-  that's running a trial's modes, as far as it says.
+  estimate. If that check-in changes the modes, the reading isn't kept to learn that change's effect
+  from. The exception is an overload from a server that's running a trial's modes, as far as it says.
 - **One at a time.** A feature that has become required comes back from off to its cheapest mode.
   Apart from that, only one feature goes up, by one mode, and only at a settled member's check-in
   that's within the limits, after `calm_seconds` of calm, its own wait, and the whole of the last
   trial.
-- **Coming back.** A calm, settled server that's within its limits, with no trial running and no edit
-  to apply, restores something, if a dimmed feature whose needs are on is due. A reversed one is due
-  when its wait is over, and any other after a calm of `longest_wait_seconds` at the latest. It isn't
-  proved which.
-- **What's saved.** The reply has the modes and the revision that are saved for the server's pool,
-  and they come from its own and its pool's records, and its own site's features and policy. A server
-  that has changed pools is forgotten first. The few lines that fetch those rows, and that find the
-  pool's other members, are only tested.
+- **Coming back.** After `calm_seconds` of calm, with no trial running and no edit to apply, a settled
+  member's check-in that's within the limits restores something, if anything is due. A dimmed feature
+  whose needs are on is due when its wait is over, if it was reversed, and otherwise after a calm of
+  `longest_wait_seconds`. A feature that's expected to fit should come back sooner, but that's only
+  tested, as is the order.
+- **What's saved.** The reply has the modes and the revision that are saved for the server's pool.
+  They come from its own and its pool's records, and its own site's features and policy.
+
+Where those proofs stop:
+- **They're about a pool's modes, one check-in at a time.** A member that's doing well still loses
+  what another's overload takes away, and one that has been silent gets all the changes that it
+  missed at once. A server that's forgotten, or changes pools, starts over as a new one, so it may get
+  everything back in an overload.
+- **Some edits count as no change.** A newly recorded feature starts in full, even in an overload. If
+  the mode that a server is in is removed or renamed, the server moves to the cheapest one that's
+  left, or to full. That may add work to an overloaded server, take value from a calm one, or leave a
+  reversal with nothing to go back to.
+- **They don't say that a trial ends.** A present member that keeps reporting an old `revision` holds
+  it up, and so keeps the other dimmed features from coming back.
+- **They don't say that a check-in gets a reply.** A new server is refused if its site has heard from
+  1,000 others in the last day.
+- **The code around the decision is only tested.** That's the code which fetches the records, finds
+  the pool's other members, has a server start over when it changes pools, and saves the estimates
+  and the list of changes.
 
 It's also proved that the function which lets a member in to a site admits just its owner and
 maintainers, and gives everyone else the same 404. That each route uses it rightly is tested, and
