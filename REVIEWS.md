@@ -68,3 +68,60 @@ Each of these follows README.md or NOTES.md, was seen, and could hurt.
    back to full for 30 seconds, and a newly recorded feature began in full.
 9. **Should a full site refuse a new server?** The 1,001st name within a day got 409 and no modes,
    though it named a dimmed pool. Servers that take a new name at each start could get there in a spike.
+
+## 2027-01-07, a second look, at 6a7560a
+
+Tried on the built program, in real time, where the first review hadn't looked: edits during
+settling, trials and measurements, alone and in pools; what costs are learned from; a feature that
+keeps failing; data saved in mid-trial by the builds at c3b2bbf, 13a8bde and 34eb535; join codes in
+JSON and forms; logging out, leaving, and rejoining under the same name; a removed maintainer's
+repeats; 700 bad keys before a good one; another site's cursors and key ids; odd policy patches; and
+deleting an account with ten sites of 1,000 servers, whose keys stopped working in 0.3 seconds. On 250
+random sites of 7 to 14 features with needs, at four loads each, the worst loss was about 10% over
+the least. Nothing was lost or leaked, and nothing panicked.
+
+Times, settings and the site are as in the first review, whose bugs weren't tried again.
+
+### Bugs
+1. **Removing a feature that's already off puts off relief, though nothing that runs has changed.**
+   - Input: a and b are in one pool, and b checks in a second after a. a has load 100 at 0, which
+     takes comments, and both have 70 after that. Comments is removed just before 60. From 61, b has
+     load 150.
+   - Right: search off at 61, as it is without the edit, or with the edit if b is alone. NOTES.md says
+     "An edit doesn't put off relief", and b had run the same modes for a minute.
+   - Got: an `adjusted` change at 60 with no switches, and search on until 91. It's the same if
+     comments is marked essential instead, and then b is given everything at load 150. Alone, it
+     gives up search for comments at 61.
+   - A lone server that's still settling is hit too, once for each removal. With recipes (20,
+     essential), search (50) and w1 to w6 (4 each), load 86 at 0 took w4 to w6. Those were removed one
+     at a time, after 0, 15 and 30. At load 150 from 15, search went at 75, and was due at 30.
+   - Such a removal also starts a trial over. Search came back at 135, and comments, which was off,
+     was removed just before 255. An overload at 360 still gave search a wait of 300.
+2. **A reading under 10 teaches a cost, if it's the one taken under the dimmer modes.**
+   - Input: a has load 100 at 0, 70 at 15, and 2 at 30, as when a load balancer takes an overloaded
+     server out for a moment. From 45 it has 30. It sends no `requests_per_minute`.
+   - Right: comments stays at 30, with no measurement. NOTES.md says "Nothing is learned from a
+     reading under 10". Comments then comes back at 135, as it does if the load at 30 is 70.
+   - Got: `GET /costs` has comments at 64, and it was still off at 390, when the run ended. The
+     site's other servers get that estimate too. In another run, one at load 150 lost only comments at
+     45, and stayed at 105 until 75. With the right estimate it lost search as well, at 45.
+
+### For the owner to decide
+Each of these was seen and could hurt, but follows the notes or isn't clearly ruled out by them.
+1. **Should a feature that keeps failing shut out one that fits?** With waits of 60 to 120, so that
+   none outlasts the calm, search crashed its server at each trial. It was tried at 135, 285 and 435.
+   Comments, which fits easily at load 20, hadn't been tried by 555, and each round went the same way.
+   The owner has only accepted this for a feature that isn't expected to fit.
+2. **What should a server do with a feature that its reply doesn't name?** README.md doesn't say. Its
+   "right guesses stay right" through edits only holds if such a feature runs in full. One server
+   lost comments at 0, and stopped running search when that was removed. Its exact loads, 100 and then
+   50, took comments from 30 to 40. Another began a new feature during comments' trial, and comments
+   was reversed for that overload. Neither edit changed `revision`.
+3. **Should a spare server that starts up fail a trial?** b was silent after 15, and comments came
+   back at 135. At 180 b reported revision 0 and load 5. The pool lost comments, with a wait of 300,
+   though b had stopped two minutes before the trial began.
+4. **Should a feature that's removed and recorded again start afresh?** With no check-in in between,
+   it doesn't. Comments went at 0, and was replaced after 15 by one that costs 2. At 30, with load 70,
+   it was still off, and the old one's measurement took its estimate to 16.
+5. **Should a feature that costs nothing go when no plan is enough?** At load 200, one with a cost
+   of 0 was switched off with the rest, for no relief.
