@@ -184,6 +184,26 @@ test "the setting is from 1 to 10, and applies from the next check-in" {
   })
 }
 
+// ## Restarts
+
+test "a quick reading keeps the count at a restart, and at no other time" {
+  with_patience(site => {
+    expect tells(site.at(0, "a", quick, load: 100), 1, no_comments)
+    for (seconds, response_ms) in [(15, quick), (30, quick), (45, 9000), (60, 9000)] {
+      site.at(seconds, "a", response_ms, load: 70)
+    }
+
+    restarts = each(false, true)
+    if restarts { site.revisions["a"] = 0 }
+    expect tells(site.at(75, "a", quick, load: 70), 1, no_comments)
+    expect site.counts() == [if restarts { 2 } else { 0 }]
+    expect tells(site.at(90, "a", 9000, load: 70), 1, no_comments)
+
+    reply = site.at(105, "a", 9000, load: 70)
+    expect if restarts { tells(reply, 2, recipes_only) } else { tells(reply, 1, no_comments) }
+  })
+}
+
 // ## Trials
 
 test "a restoration that makes a server slow is reversed, even if its strays outlast the trial" {
