@@ -267,6 +267,28 @@ test "a server that really is slow is dimmed at that many readings, whenever the
   expect pool.round(edit now, 1, _ => true) == [:dimmed]
 }
 
+test "a server that's only ever quick as it restarts isn't kept from relief" (
+  seed: u32,
+  slow_readings: SlowReadings,
+) {
+  var rng = random.new(seed), pool = dimmed_pool(slow_readings), now = 0, refusals = 0
+  pool.policy.calm_seconds = 31_536_000
+  restart_percent = 10 + rng.below(70)
+  while pool.has_more() {
+    now += 15
+    is_slow = rng.below(100) >= restart_percent
+    running: Size = if is_slow { pool.dimmer.revision } else { 0 }
+    if pool.answer(Call { name: "0", now, is_over: false, running, is_slow }) == :dimmed {
+      refusals = 0
+    } else if is_slow {
+      refusals += 1
+    }
+
+    // After its strays, the count toward relief is up by the fifth overload.
+    expect refusals <= (slow_readings - 1) + 4
+  }
+}
+
 test "a restoration is reversed if any member turns slow during its trial, and stays so" {
   slow_readings = each(1..11)
   var pool = dimmed_pool(slow_readings), now = 0, changes = List<ChangeKind>()

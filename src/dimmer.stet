@@ -136,6 +136,9 @@ pub fn Dimmer.check_in(
   // Only its own response times count, whatever else happens.
   claim member.slow_in_a_row == slow_count_after(old member, policy, report)
 
+  // Crashing doesn't make a slow server look healthy.
+  claim if is_restart(old member, report) { member.slow_in_a_row >= old member.slow_in_a_row }
+
   // What the others' check-ins will know of this one.
   claim member.reading == report.reading and member.seen_at == report.at
   claim member.was_settled == has_settled(old self, old member, policy, report)
@@ -300,11 +303,14 @@ spec fn doubt_after(member: Member, policy: Policy, report: Report) -> Moment? {
   some(min(member.in_doubt_since else member.seen_at, report.at))
 }
 
-// The server is overloaded, or has restarted during a trial. One that has never been given a later
-// revision than 0 shows no restart by reporting it.
+// A server that has never been given a later revision than 0 shows no restart by reporting it.
+spec fn is_restart(member: Member, report: Report) -> Bool {
+  report.running == 0 and member.revision > 0
+}
+
+// The server is overloaded, or has restarted during a trial.
 spec fn is_setback(dimmer: Dimmer, member: Member, policy: Policy, report: Report) -> Bool {
-  is_overload(member, policy, report)
-    or (dimmer.trial is not none and report.running == 0 and member.revision > 0)
+  is_overload(member, policy, report) or (dimmer.trial is not none and is_restart(member, report))
 }
 
 // The server has been given the latest modes, and is running them, as far as it says.
