@@ -10,9 +10,6 @@
   really is slow, its overload would only take that back, and relief would come later still. Another
   member's stray doesn't make it wait, since a large pool nearly always has one. That reading still
   counts as the highest response time that a restoration is fitted to.
-- **Should a quick reading just after a restart take `slow_in_a_row` to 0?** It does, as any quick one
-  does. So a slow server that always restarts before the count gets there, and comes back quick, only
-  ever has strays, and gets no relief unless its load is over the limit.
 
 ## Rules that must always hold
 1. A feature that I marked essential is never switched off.
@@ -33,6 +30,7 @@
     before there was such a setting.
 13. A load over its limit is always an overload, whatever `slow_readings` is.
 14. One server's readings never add to another's `slow_in_a_row`.
+15. A restart that the service can see never lowers a server's `slow_in_a_row`.
 
 ## Other rules
 The owner has settled these:
@@ -68,8 +66,8 @@ The owner has settled these:
 - A pool's change is listed once, under the server whose check-in caused it, and only that server's
   readings measure it.
 - Each server counts its check-ins in a row whose response time is over the limit, whatever the load,
-  and whether or not it has settled. One within that limit takes the count to 0, and a change of
-  modes doesn't.
+  and whether or not it has settled. One within that limit takes the count to 0, except at a
+  restart, which leaves it as it was. So does a change of modes.
 - A reading is a stray if its response time is over the limit, its load isn't, and that count, with
   this reading, is under `slow_readings`. A stray isn't an overload. It takes nothing away, doesn't
   end the calm, starts no count toward relief, teaches no cost, and isn't a change's `after`.
@@ -118,7 +116,7 @@ And these also hold:
   that's an overload, it still fails the trial, or finds the count running.
 - A member's latest reading is judged by today's settings. So if a limit or `slow_readings` is lowered
   until a present member's is an overload, the pool's calm ends. A slow one that wasn't counted when
-  it came is taken as the first in a row.
+  it came is taken as the first in a row, unless it came at a restart that kept a higher count.
 - A stray can begin the calm, and can find a server settled. An edit, or a restart during a trial,
   takes effect at a stray as at any check-in.
 - Silence doesn't take `slow_in_a_row` to 0, but starting over as a new server does.

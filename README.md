@@ -84,16 +84,17 @@ server:
 as_ann -X PATCH $SITE/policy --json '{"slow_readings":3}'
 ```
 
-Each server counts its own slow readings, as `slow_in_a_row`, and a quick one takes that to 0. Until
-the count gets to `slow_readings`, a slow reading is a *stray*. It takes nothing away, doesn't end the
-calm, and measures nothing. A load over its limit is always an overload.
+Each server counts its own slow readings, as `slow_in_a_row`, and a quick one takes that to 0, unless
+it comes at a restart. Until the count gets to `slow_readings`, a slow reading is a *stray*. It takes
+nothing away, doesn't end the calm, and measures nothing. A load over its limit is always an overload.
 
 **The price is that relief for a server that really is slow comes `slow_readings` check-ins later,
 less one.** At 3, with a check-in every 15 seconds, that's 30 seconds. Also:
 - **A trial waits to see what comes of strays** that began during it, so that a restoration which
   makes a server slow is still reversed. No restoration begins at a stray either.
-- **A server that always restarts before its count gets there,** and comes back quick, is never dimmed
-  for being slow.
+- **The count only outlasts a restart that the service can see.** That can't help a server that leaves
+  out `revision`, has only ever been given revision 0, or is quick again after its restart. If such a
+  server always crashes before its count gets there, it's never dimmed for being slow.
 
 ## Pools
 
@@ -185,10 +186,11 @@ Proved of each check-in that gets a reply, for any features, readings, times and
 whatever was edited before it:
 - **What's off.** The reply never has an essential feature off, or a feature on while something that
   it needs is off.
-- **Strays.** A server's `slow_in_a_row` goes up by one at each slow reading of its own, and to 0 at
-  any other, whatever the other members report. A load over its limit is always an overload, and with
-  `slow_readings` at 1, so is every slow reading. A stray starts no timer toward relief. If a change
-  is waiting to be measured, it goes on waiting, unless the modes have changed.
+- **Strays.** A server's `slow_in_a_row` goes up by one at each slow reading of its own, stays as it
+  was at a quick restart, and goes to 0 at any other quick reading, whatever the other members report.
+  A load over its limit is always an overload, and with `slow_readings` at 1, so is every slow reading.
+  A stray starts no timer toward relief. If a change is waiting to be measured, it goes on waiting,
+  unless the modes have changed.
 - **Relief.** When an overloaded server that's owed relief checks in, its pool gives something up, if
   anything is left. By the estimates, that's enough to bring the load to 90% of its limit, or else
   it's all that may go. If only the response time is over, the aim is 90% of that limit, and a third

@@ -54,13 +54,14 @@ fn Model.remove(edit self, name: Str) {
   if edit @witnesses is some(names) { names.swap_remove(name) }
 }
 
-fn Model.see(edit self, call: Call) {
+fn Model.see(edit self, call: Call, has_restarted: Bool) {
   edit seen = @members.get_or_insert(call.name, Seen { at: call.now, sure_at: call.now })
   if seen.given != @revision or (call.running else @revision) != @revision {
     (seen.given_at, seen.has_run_trial) = (call.now, false)
   }
 
-  seen.slow_in_a_row = if call.is_slow { seen.slow_in_a_row + 1 } else { 0 }
+  if call.is_slow { seen.slow_in_a_row += 1 }
+  if not (call.is_slow or has_restarted) { seen.slow_in_a_row = 0 }
   seen.is_stray = call.is_slow and not call.is_over and seen.slow_in_a_row < @slow_readings
   seen.is_over = (call.is_over or call.is_slow) and not seen.is_stray
   if not seen.is_stray {
@@ -79,7 +80,7 @@ fn is_up(count: Int?, now: Int) -> Bool { count is some(began) and now - began >
 fn Model.decide(edit self, call: Call, has_more: Bool, is_dimmed: Bool) -> ChangeKind? {
   Call { name, now, running, .. } = call
   has_restarted = running == 0 and (@members.get(name)?.given else 0) > 0
-  @see(call)
+  @see(call, has_restarted)
   (seen, present) = (copy @members[name], @present(now))
   is_over = seen.is_over
   if is_over and not seen.is_settled { @count = @count else now }

@@ -287,7 +287,8 @@ pub fn Dimmer.check_in(
 }
 
 spec fn slow_count_after(member: Member, policy: Policy, report: Report) -> Int {
-  if report.reading.response_ms > policy.max_response_ms { member.slow_in_a_row + 1 } else { 0 }
+  if report.reading.response_ms > policy.max_response_ms { return member.slow_in_a_row + 1 }
+  if is_restart(member, report) { member.slow_in_a_row } else { 0 }
 }
 
 spec fn is_overload(member: Member, policy: Policy, report: Report) -> Bool {

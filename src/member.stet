@@ -111,7 +111,14 @@ fn Member.highest_among(self, others: [Member], policy: Policy) -> Reading {
 fn Member.record(edit self, policy: Policy, revision: Size, report: Report) {
   now = report.at
   @reading = report.reading
-  @slow_in_a_row = if policy.is_slow(report.reading) { @slow_in_a_row + 1 } else { 0 }
+
+  // Even a server that's too slow to stay up is quick just after it starts.
+  if policy.is_slow(@reading) {
+    @slow_in_a_row += 1
+  } else if not @has_restarted(report) {
+    @slow_in_a_row = 0
+  }
+
   is_stray = policy.is_stray(@reading, @slow_in_a_row)
   @in_doubt_since = if is_stray { min(@in_doubt_since else @seen_at, now) } else { none }
 
