@@ -83,6 +83,49 @@ test "newcomers don't keep relief away" {
   })
 }
 
+// Runs a scene in which a has settled, and the newcomer b1's overload was put off at 46.
+fn with_relief_put_off(scene: fn(edit Site)) {
+  scenarios.run(main.main, () => {
+    var site = Site(sign_up("ann"))
+    site.at(0, "a", 100)
+    for seconds in 15..=45 by 15 { site.at(seconds, "a", 70) }
+
+    expect tells(site.at(46, "b1", 150), 1, no_comments)
+    site.at(60, "a", 70)
+    scene(edit site)
+  })
+}
+
+test "a member that crashes and returns under a new name is relieved" {
+  with_relief_put_off(site => {
+    for seconds in 75..=120 by 15 { site.at(seconds, "a", 70) }
+
+    if each(false, true) {
+      site.wait_until(125)
+      power_loss()
+      start([])
+    }
+
+    expect tells(site.at(135, "a", 70), 1, no_comments)
+    expect tells(site.at(136, "b2", 150), 2, recipes_only)
+  })
+}
+
+test "a silent member keeps no count running if it had recovered, or has been forgotten" {
+  with_relief_put_off(site => {
+    site.wait_until(61)
+    if each(true, false) {
+      site.at(61, "b1", 70)
+    } else {
+      expect site.ann.delete("{site.path}/servers/b1").status() == 204
+    }
+
+    for seconds in 75..=135 by 15 { site.at(seconds, "a", 70) }
+
+    expect tells(site.at(136, "b2", 150), 1, no_comments)
+  })
+}
+
 // ## Coming back
 
 // Has a report load 40 every 15 seconds, and b report this load 5 seconds later.
