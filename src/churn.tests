@@ -210,6 +210,23 @@ test "a member that restarts overloaded, however slowly, isn't kept from relief"
   }
 }
 
+test "relief that was put off isn't lost, whatever silences and new names follow" (seed: u32) {
+  var rng = random.new(seed), pool = new_pool(edit rng), now = 0, refused_since: Int? = none
+  pool.policy.calm_seconds = 31_536_000
+  names = [1, 3, 1000][rng.below(3)]
+  while pool.has_more() {
+    pool.pass_time(edit rng, edit now)
+    now += 10
+    call = Call { name: "sick-{rng.below(names)}", now, is_over: true, running: 0 }
+    if pool.answer(call) is none {
+      expect not is_up(refused_since, now)
+      refused_since = refused_since else now
+    } else {
+      refused_since = none
+    }
+  }
+}
+
 test "once the members are healthy, everything returns, whoever died on the way" (seed: u32) {
   var rng = random.new(seed), pool = new_pool(edit rng), now = 0
   for _ in 0..20 {
