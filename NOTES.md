@@ -31,6 +31,7 @@
 13. A load over its limit is always an overload, whatever `slow_readings` is.
 14. One server's readings never add to another's `slow_in_a_row`.
 15. A restart that the service can see never lowers a server's `slow_in_a_row`.
+16. Relief that was put off for a member isn't lost because it falls silent.
 
 ## Other rules
 The owner has settled these:
@@ -54,6 +55,9 @@ The owner has settled these:
 - The count toward relief is the pool's. Any member's put-off overload starts it. It's dropped when
   the modes change, or when every present member's latest check-in found it settled. At twice
   `settle_seconds`, any member's overload dims the pool, even a newcomer's.
+- A silent member keeps that count running too, until it's forgotten, if its latest check-in was an
+  overload that was put off, and the modes haven't changed since. So a much later newcomer's first
+  overload may dim the pool at once.
 - A member that keeps falling silent has a count of its own. Once it has come back from a silence,
   its next put-off overload starts that, and only its settling or a change of modes drops it.
 - `revision` 0 isn't a restart if that's what the member was last given.
@@ -117,6 +121,8 @@ And these also hold:
 - A member's latest reading is judged by today's settings. So if a limit or `slow_readings` is lowered
   until a present member's is an overload, the pool's calm ends. A slow one that wasn't counted when
   it came is taken as the first in a row, unless it came at a restart that kept a higher count.
+- Whether a check-in was an overload that was put off is decided when it comes, and no later setting
+  alters that. One that changed the modes wasn't put off.
 - A stray can begin the calm, and can find a server settled. An edit, or a restart during a trial,
   takes effect at a stray as at any check-in.
 - Silence doesn't take `slow_in_a_row` to 0, but starting over as a new server does.

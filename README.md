@@ -124,6 +124,9 @@ The limits:
 - **One sick member dims them all,** even if the others have room to spare.
 - **Members differ until each has checked in** after a change.
 - **A member that dies and stays silent fails no trial.**
+- **A member that dies waiting for relief leaves the pool owed it,** until the modes change or that
+  member is forgotten. That helps one which comes back under a new name, but it also lets a much later
+  newcomer's first overload dim the pool at once.
 - **Changing pools in a spike may switch everything on.** A server that changes its pool, or starts
   or stops naming one, starts over as a new server there, and a pool is forgotten with its last
   server.
@@ -179,8 +182,10 @@ A server that's alone counts as a pool of one. The rules below use these words:
   leaves a member overloaded, or at a restart during a trial. Silence doesn't end it.
 - A server is *owed relief* once it has settled, or once relief has been put off for twice
   `settle_seconds`. That time runs from the first overload that had to wait for a member to settle,
-  and is dropped when the modes change or every present member has settled. A member that has come
-  back from a silence also has a timer of its own, which the others' settling doesn't drop.
+  and is dropped when the modes change or every present member has settled. But their settling doesn't
+  drop it while a silent member's latest check-in was an overload that had to wait, under the same
+  modes. A member that has come back from a silence also has a timer of its own, which the others'
+  settling never drops.
 
 Proved of each check-in that gets a reply, for any features, readings, times and other members, and
 whatever was edited before it:

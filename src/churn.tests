@@ -29,6 +29,7 @@ data Seen {
   given: Int = 0,
   given_at: Int = -1000,
   is_settled: Bool = false,
+  is_put_off: Bool = false,
   has_run_trial: Bool = false,
   is_back: Bool = false,
   own_count: Int? = none,
@@ -69,6 +70,7 @@ fn Model.see(edit self, call: Call, has_restarted: Bool) {
   }
 
   seen.is_settled = call.now - seen.given_at >= 20
+  seen.is_put_off = seen.is_over and not seen.is_settled
   seen.is_back = not seen.is_settled and (seen.is_back or call.now - seen.at >= 30)
   if seen.is_settled { seen.own_count = none }
   if seen.is_back and seen.is_over { seen.own_count = seen.own_count else call.now }
@@ -83,8 +85,11 @@ fn Model.decide(edit self, call: Call, has_more: Bool, is_dimmed: Bool) -> Chang
   @see(call, has_restarted)
   (seen, present) = (copy @members[name], @present(now))
   is_over = seen.is_over
-  if is_over and not seen.is_settled { @count = @count else now }
-  if present.all(it => @members[it].is_settled) { @count = none }
+  if present.all(it => @members[it].is_settled) and not @members.any((_, it) => it.is_put_off) {
+    @count = none
+  }
+
+  if seen.is_put_off { @count = @count else now }
   @calm = if present.any(it => @members[it].is_over) { none } else { @calm else now }
 
   if @witnesses is some(names) {
@@ -113,7 +118,9 @@ fn Model.check_in(edit self, call: Call, has_more: Bool, is_dimmed: Bool) -> Cha
   kind = try @decide(call, has_more, is_dimmed)
   @revision += 1
   @count = none
-  for _, edit seen in @members { (seen.has_run_trial, seen.own_count) = (false, none) }
+  for _, edit seen in @members {
+    (seen.has_run_trial, seen.is_put_off, seen.own_count) = (false, false, none)
+  }
 
   edit cause = @members[call.name]
   (cause.given, cause.given_at) = (@revision, call.now)

@@ -104,7 +104,7 @@ pub fn Dimmer.check_in(
     or loses_only_stranded(catalog, @plan, old @plan)
 
   // Relief is put off from the first overload that has to wait. No restart, lost reply or newcomer
-  // ends that count or makes it begin later.
+  // ends that count or makes it begin later, and nor does the silence of a member that's waiting.
   claim @put_off_since
     == if @plan == old @plan {
       count_after(old self, old member, others, policy, report)
@@ -142,6 +142,10 @@ pub fn Dimmer.check_in(
   // What the others' check-ins will know of this one.
   claim member.reading == report.reading and member.seen_at == report.at
   claim member.was_settled == has_settled(old self, old member, policy, report)
+  claim member.was_put_off
+    == (is_overload(old member, policy, report)
+      and not member.was_settled
+      and result.change is none)
   claim member.joined_under == old member.joined_under
   claim member.in_doubt_since == doubt_after(old member, policy, report)
 
@@ -337,8 +341,10 @@ spec fn count_after(
   report: Report,
 ) -> Moment? {
   is_settled = has_settled(dimmer, member, policy, report)
-  if is_settled
-      and every it in others { it.was_settled or not is_heard_from(it, policy, report.at) } {
+  if is_settled and every it in others {
+    it.was_settled
+      or not (is_heard_from(it, policy, report.at) or awaits_relief(dimmer, it, policy))
+  } {
     none
   } else if dimmer.put_off_since is some(since) {
     some(min(since, report.at))
@@ -349,7 +355,15 @@ spec fn count_after(
   }
 }
 
-// The same for the member's own count, which it only starts once it has come back from a silence.
+// The member's latest check-in was an overload that was put off, and the modes haven't changed
+// since. If its row doesn't say, its reading has to.
+spec fn awaits_relief(dimmer: Dimmer, member: Member, policy: Policy) -> Bool {
+  member.revision == dimmer.revision
+    and (member.was_put_off else is_overloaded(policy, member.reading, member.slow_in_a_row))
+}
+
+// Like `count_after`, for the member's own count. It only starts that once it has come back from a
+// silence.
 spec fn own_count_after(dimmer: Dimmer, member: Member, policy: Policy, report: Report) -> Moment? {
   if has_settled(dimmer, member, policy, report) {
     none
@@ -523,6 +537,7 @@ fn Dimmer.record(
   claim member.slow_in_a_row == slow_count_after(old member, policy, report)
   claim member.in_doubt_since == doubt_after(old member, policy, report)
   claim member.was_settled == result.is_settled and member.joined_under == old member.joined_under
+  claim member.was_put_off == (is_overload(old member, policy, report) and not result.is_settled)
   claim member.changed_at
     == if is_up_to_date(old self, old member, report) {
       min(old member.changed_at, report.at)
@@ -555,10 +570,9 @@ fn Dimmer.record(
     and others.all(it => it.overload(policy) is none or not it.is_present(policy, now))
   @calm_since = if is_calm { min(@calm_since else now, now) } else { none }
 
-  is_put_off = overload is not none and not member.was_settled
-  if member.was_settled and others.all(it => it.was_settled or not it.is_present(policy, now)) {
+  if member.was_settled and not others.any(it => it.keeps_count(policy, @revision, now)) {
     @put_off_since = none
-  } else if @put_off_since is not none or is_put_off {
+  } else if @put_off_since is not none or member.was_put_off == true {
     @put_off_since = min(@put_off_since else now, now)
   }
 

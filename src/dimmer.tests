@@ -499,3 +499,10 @@ test "a trial that was saved before there were pools goes on from where it was" 
     expect bench.after(1s, 50, running: 2) is none and bench.dimmer.trial is none
   }
 }
+
+test "a silent member whose row doesn't say if it was put off is judged by its reading" {
+  now = Moment.from_seconds(1_800_000_000)
+  reading = Reading { load_percent: each(70, 150), response_ms: 100 }
+  saved = Member { reading, seen_at: now, revision: 1, changed_at: now }
+  expect saved.keeps_count(Policy {}, 1, now + 1h) == (reading.load_percent == 150)
+}

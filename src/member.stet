@@ -22,14 +22,17 @@ pub type Member {
   was_settled: Bool = false,
   unmeasured: Unmeasured? = none,
 
-  // The pool's count toward relief doesn't wait for a silent member, so one that's slow to restart
-  // could lose it every time. Once it has come back from a silence, it keeps a count of its own.
+  // A member that looks healthy just before each crash could lose the pool's count toward relief
+  // every time. So once it has come back from a silence, it keeps a count of its own.
   has_lapsed: Bool = false,
   put_off_since: Moment? = none,
 
   // If its latest readings were strays, the time of the check-in before them, or of its first. It
   // isn't yet known whether it has been overloaded since then.
   in_doubt_since: Moment? = none,
+
+  // Whether its latest check-in was an overload that had to wait. Older rows don't say.
+  was_put_off: Bool? = none,
 }
 
 pub Member is store.Row
@@ -69,6 +72,14 @@ fn Member.is_running(self, revision: Size, report: Report) -> Bool {
 }
 
 fn Member.has_restarted(self, report: Report) -> Bool { report.running == 0 and @revision > 0 }
+
+// Whether it keeps the count toward relief running, in a pool that's at this revision. One that was
+// refused relief does even if it's silent, since it may have crashed for lack of it.
+fn Member.keeps_count(self, policy: Policy, revision: Size, now: Moment) -> Bool {
+  if @was_settled { return false }
+  @is_present(policy, now)
+    or (@revision == revision and (@was_put_off else (@overload(policy) is not none)))
+}
 
 fn Member.was_there_for(self, trial: Trial) -> Bool { @joined_under < trial.revision }
 
@@ -126,6 +137,7 @@ fn Member.record(edit self, policy: Policy, revision: Size, report: Report) {
   // clock was set back, start again, and don't wait for it to catch up.
   @changed_at = if @is_running(revision, report) { min(@changed_at, now) } else { now }
   @was_settled = has_passed(policy.settle_seconds, @changed_at, now)
+  @was_put_off = not @was_settled and @overload(policy) is not none
   @has_lapsed = not @was_settled and (@has_lapsed or not @is_present(policy, now))
   if @revision != revision { @unmeasured = none }
   if @revision != revision or @was_settled { @put_off_since = none }
@@ -142,6 +154,7 @@ fn Member.begin(edit self, revision: Size, take change: Unmeasured) {
   @revision = revision
   @changed_at = change.at
   @put_off_since = none
+  @was_put_off = false
   @unmeasured = change
 }
 

@@ -34,6 +34,13 @@ fn dimmed() -> Bench {
   bench
 }
 
+// The same, but b has since been within its limits, so it only keeps the count while it's present.
+fn eased() -> Bench {
+  var bench = dimmed()
+  expect bench.at(5, "b", 70) is none
+  bench
+}
+
 // ## Relief
 
 test "any member's overload dims a pool that has never changed, even a newcomer's" {
@@ -50,7 +57,7 @@ test "a member that was silent through a change settles from when it's told" {
 }
 
 test "a newcomer hasn't settled just because it reports the pool's revision" {
-  var bench = dimmed()
+  var bench = eased()
   expect bench.at(600, "a", 70) is none and bench.at(601, "c", 300, running: 1) is none
 }
 
@@ -71,9 +78,36 @@ test "a change isn't measured once another member has caused the next" {
 }
 
 test "the count runs while an unsettled member is present, and is dropped once it isn't" {
-  var kept = dimmed(), dropped = dimmed()
+  var kept = eased(), dropped = eased()
   expect kept.at(64, "a", 70) is none and kept.at(66, "c", 300) == :dimmed
   expect dropped.at(65, "a", 70) is none and dropped.at(66, "c", 300) is none
+}
+
+test "a silent member whose overload was put off keeps the count, however long it's gone" {
+  var bench = dimmed()
+  bench.pool.policy.max_load_percent = each(85, 95)
+  expect bench.at(9000, "a", 70) is none and bench.at(9001, "c", 300) == :dimmed
+}
+
+test "it keeps no count that began after the modes had changed" {
+  var bench = dimmed()
+  expect bench.at(30, "a", 90) == :dimmed
+  expect bench.at(35, "c", 90) is none and bench.at(40, "c", 70) is none
+  expect bench.at(100, "a", 70) is none and bench.at(101, "d", 300) is none
+}
+
+test "an unsettled overload that got its relief keeps no count" {
+  var bench = dimmed()
+  expect bench.at(65, "b", 90, running: 0) == :dimmed and bench.at(70, "a", 90) is none
+  expect bench.at(130, "a", 70) is none and bench.at(131, "c", 300) is none
+}
+
+test "a stray keeps no count, even if today's settings would make it an overload" {
+  var bench = dimmed()
+  bench.pool.policy.slow_readings = 2
+  expect bench.at(10, "b", 70, response_ms: 1200) is none
+  bench.pool.policy.slow_readings = each(1, 2)
+  expect bench.at(70, "a", 70) is none and bench.at(71, "c", 300) is none
 }
 
 test "the count is dropped once every member has settled" {
@@ -93,21 +127,22 @@ test "a settled member with nothing left to give starts no count" {
 }
 
 test "how long a member stays present is the site's setting" {
-  var bench = dimmed()
+  var bench = eased()
   bench.pool.policy = Policy { silent_seconds: 600 }
   expect bench.at(604, "a", 70) is none and bench.at(606, "c", 300) == :dimmed
 }
 
 test "a member that takes so long to restart that its count is dropped is still relieved" {
-  var bench = dimmed()
+  var bench = eased()
   expect bench.at(70, "a", 70) is none and bench.at(80, "b", 300, running: 0) is none
+  expect bench.at(85, "b", 70) is none
   expect bench.at(145, "a", 70) is none and bench.at(150, "c", 300) is none
   expect bench.at(155, "b", 300, running: 0) == :dimmed
   expect bench.at(160, "b", 300, running: 0) is none
 }
 
 test "a member's own count is dropped when it settles, or the modes change" {
-  var bench = dimmed()
+  var bench = eased()
   expect bench.at(70, "a", 70) is none and bench.at(80, "b", 300, running: 0) is none
   if each(true, false) {
     expect bench.at(110, "b", 70) is none
