@@ -1,6 +1,6 @@
 // Helpers for the tests that run the real server on a simulated network, disk and clock.
 import json
-import server/scenarios { Reply, TestClient, anonymous, as_user }
+import server/scenarios { Reply, TestClient, anonymous, as_user, wait }
 
 pub fn sign_up(name: Str) -> TestClient { signed_in("/join", name) }
 pub fn log_in(name: Str) -> TestClient { signed_in("/login", name) }
@@ -66,3 +66,47 @@ pub fn report(key: TestClient, server: Str, load_percent: Int, pool: Str? = none
   if pool is some(name) { body = body.put("pool", name) }
   key.post("/check-ins", body.put("response_ms", 100).finish())
 }
+
+// Ann's site. `seconds` is the time of its last check-in, and `revisions` has what each server was
+// last given.
+pub data Site {
+  ann: TestClient,
+  path: Text,
+  key: TestClient,
+  sends_revisions: Bool = true,
+  seconds: Int = 0,
+  revisions: Map<Text, Int> = Map(),
+}
+
+pub fn Site.new(ann: TestClient) -> Site {
+  path = add_three_features(ann)
+  Site { key: add_key(ann, path), ann, path }
+}
+
+pub fn Site.send(self, server: Str, load: Int, pool: Str?) -> Reply {
+  var body = json.object().put("server", server).put("load_percent", load).put("response_ms", 100)
+  if pool is some(name) { body = body.put("pool", name) }
+  if @sends_revisions { body = body.put("revision", @revisions.get(server) else 0) }
+  @key.post("/check-ins", body.finish())
+}
+
+// A call takes a moment too, so no two are closer than their times say.
+pub fn Site.wait_until(edit self, seconds: Int) {
+  wait(Duration.from_seconds(seconds - @seconds))
+  @seconds = seconds
+}
+
+pub fn Site.at(
+  edit self,
+  seconds: Int,
+  server: Str,
+  load: Int,
+  pool: Str? = "web",
+) -> ignorable Reply {
+  @wait_until(seconds)
+  reply = @send(server, load, pool)
+  @revisions[server] = reply.int_at("revision")
+  reply
+}
+
+pub fn Site.get(self, list: Str) -> Reply { @ann.get("{@path}/{list}") }

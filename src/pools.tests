@@ -1,50 +1,11 @@
 // What the real service tells the members of a pool.
-import json
 import random
 import tasks
-import server/scenarios { Reply, TestClient, day, move_clock, power_loss, start, wait }
-import ./clients { add_key, add_three_features, all_on, no_comments, recipes_only, sign_up, tells }
+import server/scenarios { day, move_clock, power_loss, start, wait }
+import ./clients { Site, all_on, no_comments, recipes_only, sign_up, tells }
 import ./main
 
 with scenarios
-
-// Ann's site. `seconds` is the time of its last check-in, and `revisions` has what each server was
-// last given.
-data Site {
-  ann: TestClient,
-  path: Text,
-  key: TestClient,
-  sends_revisions: Bool = true,
-  seconds: Int = 0,
-  revisions: Map<Text, Int> = Map(),
-}
-
-fn Site.new(ann: TestClient) -> Site {
-  path = add_three_features(ann)
-  Site { key: add_key(ann, path), ann, path }
-}
-
-fn Site.send(self, server: Str, load: Int, pool: Str?) -> Reply {
-  var body = json.object().put("server", server).put("load_percent", load).put("response_ms", 100)
-  if pool is some(name) { body = body.put("pool", name) }
-  if @sends_revisions { body = body.put("revision", @revisions.get(server) else 0) }
-  @key.post("/check-ins", body.finish())
-}
-
-// A call takes a moment too, so no two are closer than their times say.
-fn Site.wait_until(edit self, seconds: Int) {
-  wait(Duration.from_seconds(seconds - @seconds))
-  @seconds = seconds
-}
-
-fn Site.at(edit self, seconds: Int, server: Str, load: Int, pool: Str? = "web") -> ignorable Reply {
-  @wait_until(seconds)
-  reply = @send(server, load, pool)
-  @revisions[server] = reply.int_at("revision")
-  reply
-}
-
-fn Site.get(self, list: Str) -> Reply { @ann.get("{@path}/{list}") }
 
 // Runs a scene in which a has dimmed the pool at 0, and b was told at 5.
 fn with_dimmed(sends_revisions: Bool, scene: fn(edit Site)) {
