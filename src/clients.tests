@@ -109,4 +109,15 @@ pub fn Site.at(
   reply
 }
 
+// Has the lone server a check in every 15 seconds, and get this revision. Returns the last reply.
+pub fn Site.serve_alone(edit self, from: Int, through: Int, load: Int, revision: Int) -> ignorable Reply {
+  for seconds in from..through by 15 {
+    expect @at(seconds, "a", load, pool: none).int_at("revision") == revision
+  }
+
+  last = @at(through, "a", load, pool: none)
+  expect last.int_at("revision") == revision
+  last
+}
+
 pub fn Site.get(self, list: Str) -> Reply { @ann.get("{@path}/{list}") }

@@ -1,0 +1,32 @@
+// What the real service learns of costs, and expects to fit.
+import json
+import server/scenarios
+import ./clients { Site, sign_up }
+import ./main
+
+with scenarios
+
+test "guesses that add up to well over the whole don't keep off a feature that fits" {
+  scenarios.run(main.main, () => {
+    var site = Site(sign_up("ann"))
+    for (name, cost) in [("recipes", 40), ("search", 50), ("photos", 50), ("comments", 50)] {
+      guess = json.object().put("cost_percent", cost).finish()
+      expect site.ann.put("{site.path}/features/{name}", guess).status() == 200
+    }
+
+    ranking = `{"order":["recipes","search","photos","comments"],"essential":["recipes"]}`
+    expect site.ann.put("{site.path}/ranking", ranking).status() == 200
+    site.serve_alone(0, 15, load: 200, revision: 1)
+    site.serve_alone(30, 30, load: 75, revision: 1)
+    for name in ["photos", "comments"] {
+      expect site.get("costs").json_at("costs.{name}.0.load.saves_percent") == "40.63"
+    }
+
+    if each(true, false) {
+      site.serve_alone(45, 135, load: 30, revision: 1)
+      expect site.serve_alone(150, 150, load: 30, revision: 2).text_at("modes.photos") == "full"
+    } else {
+      site.serve_alone(45, 600, load: 60, revision: 1)
+    }
+  })
+}
