@@ -1,4 +1,5 @@
-import ./catalog { Ranking }
+import random
+import ./catalog { Feature, Ranking }
 import ./policy { Amount }
 import ./samples { blog, new_server, plan_of }
 
@@ -143,6 +144,30 @@ test "what isn't expected to fit is only tried after the longest wait" {
   bench.after(10m, 70)
   expect bench.after(59m, 70) is none
   expect bench.after(1m, 70) == :restored
+}
+
+test "whatever the guesses add up to, the calm brings a feature back just if one fits" (seed: u32) {
+  var rng = random.new(seed), bench = Bench { catalog: Catalog.empty() }
+  dearest = 10 + rng.below(91)
+  for i in 0..6 {
+    bench.catalog.put("f{i}", Feature { cost_percent: 1 + rng.below(dearest) })
+  }
+
+  expect bench.after(0s, 86 + rng.below(300)) == :dimmed
+  load = rng.below(86)
+  expect bench.after(10m, load) is none and bench.costs == Costs {}
+
+  var on = List<Int>(), off = List<Int>()
+  for name, it in bench.catalog.features {
+    if bench.dimmer.plan.is_off(name) {
+      off.push(it.cost_percent)
+    } else {
+      on.push(it.cost_percent)
+    }
+  }
+
+  work = max(max(100 - off.sum(), 5), min(on.sum(), 100))
+  expect (bench.after(2m, load) == :restored) == off.any(cost => load * (work + cost) <= 77 * work)
 }
 
 test "a lesser feature that fits goes before a better one that doesn't" {
