@@ -10,6 +10,14 @@
   really is slow, its overload would only take that back, and relief would come later still. Another
   member's stray doesn't make it wait, since a large pool nearly always has one. That reading still
   counts as the highest response time that a restoration is fitted to.
+- **Should the rule on guesses over 100% apply to measurements too?** It doesn't, since the owner has
+  only named relief and what's expected to fit. A measured drop is taken as a share of 100% less what
+  was already saved, or of 5% if that's more. So on such a site, estimates that are measured while
+  other features are dimmed fall faster than they would by that rule.
+- **Should that rule apply when it's measurements that take the total over 100%?** It does, as it does
+  for relief, to load and to response times. So once one feature is known to cause most of the
+  response time, the guesses for the others make it look as if it might fit, and it gets trials that
+  fail. On a simulated site like that, this meant about two fifths more overloaded check-ins.
 
 ## Rules that must always hold
 1. A feature that I marked essential is never switched off.
@@ -91,7 +99,7 @@ And these also hold:
   rank back, unless the ranking was replaced in between.
 - Each mode has to cost less than the one before it, and be worth no more.
 - Guesses may add up to more than 100%. A server is then taken to have as much work left as its
-  running features are thought to cost, up to the whole.
+  running features are thought to cost, up to the whole, both for relief and for what's expected to fit.
 - If no plan gives enough relief, everything goes as low as it may.
 - If only the response time is over its limit, one change asks for at most a third of the work.
 - Restorations that are expected to stay within 90% of the limits go first, by value for cost. A

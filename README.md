@@ -267,6 +267,7 @@ Only tested:
   returns after a spike. Whole spikes are played on up to three simulated servers that share what
   they learn, with loads off by up to 10%, response times off by up to 20%, slow features, queueing
   and lost replies, and on single servers that crash and are deployed.
+- That a feature which is expected to fit comes back after the calm, whatever the guesses add up to.
 - That each change is listed once, and a reversal as `reversed`.
 - That a pool follows its rules over many check-ins, against a plain model, with up to five members
   that come, go, restart, miss replies and have slow readings. Also that a slow restart doesn't keep

@@ -110,7 +110,13 @@ pub fn Site.at(
 }
 
 // Has the lone server a check in every 15 seconds, and get this revision. Returns the last reply.
-pub fn Site.serve_alone(edit self, from: Int, through: Int, load: Int, revision: Int) -> ignorable Reply {
+pub fn Site.serve_alone(
+  edit self,
+  from: Int,
+  through: Int,
+  load: Int,
+  revision: Int,
+) -> ignorable Reply {
   for seconds in from..through by 15 {
     expect @at(seconds, "a", load, pool: none).int_at("revision") == revision
   }

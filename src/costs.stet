@@ -114,16 +114,16 @@ pub fn Costs.total_saving(self, catalog: Catalog, plan: Plan, gauge: Gauge) -> I
   total
 }
 
-// The share of the whole that a server still does under this plan.
-pub fn Costs.work(self, catalog: Catalog, plan: Plan, gauge: Gauge) -> Int {
+// What's left of the whole after this plan's savings.
+fn Costs.work(self, catalog: Catalog, plan: Plan, gauge: Gauge) -> Int {
   claim result == @work_left(catalog, plan, gauge)
 
   max(whole - @total_saving(catalog, plan, gauge), least_work)
 }
 
-// The work that relief has to come out of. If the estimates add up to more than the whole, `work`
-// runs out while features are still on, and a share of it would be too little to help.
-pub fn Costs.work_to_relieve(self, catalog: Catalog, plan: Plan, gauge: Gauge) -> Int {
+// The work that relief comes out of, and that a restoration adds to. If the estimates add up to
+// more than the whole, `work` runs out while features are still on, and would mislead both.
+pub fn Costs.running_work(self, catalog: Catalog, plan: Plan, gauge: Gauge) -> Int {
   claim result == @work_running(catalog, plan, gauge)
 
   var all = 0

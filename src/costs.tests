@@ -29,9 +29,8 @@ test "relief comes out of all that's still on, even if the guesses add up to too
   for name in ["a", "b", "c", "d"] { site.put(name, Feature { cost_percent: 40 }) }
 
   plans = [without([]), without(["a"]), without(["a", "b", "c"]), without(["a", "b", "c", "d"])]
-  expect plans.map(plan => Costs {}.work_to_relieve(site, plan, :load))
-    == [10_000, 10_000, 4000, 500]
-  expect Costs {}.work_to_relieve(blog(), without(["photos"]), :load) == 7000
+  expect plans.map(plan => Costs {}.running_work(site, plan, :load)) == [10_000, 10_000, 4000, 500]
+  expect Costs {}.running_work(blog(), without(["photos"]), :load) == 7000
 }
 
 test "a measurement moves an estimate halfway, on its own gauge, until it's forgotten" {

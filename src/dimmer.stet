@@ -726,7 +726,7 @@ fn Dimmer.dim(
   claim is_relieved(catalog, policy, costs, gauge, overloaded.reading, overloaded.plan, @plan)
   claim identical(self, Dimmer { ..old self, plan: @plan })
 
-  work = costs.work_to_relieve(catalog, overloaded.plan, gauge)
+  work = costs.running_work(catalog, overloaded.plan, gauge)
   added =
     costs.total_saving(catalog, overloaded.plan, gauge) - costs.total_saving(catalog, @plan, gauge)
   goal = relief.needed(policy, overloaded.reading, gauge, work) + max(added, 0)

@@ -186,6 +186,15 @@ test "a feature that's known to slow responses waits for room there too" {
   expect bench.after(10s, 40, 400) == :restored
 }
 
+test "high guesses don't keep off a feature whose response times fit either" {
+  var bench = Bench { catalog: Catalog.empty() }
+  for name in ["a", "b", "c"] { bench.catalog.put(name, Feature { cost_percent: 100 }) }
+
+  // That's measured as 90, so it's thought to save 95, and the other two still have the whole.
+  expect bench.after(0s, 30, 2000) == :dimmed and bench.after(30s, 30, 200) is none
+  expect bench.after(2m, 30, 462) is none and bench.after(1s, 30, 461) == :restored
+}
+
 // ## Reversing
 
 // A bench whose server has just been told to try full photos again.

@@ -21,7 +21,7 @@ pub fn candidates(
   }
 
   weights = catalog.weights()
-  work = Map.of(Gauge.all, gauge => (gauge, costs.work(catalog, plan, gauge)))
+  work = Map.of(Gauge.all, gauge => (gauge, costs.running_work(catalog, plan, gauge)))
   var found = catalog.by_rank().filter_map(name => {
     feature = catalog.features[name]
     level = level_of(feature, plan.mode(name))

@@ -347,15 +347,20 @@ test "a feature that slows responses without adding load is found, and spares th
 
   var site = Site(world, [100, 90], u32(each(0..10)))
   expect site.real_reading(0, 70).load_percent == 70 and is_over(site.real_reading(1, 70))
+  var load_estimates = List<Int>()
   for _ in 0..4 {
     site.serve(70, 5m)
     site.serve(20, 90m)
     expect site.has_everything_on()
+    load_estimates.push(site.estimate("comments", :load))
   }
+
+  // They were guessed at 15. Noise in the latest measurement can put any one estimate over that.
+  expect load_estimates.sum() < 15 * load_estimates.size
 
   // The amount is rough, since a change in traffic during a measurement shows in response times.
   slowest = blog().features.keys().max_by(name => site.estimate(name, :response))
-  expect slowest == "comments" and site.estimate("comments", :load) < 15
+  expect slowest == "comments"
 
   site.serve(70, 20m)
   for server in site.servers {
