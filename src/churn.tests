@@ -131,9 +131,20 @@ fn new_pool(edit rng: random.Rng) -> Pool {
   Pool { catalog: random_catalog(edit rng, 6), policy: limits }
 }
 
+fn Pool.modes(self) -> Map<Text, Text> { @dimmer.plan.mode_names(@catalog) }
+
 fn Pool.has_more(self) -> Bool {
   everything_off = Plan { dimmed: Map.of(@catalog.features.keys(), name => (copy name, Mode.off)) }
-  @dimmer.plan != everything_off.made_safe(@catalog)
+  @modes() != everything_off.made_safe(@catalog).mode_names(@catalog)
+}
+
+// Removes one of the features that are off, if there's one that no other needs.
+fn Pool.remove_one_off(edit self, edit rng: random.Rng) {
+  free = @catalog.features.keys().filter(name => {
+    @dimmer.plan.is_off(name) and @catalog.features.all((_, it) => not it.needs.has(name))
+  })
+
+  if rng.choice(free) is some(name) { @catalog.remove(name) }
 }
 
 fn Pool.answer(edit self, call: Call) -> ignorable ChangeKind? {
@@ -151,6 +162,7 @@ fn expect_as_modeled(
   overload_percent: Int,
   slow_percent: Int = 0,
   slow_readings: SlowReadings = 1,
+  removes: Bool = false,
 ) {
   var pool = new_pool(edit rng), model = Model { slow_readings }
   var running = Map<Text, Size>(), now = 0
@@ -167,13 +179,16 @@ fn expect_as_modeled(
       }
     }
 
+    if removes and rng.below(20) == 0 { pool.remove_one_off(edit rng) }
+
     // One of them never says which revision it's running.
     reported: Size? = if name == "1" { none } else { running.get(name) else 0 }
     (is_over, is_slow) = (rng.below(100) < overload_percent, rng.below(100) < slow_percent)
     call = Call { name, now, is_over, running: reported, is_slow }
-    before = copy pool.dimmer.plan
-    expected = model.check_in(call, pool.has_more(), before != Plan {})
-    expect pool.answer(call) == expected and (pool.dimmer.plan == before) == (expected is none)
+    before = pool.modes()
+    expected = model.check_in(call, pool.has_more(), before.any((_, mode) => mode != "full"))
+    expect pool.answer(call) == expected and (pool.modes() == before) == (expected is none)
+    expect pool.dimmer.revision == model.revision
     expect (pool.dimmer.trial is none) == (model.witnesses is none)
     expect pool.members.all((it, member) => member.slow_in_a_row == model.members[it].slow_in_a_row)
     if rng.below(100) >= mishap_percent { running[name] = pool.dimmer.revision }
@@ -190,6 +205,12 @@ test "it does with slow readings too" (seed: u32, slow_readings: SlowReadings) {
   var rng = random.new(seed)
   (overload_percent, slow_percent) = (rng.below(5), 1 + rng.below(8 * slow_readings))
   expect_as_modeled(edit rng, overload_percent, slow_percent, slow_readings)
+}
+
+test "and with removals of features that are off, which the model knows nothing of" (seed: u32) {
+  var rng = random.new(seed)
+  overload_percent = 1 + rng.below(20)
+  expect_as_modeled(edit rng, overload_percent, slow_percent: 5, slow_readings: 2, removes: true)
 }
 
 // ## The harm, without the model
