@@ -18,6 +18,11 @@
   for relief, to load and to response times. So once one feature is known to cause most of the
   response time, the guesses for the others make it look as if it might fit, and it gets trials that
   fail. On a simulated site like that, this meant about two fifths more overloaded check-ins.
+- **Should recording a removed feature again make a revision?** It doesn't, like any new feature. But a
+  server that left it off now switches it on with no time to settle, so a change that's made or
+  measured just then can teach a wrong cost.
+- **Should removing a feature that's in a cheaper mode make a revision?** It does, and has to settle,
+  since the owner has only named features that are off. A server leaves that one as it was too.
 
 ## Rules that must always hold
 1. A feature that I marked essential is never switched off.
@@ -40,6 +45,8 @@
 14. One server's readings never add to another's `slow_in_a_row`.
 15. A restart that the service can see never lowers a server's `slow_in_a_row`.
 16. Relief that was put off for a member isn't lost because it falls silent.
+17. Removing a feature that's off never makes relief, or the end of another feature's trial, come
+    later.
 
 ## Other rules
 The owner has settled these:
@@ -53,6 +60,8 @@ The owner has settled these:
 - A mode that's removed while a server is in it gives way to the cheapest one that's left, or to
   full, even in an overload or a trial. The work that this adds is only relieved once the server has
   settled.
+- Where a feature is off, removing it makes no revision, lists no change, and disturbs no settling,
+  count toward relief or other feature's trial. Replies just stop naming it.
 - Silence alone isn't an overload. A silent server is calm if its last reading was.
 - The blogger owns the site, and she alone ranks features and marks them essential. She may also do
   whatever her maintainers may.
@@ -117,6 +126,7 @@ And these also hold:
   Response times teach nothing while the load is over its limit.
 - Nor is anything learned from a server that wasn't running the modes that it had been given, from a
   change that also brought something back for an edit, or once one of its modes has been removed.
+  That includes removing a feature that was off on either side of the change.
 - Changing a feature's guessed costs or its modes' names forgets what was learned about it.
 - A server that reports any revision but the latest is sent its modes again, and its settling time
   starts over.

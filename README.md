@@ -49,8 +49,9 @@ The last reply is:
 
 ## Checking in
 
-A server should check in every 10 to 15 seconds, and keep its last modes if a call fails. All the
-numbers are whole.
+A server should check in every 10 to 15 seconds, and keep its last modes if a call fails. **If a reply
+doesn't name a feature, it should leave that one as it was.** So removing a feature that's off changes
+nothing that runs, and makes no new revision. All the numbers are whole.
 
 | Field | Meaning |
 |-|-|
@@ -270,13 +271,16 @@ Only tested:
 - That a feature which is expected to fit comes back after the calm, whatever the guesses add up to.
 - That each change is listed once, and a reversal as `reversed`.
 - That a pool follows its rules over many check-ins, against a plain model, with up to five members
-  that come, go, restart, miss replies and have slow readings. Also that a slow restart doesn't keep
-  relief away, that a restoration is fitted to the busiest member, that only the server which caused a
-  change measures it, and that a pool of one gets the replies that a server alone does.
+  that come, go, restart, miss replies and have slow readings, while features that are off are
+  removed. Also that neither a slow restart nor a new name keeps relief away, that a restoration is
+  fitted to the busiest member, that only the server which caused a change measures it, and that a
+  pool of one gets the replies that a server alone does.
 - That a check-in leaves other servers' saved counts alone, that a stray isn't listed as a change's
   `after`, and that features still come back in a pool that always has a stray.
 - That a reading is only credited to the modes that it was taken under. With exact readings, right
   guesses stay right through lost replies, restarts and edits, if the server reports its `revision`.
+  That takes a newly recorded feature to be running already. One that a server only switches on when
+  it's named, as after it was removed while off, can spoil a measurement that's made at that time.
 - That little value is lost. By the estimates, it's the least possible on generated sites of up to
   six features. On generated sites of 20 to 100, it's within a tenth of the least if there are no
   dependencies. With chains, trees and small groups of them, it's within a quarter, and within 1% on

@@ -47,6 +47,9 @@ pub type Dimmer {
   pub readonly holds: Map<Text, Hold> = Map(),
   calm_since: Moment? = none,
   put_off_since: Moment? = none,
+
+  // A feature that this revision left off or restored has been removed, so it can teach no cost.
+  has_lost_feature: Bool = false,
 }
 
 pub Dimmer is store.Row
@@ -71,8 +74,11 @@ pub fn Dimmer.check_in(
 ) -> Outcome {
   claim is_safe(catalog, @plan)
 
+  // Removing a feature that's off is no change, and no edit to see to, in any of these claims.
+  spec given = (old @plan).without_removed(catalog)
+
   // The modes only change with an outcome that says so, to be listed.
-  claim (result.change is none) == (@plan == old @plan)
+  claim (result.change is none) == (@plan == given)
 
   // After a setback, a server is never given more to do, but for what an edit has made required.
   claim if is_setback(old self, old member, policy, report) {
@@ -94,7 +100,7 @@ pub fn Dimmer.check_in(
   claim if is_owed_relief(old self, old member, policy, report)
       and old @trial is none
       and member.overload(policy) is some(gauge)
-      and is_as_dim(catalog, old @plan, (old @plan).made_safe(catalog)) {
+      and is_as_dim(catalog, given, given.made_safe(catalog)) {
     is_relieved(catalog, policy, costs, gauge, report.reading, old @plan, @plan)
   }
 
@@ -106,14 +112,10 @@ pub fn Dimmer.check_in(
   // Relief is put off from the first overload that has to wait. No restart, lost reply or newcomer
   // ends that count or makes it begin later, and nor does the silence of a member that's waiting.
   claim @put_off_since
-    == if @plan == old @plan {
-      count_after(old self, old member, others, policy, report)
-    } else {
-      none
-    }
+    == if @plan == given { count_after(old self, old member, others, policy, report) } else { none }
 
   claim member.put_off_since
-    == if @plan == old @plan { own_count_after(old self, old member, policy, report) } else { none }
+    == if @plan == given { own_count_after(old self, old member, policy, report) } else { none }
   claim member.has_lapsed
     == (not has_settled(old self, old member, policy, report)
       and is_back_from_silence(old member, policy, report.at))
@@ -124,10 +126,10 @@ pub fn Dimmer.check_in(
   }
 
   // Only a new plan, or a server that lacks the latest one, starts the settling time again.
-  claim @revision == old @revision + if @plan == old @plan { 0 } else { 1 }
+  claim @revision == old @revision + if @plan == given { 0 } else { 1 }
   claim member.revision == @revision
   claim member.changed_at
-    == if @plan == old @plan and is_up_to_date(old self, old member, report) {
+    == if @plan == given and is_up_to_date(old self, old member, report) {
       min(old member.changed_at, report.at)
     } else {
       report.at
@@ -213,7 +215,7 @@ pub fn Dimmer.check_in(
         and not has_overloaded(others, policy, report.at)
         and has_settled(old self, old member, policy, report)
         and not is_watching(old self, old member, others, policy, report)
-        and (old @plan).made_safe(catalog) == old @plan
+        and given.made_safe(catalog) == given
         and can_come_back(catalog, old @plan, name)
         and has_waited(old self, catalog, policy, name, report.at) {
       not is_as_dim(catalog, @plan, old @plan)
@@ -238,7 +240,7 @@ pub fn Dimmer.check_in(
   // Nor does it go on once it has been run, unless there's an edit to see to.
   claim if old @trial is not none
       and not is_watching(old self, old member, others, policy, report)
-      and (old @plan).made_safe(catalog) == old @plan {
+      and given.made_safe(catalog) == given {
     @trial is none or @trial?.revision == old @revision + 1
   }
 
@@ -258,17 +260,24 @@ pub fn Dimmer.check_in(
     or (old @trial is not none
       and is_overload(old member, policy, report)
       and is_up_to_date(old self, old member, report))
-    or (identical(costs, old costs) and (@plan == old @plan or member.unmeasured?.before is none))
+    or (identical(costs, old costs) and (@plan == given or member.unmeasured?.before is none))
+
+  // Nor does a change teach anything once a feature that it left off or restored has been removed.
+  spec has_lost = old @has_lost_feature
+    or given != old @plan
+    or (old @trial is some(tried) and not catalog.features.has(tried.feature))
+  claim if has_lost { identical(costs, old costs) }
+  claim @has_lost_feature == (has_lost and @plan == given)
 
   // A change that a stray would have measured waits for the next reading.
   claim if is_stray(old member, policy, report) {
     not result.was_measurement
-      and if @plan == old @plan and old member.revision == old @revision {
+      and if @plan == given and old member.revision == old @revision {
         identical(member.unmeasured, old member.unmeasured)
       }
   }
 
-  @holds.retain((name, _) => catalog.features.has(name))
+  @forget_removed(catalog)
   @set_back_waits(report.at)
   is_running = member.is_running(@revision, report)
   standing = @record(policy, edit member, report, others)
@@ -276,7 +285,7 @@ pub fn Dimmer.check_in(
   // An overload shows that a restoration has taken effect, however soon it comes.
   overloads_trial = @trial is not none and standing.overload is not none
   shows_effect = (standing.is_settled and not standing.is_stray) or (overloads_trial and is_running)
-  was_measurement = shows_effect and member.measure(catalog, policy, edit costs, @plan)
+  was_measurement = shows_effect and member.measure(catalog, policy, edit costs, self)
 
   sample = Sample { plan: @plan, reading: report.reading }
   decided = @decide(catalog, policy, costs, report, standing)
@@ -285,6 +294,7 @@ pub fn Dimmer.check_in(
 
   @revision += 1
   @put_off_since = none
+  @has_lost_feature = false
   before = if shows_effect { some(sample) } else { none }
   member.begin(@revision, Unmeasured { kind, at: report.at, before })
   Outcome { was_measurement, change: kind }
@@ -487,6 +497,14 @@ spec fn has_waited(
     } else {
       is_calm_for(dimmer, policy.longest_wait_seconds, now)
     }
+}
+
+fn Dimmer.forget_removed(edit self, catalog: Catalog) {
+  @holds.retain((name, _) => catalog.features.has(name))
+  previous = replace(edit @plan, @plan.without_removed(catalog))
+  if @plan != previous or (@trial is some(trial) and not catalog.features.has(trial.feature)) {
+    @has_lost_feature = true
+  }
 }
 
 // If the clock was set back, start again, and don't wait for it to catch up.

@@ -486,7 +486,14 @@ test "a settled server gives up enough to pay for a feature that's newly essenti
 test "removing a feature that's off doesn't put off the next dimming" {
   var bench = without_search()
   bench.catalog.remove("search")
-  expect bench.after(30s, 500) == :adjusted and bench.dimmer.plan.is_off("photos")
+  expect bench.after(30s, 500) == :dimmed and bench.dimmer.plan.is_off("photos")
+}
+
+test "removing a feature is only a change where it's in a cheaper mode" {
+  var bench = without_search()
+  name = each("ratings", "photos", "search")
+  bench.catalog.remove(name)
+  expect bench.after(10s, 70) == if name == "photos" { some(ChangeKind.adjusted) } else { none }
 }
 
 test "what a removed feature saved isn't credited to those that went with it" {
@@ -494,6 +501,14 @@ test "what a removed feature saved isn't credited to those that went with it" {
   bench.catalog.remove("search")
   bench.after(30s, 66)
   expect bench.photo_saving() == 2000
+}
+
+test "a restoration that's lost on the way, and then removed, teaches its successor nothing" {
+  var bench = on_trial()
+  bench.catalog.remove("photos")
+  expect bench.after(15s, 30, running: 1) is none
+  bench.catalog.put("photos", samples.feature(samples.photos))
+  expect bench.after(30s, 30, running: 2) is none and bench.costs == Costs {}
 }
 
 test "if an edit has switched something off, that settles before more goes" {

@@ -28,10 +28,22 @@ fn percent_saved(real: Feature, mode: Str) -> Int {
 // Loads are a hundred times the usual, so that rounding them loses nothing.
 const limits = Policy { max_load_percent: 8500 }
 
-// A feature that the server isn't told about runs in full.
-fn reading_under(real: Catalog, modes: Map<Text, Text>, traffic: Int) -> Reading {
+// A removed feature is left as it was, and the guesses are then shares of the work that remains. So
+// a server that had it dimmed is in effect a larger one. If it's recorded again later, it's as a
+// new feature that's already running.
+fn leave_removed(site: Catalog, edit modes: Map<Text, Text>, edit size: Int) {
+  size += modes.count((name, mode) => mode != "full" and not site.features.has(name))
+  modes.retain((name, _) => site.features.has(name))
+}
+
+// A larger server takes more requests to reach the same load.
+fn reading_under(real: Catalog, modes: Map<Text, Text>, size: Int, traffic: Int) -> Reading {
   saved = modes.map((name, mode) => percent_saved(real.features[name], mode)).sum()
-  Reading { load_percent: traffic * (100 - saved), response_ms: 100, requests_per_minute: traffic }
+  Reading {
+    load_percent: traffic * (100 - saved),
+    response_ms: 100,
+    requests_per_minute: traffic * size,
+  }
 }
 
 // Marks a feature essential, removes it, or records it with just some of its modes.
@@ -66,9 +78,10 @@ test "right guesses stay right, through lost replies, restarts and edits" (seed:
   real = real_site()
   var rng = random.new(seed), site = copy real, costs = Costs {}, dimmer = Dimmer.new()
   var modes = Map<Text, Text>(), running: Size = 0, now = Moment.from_seconds(1_800_000_000)
-  var member = new_server(), has_learned = false
+  var member = new_server(), size = 1, has_learned = false
   for _ in 0..150 {
     if rng.below(8) == 0 { make_edit(edit rng, real, edit site, edit costs) }
+    leave_removed(site, edit modes, edit size)
     if rng.below(30) == 0 {
       modes.clear()
       running = 0
@@ -76,7 +89,7 @@ test "right guesses stay right, through lost replies, restarts and edits" (seed:
 
     now = now + pauses[rng.below(pauses.size)]
     traffic = if rng.below(5) == 0 { 90 + rng.below(200) } else { 10 + rng.below(40) }
-    report = Report { reading: reading_under(real, modes, traffic), running, at: now }
+    report = Report { reading: reading_under(real, modes, size, traffic), running, at: now }
     _ = dimmer.check_in(site, limits, edit costs, edit member, report)
     has_learned = has_learned or not costs.learned.is_empty()
     if rng.below(5) > 0 {
@@ -97,10 +110,14 @@ test "right guesses stay right in a pool whose members differ in size" (seed: u3
   real = real_site()
   var rng = random.new(seed), pool = Pool { catalog: real_site(), policy: limits }
   var members = List.filled(3, Running {}), now = Moment.from_seconds(1_800_000_000)
-  var has_learned = false
+  var sizes = [1, 2, 3], has_learned = false
   for _ in 0..300 {
     if rng.below(30) == 0 {
       make_edit(edit rng, real, edit pool.catalog, edit pool.costs)
+    }
+
+    for i in 0..3 {
+      leave_removed(pool.catalog, edit members[i].modes, edit sizes[i])
     }
 
     at = rng.below(3)
@@ -111,10 +128,7 @@ test "right guesses stay right in a pool whose members differ in size" (seed: u3
 
     now = now + pauses[rng.below(pauses.size)] / 3
     traffic = if rng.below(15) == 0 { 90 + rng.below(200) } else { 10 + rng.below(40) }
-
-    // The larger ones take more requests to reach the same load.
-    var reading = reading_under(real, members[at].modes, traffic)
-    reading.requests_per_minute = traffic * (at + 1)
+    reading = reading_under(real, members[at].modes, sizes[at], traffic)
     pool.check_in("{at}", Report { reading, running: members[at].revision, at: now })
     has_learned = has_learned or not pool.costs.learned.is_empty()
     if rng.below(5) > 0 {

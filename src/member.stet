@@ -158,20 +158,21 @@ fn Member.begin(edit self, revision: Size, take change: Unmeasured) {
   @unmeasured = change
 }
 
-// Learns from the latest change, which led to `plan`. Returns false if this server has none to
-// measure, or it's too late.
+// Learns from the latest change, which led to the dimmer's plan. Returns false if this server has
+// none to measure, or it's too late.
 fn Member.measure(
   edit self,
   catalog: Catalog,
   policy: Policy,
   edit costs: Costs,
-  plan: Plan,
+  dimmer: Dimmer,
 ) -> Bool {
   change = @unmeasured.take() else return false
   if has_passed(policy.settle_seconds, change.at + latest_measurement, @seen_at) { return false }
 
+  if dimmer.has_lost_feature { return true }
   before = change.before else return true
-  after = Sample { plan, reading: @reading }
+  after = Sample { plan: dimmer.plan, reading: @reading }
   (bright, dim) = match change.kind {
     :dimmed | :reversed => (before, after)
     :restored => (after, before)

@@ -73,6 +73,18 @@ pub fn Plan.is_recorded_in(self, catalog: Catalog) -> Bool {
   })
 }
 
+// Leaves out the features that were off and have been removed, which changes nothing that runs.
+pub fn Plan.without_removed(self, catalog: Catalog) -> Plan {
+  claim every name: Text {
+    result.dimmed.get(name)
+      == if @is_off(name) and not catalog.features.has(name) { none } else { @dimmed.get(name) }
+  }
+
+  var left = copy self
+  left.dimmed.retain((name, mode) => catalog.features.has(name) or mode is not :off)
+  left
+}
+
 // Nothing essential is off, and nothing is on while something that it needs is off.
 pub spec fn is_safe(catalog: Catalog, plan: Plan) -> Bool {
   (every name in catalog.ranking.essential { not plan.is_off(name) })
