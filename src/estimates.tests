@@ -1,7 +1,7 @@
 // What the real service learns of costs, and expects to fit.
 import json
 import server/scenarios
-import ./clients { Site, sign_up }
+import ./clients { Site, all_on, sign_up, tells }
 import ./main
 
 with scenarios
@@ -27,6 +27,26 @@ test "guesses that add up to well over the whole don't keep off a feature that f
       expect site.serve_alone(150, 150, load: 30, revision: 2).text_at("modes.photos") == "full"
     } else {
       site.serve_alone(45, 600, load: 60, revision: 1)
+    }
+  })
+}
+
+test "a load under 10 teaches nothing, though it's listed as the change's `after`" {
+  scenarios.run(main.main, () => {
+    var site = Site(sign_up("ann"))
+    lull = each(2, 10)
+    for (seconds, load) in [(0, 100), (15, 70), (30, lull)] {
+      site.at(seconds, "a", load, pool: none)
+    }
+
+    expect site.get("changes").int_at("changes.0.after.load_percent") == lull
+    learned = site.get("costs").json_at("costs.comments.0.load")
+    if lull == 10 {
+      expect learned == `{"saves_percent":60.00,"measurements":1}`
+    } else {
+      expect learned == `{"saves_percent":30.00,"measurements":0}`
+      site.serve_alone(45, 120, load: 30, revision: 1)
+      expect tells(site.at(135, "a", 30, pool: none), 2, all_on)
     }
   })
 }
