@@ -141,6 +141,13 @@ pub data Sample { plan: Plan, reading: Reading }
 // Moves the estimates of the steps between two plans halfway to what was measured, since traffic
 // never holds quite still. Several steps share the measurement in proportion to their estimates.
 pub fn Costs.learn(edit self, catalog: Catalog, bright: Sample, dim: Sample, gauge: Gauge) {
+  // It only teaches this gauge's costs, and not from a reading under 10 on either side.
+  claim every step: Step {
+    if step.gauge != gauge or bright.reading.on(gauge) < 10 or dim.reading.on(gauge) < 10 {
+      @learned.get(step) == (old @learned).get(step)
+    }
+  }
+
   // An edit may have removed what made the difference, or brought something back in between.
   if not bright.plan.is_recorded_in(catalog) or not dim.plan.is_recorded_in(catalog) { return }
   if bright.plan.gives_up_more(catalog, dim.plan) { return }

@@ -4,7 +4,7 @@ part member, old_dimmer
 
 import server/store
 import ./catalog { Catalog }
-import ./costs { Costs, Sample, dimmer_saves_more }
+import ./costs { Costs, Sample, Step, dimmer_saves_more }
 import ./plan {
   Mode, Plan, can_come_back, has_more_to_give, is_as_dim, is_as_dim_as_allowed, is_required,
   is_safe, level_of, loses_only_stranded, loses_only_to, stays_stranded,
@@ -268,6 +268,18 @@ pub fn Dimmer.check_in(
     or (old @trial is some(tried) and not catalog.features.has(tried.feature))
   claim if has_lost { identical(costs, old costs) }
   claim @has_lost_feature == (has_lost and @plan == given)
+
+  // A reading under 10, on either side of a change, teaches nothing about that kind of cost.
+  claim if result.change is not none and member.unmeasured?.before is some(kept) {
+    kept.reading == report.reading
+  }
+
+  claim every step: Step {
+    costs.learned.get(step) == (old costs).learned.get(step)
+      or ((old member).unmeasured?.before is some(earlier)
+        and earlier.reading.on(step.gauge) >= 10
+        and report.reading.on(step.gauge) >= 10)
+  }
 
   // A change that a stray would have measured waits for the next reading.
   claim if is_stray(old member, policy, report) {
