@@ -47,10 +47,13 @@
 16. Relief that was put off for a member isn't lost because it falls silent.
 17. Removing a feature that's off never makes relief, or the end of another feature's trial, come
     later.
+18. No estimate is ever learned from a reading under 10.
 
 ## Other rules
 The owner has settled these:
 - An overload early in a trial still teaches a cost, if the server was running the trial's modes.
+- A load or a response time under 10, on either side of a change, teaches nothing about that kind of
+  cost. It's still listed as the change's `after`.
 - An essential feature may run in a cheaper mode.
 - Worth rises evenly by rank. The last feature is worth 1, the one above it 2, and so on, so one
   dear feature may go in place of several lesser ones.
@@ -121,9 +124,9 @@ And these also hold:
   is listed.
 - A feature has one wait, which holds up all of its modes. It's reset once the best mode that has
   failed passes a trial.
-- A measurement moves an estimate halfway. Nothing is learned from a reading under 10, from one that
-  comes over five minutes after the change settled, or if the dimmer modes read over 10% worse.
-  Response times teach nothing while the load is over its limit.
+- A measurement moves an estimate halfway. Nothing is learned from a reading that comes over five
+  minutes after the change settled, or if the dimmer modes read over 10% worse. Response times teach
+  nothing while the load is over its limit.
 - Nor is anything learned from a server that wasn't running the modes that it had been given, from a
   change that also brought something back for an edit, or once one of its modes has been removed.
   That includes removing a feature that was off on either side of the change.

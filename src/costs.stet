@@ -176,7 +176,7 @@ pub fn Costs.learn(edit self, catalog: Catalog, bright: Sample, dim: Sample, gau
 
 // By what share the dim reading is lower than the bright one, or none if the two can't tell.
 fn relief_between(bright: Reading, dim: Reading, gauge: Gauge) -> Int? {
-  if bright.on(gauge) < least_useful_reading { return none }
+  if min(bright.on(gauge), dim.on(gauge)) < least_useful_reading { return none }
 
   // Comparing the load for each request keeps a rise in traffic from hiding the effect.
   var before: Int = bright.on(gauge), after: Int = dim.on(gauge)

@@ -80,6 +80,15 @@ test "slow responses are relieved too, and teach what slows them" {
   expect bench.photo_saving(:response) == 5000 and bench.photo_saving(:load) == 1000
 }
 
+test "a load or a response time under 10 leaves just the other to be learned from" {
+  var bench = Bench {}
+  bench.after(0s, 40, 1100)
+  (load, response) = (each(9, 10), each(9, 10))
+  bench.after(30s, load, response)
+  expect (bench.photo_saving(:load) == 2000) == (load == 9)
+  expect (bench.photo_saving(:response) == 2000) == (response == 9)
+}
+
 test "a server that missed its reply is told again, and isn't judged on modes that it never ran" {
   var bench = dimmed()
   expect bench.after(30s, 90, running: 0) is none and bench.costs == Costs {}
