@@ -274,12 +274,7 @@ pub fn Dimmer.check_in(
     kept.reading == report.reading
   }
 
-  claim every step: Step {
-    costs.learned.get(step) == (old costs).learned.get(step)
-      or ((old member).unmeasured?.before is some(earlier)
-        and earlier.reading.on(step.gauge) >= 10
-        and report.reading.on(step.gauge) >= 10)
-  }
+  claim learned_only_from_useful(old costs, costs, (old member).unmeasured?.before, report.reading)
 
   // A change that a stray would have measured waits for the next reading.
   claim if is_stray(old member, policy, report) {
@@ -298,6 +293,13 @@ pub fn Dimmer.check_in(
   overloads_trial = @trial is not none and standing.overload is not none
   shows_effect = (standing.is_settled and not standing.is_stray) or (overloads_trial and is_running)
   was_measurement = shows_effect and member.measure(catalog, policy, edit costs, self)
+
+  prove every gauge: Gauge {
+    costs.saved_by(catalog, @plan, gauge) == costs.saved_by(catalog, old @plan, gauge)
+  } by {
+    dimmer_saves_more(costs, catalog, @plan, old @plan, gauge)
+    dimmer_saves_more(costs, catalog, old @plan, @plan, gauge)
+  }
 
   sample = Sample { plan: @plan, reading: report.reading }
   decided = @decide(catalog, policy, costs, report, standing)
@@ -418,6 +420,19 @@ spec fn is_count_up(began: Moment?, policy: Policy, now: Moment) -> Bool {
   began is some(since) and (now - since).ms() >= 2 * policy.settle_seconds * 1000
 }
 
+// An estimate has only changed if both readings were at least 10 on its gauge.
+spec fn learned_only_from_useful(
+  known: Costs,
+  costs: Costs,
+  before: Sample?,
+  after: Reading,
+) -> Bool {
+  every step: Step {
+    costs.learned.get(step) == known.learned.get(step)
+      or (before is some(it) and it.reading.on(step.gauge) >= 10 and after.on(step.gauge) >= 10)
+  }
+}
+
 spec fn is_relieved(
   catalog: Catalog,
   policy: Policy,
@@ -512,11 +527,16 @@ spec fn has_waited(
 }
 
 fn Dimmer.forget_removed(edit self, catalog: Catalog) {
+  claim identical(@plan, (old @plan).without_removed(catalog))
+  claim every name: Text {
+    @holds.get(name) == if catalog.features.has(name) { (old @holds).get(name) } else { none }
+  }
+
   @holds.retain((name, _) => catalog.features.has(name))
   previous = replace(edit @plan, @plan.without_removed(catalog))
-  if @plan != previous or (@trial is some(trial) and not catalog.features.has(trial.feature)) {
-    @has_lost_feature = true
-  }
+  @has_lost_feature = @has_lost_feature
+    or @plan != previous
+    or (@trial is some(trial) and not catalog.features.has(trial.feature))
 }
 
 // If the clock was set back, start again, and don't wait for it to catch up.
@@ -568,6 +588,10 @@ fn Dimmer.record(
   claim member.in_doubt_since == doubt_after(old member, policy, report)
   claim member.was_settled == result.is_settled and member.joined_under == old member.joined_under
   claim member.was_put_off == (is_overload(old member, policy, report) and not result.is_settled)
+  claim identical(
+    member.unmeasured,
+    if old member.revision == @revision { old member.unmeasured } else { none },
+  )
   claim member.changed_at
     == if is_up_to_date(old self, old member, report) {
       min(old member.changed_at, report.at)

@@ -167,6 +167,10 @@ fn Member.measure(
   edit costs: Costs,
   dimmer: Dimmer,
 ) -> Bool {
+  claim identical(self, Member { ..old self, unmeasured: none })
+  claim if dimmer.has_lost_feature { identical(costs, old costs) }
+  claim learned_only_from_useful(old costs, costs, (old @unmeasured)?.before, @reading)
+
   change = @unmeasured.take() else return false
   if has_passed(policy.settle_seconds, change.at + latest_measurement, @seen_at) { return false }
 

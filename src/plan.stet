@@ -80,6 +80,9 @@ pub fn Plan.without_removed(self, catalog: Catalog) -> Plan {
       == if @is_off(name) and not catalog.features.has(name) { none } else { @dimmed.get(name) }
   }
 
+  claim every name, _ in catalog.features { result.mode(name) == @mode(name) }
+  claim if is_safe(catalog, self) { is_safe(catalog, result) }
+
   var left = copy self
   left.dimmed.retain((name, mode) => catalog.features.has(name) or mode is not :off)
   left
