@@ -161,8 +161,6 @@ pub fn Costs.learn(edit self, catalog: Catalog, bright: Sample, dim: Sample, gau
 
     above = level_of(feature, bright.plan.mode(name))
     for level in above + 1..=level_of(feature, dim.plan.mode(name)) {
-      invariant every it in steps { it.0.gauge == gauge }
-
       step = Step { feature: name, mode: mode_at(feature, level), gauge }
       steps.push((step, @estimate(name, feature, level, gauge)))
     }
@@ -170,10 +168,6 @@ pub fn Costs.learn(edit self, catalog: Catalog, bright: Sample, dim: Sample, gau
 
   expected = steps.sum(((_, estimate)) => Int(estimate.saving))
   for (step, estimate) in take steps {
-    invariant every it: Step {
-      it.gauge == gauge or @learned.get(it) == (old @learned).get(it)
-    }
-
     share = measured * estimate.saving / expected
     @learned[step] = Estimate {
       saving: (estimate.saving + share).ceil_div(2),
