@@ -76,6 +76,8 @@ pub fn Dimmer.check_in(
 
   // Removing a feature that's off is no change, and no edit to see to, in any of these claims.
   spec given = (old @plan).without_removed(catalog)
+  claim every name: Text { catalog.features.has(name) or not @plan.is_off(name) }
+  claim if result.change == :adjusted { given.made_safe(catalog) != given }
 
   // The modes only change with an outcome that says so, to be listed.
   claim (result.change is none) == (@plan == given)
@@ -112,10 +114,19 @@ pub fn Dimmer.check_in(
   // Relief is put off from the first overload that has to wait. No restart, lost reply or newcomer
   // ends that count or makes it begin later, and nor does the silence of a member that's waiting.
   claim @put_off_since
-    == if @plan == given { count_after(old self, old member, others, policy, report) } else { none }
+    == if result.change is none {
+      count_after(old self, old member, others, policy, report)
+    } else {
+      none
+    }
 
   claim member.put_off_since
-    == if @plan == given { own_count_after(old self, old member, policy, report) } else { none }
+    == if result.change is none {
+      own_count_after(old self, old member, policy, report)
+    } else {
+      none
+    }
+
   claim member.has_lapsed
     == (not has_settled(old self, old member, policy, report)
       and is_back_from_silence(old member, policy, report.at))
@@ -126,10 +137,10 @@ pub fn Dimmer.check_in(
   }
 
   // Only a new plan, or a server that lacks the latest one, starts the settling time again.
-  claim @revision == old @revision + if @plan == given { 0 } else { 1 }
+  claim @revision == old @revision + if result.change is none { 0 } else { 1 }
   claim member.revision == @revision
   claim member.changed_at
-    == if @plan == given and is_up_to_date(old self, old member, report) {
+    == if result.change is none and is_up_to_date(old self, old member, report) {
       min(old member.changed_at, report.at)
     } else {
       report.at
@@ -260,14 +271,15 @@ pub fn Dimmer.check_in(
     or (old @trial is not none
       and is_overload(old member, policy, report)
       and is_up_to_date(old self, old member, report))
-    or (identical(costs, old costs) and (@plan == given or member.unmeasured?.before is none))
+    or (identical(costs, old costs)
+      and (result.change is none or member.unmeasured?.before is none))
 
   // Nor does a change teach anything once a feature that it left off or restored has been removed.
   spec has_lost = old @has_lost_feature
     or given != old @plan
     or (old @trial is some(tried) and not catalog.features.has(tried.feature))
   claim if has_lost { identical(costs, old costs) }
-  claim @has_lost_feature == (has_lost and @plan == given)
+  claim @has_lost_feature == (has_lost and result.change is none)
 
   // A reading under 10, on either side of a change, teaches nothing about that kind of cost.
   claim if result.change is not none and member.unmeasured?.before is some(kept) {
@@ -279,7 +291,7 @@ pub fn Dimmer.check_in(
   // A change that a stray would have measured waits for the next reading.
   claim if is_stray(old member, policy, report) {
     not result.was_measurement
-      and if @plan == given and old member.revision == old @revision {
+      and if result.change is none and old member.revision == old @revision {
         identical(member.unmeasured, old member.unmeasured)
       }
   }
@@ -294,6 +306,7 @@ pub fn Dimmer.check_in(
   shows_effect = (standing.is_settled and not standing.is_stray) or (overloads_trial and is_running)
   was_measurement = shows_effect and member.measure(catalog, policy, edit costs, self)
 
+  // What has been removed counts for no saving, so relief comes to the same with or without it.
   prove every gauge: Gauge {
     costs.saved_by(catalog, @plan, gauge) == costs.saved_by(catalog, old @plan, gauge)
   } by {
@@ -687,6 +700,7 @@ fn Dimmer.decide(
 ) -> ChangeKind? {
   proved require standing.has_setback or standing.overload is none
   claim is_safe(catalog, @plan)
+  claim identical(self, Dimmer { ..old self, plan: @plan, trial: @trial, holds: @holds })
 
   // `check_in` claims this too. It's three times as slow to prove from there.
   claim every name, _ in catalog.features {
@@ -776,6 +790,7 @@ fn Dimmer.dim(
 ) {
   proved require is_safe(catalog, @plan)
   claim is_safe(catalog, @plan) and is_as_dim(catalog, @plan, old @plan)
+  claim every name: Text { catalog.features.has(name) or not @plan.is_off(name) }
   claim if has_more_to_give(catalog, old @plan) { not is_as_dim(catalog, old @plan, @plan) }
   claim is_relieved(catalog, policy, costs, gauge, overloaded.reading, overloaded.plan, @plan)
   claim identical(self, Dimmer { ..old self, plan: @plan })

@@ -151,6 +151,10 @@ fn Member.record(edit self, policy: Policy, revision: Size, report: Report) {
 
 // Its reply will be the first to have this revision, which its check-in has caused.
 fn Member.begin(edit self, revision: Size, take change: Unmeasured) {
+  claim @revision == revision and @changed_at == old change.at
+  claim @put_off_since is none and @was_put_off == false
+  claim identical(@unmeasured, some(old change))
+
   @revision = revision
   @changed_at = change.at
   @put_off_since = none

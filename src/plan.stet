@@ -313,6 +313,7 @@ pub fn Plan.dimmed_to(self, catalog: Catalog, wanted: Plan) -> Plan {
   claim if is_safe(catalog, self) { is_as_dim(catalog, result, self) }
   claim if is_safe(catalog, wanted) { is_as_dim(catalog, result, wanted) }
   claim loses_only_to(catalog, result, self, wanted)
+  claim every name: Text { catalog.features.has(name) or not result.is_off(name) }
 
   var both = Plan {}
   for name, feature in catalog.features {
