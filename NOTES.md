@@ -1,15 +1,6 @@
 # Notes
 
 ## Open questions
-- **May a stray pass a trial?** It doesn't. With `slow_readings` at 10, a restoration that makes a
-  server slow at once would pass its trial before the tenth reading, and never be reversed. That
-  breaks rules 3 and 4. So a member has only run a trial at a check-in that isn't a stray. And a
-  trial waits for the strays of any present member, even a newcomer, if the check-in before them, or
-  its first, came within `trial_seconds` of the restoration. Other strays don't hold it up.
-- **May a restoration begin at a stray?** It doesn't, and waits for the next check-in. If the server
-  really is slow, its overload would only take that back, and relief would come later still. Another
-  member's stray doesn't make it wait, since a large pool nearly always has one. That reading still
-  counts as the highest response time that a restoration is fitted to.
 - **Should the rule on guesses over 100% apply to measurements too?** It doesn't, since the owner has
   only named relief and what's expected to fit. A measured drop is taken as a share of 100% less what
   was already saved, or of 5% if that's more. So on such a site, estimates that are measured while
@@ -95,6 +86,13 @@ The owner has settled these:
 - A reading is a stray if its response time is over the limit, its load isn't, and that count, with
   this reading, is under `slow_readings`. A stray isn't an overload. It takes nothing away, doesn't
   end the calm, starts no count toward relief, teaches no cost, and isn't a change's `after`.
+- A stray passes no trial. A trial also waits for the strays of any present member, even a newcomer,
+  if the check-in before them, or its first, came within `trial_seconds` of the restoration. Other
+  strays don't hold it up.
+- No restoration begins at a stray, though one may begin during another member's. That member's
+  overload then reverses it first, so its relief can take another `settle_seconds`.
+- An edit that really changes what runs has to settle like any other change, once any member's
+  check-in has applied it.
 
 And these also hold:
 - If `JOIN_CODE` is set, a request to join without that `code` gets 403 `wrong_code`, even if its
@@ -103,9 +101,8 @@ And these also hold:
 - What an essential feature needs is never off either.
 - An edit reaches a server at its next check-in. What now has to be on comes back at once, in its
   cheapest mode, and what now lacks a need goes off.
-- An edit doesn't put off relief. If the server is overloaded and its last change has settled, that
-  same check-in also gives up enough to pay for what now has to be on, unless the edit or a reversal
-  has already taken something away.
+- If the check-in that applies an edit is a settled server's overload, it also gives up enough to pay
+  for what now has to be on, unless the edit or a reversal has already taken something away.
 - Features can't need each other in a circle, and one that's essential or needed can't be removed.
 - Unranked features come last, in order of name. A feature that's removed and recorded again gets its
   rank back, unless the ranking was replaced in between.
@@ -145,7 +142,8 @@ And these also hold:
 - Whether a check-in was an overload that was put off is decided when it comes, and no later setting
   alters that. One that changed the modes wasn't put off.
 - A stray can begin the calm, and can find a server settled. An edit, or a restart during a trial,
-  takes effect at a stray as at any check-in.
+  takes effect at a stray as at any check-in. Another member's stray counts as the highest response
+  time that a restoration is fitted to.
 - Silence doesn't take `slow_in_a_row` to 0, but starting over as a new server does.
 - If an edit changes a pool's modes during a trial, its members run the trial afresh.
 - A server that has been forgotten starts over with everything on, even if it's overloaded, unless

@@ -91,8 +91,10 @@ nothing away, doesn't end the calm, and measures nothing. A load over its limit 
 
 **The price is that relief for a server that really is slow comes `slow_readings` check-ins later,
 less one.** At 3, with a check-in every 15 seconds, that's 30 seconds. Also:
+- **In a pool, relief can take another `settle_seconds`.** No restoration begins at a stray, but one
+  may begin during another member's, and that member's overload then reverses it first.
 - **A trial waits to see what comes of strays** that began during it, so that a restoration which
-  makes a server slow is still reversed. No restoration begins at a stray either.
+  makes a server slow is still reversed.
 - **The count only outlasts a restart that the service can see.** That can't help a server that leaves
   out `revision`, has only ever been given revision 0, or is quick again after its restart. If such a
   server always crashes before its count gets there, it's never dimmed for being slow.
@@ -218,7 +220,11 @@ whatever was edited before it:
     check-in before it, or the member's first, came before the restoration was `trial_seconds` old.
 - **What teaches nothing.** A stray, or a reading from a server that hasn't settled, changes no
   estimate. If that check-in changes the modes, the reading isn't kept to learn that change's effect
-  from. The exception is an overload from a server that's running a trial's modes, as far as it says.
+  from. The exception is an overload from a server that's running a trial's modes, as far as it says. A
+  load or a response time under 10, on either side of a change, changes no estimate of that kind.
+- **Removing a feature that's off** is no change of modes, and no edit to apply, in any of these rules.
+  So it makes no revision, and disturbs no settling, timer toward relief or trial. A change that left
+  it off, and is still waiting to be measured, teaches nothing.
 - **One at a time.** A feature that has become required comes back from off to its cheapest mode.
   Apart from that, only one feature goes up, by one mode, and only at a settled member's check-in
   that's within the limits, after `calm_seconds` of calm, its own wait, and the whole of the last
@@ -239,7 +245,8 @@ Where those proofs stop:
 - **Some edits count as no change.** A newly recorded feature starts in full, even in an overload. If
   the mode that a server is in is removed or renamed, the server moves to the cheapest one that's
   left, or to full. That may add work to an overloaded server, take value from a calm one, or leave a
-  reversal with nothing to go back to.
+  reversal with nothing to go back to. And a pool only knows of a removal if it has a check-in before
+  the feature is recorded again.
 - **They don't say that a trial ends.** A present member that keeps reporting an old `revision` holds
   it up, and so keeps the other dimmed features from coming back.
 - **They don't say that a check-in gets a reply.** A new server is refused if its site has heard from

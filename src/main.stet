@@ -12,6 +12,11 @@
 // - A stray slow reading dims a server or teaches a cost, a load over its limit is taken for a
 //   stray, or one server's slow readings count against another. The claims on `Policy.overload`,
 //   `Dimmer.check_in` and `check_ins.apply` rule those out.
+// - A restart lowers a server's count of slow readings, a member's silence loses the relief that
+//   was put off for it, or removing a feature that's off delays relief or a trial. The claims on
+//   `Dimmer.check_in` rule those out.
+// - A reading under 10 teaches a cost. The claims on `Costs.learn` and `Dimmer.check_in` rule that
+//   out.
 // - A pool's members are told different modes, with no change in between. A pool has one dimmer,
 //   and the claims on `Dimmer.check_in` and `check_ins.apply` tie each reply to it.
 // - A pool breaks a rule that a server alone keeps. That server is a pool of one, so the same code
