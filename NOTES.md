@@ -1,20 +1,5 @@
 # Notes
 
-## Open questions
-- **Should the rule on guesses over 100% apply to measurements too?** It doesn't, since the owner has
-  only named relief and what's expected to fit. A measured drop is taken as a share of 100% less what
-  was already saved, or of 5% if that's more. So on such a site, estimates that are measured while
-  other features are dimmed fall faster than they would by that rule.
-- **Should that rule apply when it's measurements that take the total over 100%?** It does, as it does
-  for relief, to load and to response times. So once one feature is known to cause most of the
-  response time, the guesses for the others make it look as if it might fit, and it gets trials that
-  fail. On a simulated site like that, this meant about two fifths more overloaded check-ins.
-- **Should recording a removed feature again make a revision?** It doesn't, like any new feature. But a
-  server that left it off now switches it on with no time to settle, so a change that's made or
-  measured just then can teach a wrong cost.
-- **Should removing a feature that's in a cheaper mode make a revision?** It does, and has to settle,
-  since the owner has only named features that are off. A server leaves that one as it was too.
-
 ## Rules that must always hold
 1. A feature that I marked essential is never switched off.
 2. No feature stays on while something that it needs is off.
@@ -30,8 +15,7 @@
    came between them.
 10. Every rule that must hold for a server holds for a pool, however its members come and go.
 11. A pool of one behaves just like a server alone.
-12. With `slow_readings` at 1, no reading is a stray, so every check-in gets the reply that it did
-    before there was such a setting.
+12. With `slow_readings` at 1, no reading is a stray.
 13. A load over its limit is always an overload, whatever `slow_readings` is.
 14. One server's readings never add to another's `slow_in_a_row`.
 15. A restart that the service can see never lowers a server's `slow_in_a_row`.
@@ -93,6 +77,11 @@ The owner has settled these:
   overload then reverses it first, so its relief can take another `settle_seconds`.
 - An edit that really changes what runs has to settle like any other change, once any member's
   check-in has applied it.
+- The rule on guesses over 100% applies when measurements take the total over 100%, too.
+- It doesn't apply to the measurements themselves. A measured drop is taken as a share of 100% less
+  what was already saved, or of 5% if that's more.
+- Recording a removed feature again makes no revision.
+- Removing a feature that's in a cheaper mode makes a revision, and has to settle.
 
 And these also hold:
 - If `JOIN_CODE` is set, a request to join without that `code` gets 403 `wrong_code`, even if its
