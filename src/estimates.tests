@@ -1,21 +1,16 @@
 // What the real service learns of costs, and expects to fit.
-import json
 import server/scenarios
-import ./clients { Site, all_on, sign_up, tells }
-import ./main
+import ./clients { all_on, tells, with_site }
 
 with scenarios
 
 test "guesses that add up to well over the whole don't keep off a feature that fits" {
-  scenarios.run(main.main, () => {
-    var site = Site(sign_up("ann"))
+  with_site(site => {
     for (name, cost) in [("recipes", 40), ("search", 50), ("photos", 50), ("comments", 50)] {
-      guess = json.object().put("cost_percent", cost).finish()
-      expect site.ann.put("{site.path}/features/{name}", guess).status() == 200
+      site.record(name, cost)
     }
 
-    ranking = `{"order":["recipes","search","photos","comments"],"essential":["recipes"]}`
-    expect site.ann.put("{site.path}/ranking", ranking).status() == 200
+    site.rank(["recipes", "search", "photos", "comments"])
     site.serve_alone(0, 15, load: 200, revision: 1)
     site.serve_alone(30, 30, load: 75, revision: 1)
     for name in ["photos", "comments"] {
@@ -32,12 +27,9 @@ test "guesses that add up to well over the whole don't keep off a feature that f
 }
 
 test "a load under 10 teaches nothing, though it's listed as the change's `after`" {
-  scenarios.run(main.main, () => {
-    var site = Site(sign_up("ann"))
+  with_site(site => {
     lull = each(2, 10)
-    for (seconds, load) in [(0, 100), (15, 70), (30, lull)] {
-      site.at(seconds, "a", load, pool: none)
-    }
+    for (seconds, load) in [(0, 100), (15, 70), (30, lull)] { site.at(seconds, "a", load) }
 
     expect site.get("changes").int_at("changes.0.after.load_percent") == lull
     learned = site.get("costs").json_at("costs.comments.0.load")
@@ -46,7 +38,7 @@ test "a load under 10 teaches nothing, though it's listed as the change's `after
     } else {
       expect learned == `{"saves_percent":30.00,"measurements":0}`
       site.serve_alone(45, 120, load: 30, revision: 1)
-      expect tells(site.at(135, "a", 30, pool: none), 2, all_on)
+      expect tells(site.at(135, "a", 30), 2, all_on)
     }
   })
 }

@@ -2,15 +2,14 @@
 import random
 import tasks
 import server/scenarios { day, move_clock, power_loss, start, wait }
-import ./clients { Site, all_on, no_comments, recipes_only, sign_up, tells }
-import ./main
+import ./clients { Site, all_on, no_comments, recipes_only, sign_up, tells, with_site }
 
 with scenarios
 
 // Runs a scene in which a has dimmed the pool at 0, and b was told at 5.
 fn with_dimmed(sends_revisions: Bool, scene: fn(edit Site)) {
-  scenarios.run(main.main, () => {
-    var site = Site { ..Site(sign_up("ann")), sends_revisions }
+  with_site(pool: "web", site => {
+    site.sends_revisions = sends_revisions
     expect tells(site.at(0, "a", 100), 1, no_comments)
     expect tells(site.at(5, "b", 100), 1, no_comments)
     scene(edit site)
@@ -46,8 +45,7 @@ test "newcomers don't keep relief away" {
 
 // Runs a scene in which a has settled, and the newcomer b1's overload was put off at 46.
 fn with_relief_put_off(scene: fn(edit Site)) {
-  scenarios.run(main.main, () => {
-    var site = Site(sign_up("ann"))
+  with_site(pool: "web", site => {
     site.at(0, "a", 100)
     for seconds in 15..=45 by 15 { site.at(seconds, "a", 70) }
 
@@ -111,9 +109,9 @@ fn with_trial(scene: fn(edit Site)) {
 }
 
 // A field of the first pool, which the first server has to be listed with too.
-fn Site.shown(self, field: Str) -> Text {
+fn Site.pool_shown(self, field: Str) -> Text {
   shown = @get("pools").json_at("pools.0.{field}")
-  expect @get("servers").json_at("servers.0.{field}") == shown
+  expect @shown(field) == shown
   shown
 }
 
@@ -128,21 +126,21 @@ test "a trial passes once every member has run it, even across a restart of the 
     }
 
     site.serve(210, 270, 40, 2, all_on)
-    expect site.shown("on_trial") == `"comments"`
+    expect site.pool_shown("on_trial") == `"comments"`
     expect tells(site.at(285, "a", 40), 2, all_on)
-    expect site.shown("on_trial") == "null" and site.shown("waits") == `{}`
+    expect site.pool_shown("on_trial") == "null" and site.pool_shown("waits") == `{}`
   })
 }
 
 test "one member's overload or restart reverses a trial for all, but a newcomer doesn't" {
   with_trial(site => {
-    expect tells(site.at(172, "d", 20), 2, all_on) and site.shown("on_trial") == `"comments"`
+    expect tells(site.at(172, "d", 20), 2, all_on) and site.pool_shown("on_trial") == `"comments"`
 
     restarts = each(false, true)
     if restarts { site.revisions["a"] = 0 }
     expect tells(site.at(180, "a", if restarts { 20 } else { 100 }), 3, no_comments)
     expect tells(site.at(185, "b", 100), 3, no_comments)
-    expect site.shown("waits.comments.wait_seconds") == "300"
+    expect site.pool_shown("waits.comments.wait_seconds") == "300"
 
     changes = site.get("changes")
     expect List.filled_by(changes.int_at("changes.size"), i => changes.text_at("changes.{i}.kind"))
@@ -166,9 +164,9 @@ test "a restoration waits for the busiest member, until that one falls silent" {
 
 test "a pool is apart from other pools, and from a server of the same name" {
   with_dimmed(sends_revisions: true, site => {
-    expect tells(site.at(6, "web", 40, pool: none), 0, all_on)
-    expect tells(site.at(7, "c", 40, pool: "api"), 0, all_on)
-    expect tells(Site(site.ann).send("a", 40, "web"), 0, all_on)
+    expect tells(site.at(6, "web", 40, place: :alone), 0, all_on)
+    expect tells(site.at(7, "c", 40, place: :pool("api")), 0, all_on)
+    expect tells(Site(site.ann, pool: "web").send("a", 40), 0, all_on)
 
     changes = site.get("changes")
     expect changes.int_at("changes.size") == 1
@@ -183,18 +181,18 @@ test "a pool is apart from other pools, and from a server of the same name" {
         + `,"on_trial":null,"waits":{},"present":["a","b"]}`
     expect sign_up("bo").get("{site.path}/pools").status() == 404
 
-    (bad_pool, bad_server) = (site.send("a", 40, ".web"), site.send(".web", 40, "web"))
+    (bad_pool, bad_server) = (site.send("a", 40, place: :pool(".web")), site.send(".web", 40))
     expect bad_pool.status() == 400 and bad_pool.body == bad_server.body.replace("server", "pool")
   })
 }
 
 test "a pool's calm doesn't wait for servers outside it" {
   with_dimmed(sends_revisions: true, site => {
-    elsewhere = Site(site.ann)
+    elsewhere = Site(site.ann, pool: "web")
     for seconds in [70, 130, 190] {
-      site.at(seconds, "c", 900, pool: "web2")
-      site.at(seconds, "web", 900, pool: none)
-      _ = elsewhere.send("d", 900, "web")
+      site.at(seconds, "c", 900, place: :pool("web2"))
+      site.at(seconds, "web", 900, place: :alone)
+      _ = elsewhere.send("d", 900)
       expect site.at(seconds, "a", 40).json_at("modes")
         == if seconds < 190 { no_comments } else { all_on }
     }
@@ -203,8 +201,8 @@ test "a pool's calm doesn't wait for servers outside it" {
 
 test "a server that leaves starts over, and a pool is forgotten with its last server" {
   with_dimmed(sends_revisions: true, site => {
-    expect tells(site.at(10, "b", 40, pool: none), 0, all_on)
-    expect site.shown("modes") == no_comments and site.present() == `["a"]`
+    expect tells(site.at(10, "b", 40, place: :alone), 0, all_on)
+    expect site.pool_shown("modes") == no_comments and site.present() == `["a"]`
     expect site.ann.delete("{site.path}/servers/a").status() == 204
     expect site.get("pools").body == `{"pools":[],"next":null}`
     site.revisions["a"] = 0
@@ -214,17 +212,17 @@ test "a server that leaves starts over, and a pool is forgotten with its last se
 
 test "a server that moves takes nothing with it, and leaves nothing behind" {
   with_dimmed(sends_revisions: true, site => {
-    expect tells(site.at(10, "c", 900, pool: none), 1, recipes_only)
+    expect tells(site.at(10, "c", 900, place: :alone), 1, recipes_only)
     expect tells(site.at(60, "c", 100), 1, no_comments)
-    expect tells(site.at(61, "c", 40, pool: none), 0, all_on)
+    expect tells(site.at(61, "c", 40, place: :alone), 0, all_on)
 
     // It has settled in the pool before, but that was as another server.
-    expect tells(site.at(62, "a", 40, pool: "api"), 0, all_on)
+    expect tells(site.at(62, "a", 40, place: :pool("api")), 0, all_on)
     expect tells(site.at(63, "a", 70), 1, no_comments)
     site.at(93, "a", 70)
     expect site.get("changes").json_at("changes.1.after") == "null"
 
-    for name in ["a", "b"] { site.at(94, name, 40, pool: "api") }
+    for name in ["a", "b"] { site.at(94, name, 40, place: :pool("api")) }
 
     expect tells(site.at(95, "d", 40), 0, all_on)
   })
@@ -233,14 +231,16 @@ test "a server that moves takes nothing with it, and leaves nothing behind" {
 test "a full site forgets a pool along with its last silent server" {
   set_time_limit(120s)
   with_dimmed(sends_revisions: true, site => {
-    site.at(10, "c", 100, pool: "api")
-    for i in 3..1000 { expect site.send("web-{i}", 40, none).status() == 200 }
+    site.at(10, "c", 100, place: :pool("api"))
+    for i in 3..1000 {
+      expect site.send("web-{i}", 40, place: :alone).status() == 200
+    }
 
-    expect site.send("extra", 40, "web").text_at("error") == "too_many_servers"
-    expect site.send("web-3", 40, "web").status() == 200  // One that moves needs no more room.
+    expect site.send("extra", 40).text_at("error") == "too_many_servers"
+    expect site.send("web-3", 40).status() == 200  // One that moves needs no more room.
     wait(day, jumps: 2)
-    expect tells(site.send("b", 70, "web"), 1, no_comments)
-    expect tells(site.send("extra", 40, "web"), 1, no_comments)
+    expect tells(site.send("b", 70), 1, no_comments)
+    expect tells(site.send("extra", 40), 1, no_comments)
     expect site.get("pools").int_at("pools.size") == 1 and site.present() == `["b","extra"]`
   })
 }
@@ -251,20 +251,20 @@ test "a member is listed with its own reading, and a server that's alone has no 
   with_dimmed(sends_revisions: true, site => {
     site.at(30, "a", 70)
     site.at(35, "b", 100)
-    site.at(36, "c", 100, pool: none)
+    site.at(36, "c", 100, place: :alone)
 
     servers = site.get("servers")
     expect List.filled_by(3, i => servers.json_at("servers.{i}.pool")) == [`"web"`, `"web"`, "null"]
     expect servers.int_at("servers.0.reading.load_percent") == 70
     expect servers.json_at("servers.0.overloaded") == "false"
-    expect site.shown("revision") == "2" and site.shown("modes") == recipes_only
+    expect site.pool_shown("revision") == "2" and site.pool_shown("modes") == recipes_only
     expect site.get("changes").json_at("changes.0.pool") == "null"
   })
 }
 
 test "pools are listed in pages, for maintainers too, and presence follows the setting" {
   with_dimmed(sends_revisions: true, site => {
-    site.at(6, "c", 40, pool: "api")
+    site.at(6, "c", 40, place: :pool("api"))
     max = sign_up("max")
     _ = site.ann.post("{site.path}/maintainers", `{"name":"max"}`)
     first = max.get("{site.path}/pools?limit=1")
@@ -285,7 +285,7 @@ test "members that check in at the same time make one change, and are told the s
   with_dimmed(sends_revisions: true, site => {
     site.wait_until(40)
     names = ["a", "b", "a"]
-    replies = simulate(only: [], () => tasks.map_index(3, i => site.send(names[i], 100, "web")))
+    replies = simulate(only: [], () => tasks.map_index(3, i => site.send(names[i], 100)))
     expect replies.all(reply => tells(reply, 2, recipes_only))
     expect site.get("changes").int_at("changes.size") == 2
   })
@@ -294,10 +294,10 @@ test "members that check in at the same time make one change, and are told the s
 test "whatever fails, a change that one member was told is listed, and the others get it" {
   with_dimmed(sends_revisions: true, site => {
     site.wait_until(40)
-    replies = simulate(() => tasks.map_index(2, i => site.send(["a", "b"][i], 100, "web")))
+    replies = simulate(() => tasks.map_index(2, i => site.send(["a", "b"][i], 100)))
     for reply in replies {
       if reply.end is not :status(200) { continue }
-      expect site.send("c", 40, "web").body == reply.body
+      expect site.send("c", 40).body == reply.body
       expect site.get("changes").int_at("changes.size") == reply.int_at("revision")
     }
   })
@@ -316,14 +316,13 @@ const pauses = [7, 14, 35, 70, 126, 329]
 
 test "a pool of one behaves just like a server alone" (seed: u32) {
   set_time_limit(120s)
-  scenarios.run(main.main, () => {
-    ann = sign_up("ann")
-    var rng = random.new(seed), alone = Site(ann), pooled = Site(ann)
+  with_site(alone => {
+    var rng = random.new(seed), pooled = Site(alone.ann, pool: "web")
     for _ in 0..30 {
       wait(Duration.from_seconds(pauses[rng.below(pauses.size)]))
       load = [20, 40, 40, 70, 100, 300][rng.below(6)]
-      reply = alone.send("a", load, none)
-      expect pooled.send("a", load, "web").body == reply.body
+      reply = alone.send("a", load)
+      expect pooled.send("a", load).body == reply.body
 
       // The reply may be lost, or the server may restart.
       luck = rng.below(8)

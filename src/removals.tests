@@ -1,28 +1,20 @@
 // What the real service does when a feature that's off is removed.
 import server/scenarios { power_loss, start }
-import ./clients { Site, no_comments, recipes_only, sign_up, tells }
-import ./main
+import ./clients { Site, no_comments, recipes_only, tells, with_site }
 
 with scenarios
 
 const search_on = `{"recipes":"full","search":"full"}`
 const search_off = `{"recipes":"full","search":"off"}`
 
-fn with_site(scene: fn(edit Site)) {
-  scenarios.run(main.main, () => {
-    var site = Site(sign_up("ann"))
-    scene(edit site)
-  })
-}
-
 fn Site.remove_comments(edit self, seconds: Int) {
   @wait_until(seconds)
-  expect @ann.delete("{@path}/features/comments").status() == 204
+  @remove("comments")
 }
 
 fn Site.record_comments(edit self, seconds: Int) {
   @wait_until(seconds)
-  expect @ann.put("{@path}/features/comments", `{"cost_percent":30}`).status() == 200
+  @record("comments", 30)
 }
 
 fn Site.search_measurements(self) -> Int {
@@ -30,7 +22,7 @@ fn Site.search_measurements(self) -> Int {
 }
 
 test "a removal makes no change, and doesn't put off a settled member's relief" {
-  with_site(site => {
+  with_site(pool: "web", site => {
     site.at(0, "a", 100)
     for seconds in 15..=45 by 15 {
       site.at(seconds, "a", 70)
@@ -47,34 +39,34 @@ test "a removal makes no change, and doesn't put off a settled member's relief" 
 
 test "a removal doesn't start another feature's trial over" {
   with_site(site => {
-    expect tells(site.at(0, "a", 140, pool: none), 1, recipes_only)
+    expect tells(site.at(0, "a", 140), 1, recipes_only)
     site.serve_alone(15, 30, load: 70, revision: 1)
     site.serve_alone(45, 120, load: 20, revision: 1)
     expect site.serve_alone(135, 240, load: 20, revision: 2).json_at("modes") == no_comments
     site.remove_comments(250)
-    expect tells(site.at(255, "a", 20, pool: none), 2, search_on)
-    expect site.get("servers").json_at("servers.0.on_trial") == "null"
+    expect tells(site.at(255, "a", 20), 2, search_on)
+    expect site.shown("on_trial") == "null"
 
     site.serve_alone(270, 345, load: 20, revision: 2)
-    expect tells(site.at(360, "a", 100, pool: none), 3, search_off)
+    expect tells(site.at(360, "a", 100), 3, search_off)
     expect site.get("changes").text_at("changes.0.kind") == "dimmed"
-    expect site.get("servers").json_at("servers.0.waits") == `{}`
+    expect site.shown("waits") == `{}`
   })
 }
 
 test "the change that switched a removed feature off teaches nothing, and it returns in full" {
   with_site(site => {
-    expect tells(site.at(0, "a", 140, pool: none), 1, recipes_only)
+    expect tells(site.at(0, "a", 140), 1, recipes_only)
     site.remove_comments(5)
     site.serve_alone(15, 30, load: 70, revision: 1)
     expect site.search_measurements() == 0
     site.record_comments(40)
-    expect site.at(45, "a", 20, pool: none).text_at("modes.comments") == "full"
+    expect site.at(45, "a", 20).text_at("modes.comments") == "full"
   })
 }
 
 test "nor does it teach if another member saw the removal, and the feature is back by then" {
-  with_site(site => {
+  with_site(pool: "web", site => {
     expect tells(site.at(0, "a", 140), 1, recipes_only)
     site.remove_comments(5)
     expect tells(site.at(10, "b", 70), 1, search_off)
@@ -87,7 +79,7 @@ test "nor does it teach if another member saw the removal, and the feature is ba
 }
 
 test "a change that's made after a removal is measured as usual" {
-  with_site(site => {
+  with_site(pool: "web", site => {
     expect tells(site.at(0, "a", 100), 1, no_comments)
     site.remove_comments(20)
     expect tells(site.at(30, "a", 100), 2, search_off)
