@@ -1,10 +1,11 @@
 // Draws members that come, go, restart and miss replies. A plain model of the rules in NOTES.md,
 // which only sees check-ins and replies, says what each one should do to the pool.
 import random
+import ./bench { Bench }
 import ./dimmer { ChangeKind, Report }
 import ./plan { Mode, Plan }
 import ./policy { Policy, Reading, SlowReadings }
-import ./samples { Pool, blog, random_catalog }
+import ./samples { random_catalog }
 
 // The waits are no longer than the calm, so whatever is dimmed is due when that's over.
 const limits = Policy {
@@ -127,19 +128,19 @@ fn Model.check_in(edit self, call: Call, has_more: Bool, is_dimmed: Bool) -> Cha
   kind
 }
 
-fn new_pool(edit rng: random.Rng) -> Pool {
-  Pool { catalog: random_catalog(edit rng, 6), policy: limits }
+fn new_pool(edit rng: random.Rng) -> Bench {
+  Bench { catalog: random_catalog(edit rng, 6), policy: limits }
 }
 
-fn Pool.modes(self) -> Map<Text, Text> { @dimmer.plan.mode_names(@catalog) }
+fn Bench.modes(self) -> Map<Text, Text> { @dimmer.plan.mode_names(@catalog) }
 
-fn Pool.has_more(self) -> Bool {
+fn Bench.has_more(self) -> Bool {
   everything_off = Plan { dimmed: Map.of(@catalog.features.keys(), name => (copy name, Mode.off)) }
   @modes() != everything_off.made_safe(@catalog).mode_names(@catalog)
 }
 
 // Removes one of the features that are off, if there's one that no other needs.
-fn Pool.remove_one_off(edit self, edit rng: random.Rng) {
+fn Bench.remove_one_off(edit self, edit rng: random.Rng) {
   free = @catalog.features.keys().filter(name => {
     @dimmer.plan.is_off(name) and @catalog.features.all((_, it) => not it.needs.has(name))
   })
@@ -147,7 +148,7 @@ fn Pool.remove_one_off(edit self, edit rng: random.Rng) {
   if rng.choice(free) is some(name) { @catalog.remove(name) }
 }
 
-fn Pool.answer(edit self, call: Call) -> ignorable ChangeKind? {
+fn Bench.answer(edit self, call: Call) -> ignorable ChangeKind? {
   reading = Reading {
     load_percent: if call.is_over { 90 } else { 40 },
     response_ms: if call.is_slow { 1200 } else { 100 },
@@ -216,7 +217,7 @@ test "and with removals of features that are off, which the model knows nothing 
 // ## The harm, without the model
 
 // Lets some time pass, in which healthy members check in, and newcomers come for good or just once.
-fn Pool.pass_time(edit self, edit rng: random.Rng, edit now: Int) {
+fn Bench.pass_time(edit self, edit rng: random.Rng, edit now: Int) {
   for _ in 0..rng.below(12) {
     now += 5
     name = if rng.below(8) == 0 { "new-{now}" } else { "healthy-{rng.below(2)}" }
@@ -272,7 +273,7 @@ test "once the members are healthy, everything returns, whoever died on the way"
 // ## The harm of strays
 
 // Lets 15 seconds pass, and checks in this many members with a light load. Returns the changes.
-fn Pool.round(edit self, edit now: Int, size: Int, is_slow: fn(Int) -> Bool) -> List<ChangeKind> {
+fn Bench.round(edit self, edit now: Int, size: Int, is_slow: fn(Int) -> Bool) -> List<ChangeKind> {
   now += 15
   var changes = List<ChangeKind>()
   for i in 0..size {
@@ -284,8 +285,8 @@ fn Pool.round(edit self, edit now: Int, size: Int, is_slow: fn(Int) -> Bool) -> 
 }
 
 // The member 0 dimmed it at 0.
-fn dimmed_pool(slow_readings: SlowReadings) -> Pool {
-  var pool = Pool { catalog: blog(), policy: Policy { slow_readings } }
+fn dimmed_pool(slow_readings: SlowReadings) -> Bench {
+  var pool = Bench { policy: Policy { slow_readings } }
   expect pool.answer(Call { name: "0", now: 0, is_over: true, running: none }) == :dimmed
   pool
 }

@@ -1,34 +1,8 @@
+// How a dimmer treats a server that's alone. pooling.tests has several.
 import random
+import ./bench { Bench }
 import ./catalog { Feature, Ranking }
-import ./policy { Amount }
-import ./samples { blog, new_server, plan_of }
-
-// One server of the blog, under the default policy.
-type Bench {
-  catalog: Catalog = blog(),
-  policy: Policy = Policy {},
-  costs: Costs = Costs {},
-  dimmer: Dimmer = Dimmer {},
-  member: Member = new_server(),
-  now: Moment = Moment.from_seconds(1_800_000_000),
-}
-
-fn Bench.after(
-  edit self,
-  pause: Duration,
-  load_percent: Amount,
-  response_ms: Amount = 100,
-  running: Size? = none,
-) -> ignorable ChangeKind? {
-  @now = @now + pause
-  report = Report { reading: Reading { load_percent, response_ms }, running, at: @now }
-  @dimmer.check_in(@catalog, @policy, edit @costs, edit @member, report).change
-}
-
-// What the step from full photos to small ones is thought to save.
-fn Bench.photo_saving(self, gauge: Gauge = :load) -> Int {
-  @costs.saving("photos", @catalog.features["photos"], 1, gauge)
-}
+import ./samples { plan_of }
 
 const small_photos = plan_of([("photos", :cheaper("small"))])
 
@@ -549,7 +523,7 @@ test "a trial that was saved before there were pools goes on from where it was" 
     unmeasured: Unmeasured { kind: :restored, at: bench.now, before },
   }
 
-  (bench.dimmer, bench.member) = saved.split(reading, bench.now)
+  (bench.dimmer, bench.members["a"]) = saved.split(reading, bench.now)
   expect bench.after(119s, 50, running: 2) is none and bench.photo_saving() == 3000
   if each(true, false) {
     expect bench.after(0s, 20, running: 0) == :reversed

@@ -1,11 +1,12 @@
 // If the guesses are right and the readings are exact, then a true measurement changes nothing. So
 // any drift shows that a reading was credited to modes that it wasn't taken under.
 import random
+import ./bench { Bench }
 import ./catalog { Catalog, Feature, Ranking }
 import ./costs { Costs }
 import ./dimmer { Dimmer, Report }
 import ./policy { Policy, Reading }
-import ./samples { Pool, blog, feature, new_server }
+import ./samples { blog, feature, new_server }
 
 // The blog, where search has two cheaper modes. These guesses are what its features really cost.
 fn real_site() -> Catalog {
@@ -108,7 +109,7 @@ data Running { modes: Map<Text, Text> = Map(), revision: Size = 0 }
 
 test "right guesses stay right in a pool whose members differ in size" (seed: u32) {
   real = real_site()
-  var rng = random.new(seed), pool = Pool { catalog: real_site(), policy: limits }
+  var rng = random.new(seed), pool = Bench { catalog: real_site(), policy: limits }
   var members = List.filled(3, Running {}), now = Moment.from_seconds(1_800_000_000)
   var sizes = [1, 2, 3], has_learned = false
   for _ in 0..300 {

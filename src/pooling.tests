@@ -1,31 +1,8 @@
-// How a dimmer treats several servers. pools.tests has the ticket's cases, on the real service.
+// How a dimmer treats several servers. pools.tests tries pools on the real service.
+import ./bench { Bench }
 import ./catalog { Ranking }
 import ./costs { Costs }
-import ./dimmer { ChangeKind, Report }
-import ./policy { Amount, Policy, Reading }
-import ./samples { Pool, blog }
-
-// A pool of the blog's servers. `revisions` has what each was last given.
-type Bench { pool: Pool = Pool { catalog: blog() }, revisions: Map<Text, Size> = Map() }
-
-// Checks a server in, this many seconds from the start.
-fn Bench.at(
-  edit self,
-  seconds: Int,
-  name: Str,
-  load_percent: Amount,
-  response_ms: Amount = 100,
-  running: Size? = none,
-) -> ignorable ChangeKind? {
-  change = @pool.check_in(name, Report {
-    reading: Reading { load_percent, response_ms },
-    running: running else @revisions.get(name) else 0,
-    at: Moment.from_seconds(1_800_000_000 + seconds),
-  })
-
-  @revisions[name] = @pool.dimmer.revision
-  change
-}
+import ./policy { Policy }
 
 // At 0, a caused the pool's photos to be made small. At 5, b was told, and its relief was put off.
 fn dimmed() -> Bench {
@@ -64,9 +41,9 @@ test "a newcomer hasn't settled just because it reports the pool's revision" {
 test "only the server that caused a change measures it" {
   var bench = dimmed()
   bench.at(35, "b", 20)
-  expect bench.pool.costs == Costs {}
+  expect bench.costs == Costs {}
   bench.at(40, "a", 54)
-  expect bench.pool.saving("photos") == 3000
+  expect bench.photo_saving() == 3000
 }
 
 test "a change isn't measured once another member has caused the next" {
@@ -74,7 +51,7 @@ test "a change isn't measured once another member has caused the next" {
   expect bench.at(35, "b", 90) == :dimmed
   bench.at(40, "a", 20)
   bench.at(70, "a", 20)
-  expect bench.pool.costs == Costs {}
+  expect bench.costs == Costs {}
 }
 
 test "the count runs while an unsettled member is present, and is dropped once it isn't" {
@@ -85,7 +62,7 @@ test "the count runs while an unsettled member is present, and is dropped once i
 
 test "a silent member whose overload was put off keeps the count, however long it's gone" {
   var bench = dimmed()
-  bench.pool.policy.max_load_percent = each(85, 95)
+  bench.policy.max_load_percent = each(85, 95)
   expect bench.at(9000, "a", 70) is none and bench.at(9001, "c", 300) == :dimmed
 }
 
@@ -104,9 +81,9 @@ test "an unsettled overload that got its relief keeps no count" {
 
 test "a stray keeps no count, even if today's settings would make it an overload" {
   var bench = dimmed()
-  bench.pool.policy.slow_readings = 2
+  bench.policy.slow_readings = 2
   expect bench.at(10, "b", 70, response_ms: 1200) is none
-  bench.pool.policy.slow_readings = each(1, 2)
+  bench.policy.slow_readings = each(1, 2)
   expect bench.at(70, "a", 70) is none and bench.at(71, "c", 300) is none
 }
 
@@ -118,17 +95,17 @@ test "the count is dropped once every member has settled" {
 
 test "a settled member with nothing left to give starts no count" {
   var bench = Bench {}
-  bench.pool.catalog.rank(Ranking { order: [], essential: bench.pool.catalog.features.keys() })
+  bench.catalog.rank(Ranking { order: [], essential: bench.catalog.features.keys() })
   expect bench.at(0, "a", 900) == :dimmed and bench.at(25, "b", 40) is none
   expect bench.at(30, "a", 900) is none
 
-  bench.pool.catalog.rank(Ranking { order: [], essential: [] })
+  bench.catalog.rank(Ranking { order: [], essential: [] })
   expect bench.at(90, "c", 900) is none
 }
 
 test "how long a member stays present is the site's setting" {
   var bench = eased()
-  bench.pool.policy = Policy { silent_seconds: 600 }
+  bench.policy = Policy { silent_seconds: 600 }
   expect bench.at(604, "a", 70) is none and bench.at(606, "c", 300) == :dimmed
 }
 
@@ -155,7 +132,7 @@ test "a member's own count is dropped when it settles, or the modes change" {
 
 test "a stray starts neither the pool's count nor a member's own" {
   var bench = Bench {}
-  bench.pool.policy.slow_readings = 3
+  bench.policy.slow_readings = 3
   expect bench.at(0, "b", 40) is none and bench.at(1, "a", 90) == :dimmed
   expect bench.at(70, "b", 40, response_ms: 1200, running: 0) is none
   expect bench.at(130, "b", 300, running: 0) is none
@@ -187,17 +164,17 @@ test "even a newcomer's overload ends the calm" {
 test "nothing comes back while a lowered limit leaves a member overloaded" {
   var bench = calm()
   expect bench.at(510, "b", 30, response_ms: 900) is none
-  bench.pool.policy = Policy { max_response_ms: 800 }
+  bench.policy = Policy { max_response_ms: 800 }
   expect bench.at(520, "a", 30) is none
 }
 
 test "another member's stray doesn't end the calm, unless `slow_readings` is lowered to its count" {
   var bench = calm()
-  bench.pool.policy.slow_readings = 10
+  bench.policy.slow_readings = 10
   for seconds in [500, 510] { expect bench.at(seconds, "b", 30, response_ms: 1200) is none }
 
-  bench.pool.policy.slow_readings = each(1, 2, 3)
-  expect (bench.at(520, "a", 30) == :restored) == (bench.pool.policy.slow_readings == 3)
+  bench.policy.slow_readings = each(1, 2, 3)
+  expect (bench.at(520, "a", 30) == :restored) == (bench.policy.slow_readings == 3)
 }
 
 test "a member that hasn't settled begins no restoration" {
@@ -222,14 +199,14 @@ fn on_trial() -> Bench {
   bench
 }
 
-fn Bench.is_on_trial(self) -> Bool { @pool.dimmer.trial is not none }
+fn Bench.is_on_trial(self) -> Bool { @dimmer.trial is not none }
 
 test "any member's overload or restart reverses a trial, and the wait grows once" {
   var bench = on_trial()
   (name, load, running) = each(("b", 90, 2), ("b", 20, 0), ("c", 90, 0))
   expect bench.at(535, name, load, running: running) == :reversed
   expect bench.at(536, "a", load, running: running) is none
-  expect bench.pool.dimmer.holds["photos"].wait == 300
+  expect bench.dimmer.holds["photos"].wait == 300
 }
 
 test "a member that was last given revision 0 hasn't restarted by reporting it" {
@@ -242,8 +219,8 @@ test "a member that was last given revision 0 hasn't restarted by reporting it" 
 
 test "a failed trial only teaches a cost if it fails on the server that began it" {
   var own = on_trial(), other = on_trial()
-  expect own.at(535, "a", 100) == :reversed and own.pool.saving("photos") == 4500
-  expect other.at(535, "b", 100) == :reversed and other.pool.saving("photos") == 2000
+  expect own.at(535, "a", 100) == :reversed and own.photo_saving() == 4500
+  expect other.at(535, "b", 100) == :reversed and other.photo_saving() == 2000
 }
 
 test "a trial waits for a member until it falls silent, and may then pass at anyone's check-in" {
@@ -283,7 +260,7 @@ test "a member whose reply was lost runs the trial from when it got it" {
 
 test "a trial waits to see what comes of a member's strays" {
   var bench = on_trial()
-  bench.pool.policy.slow_readings = 3
+  bench.policy.slow_readings = 3
   bench.at(635, "b", 30)
   for seconds in [650, 665] { bench.at(seconds, "b", 30, response_ms: 1200) }
 
@@ -293,7 +270,7 @@ test "a trial waits to see what comes of a member's strays" {
 
 test "once a member has run a trial, its strays don't hold that up" {
   var bench = on_trial()
-  bench.pool.policy.slow_readings = 3
+  bench.policy.slow_readings = 3
   for (seconds, name) in [(600, "b"), (640, "a")] { bench.at(seconds, name, 30) }
 
   bench.at(645, "a", 30, response_ms: 1200)
@@ -303,7 +280,7 @@ test "once a member has run a trial, its strays don't hold that up" {
 
 test "a trial waits for a newcomer's strays, unless they began after its time was up" {
   var bench = on_trial()
-  bench.pool.policy.slow_readings = 2
+  bench.policy.slow_readings = 2
   bench.at(600, "b", 30)
   began = each(639, 640)
   bench.at(began, "c", 30, response_ms: 1200)
@@ -315,7 +292,7 @@ test "a trial waits for a newcomer's strays, unless they began after its time wa
 
 test "a trial doesn't wait for the strays of a member that has fallen silent" {
   var bench = on_trial()
-  bench.pool.policy.slow_readings = 2
+  bench.policy.slow_readings = 2
   bench.at(600, each("b", "c"), 30, response_ms: 1200)
   bench.at(659, "a", 30)
   expect bench.is_on_trial()

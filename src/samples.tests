@@ -2,10 +2,8 @@
 import json
 import random
 import ./catalog { Catalog, CheaperMode, Feature, Ranking }
-import ./costs { Costs }
-import ./dimmer { ChangeKind, Dimmer, Member, Report }
+import ./dimmer { Dimmer, Member }
 import ./plan { Mode, Plan }
-import ./policy { Policy }
 
 pub fn feature(text: Str) -> Feature { json.decode<Feature>(text) }
 
@@ -33,27 +31,6 @@ pub fn plan_of(modes: List<(Text, Mode)>) -> Plan { Plan { dimmed: Map.of_pairs(
 
 // A server that has yet to check in with a new dimmer.
 pub fn new_server() -> Member { Dimmer.new().newcomer(Moment.epoch()) }
-
-// Servers that share a dimmer, with no store.
-pub data Pool {
-  catalog: Catalog,
-  policy: Policy = Policy {},
-  costs: Costs = Costs {},
-  dimmer: Dimmer = Dimmer.new(),
-  members: Map<Text, Member> = Map(),
-}
-
-pub fn Pool.check_in(edit self, name: Str, report: Report) -> ignorable ChangeKind? {
-  var member = @members.swap_remove(name) else @dimmer.newcomer(report.at)
-  outcome = @dimmer.check_in(@catalog, @policy, edit @costs, edit member, report, @members.values())
-  @members[name] = member
-  outcome.change
-}
-
-// What a feature's first step down is thought to save of the load.
-pub fn Pool.saving(self, name: Str) -> Int {
-  @costs.saving(name, @catalog.features[name], 1, :load)
-}
 
 // Features named f0, f1 and so on, with random costs, modes, needs, ranks and essential marks.
 pub fn random_catalog(edit rng: random.Rng, size: Int) -> Catalog {
