@@ -1,7 +1,7 @@
 // What the real service tells the members of a pool.
 import random
 import tasks
-import server/scenarios { day, move_clock, power_loss, start, wait }
+import server/scenarios { day, kill, move_clock, power_loss, start, wait }
 import ./clients { Site, all_on, no_comments, recipes_only, sign_up, tells, with_site }
 
 with scenarios
@@ -145,6 +145,51 @@ test "one member's overload or restart reverses a trial for all, but a newcomer 
     changes = site.get("changes")
     expect List.filled_by(changes.int_at("changes.size"), i => changes.text_at("changes.{i}.kind"))
       == ["reversed", "restored", "dimmed"]
+  })
+}
+
+// The load that a reports at this time, when a spike that began at 0 soon passes.
+fn passing_spike(seconds: Int, first: Int) -> Int {
+  if seconds == 0 { first } else if seconds <= 30 { 70 } else { 20 }
+}
+
+test "a newcomer's lost first reply fails a trial, and so does a spare that starts up" {
+  with_site(pool: "web", site => {
+    (first, second) = each((151, 166), (16, 181))
+    for seconds in 0..second by 15 {
+      reply = site.at(seconds, "a", passing_spike(seconds, first: 100))
+      expect if seconds < 135 { tells(reply, 1, no_comments) } else { tells(reply, 2, all_on) }
+      if seconds + 1 == first {
+        expect site.at(first, "b", 20, revision: 0).body == reply.body
+      }
+    }
+
+    expect tells(site.at(second, "b", 20, revision: 0), 3, no_comments)
+    expect site.pool_shown("waits.comments.wait_seconds") == "300"
+  })
+}
+
+test "the service's downtime is its members' silence, so a trial can pass on one's word" {
+  with_site(pool: "web", site => {
+    for seconds in 0..=150 by 15 {
+      reply = site.at(seconds, "a", passing_spike(seconds, first: 140))
+      expect if seconds < 135 {
+        tells(reply, 1, recipes_only)
+      } else {
+        tells(reply, 2, no_comments)
+      }
+
+      if seconds > 0 { site.at(seconds + 1, "b", 20) }
+    }
+
+    site.wait_until(160)
+    kill()
+    site.wait_until(280)
+    start([])
+    expect tells(site.at(285, "a", 20), 3, all_on) and site.pool_shown("on_trial") == `"comments"`
+    expect tells(site.at(286, "b", 100), 4, no_comments)
+    expect site.pool_shown("waits.comments.wait_seconds") == "300"
+    expect not site.pool_shown("waits").contains("search")
   })
 }
 

@@ -1,6 +1,6 @@
-// What the real service does when a feature that's off is removed.
+// What the real service does when a feature is removed, or recorded again.
 import server/scenarios { power_loss, start }
-import ./clients { Site, no_comments, recipes_only, tells, with_site }
+import ./clients { Site, all_on, no_comments, recipes_only, tells, with_site }
 
 with scenarios
 
@@ -84,5 +84,47 @@ test "a change that's made after a removal is measured as usual" {
     site.remove_comments(20)
     expect tells(site.at(30, "a", 100), 2, search_off)
     expect tells(site.at(60, "a", 70), 2, search_off) and site.search_measurements() == 1
+  })
+}
+
+// ## Recording it again
+
+test "a feature gets its rank back, unless the ranking was replaced in between" {
+  with_site(site => {
+    site.remove("search")
+    is_replaced = each(true, false)
+    if is_replaced { site.rank(["recipes", "comments"]) }
+    site.record("search", 20)
+
+    (order, modes) = if is_replaced {
+      (`["recipes","comments","search"]`, `{"recipes":"full","comments":"full","search":"off"}`)
+    } else {
+      (`["recipes","search","comments"]`, `{"recipes":"full","comments":"off","search":"full"}`)
+    }
+
+    expect site.get("ranking").json_at("order") == order and tells(site.at(0, "a", 90), 1, modes)
+  })
+}
+
+test "with no check-in in between, it keeps its mode and its pending measurement" {
+  with_site(site => {
+    site.at(0, "a", 100)
+    site.at(15, "a", 70)
+    site.remove_comments(20)
+    site.record("comments", 2)
+    expect tells(site.at(30, "a", 70), 1, no_comments)
+    expect site.get("costs").json_at("costs.comments.0.load")
+      == `{"saves_percent":16.00,"measurements":1}`
+  })
+}
+
+test "once a check-in has seen it removed, recording it again makes no revision" {
+  with_site(site => {
+    site.at(0, "a", 100)
+    site.remove_comments(5)
+    site.at(15, "a", 70)
+    site.record_comments(20)
+    expect tells(site.at(30, "a", 70), 1, all_on)
+    expect site.get("changes").int_at("changes.size") == 1
   })
 }

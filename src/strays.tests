@@ -74,6 +74,17 @@ test "only the third slow reading in a row is an overload, and so is each one af
   })
 }
 
+test "a repeat of a slow check-in counts again, even with the same idempotency key" {
+  with_patience(site => {
+    site.key = site.key.with_header("idempotency-key", "k")
+    for count in [1, 2] {
+      expect tells(site.send("a", 40, slow), 0, all_on) and site.counts() == [count]
+    }
+
+    expect tells(site.send("a", 40, slow), 1, no_comments) and site.counts() == [3]
+  })
+}
+
 test "the strays of a pool's members don't add up" {
   with_patience(site => {
     site.pool = "web"
