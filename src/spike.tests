@@ -341,11 +341,25 @@ test "noisy servers learn what's dear together, and the one with room to spare l
   expect site.servers[2].dimmer.revision == 0
 }
 
-test "a feature that slows responses without adding load is found, and spares the others" {
+// Comments add little load, but make responses very slow.
+fn slow_comments_world() -> World {
   var world = noisy_blog_world()
   if edit world.delays is some(delays) { delays["comments"] = [900, 0] }
+  world
+}
 
-  var site = Site(world, [100, 90], u32(each(0..10)))
+test "with exact readings, a feature that only slows responses ends up thought to add little load" {
+  var site = Site(World { ..slow_comments_world(), noise_percent: 0 }, [100, 90], u32(each(0..10)))
+  for _ in 0..4 {
+    site.serve(70, 5m)
+    site.serve(20, 90m)
+  }
+
+  expect site.estimate("comments", :load) < 15  // That's what they were guessed at.
+}
+
+test "a feature that slows responses without adding load is found, and spares the others" {
+  var site = Site(slow_comments_world(), [100, 90], u32(each(0..10)))
   expect site.real_reading(0, 70).load_percent == 70 and is_over(site.real_reading(1, 70))
   var load_estimates = List<Int>()
   for _ in 0..4 {
