@@ -3,6 +3,8 @@
 // A cost is a share of the work that a server does with everything on, so it holds at any level of
 // traffic. It's kept for each step down from one mode to the next, so a cheaper mode can never come
 // to look dearer than a better one.
+//
+// A spec function whose name ends in `_spec` says what the function without that ending returns.
 import ./catalog { Catalog, Feature }
 import ./plan { Mode, Plan, is_as_dim, level_of, mode_at }
 import ./policy { Gauge, Reading }
@@ -47,7 +49,7 @@ fn guessed_percent(feature: Feature, level: Size) -> Int {
 
 // What's saved by running a feature at `level` in place of full.
 pub fn Costs.saving(self, name: Str, feature: Feature, level: Size, gauge: Gauge) -> Int {
-  claim result == @saved_at(name, feature, level, gauge)
+  claim result == @saving_spec(name, feature, level, gauge)
 
   var total = 0
   for above in 0..level { total += @estimate(name, feature, above + 1, gauge).saving }
@@ -55,41 +57,47 @@ pub fn Costs.saving(self, name: Str, feature: Feature, level: Size, gauge: Gauge
   total
 }
 
-pub spec fn Costs.saved_at(self, name: Str, feature: Feature, level: Int, gauge: Gauge) -> Int {
+pub spec fn Costs.saving_spec(self, name: Str, feature: Feature, level: Int, gauge: Gauge) -> Int {
   claim result >= 0
 
   if level <= 0 or level > feature.modes.size + 1 { return 0 }
-  @saved_at(name, feature, level - 1, gauge) + @estimate(name, feature, level, gauge).saving
+  @saving_spec(name, feature, level - 1, gauge) + @estimate(name, feature, level, gauge).saving
 }
 
 // What a plan is thought to save on one feature, and on all of them.
-pub spec fn Costs.saved_on(self, catalog: Catalog, plan: Plan, gauge: Gauge, name: Str) -> Int {
+pub spec fn Costs.saving_in_plan(
+  self,
+  catalog: Catalog,
+  plan: Plan,
+  gauge: Gauge,
+  name: Str,
+) -> Int {
   feature = catalog.features.get(name) else return 0
-  @saved_at(name, feature, level_of(feature, plan.mode(name)), gauge)
+  @saving_spec(name, feature, level_of(feature, plan.mode(name)), gauge)
 }
 
-pub spec fn Costs.saved_by(self, catalog: Catalog, plan: Plan, gauge: Gauge) -> Int {
-  catalog.features.keys().sum(name => @saved_on(catalog, plan, gauge, name))
+pub spec fn Costs.total_saving_spec(self, catalog: Catalog, plan: Plan, gauge: Gauge) -> Int {
+  catalog.features.keys().sum(name => @saving_in_plan(catalog, plan, gauge, name))
 }
 
-pub spec fn Costs.work_left(self, catalog: Catalog, plan: Plan, gauge: Gauge) -> Int {
-  max(whole - @saved_by(catalog, plan, gauge), least_work)
+pub spec fn Costs.whole_less_savings_spec(self, catalog: Catalog, plan: Plan, gauge: Gauge) -> Int {
+  max(whole - @total_saving_spec(catalog, plan, gauge), least_work)
 }
 
 // What the features are thought to cost with all of them in full.
-pub spec fn Costs.of_all(self, catalog: Catalog, gauge: Gauge) -> Int {
-  catalog.features.keys().sum(name => @of_one(catalog, gauge, name))
+pub spec fn Costs.cost_of_all(self, catalog: Catalog, gauge: Gauge) -> Int {
+  catalog.features.keys().sum(name => @cost_of_one(catalog, gauge, name))
 }
 
-spec fn Costs.of_one(self, catalog: Catalog, gauge: Gauge, name: Str) -> Int {
+spec fn Costs.cost_of_one(self, catalog: Catalog, gauge: Gauge, name: Str) -> Int {
   feature = catalog.features.get(name) else return 0
-  @saved_at(name, feature, feature.modes.size + 1, gauge)
+  @saving_spec(name, feature, feature.modes.size + 1, gauge)
 }
 
 // A server has no less work than its running features are thought to cost, up to the whole.
-pub spec fn Costs.work_running(self, catalog: Catalog, plan: Plan, gauge: Gauge) -> Int {
-  still_on = @of_all(catalog, gauge) - @saved_by(catalog, plan, gauge)
-  max(@work_left(catalog, plan, gauge), min(still_on, whole))
+pub spec fn Costs.running_work_spec(self, catalog: Catalog, plan: Plan, gauge: Gauge) -> Int {
+  still_on = @cost_of_all(catalog, gauge) - @total_saving_spec(catalog, plan, gauge)
+  max(@whole_less_savings_spec(catalog, plan, gauge), min(still_on, whole))
 }
 
 pub proof fn dimmer_saves_more(
@@ -100,11 +108,12 @@ pub proof fn dimmer_saves_more(
   gauge: Gauge,
 ) {
   require is_as_dim(catalog, dim, bright)
-  claim costs.saved_by(catalog, bright, gauge) <= costs.saved_by(catalog, dim, gauge)
+  claim costs.total_saving_spec(catalog, bright, gauge)
+    <= costs.total_saving_spec(catalog, dim, gauge)
 }
 
 pub fn Costs.total_saving(self, catalog: Catalog, plan: Plan, gauge: Gauge) -> Int {
-  claim result == @saved_by(catalog, plan, gauge)
+  claim result == @total_saving_spec(catalog, plan, gauge)
 
   var total = 0
   for name, feature in catalog.features {
@@ -114,17 +123,19 @@ pub fn Costs.total_saving(self, catalog: Catalog, plan: Plan, gauge: Gauge) -> I
   total
 }
 
-// What's left of the whole after this plan's savings.
-fn Costs.work(self, catalog: Catalog, plan: Plan, gauge: Gauge) -> Int {
-  claim result == @work_left(catalog, plan, gauge)
+// What's left of the whole after this plan's savings. It's never more than `running_work`, and is
+// only less if the estimates add up to more than the whole.
+fn Costs.whole_less_savings(self, catalog: Catalog, plan: Plan, gauge: Gauge) -> Int {
+  claim result == @whole_less_savings_spec(catalog, plan, gauge)
 
   max(whole - @total_saving(catalog, plan, gauge), least_work)
 }
 
 // The work that relief comes out of, and that a restoration adds to. If the estimates add up to
-// more than the whole, `work` runs out while features are still on, and would mislead both.
+// more than the whole, `whole_less_savings` runs out while features are still on, and would mislead
+// both.
 pub fn Costs.running_work(self, catalog: Catalog, plan: Plan, gauge: Gauge) -> Int {
-  claim result == @work_running(catalog, plan, gauge)
+  claim result == @running_work_spec(catalog, plan, gauge)
 
   var all = 0
   for name, feature in catalog.features {
@@ -132,7 +143,7 @@ pub fn Costs.running_work(self, catalog: Catalog, plan: Plan, gauge: Gauge) -> I
   }
 
   still_on = all - @total_saving(catalog, plan, gauge)
-  max(@work(catalog, plan, gauge), min(still_on, whole))
+  max(@whole_less_savings(catalog, plan, gauge), min(still_on, whole))
 }
 
 // A reading, and the plan that the server was running when it was taken.
@@ -153,7 +164,10 @@ pub fn Costs.learn(edit self, catalog: Catalog, bright: Sample, dim: Sample, gau
   if bright.plan.gives_up_more(catalog, dim.plan) { return }
 
   relief = relief_between(bright.reading, dim.reading, gauge) else return
-  measured = @work(catalog, bright.plan, gauge) * relief / whole
+
+  // The drop is a share of the work that the server had. High guesses raise `running_work`, so with
+  // that figure they'd inflate the very measurement that's meant to bring them down.
+  measured = @whole_less_savings(catalog, bright.plan, gauge) * relief / whole
 
   var steps = List<(Step, Estimate)>()
   for name, feature in catalog.features {

@@ -21,7 +21,7 @@ fn learned(bright: Sample, dim: Sample) -> Costs {
 test "costs start as the maintainer's guesses" {
   expect Costs {}.of_feature("photos") == 3000
   plan = plan_of([("photos", :cheaper("small")), ("search", :off)])
-  expect Costs {}.work(blog(), plan, :load) == 6000
+  expect Costs {}.whole_less_savings(blog(), plan, :load) == 6000
 }
 
 test "relief comes out of all that's still on, even if the guesses add up to too much" {
@@ -81,5 +81,5 @@ test "no pair of readings breaks the arithmetic" (before: Reading, after: Readin
   var costs = Costs {}
   dim = Sample { plan: without(["photos", "search"]), reading: after }
   costs.learn(blog(), Sample { plan: Plan {}, reading: before }, dim, gauge)
-  expect costs.work(blog(), dim.plan, gauge) < whole
+  expect costs.whole_less_savings(blog(), dim.plan, gauge) < whole
 }

@@ -308,7 +308,8 @@ pub fn Dimmer.check_in(
 
   // What has been removed counts for no saving, so relief comes to the same with or without it.
   prove every gauge: Gauge {
-    costs.saved_by(catalog, @plan, gauge) == costs.saved_by(catalog, old @plan, gauge)
+    costs.total_saving_spec(catalog, @plan, gauge)
+      == costs.total_saving_spec(catalog, old @plan, gauge)
   } by {
     dimmer_saves_more(costs, catalog, @plan, old @plan, gauge)
     dimmer_saves_more(costs, catalog, old @plan, @plan, gauge)
@@ -455,8 +456,9 @@ spec fn is_relieved(
   before: Plan,
   after: Plan,
 ) -> Bool {
-  work = costs.work_running(catalog, before, gauge)
-  saved = costs.saved_by(catalog, after, gauge) - costs.saved_by(catalog, before, gauge)
+  work = costs.running_work_spec(catalog, before, gauge)
+  saved =
+    costs.total_saving_spec(catalog, after, gauge) - costs.total_saving_spec(catalog, before, gauge)
   not has_more_to_give(catalog, after)
     or relief.is_enough_less(policy, reading, gauge, work, work - saved)
 }

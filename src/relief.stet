@@ -75,7 +75,8 @@ pub fn propose(catalog: Catalog, costs: Costs, current: Plan, gauge: Gauge, goal
   }
 
   claim not has_more_to_give(catalog, result)
-    or costs.saved_by(catalog, result, gauge) >= costs.saved_by(catalog, current, gauge) + goal
+    or costs.total_saving_spec(catalog, result, gauge)
+      >= costs.total_saving_spec(catalog, current, gauge) + goal
 
   dials = dials_of(catalog, costs, current, gauge)
   var start = Choice { levels: dials.map(dial => dial.start) }

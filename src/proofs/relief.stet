@@ -14,7 +14,7 @@ spec fn dials_describe(
       and dial.start == level_of(feature, current.mode(dial.name))
       and dial.lowest == lowest_level(catalog, dial.name, feature)
       and every level in 0..=feature.modes.size + 1 {
-        dial.saving_at(level) == costs.saved_at(dial.name, feature, level, gauge)
+        dial.saving_at(level) == costs.saving_spec(dial.name, feature, level, gauge)
       }
   }
 }
@@ -86,7 +86,8 @@ proof fn dials_save_what_plans_do(
   }
 
   claim saved_by(dials, levels, dials.size)
-    == costs.saved_by(catalog, proposed, gauge) - costs.saved_by(catalog, current, gauge)
+    == costs.total_saving_spec(catalog, proposed, gauge)
+      - costs.total_saving_spec(catalog, current, gauge)
 
   names = dials.map(dial => dial.name)
 
@@ -95,7 +96,7 @@ proof fn dials_save_what_plans_do(
     levels,
     names,
     dials.size,
-    name => costs.saved_on(catalog, current, gauge, name),
-    name => costs.saved_on(catalog, proposed, gauge, name),
+    name => costs.saving_in_plan(catalog, current, gauge, name),
+    name => costs.saving_in_plan(catalog, proposed, gauge, name),
   )
 }
