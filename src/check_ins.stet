@@ -116,8 +116,12 @@ fn apply(edit state: State, edit tx: Tx, viewer: Viewer, sent: CheckIn) -> Instr
     last_change = id
   }
 
+  was_clock_set_back = others.any(it => it.seen_at > tx.now)
+  if was_clock_set_back and pool is some(shared) {
+    pools.set_back(edit state, viewer, shared, tx.now)
+  }
+
   home: Home = if pool is some(shared) {
-    if others.any(it => it.seen_at > tx.now) { pools.set_back(edit state, viewer, shared, tx.now) }
     state.pools.put((site, shared), Private(site, dimmer))
     :pool(shared)
   } else {

@@ -77,6 +77,8 @@ pub spec fn is_over_a_limit(policy: Policy, reading: Reading) -> Bool {
   reading.load_percent > policy.max_load_percent or reading.response_ms > policy.max_response_ms
 }
 
+// With `slow_readings` at 1, a slow reading is an overload even if its count is 0, as it is when
+// the limit has been lowered since, or the row was saved before there were counts.
 pub spec fn is_overloaded(policy: Policy, reading: Reading, slow_in_a_row: Int) -> Bool {
   reading.load_percent > policy.max_load_percent
     or (reading.response_ms > policy.max_response_ms
