@@ -33,7 +33,7 @@ data Seen {
   is_put_off: Bool = false,
   has_run_trial: Bool = false,
   is_back: Bool = false,
-  own_count: Int? = none,
+  own_timer: Int? = none,
 }
 
 // `witnesses` are those that were in the pool when the trial began, if there is one.
@@ -41,7 +41,7 @@ type Model {
   slow_readings: Int,
   members: Map<Text, Seen> = Map(),
   revision: Int = 0,
-  count: Int? = none,
+  pool_timer: Int? = none,
   calm: Int? = none,
   witnesses: Set<Text>? = none,
   restored_at: Int = 0,
@@ -73,12 +73,12 @@ fn Model.see(edit self, call: Call, has_restarted: Bool) {
   seen.is_settled = call.now - seen.given_at >= 20
   seen.is_put_off = seen.is_over and not seen.is_settled
   seen.is_back = not seen.is_settled and (seen.is_back or call.now - seen.at >= 30)
-  if seen.is_settled { seen.own_count = none }
-  if seen.is_back and seen.is_over { seen.own_count = seen.own_count else call.now }
+  if seen.is_settled { seen.own_timer = none }
+  if seen.is_back and seen.is_over { seen.own_timer = seen.own_timer else call.now }
   (seen.given, seen.at) = (@revision, call.now)
 }
 
-fn is_up(count: Int?, now: Int) -> Bool { count is some(began) and now - began >= 40 }
+fn is_up(timer: Int?, now: Int) -> Bool { timer is some(began) and now - began >= 40 }
 
 fn Model.decide(edit self, call: Call, has_more: Bool, is_dimmed: Bool) -> ChangeKind? {
   Call { name, now, running, .. } = call
@@ -87,10 +87,10 @@ fn Model.decide(edit self, call: Call, has_more: Bool, is_dimmed: Bool) -> Chang
   (seen, present) = (copy @members[name], @present(now))
   is_over = seen.is_over
   if present.all(it => @members[it].is_settled) and not @members.any((_, it) => it.is_put_off) {
-    @count = none
+    @pool_timer = none
   }
 
-  if seen.is_put_off { @count = @count else now }
+  if seen.is_put_off { @pool_timer = @pool_timer else now }
   @calm = if present.any(it => @members[it].is_over) { none } else { @calm else now }
 
   if @witnesses is some(names) {
@@ -108,7 +108,7 @@ fn Model.decide(edit self, call: Call, has_more: Bool, is_dimmed: Bool) -> Chang
     @witnesses = none
   }
 
-  is_owed = seen.is_settled or is_up(@count, now) or is_up(seen.own_count, now)
+  is_owed = seen.is_settled or is_up(@pool_timer, now) or is_up(seen.own_timer, now)
   if is_over and is_owed and has_more { return :dimmed }
   if seen.is_stray or not (seen.is_settled and is_dimmed and is_up(@calm, now)) { return none }
   (@witnesses, @restored_at) = (Set.of(@members.keys()), now)
@@ -118,9 +118,9 @@ fn Model.decide(edit self, call: Call, has_more: Bool, is_dimmed: Bool) -> Chang
 fn Model.check_in(edit self, call: Call, has_more: Bool, is_dimmed: Bool) -> ChangeKind? {
   kind = try @decide(call, has_more, is_dimmed)
   @revision += 1
-  @count = none
+  @pool_timer = none
   for _, edit seen in @members {
-    (seen.has_run_trial, seen.is_put_off, seen.own_count) = (false, false, none)
+    (seen.has_run_trial, seen.is_put_off, seen.own_timer) = (false, false, none)
   }
 
   edit cause = @members[call.name]
@@ -234,7 +234,7 @@ test "a member that restarts overloaded, however slowly, isn't kept from relief"
     is_refused = pool.answer(Call { name: "sick", now, is_over: true, running: 0 }) is none
     refusals = if is_refused { refusals + 1 } else { 0 }
 
-    // A count is up by the fifth overload, and at worst has to be run twice.
+    // A timer is up by the fifth overload, and at worst has to be run twice.
     expect refusals <= 8
   }
 }
@@ -331,7 +331,7 @@ test "a server that's only ever quick as it restarts isn't kept from relief" (
       refusals += 1
     }
 
-    // After its strays, the count toward relief is up by the fifth overload.
+    // After its strays, the timer toward relief is up by the fifth overload.
     expect refusals <= (slow_readings - 1) + 4
   }
 }

@@ -1,6 +1,6 @@
 // Decides a pool's modes, a check-in at a time. It makes one change, lets it settle, and measures
 // its effect before it makes another. A server that's alone is a pool of one.
-part member, old_dimmer
+part member, old_rows, relief_timers
 
 import server/store
 import ./catalog { Catalog }
@@ -38,21 +38,20 @@ fn Hold.is_reached(self, catalog: Catalog, name: Str, plan: Plan) -> Bool {
 // The limit may have been lowered since the wait began.
 pub fn Hold.length(self, policy: Policy) -> Seconds { min(@wait, policy.longest_wait_seconds) }
 
-// `revision` counts the plan's changes. `put_off_since` is when an overload first had to wait for
-// this plan to settle, if it hasn't yet.
+// `revision` counts the plan's changes. relief_timers.stet explains `pool_timer`.
 pub type Dimmer {
   pub readonly plan: Plan = Plan {},
   pub readonly revision: Size = 0,
   pub readonly trial: Trial? = none,
   pub readonly holds: Map<Text, Hold> = Map(),
   calm_since: Moment? = none,
-  put_off_since: Moment? = none,
+  pool_timer: Moment? = none,
 
   // A feature that this revision left off or restored has been removed, so it can teach no cost.
   has_lost_feature: Bool = false,
 }
 
-pub Dimmer is store.Row
+pub Dimmer is store.Row { pool_timer as "put_off_since" }
 
 pub fn Dimmer.new() -> Dimmer { Dimmer {} }
 
@@ -112,17 +111,17 @@ pub fn Dimmer.check_in(
     or loses_only_stranded(catalog, @plan, old @plan)
 
   // Relief is put off from the first overload that has to wait. No restart, lost reply or newcomer
-  // ends that count or makes it begin later, and nor does the silence of a member that's waiting.
-  claim @put_off_since
+  // drops the timer or makes it start later, and nor does the silence of a member that's waiting.
+  claim @pool_timer
     == if result.change is none {
-      count_after(old self, old member, others, policy, report)
+      pool_timer_after(old self, old member, others, policy, report)
     } else {
       none
     }
 
-  claim member.put_off_since
+  claim member.own_timer
     == if result.change is none {
-      own_count_after(old self, old member, policy, report)
+      own_timer_after(old self, old member, policy, report)
     } else {
       none
     }
@@ -131,9 +130,9 @@ pub fn Dimmer.check_in(
     == (not has_settled(old self, old member, policy, report)
       and is_back_from_silence(old member, policy, report.at))
 
-  // In a pool of one, its own count never brings relief any sooner than the pool's does.
-  claim if others.is_empty() and counts_no_longer(old member, old self) {
-    counts_no_longer(member, self)
+  // In a pool of one, its own timer never brings relief any sooner than the pool's does.
+  claim if others.is_empty() and own_timer_is_no_older(old member, old self) {
+    own_timer_is_no_older(member, self)
   }
 
   // Only a new plan, or a server that lacks the latest one, starts the settling time again.
@@ -155,7 +154,7 @@ pub fn Dimmer.check_in(
   // What the others' check-ins will know of this one.
   claim member.reading == report.reading and member.seen_at == report.at
   claim member.was_settled == has_settled(old self, old member, policy, report)
-  claim member.was_put_off
+  claim member.recorded_put_off
     == (is_overload(old member, policy, report)
       and not member.was_settled
       and result.change is none)
@@ -321,7 +320,7 @@ pub fn Dimmer.check_in(
   if @plan == sample.plan { return Outcome { was_measurement, change: none } }
 
   @revision += 1
-  @put_off_since = none
+  @pool_timer = none
   @has_lost_feature = false
   before = if shows_effect { some(sample) } else { none }
   member.begin(@revision, Unmeasured { kind, at: report.at, before })
@@ -370,8 +369,8 @@ spec fn has_settled(dimmer: Dimmer, member: Member, policy: Policy, report: Repo
   has_run_for(dimmer, member, policy.settle_seconds, report)
 }
 
-// When the count toward relief began, unless this check-in changes the modes.
-spec fn count_after(
+// When the pool's timer started, unless this check-in changes the modes.
+spec fn pool_timer_after(
   dimmer: Dimmer,
   member: Member,
   others: [Member],
@@ -384,7 +383,7 @@ spec fn count_after(
       or not (is_heard_from(it, policy, report.at) or awaits_relief(dimmer, it, policy))
   } {
     none
-  } else if dimmer.put_off_since is some(since) {
+  } else if dimmer.pool_timer is some(since) {
     some(min(since, report.at))
   } else if is_overload(member, policy, report) and not is_settled {
     some(report.at)
@@ -397,15 +396,15 @@ spec fn count_after(
 // since. If its row doesn't say, its reading has to.
 spec fn awaits_relief(dimmer: Dimmer, member: Member, policy: Policy) -> Bool {
   member.revision == dimmer.revision
-    and (member.was_put_off else is_overloaded(policy, member.reading, member.slow_in_a_row))
+    and (member.recorded_put_off else is_overloaded(policy, member.reading, member.slow_in_a_row))
 }
 
-// Like `count_after`, for the member's own count. It only starts that once it has come back from a
-// silence.
-spec fn own_count_after(dimmer: Dimmer, member: Member, policy: Policy, report: Report) -> Moment? {
+// Like `pool_timer_after`, for the member's own timer. It only starts that once it has come back
+// from a silence.
+spec fn own_timer_after(dimmer: Dimmer, member: Member, policy: Policy, report: Report) -> Moment? {
   if has_settled(dimmer, member, policy, report) {
     none
-  } else if member.put_off_since is some(since) and member.revision == dimmer.revision {
+  } else if member.own_timer is some(since) and member.revision == dimmer.revision {
     some(min(since, report.at))
   } else if is_overload(member, policy, report)
       and is_back_from_silence(member, policy, report.at) {
@@ -415,8 +414,8 @@ spec fn own_count_after(dimmer: Dimmer, member: Member, policy: Policy, report: 
   }
 }
 
-spec fn counts_no_longer(member: Member, dimmer: Dimmer) -> Bool {
-  if member.put_off_since is some(own) { dimmer.put_off_since is some(shared) and shared <= own }
+spec fn own_timer_is_no_older(member: Member, dimmer: Dimmer) -> Bool {
+  if member.own_timer is some(own) { dimmer.pool_timer is some(shared) and shared <= own }
 }
 
 spec fn is_back_from_silence(member: Member, policy: Policy, now: Moment) -> Bool {
@@ -426,11 +425,11 @@ spec fn is_back_from_silence(member: Member, policy: Policy, now: Moment) -> Boo
 // The server has settled, or relief has been put off for twice as long as that should take.
 spec fn is_owed_relief(dimmer: Dimmer, member: Member, policy: Policy, report: Report) -> Bool {
   has_settled(dimmer, member, policy, report)
-    or is_count_up(dimmer.put_off_since, policy, report.at)
-    or (member.revision == dimmer.revision and is_count_up(member.put_off_since, policy, report.at))
+    or has_run_out(dimmer.pool_timer, policy, report.at)
+    or (member.revision == dimmer.revision and has_run_out(member.own_timer, policy, report.at))
 }
 
-spec fn is_count_up(began: Moment?, policy: Policy, now: Moment) -> Bool {
+spec fn has_run_out(began: Moment?, policy: Policy, now: Moment) -> Bool {
   began is some(since) and (now - since).ms() >= 2 * policy.settle_seconds * 1000
 }
 
@@ -583,11 +582,7 @@ fn Dimmer.record(
   report: Report,
   others: [Member],
 ) -> Standing {
-  claim identical(self, Dimmer {
-    ..old self,
-    calm_since: @calm_since,
-    put_off_since: @put_off_since,
-  })
+  claim identical(self, Dimmer { ..old self, calm_since: @calm_since, pool_timer: @pool_timer })
 
   claim result.overload == member.overload(policy)
   claim result.is_stray == is_stray(old member, policy, report)
@@ -602,7 +597,8 @@ fn Dimmer.record(
   claim member.slow_in_a_row == slow_count_after(old member, policy, report)
   claim member.in_doubt_since == doubt_after(old member, policy, report)
   claim member.was_settled == result.is_settled and member.joined_under == old member.joined_under
-  claim member.was_put_off == (is_overload(old member, policy, report) and not result.is_settled)
+  claim member.recorded_put_off
+    == (is_overload(old member, policy, report) and not result.is_settled)
   claim identical(
     member.unmeasured,
     if old member.revision == @revision { old member.unmeasured } else { none },
@@ -622,8 +618,8 @@ fn Dimmer.record(
           some(min(old @calm_since else report.at, report.at))
         }
 
-  claim @put_off_since == count_after(old self, old member, others, policy, report)
-  claim member.put_off_since == own_count_after(old self, old member, policy, report)
+  claim @pool_timer == pool_timer_after(old self, old member, others, policy, report)
+  claim member.own_timer == own_timer_after(old self, old member, policy, report)
   claim member.has_lapsed
     == (not has_settled(old self, old member, policy, report)
       and is_back_from_silence(old member, policy, report.at))
@@ -638,12 +634,7 @@ fn Dimmer.record(
   is_calm = not has_setback
     and others.all(it => it.overload(policy) is none or not it.is_present(policy, now))
   @calm_since = if is_calm { min(@calm_since else now, now) } else { none }
-
-  if member.was_settled and not others.any(it => it.keeps_count(policy, @revision, now)) {
-    @put_off_since = none
-  } else if @put_off_since is not none or member.was_put_off == true {
-    @put_off_since = min(@put_off_since else now, now)
-  }
+  @update_pool_timer(policy, member, others)
 
   Standing {
     overload,
@@ -651,8 +642,8 @@ fn Dimmer.record(
     has_setback,
     is_settled: member.was_settled,
     may_dim: member.was_settled
-      or is_overdue(policy, @put_off_since, now)
-      or is_overdue(policy, member.put_off_since, now),
+      or is_timer_up(policy, @pool_timer, now)
+      or is_timer_up(policy, member.own_timer, now),
     has_passed_trial: @has_passed_trial(policy, member, others),
     highest: member.highest_among(others, policy),
   }
@@ -684,11 +675,6 @@ fn Dimmer.has_passed_trial(self, policy: Policy, member: Member, others: [Member
 
 fn has_passed(wait: Seconds, since: Moment, now: Moment) -> Bool {
   now - since >= Duration.from_seconds(wait)
-}
-
-// A server that keeps restarting, or missing its replies, may never settle.
-fn is_overdue(policy: Policy, put_off_since: Moment?, now: Moment) -> Bool {
-  put_off_since is some(since) and now - since >= Duration.from_seconds(policy.settle_seconds) * 2
 }
 
 // Sets the plan, and returns the kind of change that it tried to make.

@@ -536,5 +536,5 @@ test "a silent member whose row doesn't say if it was put off is judged by its r
   now = Moment.from_seconds(1_800_000_000)
   reading = Reading { load_percent: each(70, 150), response_ms: 100 }
   saved = Member { reading, seen_at: now, revision: 1, changed_at: now }
-  expect saved.keeps_count(Policy {}, 1, now + 1h) == (reading.load_percent == 150)
+  expect saved.keeps_pool_timer(Policy {}, 1, now + 1h) == (reading.load_percent == 150)
 }

@@ -22,24 +22,26 @@ pub type Member {
   was_settled: Bool = false,
   unmeasured: Unmeasured? = none,
 
-  // A member that looks healthy just before each crash could lose the pool's count toward relief
-  // every time. So once it has come back from a silence, it keeps a count of its own.
+  // It has come back from a silence, and hasn't settled since. Only then does it run its own timer.
   has_lapsed: Bool = false,
-  put_off_since: Moment? = none,
+  own_timer: Moment? = none,
 
   // If its latest readings were strays, the time of the check-in before them, or of its first. It
   // isn't yet known whether it has been overloaded since then.
   in_doubt_since: Moment? = none,
 
-  // Whether its latest check-in was an overload that had to wait. Older rows don't say.
-  was_put_off: Bool? = none,
+  // Older rows don't have this, so read it through `was_put_off`.
+  recorded_put_off: Bool? = none,
 }
 
-pub Member is store.Row
+pub Member is store.Row {
+  own_timer as "put_off_since"
+  recorded_put_off as "was_put_off"
+}
 
 // A server that's about to check in for the first time. It has always had everything on.
 pub fn Dimmer.newcomer(self, now: Moment) -> Member {
-  claim result.revision == 0 and result.joined_under == @revision and result.put_off_since is none
+  claim result.revision == 0 and result.joined_under == @revision and result.own_timer is none
   claim result.slow_in_a_row == 0 and result.in_doubt_since is none
 
   Member { seen_at: now, joined_under: @revision }
@@ -72,14 +74,6 @@ fn Member.is_running(self, revision: Size, report: Report) -> Bool {
 }
 
 fn Member.has_restarted(self, report: Report) -> Bool { report.running == 0 and @revision > 0 }
-
-// Whether it keeps the count toward relief running, in a pool that's at this revision. One that was
-// refused relief does even if it's silent, since it may have crashed for lack of it.
-fn Member.keeps_count(self, policy: Policy, revision: Size, now: Moment) -> Bool {
-  if @was_settled { return false }
-  @is_present(policy, now)
-    or (@revision == revision and (@was_put_off else (@overload(policy) is not none)))
-}
 
 fn Member.was_there_for(self, trial: Trial) -> Bool { @joined_under < trial.revision }
 
@@ -137,14 +131,9 @@ fn Member.record(edit self, policy: Policy, revision: Size, report: Report) {
   // clock was set back, start again, and don't wait for it to catch up.
   @changed_at = if @is_running(revision, report) { min(@changed_at, now) } else { now }
   @was_settled = has_passed(policy.settle_seconds, @changed_at, now)
-  @was_put_off = not @was_settled and @overload(policy) is not none
-  @has_lapsed = not @was_settled and (@has_lapsed or not @is_present(policy, now))
+  @recorded_put_off = not @was_settled and @overload(policy) is not none
+  @update_own_timer(policy, revision, now)
   if @revision != revision { @unmeasured = none }
-  if @revision != revision or @was_settled { @put_off_since = none }
-  if @put_off_since is not none or (@has_lapsed and @overload(policy) is not none) {
-    @put_off_since = min(@put_off_since else now, now)
-  }
-
   @revision = revision
   @seen_at = now
 }
@@ -152,13 +141,13 @@ fn Member.record(edit self, policy: Policy, revision: Size, report: Report) {
 // Its reply will be the first to have this revision, which its check-in has caused.
 fn Member.begin(edit self, revision: Size, take change: Unmeasured) {
   claim @revision == revision and @changed_at == old change.at
-  claim @put_off_since is none and @was_put_off == false
+  claim @own_timer is none and @recorded_put_off == false
   claim identical(@unmeasured, some(old change))
 
   @revision = revision
   @changed_at = change.at
-  @put_off_since = none
-  @was_put_off = false
+  @own_timer = none
+  @recorded_put_off = false
   @unmeasured = change
 }
 

@@ -11,7 +11,7 @@ fn dimmed() -> Bench {
   bench
 }
 
-// The same, but b has since been within its limits, so it only keeps the count while it's present.
+// The same, but b has since been within its limits, so it only keeps the timer while it's present.
 fn eased() -> Bench {
   var bench = dimmed()
   expect bench.at(5, "b", 70) is none
@@ -54,32 +54,32 @@ test "a change isn't measured once another member has caused the next" {
   expect bench.costs == Costs {}
 }
 
-test "the count runs while an unsettled member is present, and is dropped once it isn't" {
+test "the timer runs while an unsettled member is present, and is dropped once it isn't" {
   var kept = eased(), dropped = eased()
   expect kept.at(64, "a", 70) is none and kept.at(66, "c", 300) == :dimmed
   expect dropped.at(65, "a", 70) is none and dropped.at(66, "c", 300) is none
 }
 
-test "a silent member whose overload was put off keeps the count, however long it's gone" {
+test "a silent member whose overload was put off keeps the timer, however long it's gone" {
   var bench = dimmed()
   bench.policy.max_load_percent = each(85, 95)
   expect bench.at(9000, "a", 70) is none and bench.at(9001, "c", 300) == :dimmed
 }
 
-test "it keeps no count that began after the modes had changed" {
+test "it keeps no timer that began after the modes had changed" {
   var bench = dimmed()
   expect bench.at(30, "a", 90) == :dimmed
   expect bench.at(35, "c", 90) is none and bench.at(40, "c", 70) is none
   expect bench.at(100, "a", 70) is none and bench.at(101, "d", 300) is none
 }
 
-test "an unsettled overload that got its relief keeps no count" {
+test "an unsettled overload that got its relief keeps no timer" {
   var bench = dimmed()
   expect bench.at(65, "b", 90, running: 0) == :dimmed and bench.at(70, "a", 90) is none
   expect bench.at(130, "a", 70) is none and bench.at(131, "c", 300) is none
 }
 
-test "a stray keeps no count, even if today's settings would make it an overload" {
+test "a stray keeps no timer, even if today's settings would make it an overload" {
   var bench = dimmed()
   bench.policy.slow_readings = 2
   expect bench.at(10, "b", 70, response_ms: 1200) is none
@@ -87,13 +87,13 @@ test "a stray keeps no count, even if today's settings would make it an overload
   expect bench.at(70, "a", 70) is none and bench.at(71, "c", 300) is none
 }
 
-test "the count is dropped once every member has settled" {
+test "the timer is dropped once every member has settled" {
   var bench = dimmed()
   expect bench.at(35, "b", 70) is none and bench.at(40, "a", 70) is none
   expect bench.at(70, "c", 300) is none
 }
 
-test "a settled member with nothing left to give starts no count" {
+test "a settled member with nothing left to give starts no timer" {
   var bench = Bench {}
   bench.catalog.rank(Ranking { order: [], essential: bench.catalog.features.keys() })
   expect bench.at(0, "a", 900) == :dimmed and bench.at(25, "b", 40) is none
@@ -109,7 +109,7 @@ test "how long a member stays present is the site's setting" {
   expect bench.at(604, "a", 70) is none and bench.at(606, "c", 300) == :dimmed
 }
 
-test "a member that takes so long to restart that its count is dropped is still relieved" {
+test "a member that takes so long to restart that its timer is dropped is still relieved" {
   var bench = eased()
   expect bench.at(70, "a", 70) is none and bench.at(80, "b", 300, running: 0) is none
   expect bench.at(85, "b", 70) is none
@@ -118,7 +118,7 @@ test "a member that takes so long to restart that its count is dropped is still 
   expect bench.at(160, "b", 300, running: 0) is none
 }
 
-test "a member's own count is dropped when it settles, or the modes change" {
+test "a member's own timer is dropped when it settles, or the modes change" {
   var bench = eased()
   expect bench.at(70, "a", 70) is none and bench.at(80, "b", 300, running: 0) is none
   if each(true, false) {
@@ -130,7 +130,7 @@ test "a member's own count is dropped when it settles, or the modes change" {
   expect bench.at(155, "b", 300, running: 0) is none
 }
 
-test "a stray starts neither the pool's count nor a member's own" {
+test "a stray starts neither the pool's timer nor a member's own" {
   var bench = Bench {}
   bench.policy.slow_readings = 3
   expect bench.at(0, "b", 40) is none and bench.at(1, "a", 90) == :dimmed

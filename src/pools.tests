@@ -70,7 +70,7 @@ test "a member that crashes and returns under a new name is relieved" {
   })
 }
 
-test "a silent member keeps no count running if it had recovered, or has been forgotten" {
+test "a silent member keeps no timer running if it had recovered, or has been forgotten" {
   with_relief_put_off(site => {
     site.wait_until(61)
     if each(true, false) {

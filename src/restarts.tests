@@ -83,7 +83,7 @@ test "a server that restarts at every other check-in is dimmed further" {
   })
 }
 
-test "the count outlasts a power failure" {
+test "the timer toward relief outlasts a power failure" {
   with_dimmed(site => {
     site.at(15, "a", 300, revision: 0)
     power_loss()

@@ -74,14 +74,14 @@ test "a server that's only ever quiet just after a restart isn't kept from relie
   expect server.dimmer.plan == server.lowest
 }
 
-test "outside a trial, an overload dims just when it has settled or the count is up" (seed: u32) {
-  var server = Server(seed), got_modes_at = Moment.epoch(), count_began: Moment? = none
+test "outside a trial, an overload dims just when it has settled or the timer is up" (seed: u32) {
+  var server = Server(seed), got_modes_at = Moment.epoch(), timer_began: Moment? = none
   for _ in 0..60 {
     _ = server.pause()
     now = server.now
     if server.running != server.dimmer.revision { got_modes_at = now }
     is_settled = now - got_modes_at >= server.settling()
-    is_count_up = count_began is some(began) and now - began >= server.settling() * 2
+    is_timer_up = timer_began is some(began) and now - began >= server.settling() * 2
     is_over = server.rng.below(3) > 0
     (has_more, is_on_trial) = (server.dimmer.plan != server.lowest, server.dimmer.trial is not none)
     costs = copy server.costs
@@ -89,7 +89,7 @@ test "outside a trial, an overload dims just when it has settled or the count is
     has_changed = server.check_in(if is_over { 90 } else { 60 })
     if not is_on_trial {
       if is_over {
-        expect has_changed == (has_more and (is_settled or is_count_up))
+        expect has_changed == (has_more and (is_settled or is_timer_up))
       }
 
       if not is_settled {
@@ -99,9 +99,9 @@ test "outside a trial, an overload dims just when it has settled or the count is
 
     if has_changed { got_modes_at = now }
     if has_changed or is_settled {
-      count_began = none
-    } else if is_over and count_began is none {
-      count_began = now
+      timer_began = none
+    } else if is_over and timer_began is none {
+      timer_began = now
     }
   }
 }

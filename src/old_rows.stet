@@ -1,6 +1,13 @@
-// Reads what was saved before there were pools, when a dimmer also held its one server's part.
+// Reads what earlier builds saved.
 part of dimmer
 
+// Whether its latest check-in was an overload that had to wait. An older row is judged by its
+// reading under today's settings, which is why that can't be done once, as the row is loaded.
+fn Member.was_put_off(self, policy: Policy) -> Bool {
+  @recorded_put_off else (not @was_settled and @overload(policy) is not none)
+}
+
+// Before there were pools, a dimmer also held its one server's part.
 pub type DimmerV1 {
   plan: Plan = Plan {},
   revision: Size = 0,
@@ -18,7 +25,7 @@ pub fn DimmerV1.split(take self, reading: Reading, seen_at: Moment) -> (Dimmer, 
   DimmerV1 { plan, revision, trial, holds, changed_at, calm_since, unmeasured, put_off_since } =
     take self
   (
-    Dimmer { plan, revision, trial, holds, calm_since, put_off_since },
+    Dimmer { plan, revision, trial, holds, calm_since, pool_timer: put_off_since },
     Member { reading, seen_at, revision, changed_at, unmeasured },
   )
 }
