@@ -315,16 +315,15 @@ pub fn Dimmer.check_in(
   }
 
   sample = Sample { plan: @plan, reading: report.reading }
-  decided = @decide(catalog, policy, costs, report, standing)
-  kind = decided else return Outcome { was_measurement, change: none }
-  if @plan == sample.plan { return Outcome { was_measurement, change: none } }
+  change = @decide(catalog, policy, costs, report, standing)
+  kind = change else return Outcome { was_measurement, change }
 
   @revision += 1
   @pool_timer = none
   @has_lost_feature = false
   before = if shows_effect { some(sample) } else { none }
   member.begin(@revision, Unmeasured { kind, at: report.at, before })
-  Outcome { was_measurement, change: kind }
+  Outcome { was_measurement, change }
 }
 
 spec fn slow_count_after(member: Member, policy: Policy, report: Report) -> Int {
@@ -677,7 +676,7 @@ fn has_passed(wait: Seconds, since: Moment, now: Moment) -> Bool {
   now - since >= Duration.from_seconds(wait)
 }
 
-// Sets the plan, and returns the kind of change that it tried to make.
+// Sets the plan, and returns the kind of change that it made, if any.
 fn Dimmer.decide(
   edit self,
   catalog: Catalog,
@@ -688,6 +687,7 @@ fn Dimmer.decide(
 ) -> ChangeKind? {
   proved require standing.has_setback or standing.overload is none
   claim is_safe(catalog, @plan)
+  claim (result is none) == (@plan == old @plan)
   claim identical(self, Dimmer { ..old self, plan: @plan, trial: @trial, holds: @holds })
 
   // `check_in` claims this too. It's three times as slow to prove from there.
@@ -703,47 +703,63 @@ fn Dimmer.decide(
     }
   }
 
-  previous = replace(edit @plan, @plan.made_safe(catalog))
-  is_adjusted = @plan != previous
-  spec safe = @plan
+  if standing.has_setback { return @back_off(catalog, policy, costs, report, standing) }
 
-  if standing.has_setback {
-    if @trial.take() is some(trial) {
-      @reverse(catalog, policy, trial, previous, report.at)
-      prove is_as_dim(catalog, @plan, safe)
-      proof stays_stranded(catalog, @plan, safe, previous, trial.previous)
-      if @plan.gives_up_more(catalog, previous) { return :reversed }
-    }
-
-    // An edit can leave a reversal nothing to take back, or add to the work. Neither is relief.
-    if standing.overload is some(gauge)
-        and standing.may_dim
-        and not @plan.gives_up_more(catalog, previous) {
-      @dim(catalog, policy, costs, Sample { plan: previous, reading: report.reading }, gauge)
-    }
-
-    return if is_adjusted { :adjusted } else { :dimmed }
-  }
-
-  if is_adjusted { return :adjusted }
+  previous = @apply_edits(catalog)
+  if @plan != previous { return :adjusted }
   prove is_safe(catalog, previous)  // So the steps below never meet an edit.
 
-  if @trial is some(trial) {
+  if @trial is not none {
     if not standing.has_passed_trial { return none }
-    if @holds.get(trial.feature) is some(hold) and hold.is_reached(catalog, trial.feature, @plan) {
-      @holds.swap_remove(trial.feature)
-    }
-
-    @trial = none
+    @pass_trial(catalog)
   }
 
   // If strays became an overload, it would only take this back, and relief would come later still.
-  if standing.is_stray { return none }
+  if standing.is_stray or not standing.is_settled { return none }
+  if @restore(catalog, policy, costs, standing.highest, report.at) { :restored } else { none }
+}
 
-  if standing.is_settled and @restore(catalog, policy, costs, standing.highest, report.at) {
-    :restored
-  } else {
-    none
+// Fits the plan to the features and the ranking as they now are, and returns the one from before.
+fn Dimmer.apply_edits(edit self, catalog: Catalog) -> Plan {
+  replace(edit @plan, @plan.made_safe(catalog))
+}
+
+// Meets a setback by reversing the trial, or else with relief.
+fn Dimmer.back_off(
+  edit self,
+  catalog: Catalog,
+  policy: Policy,
+  costs: Costs,
+  report: Report,
+  standing: Standing,
+) -> ChangeKind? {
+  previous = @apply_edits(catalog)
+  is_adjusted = @plan != previous
+  spec safe = @plan
+
+  if @trial.take() is some(trial) {
+    @reverse(catalog, policy, trial, previous, report.at)
+    prove is_as_dim(catalog, @plan, safe)
+    proof stays_stranded(catalog, @plan, safe, previous, trial.previous)
+    if @plan.gives_up_more(catalog, previous) { return :reversed }
+  }
+
+  // An edit can leave a reversal nothing to take back, or add to the work. Neither is relief.
+  if standing.overload is some(gauge)
+      and standing.may_dim
+      and not @plan.gives_up_more(catalog, previous) {
+    @dim(catalog, policy, costs, Sample { plan: previous, reading: report.reading }, gauge)
+  }
+
+  if @plan == previous { return none }
+  if is_adjusted { :adjusted } else { :dimmed }
+}
+
+// Ends the trial, and the feature's hold too, if the mode that once failed has now passed.
+fn Dimmer.pass_trial(edit self, catalog: Catalog) {
+  trial = @trial.take() else return
+  if @holds.get(trial.feature) is some(hold) and hold.is_reached(catalog, trial.feature, @plan) {
+    @holds.swap_remove(trial.feature)
   }
 }
 
