@@ -1,6 +1,7 @@
 // Decides a pool's modes, a check-in at a time. It makes one change, lets it settle, and measures
 // its effect before it makes another. A server that's alone is a pool of one.
 part member, old_rows, relief_timers, trials
+part claims/learning, claims/relief, claims/servers, claims/trials
 
 import server/store
 import ./catalog { Catalog }
@@ -49,229 +50,50 @@ pub fn Dimmer.check_in(
   report: Report,
   others: [Member] = [],
 ) -> Outcome {
-  claim is_safe(catalog, @plan)
-
   // Removing a feature that's off is no change, and no edit to see to, in any of these claims.
+  spec arrival = Arrival { dimmer: old self, member: old member, others, policy, report }
   spec given = (old @plan).without_removed(catalog)
+  spec edited = given.made_safe(catalog)
+
+  // The modes are safe, and only change with a new revision and an outcome that says so.
+  claim is_safe(catalog, @plan)
   claim every name: Text { catalog.features.has(name) or not @plan.is_off(name) }
-  claim if result.change == :adjusted { given.made_safe(catalog) != given }
-
-  // The modes only change with an outcome that says so, to be listed.
   claim (result.change is none) == (@plan == given)
-
-  // After a setback, a server is never given more to do, but for what an edit has made required.
-  claim if is_setback(old self, old member, policy, report) {
-    is_as_dim_as_allowed(catalog, @plan, old @plan)
-  }
-
-  claim if is_setback(old self, old member, policy, report) and is_safe(catalog, old @plan) {
-    is_as_dim(catalog, @plan, old @plan)
-  }
-
-  // An overloaded server that's owed relief gives something up, as long as there's anything left.
-  claim if is_overload(old member, policy, report)
-      and is_owed_relief(old self, old member, policy, report) {
-    not has_more_to_give(catalog, old @plan) or not is_as_dim(catalog, old @plan, @plan)
-  }
-
-  // By the estimates it gives up enough, or else all that it may. If a trial has just been
-  // reversed, or an edit has switched something off, that's left to settle instead.
-  claim if is_owed_relief(old self, old member, policy, report)
-      and old @trial is none
-      and member.overload(policy) is some(gauge)
-      and is_as_dim(catalog, given, given.made_safe(catalog)) {
-    is_relieved(catalog, policy, costs, gauge, report.reading, old @plan, @plan)
-  }
-
-  // Until it's owed relief, only a reversal or an edit takes anything from it.
-  claim is_owed_relief(old self, old member, policy, report)
-    or old @trial is not none
-    or loses_only_stranded(catalog, @plan, old @plan)
-
-  // Relief is put off from the first overload that has to wait. No restart, lost reply or newcomer
-  // drops the timer or makes it start later, and nor does the silence of a member that's waiting.
-  claim @pool_timer
-    == if result.change is none {
-      pool_timer_after(old self, old member, others, policy, report)
-    } else {
-      none
-    }
-
-  claim member.own_timer
-    == if result.change is none {
-      own_timer_after(old self, old member, policy, report)
-    } else {
-      none
-    }
-
-  claim member.has_lapsed
-    == (not has_settled(old self, old member, policy, report)
-      and is_back_from_silence(old member, policy, report.at))
-
-  // In a pool of one, its own timer never brings relief any sooner than the pool's does.
-  claim if others.is_empty() and own_timer_is_no_older(old member, old self) {
-    own_timer_is_no_older(member, self)
-  }
-
-  // Only a new plan, or a server that lacks the latest one, starts the settling time again.
+  claim if result.change == :adjusted { edited != given }
   claim @revision == old @revision + if result.change is none { 0 } else { 1 }
-  claim member.revision == @revision
-  claim member.changed_at
-    == if result.change is none and is_up_to_date(old self, old member, report) {
-      min(old member.changed_at, report.at)
-    } else {
-      report.at
-    }
 
-  // Only its own response times count, whatever else happens.
-  claim member.slow_in_a_row == slow_count_after(old member, policy, report)
+  // See claims/servers.stet.
+  claim arrival.is_recorded(self, member, result.change is not none)
+  claim arrival.keeps_count_at_restart(member)
 
-  // Crashing doesn't make a slow server look healthy.
-  claim if is_restart(old member, report) { member.slow_in_a_row >= old member.slow_in_a_row }
-
-  // What the others' check-ins will know of this one.
-  claim member.reading == report.reading and member.seen_at == report.at
-  claim member.was_settled == has_settled(old self, old member, policy, report)
-  claim member.recorded_put_off
-    == (is_overload(old member, policy, report)
-      and not member.was_settled
-      and result.change is none)
-  claim member.joined_under == old member.joined_under
-  claim member.in_doubt_since == doubt_after(old member, policy, report)
-
-  // A server within its limits, or with a stray, loses only what a reversal takes back, or a
-  // feature whose need an edit has left off.
-  claim is_overload(old member, policy, report)
-    or if is_setback(old self, old member, policy, report) and old @trial is some(trial) {
-      loses_only_to(catalog, @plan, old @plan, trial.previous)
-    } else {
-      loses_only_stranded(catalog, @plan, old @plan)
-    }
-
-  // A restoration that brings the overload back, or that the server restarts under, is reversed,
-  // and has to wait longer than last time.
-  claim if is_setback(old self, old member, policy, report) and old @trial is some(trial) {
-    @trial is none
-      and is_as_dim_as_allowed(catalog, @plan, trial.previous)
-      and (if is_safe(catalog, trial.previous) { is_as_dim(catalog, @plan, trial.previous) })
-      and @holds.get(trial.feature) is some(hold)
-      and hold.since == report.at
-      and policy.first_wait_seconds <= hold.wait <= policy.longest_wait_seconds
-      and if (old @holds).get(trial.feature) is some(last) and catalog.features.has(trial.feature) {
-        hold.wait > last.wait or hold.wait == policy.longest_wait_seconds
-      }
+  // See claims/relief.stet. If an edit has switched something off, that's left to settle first.
+  claim arrival.adds_no_work_after_setback(catalog, @plan)
+  claim arrival.gives_some_relief(catalog, @plan)
+  claim if is_as_dim(catalog, given, edited) {
+    arrival.gives_enough_relief(catalog, costs, member.overload(policy), @plan)
   }
 
-  // The wait is for the mode that has just failed, or for a better one that failed before it.
-  claim if is_setback(old self, old member, policy, report)
-      and old @trial is some(trial)
-      and catalog.features.get(trial.feature) is some(feature) {
-    tried = level_of(feature, (old @plan).mode(trial.feature))
-    earlier = (old @holds).get(trial.feature).map(last => level_of(feature, last.mode))
-    @holds.get(trial.feature) is some(hold)
-      and level_of(feature, hold.mode) == min(tried, earlier else tried)
-  }
+  claim arrival.loses_nothing_until_owed(catalog, @plan)
+  claim arrival.loses_nothing_without_overload(catalog, @plan)
+  claim arrival.runs_timers(self, member, result.change is not none)
+  claim arrival.needs_one_timer_alone(self, member)
 
-  // Whatever comes back without being required goes up one level and is put on trial, so it's the
-  // only one. Its own wait is over, and so is the trial of the one before it.
-  claim every name, feature in catalog.features {
-    (from, to) = (level_of(feature, (old @plan).mode(name)), level_of(feature, @plan.mode(name)))
-    is_forced =
-      from > feature.modes.size and is_required(catalog, name) and to == feature.modes.size
-    if to < from and (is_safe(catalog, old @plan) or not is_forced) {
-      to == from - 1
-        and @trial is some(trial)
-        and trial.feature == name
-        and trial.revision == @revision
-        and trial.began_at == report.at
-        and member.changed_at == report.at
-        and is_safe(catalog, trial.previous)
-        and is_as_dim(catalog, trial.previous, old @plan)
-        and (not is_waiting(old self, policy, name, report.at) or (old @trial)?.feature == name)
-        and not is_watching(old self, old member, others, policy, report)
-        and is_calm_for(old self, policy.calm_seconds, report.at)
-        and has_settled(old self, old member, policy, report)
-        and not is_over_a_limit(policy, report.reading)
-        and not has_overloaded(others, policy, report.at)
-    }
-  }
+  // See claims/trials.stet.
+  claim arrival.restores_one_at_a_time(catalog, self, member)
+  claim if edited == given { arrival.restores_when_due(catalog, @plan) }
+  claim arrival.keeps_trial(self, member)
+  claim if edited == given { arrival.ends_trial(self) }
+  claim arrival.reverses_failed_trial(catalog, self)
+  claim arrival.holds_failed_mode(catalog, self)
+  claim arrival.keeps_waits(catalog, self)
 
-  // If a feature is due on a calm server, and there's no trial or edit to see to, one comes back.
-  claim every name, _ in catalog.features {
-    if not is_setback(old self, old member, policy, report)
-        and not is_stray(old member, policy, report)
-        and not has_overloaded(others, policy, report.at)
-        and has_settled(old self, old member, policy, report)
-        and not is_watching(old self, old member, others, policy, report)
-        and given.made_safe(catalog) == given
-        and can_come_back(catalog, old @plan, name)
-        and has_waited(old self, catalog, policy, name, report.at) {
-      not is_as_dim(catalog, @plan, old @plan)
-    }
-  }
-
-  // Calm is counted from the first reading since the last setback that leaves no member overloaded.
-  claim @calm_since
-    == if is_setback(old self, old member, policy, report)
-        or has_overloaded(others, policy, report.at) {
-          none
-        } else {
-          some(min(old @calm_since else report.at, report.at))
-        }
-
-  // A trial isn't cut short, and a wait is kept until it grows, or the mode that failed passes.
-  claim if is_watching(old self, old member, others, policy, report)
-      and not is_setback(old self, old member, policy, report) {
-    identical(@trial, old @trial) and member.changed_at >= min(old member.changed_at, report.at)
-  }
-
-  // Nor does it go on once it has been run, unless there's an edit to see to.
-  claim if old @trial is not none
-      and not is_watching(old self, old member, others, policy, report)
-      and given.made_safe(catalog) == given {
-    @trial is none or @trial?.revision == old @revision + 1
-  }
-
-  claim every name, hold in old @holds {
-    grows = (old @trial)?.feature == name and is_setback(old self, old member, policy, report)
-    passes = is_retrying(old self, catalog, name)
-      and not is_watching(old self, old member, others, policy, report)
-    if catalog.features.has(name) and not grows and not passes and hold.since <= report.at {
-      @holds.get(name) == hold
-    }
-  }
-
-  // A reading teaches nothing, now or later, unless the server had settled and it's no stray, or
-  // the server was overloaded in a trial that it was running.
-  claim (has_settled(old self, old member, policy, report)
-      and not is_stray(old member, policy, report))
-    or (old @trial is not none
-      and is_overload(old member, policy, report)
-      and is_up_to_date(old self, old member, report))
-    or (identical(costs, old costs)
-      and (result.change is none or member.unmeasured?.before is none))
-
-  // Nor does a change teach anything once a feature that it left off or restored has been removed.
-  spec has_lost = old @has_lost_feature
-    or given != old @plan
-    or (old @trial is some(tried) and not catalog.features.has(tried.feature))
-  claim if has_lost { identical(costs, old costs) }
+  // See claims/learning.stet.
+  spec has_lost = arrival.has_lost_feature(catalog, given)
+  claim if has_lost or not arrival.may_teach() { identical(costs, old costs) }
   claim @has_lost_feature == (has_lost and result.change is none)
-
-  // A reading under 10, on either side of a change, teaches nothing about that kind of cost.
-  claim if result.change is not none and member.unmeasured?.before is some(kept) {
-    kept.reading == report.reading
-  }
-
+  claim if result.change is not none { arrival.keeps_reading_for_change(member) }
   claim learned_only_from_useful(old costs, costs, (old member).unmeasured?.before, report.reading)
-
-  // A change that a stray would have measured waits for the next reading.
-  claim if is_stray(old member, policy, report) {
-    not result.was_measurement
-      and if result.change is none and old member.revision == old @revision {
-        identical(member.unmeasured, old member.unmeasured)
-      }
-  }
+  claim arrival.measures_nothing_at_stray(member, result)
 
   @forget_removed(catalog)
   @set_back_waits(report.at)
@@ -302,219 +124,6 @@ pub fn Dimmer.check_in(
   before = if shows_effect { some(sample) } else { none }
   member.begin(@revision, Unmeasured { kind, at: report.at, before })
   Outcome { was_measurement, change }
-}
-
-spec fn slow_count_after(member: Member, policy: Policy, report: Report) -> Int {
-  if report.reading.response_ms > policy.max_response_ms { return member.slow_in_a_row + 1 }
-  if is_restart(member, report) { member.slow_in_a_row } else { 0 }
-}
-
-spec fn is_overload(member: Member, policy: Policy, report: Report) -> Bool {
-  is_overloaded(policy, report.reading, member.slow_in_a_row + 1)
-}
-
-spec fn is_stray(member: Member, policy: Policy, report: Report) -> Bool {
-  is_over_a_limit(policy, report.reading) and not is_overload(member, policy, report)
-}
-
-spec fn doubt_after(member: Member, policy: Policy, report: Report) -> Moment? {
-  if not is_stray(member, policy, report) { return none }
-  some(min(member.in_doubt_since else member.seen_at, report.at))
-}
-
-// A server that has never been given a later revision than 0 shows no restart by reporting it.
-spec fn is_restart(member: Member, report: Report) -> Bool {
-  report.running == 0 and member.revision > 0
-}
-
-// The server is overloaded, or has restarted during a trial.
-spec fn is_setback(dimmer: Dimmer, member: Member, policy: Policy, report: Report) -> Bool {
-  is_overload(member, policy, report) or (dimmer.trial is not none and is_restart(member, report))
-}
-
-// The server has been given the latest modes, and is running them, as far as it says.
-spec fn is_up_to_date(dimmer: Dimmer, member: Member, report: Report) -> Bool {
-  member.revision == dimmer.revision
-    and (report.running is none or report.running == dimmer.revision)
-}
-
-spec fn has_run_for(dimmer: Dimmer, member: Member, seconds: Int, report: Report) -> Bool {
-  is_up_to_date(dimmer, member, report) and (report.at - member.changed_at).ms() >= seconds * 1000
-}
-
-spec fn has_settled(dimmer: Dimmer, member: Member, policy: Policy, report: Report) -> Bool {
-  has_run_for(dimmer, member, policy.settle_seconds, report)
-}
-
-// When the pool's timer started, unless this check-in changes the modes.
-spec fn pool_timer_after(
-  dimmer: Dimmer,
-  member: Member,
-  others: [Member],
-  policy: Policy,
-  report: Report,
-) -> Moment? {
-  is_settled = has_settled(dimmer, member, policy, report)
-  if is_settled and every it in others {
-    it.was_settled
-      or not (is_heard_from(it, policy, report.at) or awaits_relief(dimmer, it, policy))
-  } {
-    none
-  } else if dimmer.pool_timer is some(since) {
-    some(min(since, report.at))
-  } else if is_overload(member, policy, report) and not is_settled {
-    some(report.at)
-  } else {
-    none
-  }
-}
-
-// The member's latest check-in was an overload that was put off, and the modes haven't changed
-// since. If its row doesn't say, its reading has to.
-spec fn awaits_relief(dimmer: Dimmer, member: Member, policy: Policy) -> Bool {
-  member.revision == dimmer.revision
-    and (member.recorded_put_off else is_overloaded(policy, member.reading, member.slow_in_a_row))
-}
-
-// Like `pool_timer_after`, for the member's own timer. It only starts that once it has come back
-// from a silence.
-spec fn own_timer_after(dimmer: Dimmer, member: Member, policy: Policy, report: Report) -> Moment? {
-  if has_settled(dimmer, member, policy, report) {
-    none
-  } else if member.own_timer is some(since) and member.revision == dimmer.revision {
-    some(min(since, report.at))
-  } else if is_overload(member, policy, report)
-      and is_back_from_silence(member, policy, report.at) {
-    some(report.at)
-  } else {
-    none
-  }
-}
-
-spec fn own_timer_is_no_older(member: Member, dimmer: Dimmer) -> Bool {
-  if member.own_timer is some(own) { dimmer.pool_timer is some(shared) and shared <= own }
-}
-
-spec fn is_back_from_silence(member: Member, policy: Policy, now: Moment) -> Bool {
-  member.has_lapsed or not is_heard_from(member, policy, now)
-}
-
-// The server has settled, or relief has been put off for twice as long as that should take.
-spec fn is_owed_relief(dimmer: Dimmer, member: Member, policy: Policy, report: Report) -> Bool {
-  has_settled(dimmer, member, policy, report)
-    or has_run_out(dimmer.pool_timer, policy, report.at)
-    or (member.revision == dimmer.revision and has_run_out(member.own_timer, policy, report.at))
-}
-
-spec fn has_run_out(began: Moment?, policy: Policy, now: Moment) -> Bool {
-  began is some(since) and (now - since).ms() >= 2 * policy.settle_seconds * 1000
-}
-
-// An estimate has only changed if both readings were at least 10 on its gauge.
-spec fn learned_only_from_useful(
-  known: Costs,
-  costs: Costs,
-  before: Sample?,
-  after: Reading,
-) -> Bool {
-  every step: Step {
-    costs.learned.get(step) == known.learned.get(step)
-      or (before is some(it) and it.reading.on(step.gauge) >= 10 and after.on(step.gauge) >= 10)
-  }
-}
-
-spec fn is_relieved(
-  catalog: Catalog,
-  policy: Policy,
-  costs: Costs,
-  gauge: Gauge,
-  reading: Reading,
-  before: Plan,
-  after: Plan,
-) -> Bool {
-  work = costs.running_work_spec(catalog, before, gauge)
-  saved =
-    costs.total_saving_spec(catalog, after, gauge) - costs.total_saving_spec(catalog, before, gauge)
-  not has_more_to_give(catalog, after)
-    or relief.is_enough_less(policy, reading, gauge, work, work - saved)
-}
-
-// A trial goes on until some member has run the whole of it, and so has each one that's present and
-// was there when it began. That takes a check-in that isn't a stray. It also goes on while any
-// present member's strays go back to its first `trial_seconds`.
-spec fn is_watching(
-  dimmer: Dimmer,
-  member: Member,
-  others: [Member],
-  policy: Policy,
-  report: Report,
-) -> Bool {
-  trial = dimmer.trial else return false
-  clear_at = doubt_after(member, policy, report) else report.at
-  is_done = has_run_for(dimmer, member, policy.trial_seconds, Report { ..report, at: clear_at })
-  (not is_done and every it in others { not has_run_trial(dimmer, it, policy) })
-    or (not is_done and member.joined_under < trial.revision)
-    or any it in others {
-      is_heard_from(it, policy, report.at)
-        and it.joined_under < trial.revision
-        and not has_run_trial(dimmer, it, policy)
-    }
-    or is_during(trial, policy, doubt_after(member, policy, report))
-    or any it in others {
-      is_heard_from(it, policy, report.at) and is_during(trial, policy, it.in_doubt_since)
-    }
-}
-
-spec fn is_during(trial: Trial, policy: Policy, moment: Moment?) -> Bool {
-  moment is some(at) and (at - trial.began_at).ms() < policy.trial_seconds * 1000
-}
-
-spec fn has_run_trial(dimmer: Dimmer, other: Member, policy: Policy) -> Bool {
-  other.revision == dimmer.revision
-    and ((other.in_doubt_since else other.seen_at) - other.changed_at).ms()
-      >= policy.trial_seconds * 1000
-}
-
-// The latest reading of a member that's present is an overload.
-spec fn has_overloaded(others: [Member], policy: Policy, now: Moment) -> Bool {
-  opaque
-  any it in others {
-    is_heard_from(it, policy, now) and is_overloaded(policy, it.reading, it.slow_in_a_row)
-  }
-}
-
-spec fn is_waiting(dimmer: Dimmer, policy: Policy, name: Str, now: Moment) -> Bool {
-  dimmer.holds.get(name) is some(hold)
-    and (now - hold.since).ms() < min(hold.wait, policy.longest_wait_seconds) * 1000
-}
-
-spec fn is_calm_for(dimmer: Dimmer, seconds: Int, now: Moment) -> Bool {
-  dimmer.calm_since is some(since) and (now - since).ms() >= seconds * 1000
-}
-
-// The feature is on trial in the mode that its wait is for, or a better one.
-spec fn is_retrying(dimmer: Dimmer, catalog: Catalog, name: Str) -> Bool {
-  dimmer.trial?.feature == name
-    and dimmer.holds.get(name) is some(hold)
-    and catalog.features.get(name) is some(feature)
-    and level_of(feature, dimmer.plan.mode(name)) <= level_of(feature, hold.mode)
-}
-
-// A reversed feature is due once its wait is over. Any other is due after the longest wait, if not
-// before.
-spec fn has_waited(
-  dimmer: Dimmer,
-  catalog: Catalog,
-  policy: Policy,
-  name: Str,
-  now: Moment,
-) -> Bool {
-  is_calm_for(dimmer, policy.calm_seconds, now)
-    and if dimmer.holds.has(name) and not is_retrying(dimmer, catalog, name) {
-      not is_waiting(dimmer, policy, name, now)
-    } else {
-      is_calm_for(dimmer, policy.longest_wait_seconds, now)
-    }
 }
 
 fn Dimmer.forget_removed(edit self, catalog: Catalog) {
@@ -549,47 +158,21 @@ fn Dimmer.record(
   report: Report,
   others: [Member],
 ) -> Standing {
-  claim identical(self, Dimmer { ..old self, calm_since: @calm_since, pool_timer: @pool_timer })
-
+  spec arrival = Arrival { dimmer: old self, member: old member, others, policy, report }
   claim result.overload == member.overload(policy)
-  claim result.is_stray == is_stray(old member, policy, report)
-  claim result.has_setback == is_setback(old self, old member, policy, report)
-  claim result.is_settled == has_settled(old self, old member, policy, report)
-  claim result.may_dim == is_owed_relief(old self, old member, policy, report)
-  claim result.has_passed_trial
-    == (@trial is not none and not is_watching(old self, old member, others, policy, report))
-  claim member.revision == @revision
-    and member.reading == report.reading
-    and member.seen_at == report.at
-  claim member.slow_in_a_row == slow_count_after(old member, policy, report)
-  claim member.in_doubt_since == doubt_after(old member, policy, report)
-  claim member.was_settled == result.is_settled and member.joined_under == old member.joined_under
-  claim member.recorded_put_off
-    == (is_overload(old member, policy, report) and not result.is_settled)
+  claim result.is_stray == arrival.is_stray()
+  claim result.has_setback == arrival.is_setback()
+  claim result.is_settled == arrival.has_settled()
+  claim result.may_dim == arrival.is_owed_relief()
+  claim result.has_passed_trial == (@trial is not none and not arrival.is_watching())
+
+  claim arrival.is_recorded(self, member, is_change: false)
+  claim arrival.runs_timers(self, member, is_change: false)
+  claim identical(self, Dimmer { ..old self, calm_since: @calm_since, pool_timer: @pool_timer })
   claim identical(
     member.unmeasured,
     if old member.revision == @revision { old member.unmeasured } else { none },
   )
-  claim member.changed_at
-    == if is_up_to_date(old self, old member, report) {
-      min(old member.changed_at, report.at)
-    } else {
-      report.at
-    }
-
-  claim @calm_since
-    == if is_setback(old self, old member, policy, report)
-        or has_overloaded(others, policy, report.at) {
-          none
-        } else {
-          some(min(old @calm_since else report.at, report.at))
-        }
-
-  claim @pool_timer == pool_timer_after(old self, old member, others, policy, report)
-  claim member.own_timer == own_timer_after(old self, old member, policy, report)
-  claim member.has_lapsed
-    == (not has_settled(old self, old member, policy, report)
-      and is_back_from_silence(old member, policy, report.at))
 
   now = report.at
   has_restarted = member.has_restarted(report)
