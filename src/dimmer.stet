@@ -217,7 +217,13 @@ fn Dimmer.decide(
   claim (result is none) == (@plan == old @plan)
   claim identical(self, Dimmer { ..old self, plan: @plan, trial: @trial, holds: @holds })
 
-  // `check_in` claims this too. It's three times as slow to prove from there.
+  // `check_in` claims these too, but they're far slower to prove from there.
+  claim if standing.overload is not none
+      and standing.may_dim
+      and has_more_to_give(catalog, old @plan) {
+    not is_as_dim(catalog, old @plan, @plan)
+  }
+
   claim every name, _ in catalog.features {
     if not standing.has_setback
         and not standing.is_stray
