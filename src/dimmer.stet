@@ -266,6 +266,10 @@ fn Dimmer.back_off(
   report: Report,
   standing: Standing,
 ) -> ChangeKind? {
+  claim if old @trial is some(trial) and standing.overload is none {
+    loses_only_to(catalog, @plan, old @plan, trial.previous)
+  }
+
   previous = @apply_edits(catalog)
   is_adjusted = @plan != previous
   spec safe = @plan
