@@ -1,32 +1,31 @@
 // Tells overloaded web servers which optional features to switch off, learns what each one costs,
 // and restores them cautiously.
 //
-// What must never happen, and what stops it:
-// - A server is told to switch off an essential feature, or one that a running feature needs. The
-//   claims in plan.stet and check_ins.stet rule that out.
-// - A restoration that brings the overload back, or that the server restarts under, is kept, or is
-//   tried again too soon. The claims on `Dimmer.check_in` rule that out.
-// - An overloaded server gets no relief, even if it keeps restarting. A calm one loses features, or
-//   one that's due never gets any back. The claims on `Dimmer.check_in` and `relief.propose` rule
-//   those out.
-// - A stray slow reading dims a server or teaches a cost, a load over its limit is taken for a
-//   stray, or one server's slow readings count against another. The claims on `Policy.overload`,
-//   `Dimmer.check_in` and `check_ins.apply` rule those out.
-// - A restart lowers a server's count of slow readings, a member's silence loses the relief that
-//   was put off for it, or removing a feature that's off delays relief or a trial. The claims on
-//   `Dimmer.check_in` rule those out.
-// - A reading under 10 teaches a cost. The claims on `Costs.learn` and `Dimmer.check_in` rule that
-//   out.
-// - A pool's members are told different modes, with no change in between. A pool has one dimmer,
-//   and the claims on `Dimmer.check_in` and `check_ins.apply` tie each reply to it.
-// - A pool breaks a rule that a server alone keeps. That server is a pool of one, so the same code
-//   and claims cover both, for any members.
-// - A pool outlasts its last server, or a member loses its pool. `State.rules` refuses that.
-// - Someone reads another's site. Its rows only open for a Viewer, by the claim below.
-// - Someone changes another's site, or a maintainer changes its ranking. `State.rules` refuses
-//   that, whichever route tries.
-// - A stranger joins without the code, if one is set. Only `accounts.join` makes accounts, by the
-//   claims below, and its own claim says that the code is checked first.
+// What must never happen, and what stops it. A server that's alone is a pool of one, so the same
+// code and claims cover both.
+//
+// Replies, by the claims in plan.stet and check_ins.stet:
+// - A server is told to switch off an essential feature, or one that a running feature needs.
+// - A pool's members are told different modes, with no change in between.
+//
+// Decisions, by the claims on `Dimmer.check_in` and what it calls, which are worded in src/claims:
+// - servers.stet: A load over its limit is taken for a stray. One server's slow readings count
+//   against another, or a restart lowers its own count.
+// - relief.stet: An overloaded server gets no relief, even if it keeps restarting or falls silent.
+//   One that's within its limits, or has a stray, loses features for no reason.
+// - trials.stet: A restoration that brings the overload back, or that the server restarts under, is
+//   kept, or is tried again too soon. A feature that's due never comes back.
+// - learning.stet: A stray, or a reading under 10, teaches a cost.
+// - All of them: Removing a feature that's off delays relief or a trial.
+//
+// Saved data, by `State.rules`, whichever route tries:
+// - Someone changes another's site, or a maintainer changes its ranking.
+// - A pool outlasts its last server, or a member loses its pool.
+//
+// Access, by the claims below and the limits in package.stet:
+// - Someone reads another's site. Its rows only open for a Viewer.
+// - A stranger joins without the code, if one is set. Only `accounts.join` makes accounts, and its
+//   own claim says that the code is checked first.
 // - The code is shown or logged. It's a Secret, which package.stet only lets join_code.stet read.
 
 import cores
