@@ -1,4 +1,4 @@
-// Draws members that come, go, restart and miss replies. A plain model of the rules in NOTES.md,
+// Draws members that come, go, restart and miss replies. A plain model of README.md and NOTES.md,
 // which only sees check-ins and replies, says what each one should do to the pool.
 import random
 import ./bench { Bench }
